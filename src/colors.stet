@@ -1,0 +1,27 @@
+// The colors of a drawing, both as the artist chose them and as a puzzle numbers them.
+
+// The book labels each color with a letter.
+pub const max_inks = 26
+
+// A square is blank, or has one of the drawing's inks, which are numbered from 1.
+pub type Color = Int where 0 <= it <= max_inks
+pub const blank: Color = 0
+
+pub data Rgb { red: u8, green: u8, blue: u8 }
+
+pub const white = Rgb { red: 255, green: 255, blue: 255 }
+pub const black = Rgb { red: 0, green: 0, blue: 0 }
+
+// Reads a color such as "#c8102e".
+pub fn Rgb.parse(text: Str) -> Rgb? {
+  digits = (try text.strip_prefix("#")).bytes
+  if digits.size != 6 { return none }
+  Rgb {
+    red: u8(try digits[0..2].parse_digits(16)),
+    green: u8(try digits[2..4].parse_digits(16)),
+    blue: u8(try digits[4..6].parse_digits(16)),
+  }
+}
+
+expect Rgb.parse("#C8102e") == Rgb { red: 200, green: 16, blue: 46 }
+expect Rgb.parse(each("c8102e", "#c8102", "#c8102e0", "#c8102g", "#+8102e", "#aé102")) is none

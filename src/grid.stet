@@ -1,0 +1,18 @@
+// Rectangles of squares, and the rows and columns that run through them. Positions count from 0.
+
+// The spec asks for small drawings. NOTES.md says how we read that.
+pub const max_side = 100
+
+pub type Side = Int where 1 <= it <= max_side
+pub data Square { row: Int, column: Int }
+
+pub type Grid<T> { pub readonly width: Side, pub readonly height: Side, rows: List<List<T>> }
+  claim @rows.size == @height and every row in @rows { row.size == @width }
+
+pub fn Grid.filled_by<T>(width: Side, height: Side, item: fn(Square) -> T) -> Grid<T> {
+  rows =
+    List.filled_by(height, row => List.filled_by(width, column => item(Square { row, column })))
+  Grid { width, height, rows }
+}
+
+pub fn Grid.at<T: Copy>(self, square: Square) -> T { @rows[square.row][square.column] }
