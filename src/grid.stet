@@ -5,6 +5,15 @@ pub const max_side = 100
 
 pub type Side = Int where 1 <= it <= max_side
 pub data Square { row: Int, column: Int }
+pub type Line = row(Int) | column(Int)
+
+// Rows are read from the left, and columns from the top.
+pub fn Line.square(self, at: Int) -> Square {
+  match self {
+    :row(row) => Square { row, column: at }
+    :column(column) => Square { row: at, column }
+  }
+}
 
 pub type Grid<T> { pub readonly width: Side, pub readonly height: Side, rows: List<List<T>> }
   claim @rows.size == @height and every row in @rows { row.size == @width }
@@ -16,3 +25,14 @@ pub fn Grid.filled_by<T>(width: Side, height: Side, item: fn(Square) -> T) -> Gr
 }
 
 pub fn Grid.at<T: Copy>(self, square: Square) -> T { @rows[square.row][square.column] }
+
+pub fn Grid.length_of<T>(self, line: Line) -> Side {
+  match line {
+    :row(_) => @width
+    :column(_) => @height
+  }
+}
+
+pub fn Grid.along<T: Copy>(self, line: Line) -> List<T> {
+  List.filled_by(@length_of(line), at => @at(line.square(at)))
+}

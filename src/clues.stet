@@ -1,0 +1,40 @@
+// The numbers that are printed beside each row and column.
+import ./colors { Color, blank }
+import ./drawing { Picture }
+import ./grid { Line }
+
+pub type Ink = Color where it != blank
+
+// Neighboring squares of one ink. Two runs need a blank between them only if their ink is the same.
+pub data Run { ink: Ink, length: Int where it >= 1 }
+
+pub type Clue = List<Run>
+pub data Clues { rows: List<Clue>, columns: List<Clue> }
+
+pub fn clue_for(squares: [Color]) -> Clue {
+  var clue = List<Run>()
+  for at, color in squares {
+    if color == blank { continue }
+    if at > 0 and squares[at - 1] == color {
+      clue[clue.size - 1].length += 1
+    } else {
+      clue.push(Run { ink: color, length: 1 })
+    }
+  }
+
+  clue
+}
+
+pub fn Clues.of(picture: Picture) -> Clues {
+  Clues {
+    rows: List.filled_by(picture.height, row => clue_for(picture.along(:row(row)))),
+    columns: List.filled_by(picture.width, column => clue_for(picture.along(:column(column)))),
+  }
+}
+
+pub fn Clues.beside(self, line: Line) -> [Run] {
+  match line {
+    :row(row) => @rows[row]
+    :column(column) => @columns[column]
+  }
+}
