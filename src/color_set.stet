@@ -1,0 +1,24 @@
+// The colors that a square may still be, which is all that a reader can know about it.
+import ./colors { Color, max_inks }
+
+pub data ColorSet { bits: u32 }
+
+pub const no_color = ColorSet { bits: 0 }
+pub const any_color = ColorSet { bits: (2 << max_inks) - 1 }
+
+pub fn only(color: Color) -> ColorSet { ColorSet { bits: u32(1) << color } }
+
+pub fn ColorSet.has(self, color: Color) -> Bool { (@bits >> color) & 1 == 1 }
+
+pub fn ColorSet.plus(self, color: Color) -> ColorSet { ColorSet { bits: @bits | only(color).bits } }
+
+// Returns the square's color, if just one is left.
+pub fn ColorSet.settled(self) -> Color? {
+  if @bits == 0 or @bits & (@bits - 1) != 0 { return none }
+  Color(@bits.trailing_zeros())
+}
+
+expect only(each(0..=max_inks)).settled() is not none
+expect no_color.plus(3).plus(3).settled() == 3
+expect each(no_color, any_color, only(0).plus(max_inks)).settled() is none
+expect any_color.has(each(0..=max_inks))
