@@ -25,6 +25,17 @@ pub fn clue_for(squares: [Color]) -> Clue {
   clue
 }
 
+// Returns how many squares the runs take up when they're pushed together.
+pub fn shortest_span(clue: [Run]) -> Int {
+  var span = 0
+  for at, run in clue {
+    span += run.length
+    if at > 0 and clue[at - 1].ink == run.ink { span += 1 }
+  }
+
+  span
+}
+
 pub fn Clues.of(picture: Picture) -> Clues {
   Clues {
     rows: List.filled_by(picture.height, row => clue_for(picture.along(:row(row)))),

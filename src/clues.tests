@@ -16,6 +16,11 @@ test "rows are read from the left, and columns from the top" {
   expect pairs(clues.beside(:column(1))) == [(1, 1)]
 }
 
+test "only runs of the same ink need room between them" {
+  expect shortest_span(clue_for([0, 1, 1, 0, 0, 1, 0, 2])) == 5
+  expect shortest_span([]) == 0
+}
+
 type FewColors = Int where 0 <= it <= 2
 
 test "a clue is the line's stretches of one color, without the blank ones" (

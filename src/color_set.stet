@@ -18,6 +18,8 @@ pub fn ColorSet.settled(self) -> Color? {
   Color(@bits.trailing_zeros())
 }
 
+pub fn ColorSet.is_settled(self) -> Bool { @settled() is not none }
+
 expect only(each(0..=max_inks)).settled() is not none
 expect no_color.plus(3).plus(3).settled() == 3
 expect each(no_color, any_color, only(0).plus(max_inks)).settled() is none

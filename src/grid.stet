@@ -15,6 +15,13 @@ pub fn Line.square(self, at: Int) -> Square {
   }
 }
 
+pub fn Line.crossing(self, at: Int) -> Line {
+  match self {
+    :row(_) => :column(at)
+    :column(_) => :row(at)
+  }
+}
+
 pub type Grid<T> { pub readonly width: Side, pub readonly height: Side, rows: List<List<T>> }
   claim @rows.size == @height and every row in @rows { row.size == @width }
 
@@ -36,3 +43,22 @@ pub fn Grid.length_of<T>(self, line: Line) -> Side {
 pub fn Grid.along<T: Copy>(self, line: Line) -> List<T> {
   List.filled_by(@length_of(line), at => @at(line.square(at)))
 }
+
+pub fn Grid.put<T>(edit self, square: Square, take item: T) {
+  @rows[square.row][square.column] = item
+}
+
+pub fn Grid.put_along<T: Plain>(edit self, line: Line, items: [T]) {
+  for at, item in items { @put(line.square(at), item) }
+}
+
+// The rows, and then the columns.
+pub fn Grid.lines<T>(self) -> List<Line> {
+  List.filled_by(@height + @width, at => if at < @height {
+    :row(at)
+  } else {
+    :column(at - @height)
+  })
+}
+
+pub fn Grid.count<T>(self, test: fn(T) -> Bool) -> Int { @rows.sum(row => row.count(test)) }

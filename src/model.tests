@@ -17,3 +17,27 @@ pub fn narrow(clue: [(Int, Int)], known: [List<Int>]) -> List<List<Int>> {
   ways.retain(way => runs(way) == clue)
   List.filled_by(known.size, at => known[at].filter(color => ways.any(way => way[at] == color)))
 }
+
+// Rows of squares, each with the colors that it may still be.
+pub type Board = List<List<List<Int>>>
+
+fn transposed<T: Copy>(rows: [List<T>]) -> List<List<T>> {
+  List.filled_by(rows[0].size, column => rows.map(row => row[column]))
+}
+
+fn narrow_rows(answer: [List<Int>], board: Board) -> Board {
+  List.filled_by(answer.size, row => narrow(runs(answer[row]), board[row]))
+}
+
+// Goes over all the rows and then all the columns, until nothing changes. A starter is (row,
+// column).
+pub fn solve(answer: [List<Int>], starters: [(Int, Int)]) -> Board {
+  colors = Set.of([0] + answer.flat_map(row => row)).keys().sorted()
+  var board = List.filled_by(answer.size, row => List.filled(answer[row].size, colors))
+  for (row, column) in starters { board[row][column] = [answer[row][column]] }
+  loop {
+    next = transposed(narrow_rows(transposed(answer), transposed(narrow_rows(answer, board))))
+    if next == board { return board }
+    board = next
+  }
+}
