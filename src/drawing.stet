@@ -28,11 +28,8 @@ pub fn check_size(width: Int, height: Int) -> (Side, Side) {
 // White is the paper, so it's blank. The inks are numbered in reading order.
 pub fn Drawing.of_pixels(title: Str, pixels: Grid<Rgb>) -> Drawing {
   var seen = Set<Rgb>()
-  for row in 0..pixels.height {
-    for column in 0..pixels.width {
-      pixel = pixels.at(grid.Square { row, column })
-      if pixel != white { seen.add(pixel) }
-    }
+  for square in pixels.squares() {
+    if pixels.at(square) != white { seen.add(pixels.at(square)) }
   }
 
   inks = seen.keys()

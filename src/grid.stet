@@ -54,11 +54,13 @@ pub fn Grid.put_along<T: Plain>(edit self, line: Line, items: [T]) {
 
 // The rows, and then the columns.
 pub fn Grid.lines<T>(self) -> List<Line> {
-  List.filled_by(@height + @width, at => if at < @height {
-    :row(at)
-  } else {
-    :column(at - @height)
-  })
+  List.filled_by(@height, row => Line.row(row))
+    + List.filled_by(@width, column => Line.column(column))
 }
 
 pub fn Grid.count<T>(self, test: fn(T) -> Bool) -> Int { @rows.sum(row => row.count(test)) }
+
+// All the squares, in reading order.
+pub fn Grid.squares<T>(self) -> List<Square> {
+  List.filled_by(@height * @width, at => Square { row: at / @width, column: at % @width })
+}

@@ -15,7 +15,7 @@ fn with_tool(scene: fn()) {
 test "each drawing is listed" with scenarios {
   with_tool(() => {
     expect run_command("art/plus.txt slash.txt")
-      == CommandResult { stdout: "plus: 3x3\nSlash: 2x2\n" }
+      == CommandResult { stdout: "plus: 0 starters\nSlash: 1 starter\n" }
   })
 }
 

@@ -12,6 +12,8 @@ pub data Step { round: Int, line: Line, squares: List<ColorSet> }
 
 pub fn is_finished(board: Board) -> Bool { board.count(square => not square.is_settled()) == 0 }
 
+pub fn count_settled(board: Board) -> Int { board.count(square => square.is_settled()) }
+
 // Reasons about lines until none of them gives anything more, and returns the steps that it took.
 // Round 1 looks at `first_lines`, and each later round at the lines that the one before disturbed.
 pub fn deduce(clues: Clues, edit board: Board, first_lines: [Line]) -> List<Step> {
