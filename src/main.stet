@@ -1,10 +1,10 @@
 // The command line, and all reading and writing of files.
 import cli
 import io
-import parallel
 import system
+import ./book
 import ./drawing { Drawing }
-import ./puzzle { Puzzle }
+import ./summary
 import ./text_drawing
 
 // Turns pixel drawings into a book of nonograms, ordered by difficulty.
@@ -57,9 +57,7 @@ fn read_drawings(files: [cli.File]) -> List<Drawing>? {
 fn main() -> u8 {
   options = cli.read<Options>("nonogram-book") catch e { return cli.report(e) }
   drawings = read_drawings(options.drawings) else return bad_drawing
-  for puzzle in parallel.map(drawings, drawing => Puzzle.of(drawing)) {
-    Console.print("{puzzle.drawing.title}: {puzzle.starters.size.with_noun("starter", "starters")}")
-  }
-
+  entries = book.entries_for(drawings)
+  Console.print(summary.table_of(entries).trim_end())
   0
 }

@@ -12,10 +12,15 @@ fn with_tool(scene: fn()) {
   scenarios.run(main, autostart: false, files: files, scene)
 }
 
-test "each drawing is listed" with scenarios {
+test "each drawing is listed, from the easiest to the hardest" with scenarios {
   with_tool(() => {
-    expect run_command("art/plus.txt slash.txt")
-      == CommandResult { stdout: "plus: 0 starters\nSlash: 1 starter\n" }
+    stdout = """
+      No.  Title  Size  Colors  Starters  Effort  Grade
+        1  Slash   2x2       1         1       4  easy
+        2  plus    3x3       1         0       6  easy
+
+      """
+    expect run_command("art/plus.txt slash.txt") == CommandResult { stdout }
   })
 }
 

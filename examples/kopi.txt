@@ -1,0 +1,12 @@
+title: Kopi tubruk
+
+..#..#....
+.#..#.....
+..#..#....
+..........
+########..
+#.########
+#.######.#
+#.########
+.######...
+##########

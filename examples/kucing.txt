@@ -1,0 +1,17 @@
+title: Kucing
+
+.#.....#.......
+.##...##.......
+.#######.......
+.#.###.#.......
+.#######....##.
+.###.###...#..#
+..#####.......#
+...####......#.
+..######.....#.
+..#######...#..
+..########..#..
+..##.#####..#..
+..##.#####..#..
+..##.#####.#...
+.###.######....

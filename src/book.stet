@@ -1,0 +1,21 @@
+// What goes in the book, and in which order.
+import parallel
+import ./drawing { Drawing }
+import ./grade { Grade }
+import ./puzzle { Puzzle }
+
+pub data Entry { puzzle: Puzzle, effort: Int }
+
+fn Entry.of(drawing: Drawing) -> Entry {
+  puzzle = Puzzle.of(drawing)
+  Entry { effort: grade.effort(puzzle), puzzle }
+}
+
+pub fn Entry.grade(self) -> Grade { grade.grade_for(@effort) }
+
+// Returns the puzzles from the easiest to the hardest. Ties stay in the order that they were given.
+pub fn entries_for(drawings: [Drawing]) -> List<Entry> {
+  var entries = parallel.map(drawings, drawing => Entry.of(drawing))
+  entries.sort_by(entry => entry.effort)
+  entries
+}
