@@ -2,13 +2,14 @@
 import parallel
 import ./drawing { Drawing }
 import ./grade { Grade }
+import ./hints { Hint, hints_for }
 import ./puzzle { Puzzle }
 
-pub data Entry { puzzle: Puzzle, effort: Int }
+pub data Entry { puzzle: Puzzle, effort: Int, hints: List<Hint> }
 
 fn Entry.of(drawing: Drawing) -> Entry {
   puzzle = Puzzle.of(drawing)
-  Entry { effort: grade.effort(puzzle), puzzle }
+  Entry { effort: grade.effort(puzzle), hints: hints_for(puzzle), puzzle }
 }
 
 pub fn Entry.grade(self) -> Grade { grade.grade_for(@effort) }

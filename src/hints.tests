@@ -1,0 +1,53 @@
+import ./color_set { any_color }
+import ./model
+import ./samples { Doodle, noise, sketch }
+
+fn found_by(hint: Hint) -> List<(Int, Int)> {
+  hint.findings.map(finding => (finding.at, Int(finding.color)))
+}
+
+test "the first hint starts from the printed puzzle, with the line that gives most" {
+  puzzle = Puzzle.of(sketch("#..../####./#...."))
+  first = hints_for(puzzle)[0]
+  expect first.known == puzzle.start()
+  expect first.line == :row(1)
+  expect found_by(first) == [(1, 1), (2, 1), (3, 1)]
+}
+
+test "a puzzle whose first move needs notes gets a hint once squares are enough" {
+  [hint] = hints_for(Puzzle.of(sketch("a./.b"))) else panic("expected one hint")
+  expect count_settled(hint.known) == 2
+}
+
+test "the hints are spread over the solve" {
+  hints = hints_for(Puzzle.of(noise(20, 20, each(1, 3), 60, each(0..3))))
+  expect hints.size == 3
+  expect count_settled(hints[0].known) < 20
+  expect 133 <= count_settled(hints[1].known) < 170
+  expect 266 <= count_settled(hints[2].known) < 300
+}
+
+test "each hint is new, true and follows from its own picture" (doodle: Doodle) {
+  puzzle = Puzzle.of(doodle.drawing())
+  picture = puzzle.drawing.picture
+  hints = hints_for(puzzle)
+  expect 1 <= hints.size <= 3
+
+  var told = copy puzzle.starters
+  for hint in hints {
+    for square in picture.squares() {
+      is_shown = hint.known.at(square) == only(picture.at(square))
+      expect is_shown or (hint.known.at(square) == any_color and not told.has(square))
+    }
+
+    shown = hint.known.along(hint.line).map(square => [0, 1, 2, 3].filter(c => square.has(c)))
+    answer = picture.along(hint.line).map(color => Int(color))
+    left = model.narrow(model.runs(answer), shown)
+    newly_settled = List
+      .filled_by(answer.size, at => (at, answer[at]))
+      .filter(((at, _)) => left[at].size == 1 and shown[at].size > 1)
+    expect not newly_settled.is_empty()
+    expect found_by(hint) == newly_settled
+    told += hint.findings.map(finding => hint.line.square(finding.at))
+  }
+}
