@@ -23,5 +23,7 @@ pub fn Rgb.parse(text: Str) -> Rgb? {
   }
 }
 
+pub fn Rgb.hex(self) -> Text { "{Int(@red).hex(2)}{Int(@green).hex(2)}{Int(@blue).hex(2)}" }
+
 expect Rgb.parse("#C8102e") == Rgb { red: 200, green: 16, blue: 46 }
 expect Rgb.parse(each("c8102e", "#c8102", "#c8102e0", "#c8102g", "#+8102e", "#aé102")) is none

@@ -1,0 +1,100 @@
+// A4 pages of simple shapes, and the HTML file that shows and prints them.
+//
+// Lengths are in hundredths of a millimeter, from the page's top left corner.
+import markup
+import unicode
+import ./colors { Rgb, black }
+
+pub const mm = 100
+pub const width = 210 * mm
+pub const height = 297 * mm
+
+pub data Point { x: Int, y: Int }
+pub data Area { left: Int, top: Int, width: Int, height: Int }
+
+pub fn Area.right(self) -> Int { @left + @width }
+pub fn Area.bottom(self) -> Int { @top + @height }
+pub fn Area.center(self) -> Point { Point { x: @left + @width / 2, y: @top + @height / 2 } }
+
+pub type Anchor = start | middle | end
+
+// One line of text. `at` is halfway up its capitals, and the anchor says where along it.
+pub data Label {
+  text: Text,
+  at: Point,
+  size: Int,
+  anchor: Anchor = :start,
+  color: Rgb = black,
+  is_bold: Bool = false,
+}
+
+pub type Shape =
+  | block(area: Area, color: Rgb)
+  | stroke(from: Point, to: Point, thickness: Int, color: Rgb)
+  | label(Label)
+
+pub data Page { shapes: List<Shape> = [] }
+
+pub fn Page.fill(edit self, area: Area, color: Rgb) { @shapes.push(:block(area, color)) }
+
+pub fn Page.stroke(edit self, from: Point, to: Point, thickness: Int, color: Rgb) {
+  @shapes.push(:stroke(from, to, thickness, color))
+}
+
+pub fn Page.write(edit self, take label: Label) { @shapes.push(:label(label)) }
+
+// The reader's browser picks the font, so this guesses how wide a text is, on the generous side.
+pub fn text_width(text: Str, size: Int) -> Int { unicode.display_width(text) * size * 2 / 3 }
+
+// Returns the largest font size up to `size` at which a text fits in the room.
+pub fn size_to_fit(text: Str, size: Int, room: Int) -> Int {
+  needed = text_width(text, size)
+  if needed <= room { size } else { size * room / needed }
+}
+
+fn Label.svg(self) -> Html {
+  baseline = @at.y + @size * 36 / 100
+  weight = if @is_bold { 700 } else { 400 }
+  """
+    <text x="{@at.x}" y="{baseline}" font-size="{@size}" font-weight="{weight}" text-anchor="{@anchor.name}" fill="#{@color.hex()}">{@text}</text>
+
+    """
+}
+
+fn Shape.svg(self) -> Html {
+  match self {
+    :block(area, color) => """
+      <rect x="{area.left}" y="{area.top}" width="{area.width}" height="{area.height}" fill="#{color.hex()}"/>
+
+      """
+    :stroke(from, to, thickness, color) => """
+      <line x1="{from.x}" y1="{from.y}" x2="{to.x}" y2="{to.y}" stroke-width="{thickness}" stroke="#{color.hex()}"/>
+
+      """
+    :label(label) => label.svg()
+  }
+}
+
+fn Page.svg(self) -> Html {
+  "<svg viewBox=\"0 0 {width} {height}\">\n{@shapes.map(shape => shape.svg())}</svg>\n"
+}
+
+const style: Html = embed "style.html"
+
+// Returns a whole HTML file, which needs no other file.
+pub fn document(title: Str, language_tag: Str, pages: [Page]) -> Text {
+  html: Html = """
+    <!doctype html>
+    <html lang="{language_tag}">
+    <head>
+    <meta charset="utf-8">
+    <meta name="viewport" content="width=device-width, initial-scale=1">
+    <title>{title}</title>
+    {style}</head>
+    <body>
+    {pages.map(page => page.svg())}</body>
+    </html>
+
+    """
+  html.into_text()
+}
