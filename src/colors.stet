@@ -9,8 +9,10 @@ pub const blank: Color = 0
 
 pub data Rgb { red: u8, green: u8, blue: u8 }
 
-pub const white = Rgb { red: 255, green: 255, blue: 255 }
-pub const black = Rgb { red: 0, green: 0, blue: 0 }
+pub fn gray(level: u8) -> Rgb { Rgb { red: level, green: level, blue: level } }
+
+pub const white = gray(255)
+pub const black = gray(0)
 
 // Reads a color such as "#c8102e".
 pub fn Rgb.parse(text: Str) -> Rgb? {
@@ -25,5 +27,12 @@ pub fn Rgb.parse(text: Str) -> Rgb? {
 
 pub fn Rgb.hex(self) -> Text { "{Int(@red).hex(2)}{Int(@green).hex(2)}{Int(@blue).hex(2)}" }
 
+// Returns whichever of black and white is easier to read on this color.
+pub fn Rgb.contrast(self) -> Rgb {
+  brightness = (299 * Int(@red) + 587 * Int(@green) + 114 * Int(@blue)) / 1000
+  if brightness >= 135 { black } else { white }
+}
+
+expect white.contrast() == black and black.contrast() == white
 expect Rgb.parse("#C8102e") == Rgb { red: 200, green: 16, blue: 46 }
 expect Rgb.parse(each("c8102e", "#c8102", "#c8102e0", "#c8102g", "#+8102e", "#aé102")) is none

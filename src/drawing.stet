@@ -41,3 +41,9 @@ pub fn Drawing.of_pixels(title: Str, pixels: Grid<Rgb>) -> Drawing {
 
   Drawing { title, inks, picture }
 }
+
+// Names an ink for readers who can't tell the colors apart, or have a gray copy. A drawing with one
+// ink needs no letters.
+pub fn Drawing.letter_of(self, ink: Color) -> Text {
+  if @inks.size == 1 { "" } else { "{Char(u8(Int('A') + ink - 1))}" }
+}

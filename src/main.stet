@@ -4,19 +4,28 @@ import io
 import system
 import ./book
 import ./drawing { Drawing }
+import ./layout
+import ./page
 import ./summary
 import ./text_drawing
+import ./words { Language }
 
 // Turns pixel drawings into a book of nonograms, ordered by difficulty.
 data Options {
-  drawings: Files,  // the drawings, as text
+  drawings: Files,           // the drawings, as text
+  out: cli.File,             // the book to write, which ends in .html
+  title: Text?,              // the book's title
+  language: Language = :en,  // English or Indonesian
 }
 
 type Files = List<cli.File> where it.size > 0
 
-Options is cli.Cli { drawings as "DRAWING" }
+Options is cli.Cli {
+  drawings as "DRAWING", out as "-o --out", language as "--language"
+}
 
 const bad_drawing: u8 = 1
+const not_saved: u8 = 3
 
 // A drawing that can't go in the book, and why.
 data Unusable { reason: Text }
@@ -44,6 +53,11 @@ fn read_drawing(file: cli.File) -> Drawing {
 // Prints a line on standard error, with any control characters escaped.
 fn complain(message: Str) { Log.line("nonogram-book: {system.unquoted_line(message)}") }
 
+fn report_not_saved(error: io.Error) -> u8 {
+  complain("couldn't save the book: {error.unquoted()}")
+  not_saved
+}
+
 // Reports every unusable drawing, so that they can all be mended before the next run.
 fn read_drawings(files: [cli.File]) -> List<Drawing>? {
   var drawings = List<Drawing>()
@@ -54,10 +68,29 @@ fn read_drawings(files: [cli.File]) -> List<Drawing>? {
   if drawings.size == files.size { drawings } else { none }
 }
 
+// Returns why the book mustn't be saved under that name. Insisting on .html also catches a slip
+// such as `--out *.txt`, where the shell would make the first drawing the book.
+fn refusal_to_save(options: Options) -> LogLine? {
+  if not options.out.text().lower_ascii().ends_with(".html") { return "--out has to end in .html" }
+  if options.drawings.any(file => io.is_same_file(file.path(), options.out.path())) {
+    return "--out is one of the drawings"
+  }
+
+  none
+}
+
 fn main() -> u8 {
   options = cli.read<Options>("nonogram-book") catch e { return cli.report(e) }
   drawings = read_drawings(options.drawings) else return bad_drawing
+  refusal = refusal_to_save(options) catch e { return report_not_saved(e) }
+  if refusal is some(reason) { return cli.report(cli.invalid("nonogram-book", reason)) }
+
   entries = book.entries_for(drawings)
+  language = options.language
+  title = options.title else language.default_title()
+  html = page.document(title, language.name, layout.pages(entries, language))
+  io.save(options.out.path(), html) catch e { return report_not_saved(e) }
+
   Console.print(summary.table_of(entries).trim_end())
   0
 }

@@ -1,5 +1,5 @@
 // These tests run the real main on a simulated machine.
-import server/scenarios { CommandResult, run_command }
+import server/scenarios { CommandResult, check_all_or_nothing, read_file, run_command, write_file }
 
 fn with_tool(scene: fn()) {
   files: List<(Str, [u8])> = [
@@ -7,6 +7,7 @@ fn with_tool(scene: fn()) {
     ("slash.txt", "title: Slash\n.#\n#.\n"),
     ("ragged.txt", "##\n#\n"),
     ("empty.txt", "..\n"),
+    ("book.html", "the last book"),
   ]
 
   scenarios.run(main, autostart: false, files: files, scene)
@@ -20,11 +21,12 @@ test "each drawing is listed, from the easiest to the hardest" with scenarios {
         2  plus    3x3       1         0       6  easy
 
       """
-    expect run_command("art/plus.txt slash.txt") == CommandResult { stdout }
+    expect run_command("art/plus.txt slash.txt -o book.html") == CommandResult { stdout }
+    expect read_file("book.html") is some(html) and html.contains(">Puzzle 2<")
   })
 }
 
-test "every unusable drawing is reported" with scenarios {
+test "every unusable drawing is reported, and the last book is kept" with scenarios {
   with_tool(() => {
     stderr = """
       nonogram-book: ragged.txt: line 2: this row has 1 square, but the first has 2
@@ -32,14 +34,47 @@ test "every unusable drawing is reported" with scenarios {
       nonogram-book: empty.txt: nothing is drawn
 
       """
-    expect run_command("ragged.txt slash.txt lost.txt empty.txt")
+    expect run_command("ragged.txt slash.txt lost.txt empty.txt -o book.html")
       == CommandResult { exit_code: 1, stderr }
+    expect read_file("book.html") == "the last book"
   })
 }
 
 test "a wrong command line exits with 2" with scenarios {
   with_tool(() => {
     expect run_command("").exit_code == 2
+    expect run_command("slash.txt").exit_code == 2
+    expect run_command("slash.txt -o book.html --language fr").exit_code == 2
     expect run_command("--help").stdout.contains("usage")
   })
+}
+
+test "the book can be in Indonesian" with scenarios {
+  with_tool(() => {
+    expect run_command("slash.txt -o buku.html --language id").exit_code == 0
+    html = read_file("buku.html") else panic("no book")
+    expect html.contains(`<html lang="id">`) and html.contains(">Teka-teki 1<")
+  })
+}
+
+test "the book never replaces a drawing" with scenarios {
+  with_tool(() => {
+    expect run_command("--out slash.txt art/plus.txt").exit_code == 2
+    expect read_file("slash.txt") == "title: Slash\n.#\n#.\n"
+
+    write_file("odd.html", "#")
+    expect run_command("odd.html --out ./odd.html").exit_code == 2
+    expect read_file("odd.html") == "#"
+  })
+}
+
+test "a book that can't be saved exits with 3" with scenarios {
+  with_tool(() => {
+    stderr = "nonogram-book: couldn't save the book: lost/book.html: no such file or folder\n"
+    expect run_command("slash.txt -o lost/book.html") == CommandResult { exit_code: 3, stderr }
+  })
+}
+
+test "whatever fails, the book is the old one or the new one" with scenarios {
+  with_tool(() => check_all_or_nothing("slash.txt -o book.html"))
 }

@@ -16,6 +16,10 @@ pub fn Area.right(self) -> Int { @left + @width }
 pub fn Area.bottom(self) -> Int { @top + @height }
 pub fn Area.center(self) -> Point { Point { x: @left + @width / 2, y: @top + @height / 2 } }
 
+pub fn Area.inset(self, by: Int) -> Area {
+  Area { left: @left + by, top: @top + by, width: @width - 2 * by, height: @height - 2 * by }
+}
+
 pub type Anchor = start | middle | end
 
 // One line of text. `at` is halfway up its capitals, and the anchor says where along it.

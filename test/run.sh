@@ -19,10 +19,11 @@ expect_text() {
 }
 
 printf '.#\n#.\n' > slash.txt
-expect_exit 0 "$PROGRAM" slash.txt
+expect_exit 0 "$PROGRAM" slash.txt --out book.html
 expect_text out 'slash'
+expect_text book.html 'Puzzle 1'
 
-expect_exit 1 "$PROGRAM" missing.txt
+expect_exit 1 "$PROGRAM" missing.txt --out book.html
 expect_text err 'no such file or folder'
 
 expect_exit 0 "$PROGRAM" --help

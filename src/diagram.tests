@@ -1,0 +1,45 @@
+import ./puzzle { Puzzle }
+import ./samples { sketch }
+
+const room = Area { left: 0, top: 0, width: 100 * mm, height: 100 * mm }
+
+// Reads a puzzle back off its page, a square at a time. A painted square with no text reads as #.
+fn printed(rows: Str) -> List<Text> {
+  puzzle = Puzzle.of(sketch(rows))
+  diagram = Diagram.fit_with_clues(puzzle.drawing, puzzle.clues, room)
+  var page = Page {}
+  diagram.draw_puzzle(edit page, puzzle.drawing, puzzle.clues, puzzle.start())
+  List.filled_by(diagram.rows + 2, row => {
+    List
+      .filled_by(diagram.columns + 2, column => {
+        area = diagram.area_of(Square { row: row - 2, column: column - 2 })
+        var seen = "."
+        for shape in page.shapes {
+          if shape is :block(painted, _) and painted == area { seen = "#" }
+          if shape is :label(label) and label.at == area.center() { seen = label.text }
+        }
+
+        seen.pad_start(2)
+      })
+      .join(" ")
+  })
+}
+
+test "clues end at the grid, a blank line has a 0, and only starters are shown" {
+  expect printed("..#/#../...") == [
+    " .  .  .  .  .",
+    " .  .  1  0  1",
+    " .  1  .  .  #",
+    " .  1  .  .  .",
+    " .  0  .  .  .",
+  ]
+}
+
+test "with several inks, each number has its ink's letter" {
+  expect printed("aab/b.b") == [
+    " .  . 1A  .  .",
+    " .  . 1B 1A 2B",
+    "2A 1B  .  .  .",
+    "1B 1B  .  .  .",
+  ]
+}
