@@ -3,12 +3,15 @@ import ./clues { Clues, Run }
 import ./colors { Color, Rgb, black, blank, gray }
 import ./drawing { Drawing }
 import ./grid { Line, Square }
+import ./hints { Hint }
 import ./page { Area, Label, Page, Point, mm, size_to_fit }
 import ./solver { Board }
 
 pub const faint = gray(110)
 const thin_line = gray(165)
 const clue_shade = gray(236)
+const highlight = Rgb { red: 255, green: 240, blue: 160 }
+const pointer = Rgb { red: 200, green: 30, blue: 30 }
 const largest_square = 14 * mm
 
 // Where a grid is on its page. Clues and line numbers are in squares outside it.
@@ -142,4 +145,27 @@ pub fn Diagram.draw_puzzle(self, edit page: Page, drawing: Drawing, clues: Clues
   @draw_known(edit page, drawing, start)
   @draw_lines(edit page, squares_for(clues.rows), squares_for(clues.columns))
   @draw_line_numbers(edit page)
+}
+
+// Draws the picture in the artist's own colors, with nothing written on it.
+pub fn Diagram.draw_solution(self, edit page: Page, drawing: Drawing) {
+  for square in drawing.picture.squares() {
+    color = drawing.picture.at(square)
+    if color != blank { page.fill(@area_of(square), drawing.inks[color - 1]) }
+  }
+
+  @draw_lines(edit page)
+}
+
+// Draws what's known so far, and marks the hint's line. Its findings are left for the reader to
+// add.
+pub fn Diagram.draw_hint(self, edit page: Page, drawing: Drawing, hint: Hint) {
+  first = @area_of(hint.line.square(0))
+  last = @area_of(hint.line.square(hint.known.length_of(hint.line) - 1))
+  band = Area { ..first, width: last.right() - first.left, height: last.bottom() - first.top }
+  page.fill(band, highlight)
+  @draw_known(edit page, drawing, hint.known)
+  @draw_lines(edit page)
+  @draw_line_numbers(edit page)
+  page.outline(band, @side / 12 + 10, pointer)
 }

@@ -43,3 +43,15 @@ test "with several inks, each number has its ink's letter" {
     "1B 1B  .  .  .",
   ]
 }
+
+test "a solution is the drawing, in its own colors" {
+  drawing = sketch(each("c../.cc", "a../.bc"))
+  diagram = Diagram.fit(drawing, room)
+  var page = Page {}
+  diagram.draw_solution(edit page, drawing)
+  expect page.shapes.filter(shape => shape is not :stroke(_, _, _, _)) == [
+    :block(diagram.area_of(Square { row: 0, column: 0 }), drawing.inks[0]),
+    :block(diagram.area_of(Square { row: 1, column: 1 }), drawing.inks[drawing.inks.size / 2]),
+    :block(diagram.area_of(Square { row: 1, column: 2 }), Rgb { red: 242, green: 201, blue: 76 }),
+  ]
+}

@@ -3,6 +3,7 @@
 // Lengths are in hundredths of a millimeter, from the page's top left corner.
 import markup
 import unicode
+import unicode/wrapping
 import ./colors { Rgb, black }
 
 pub const mm = 100
@@ -30,6 +31,7 @@ pub data Label {
   anchor: Anchor = :start,
   color: Rgb = black,
   is_bold: Bool = false,
+  is_upside_down: Bool = false,
 }
 
 pub type Shape =
@@ -45,6 +47,16 @@ pub fn Page.stroke(edit self, from: Point, to: Point, thickness: Int, color: Rgb
   @shapes.push(:stroke(from, to, thickness, color))
 }
 
+pub fn Page.outline(edit self, area: Area, thickness: Int, color: Rgb) {
+  for x in [area.left, area.right()] {
+    @stroke(Point { x, y: area.top }, Point { x, y: area.bottom() }, thickness, color)
+  }
+
+  for y in [area.top, area.bottom()] {
+    @stroke(Point { x: area.left, y }, Point { x: area.right(), y }, thickness, color)
+  }
+}
+
 pub fn Page.write(edit self, take label: Label) { @shapes.push(:label(label)) }
 
 // The reader's browser picks the font, so this guesses how wide a text is, on the generous side.
@@ -56,13 +68,42 @@ pub fn size_to_fit(text: Str, size: Int, room: Int) -> Int {
   if needed <= room { size } else { size * room / needed }
 }
 
+// Wraps paragraphs to fill an area from its top, in the largest size up to `largest` that fits.
+pub fn flow(paragraphs: [Text], area: Area, largest: Int, color: Rgb = black) -> List<Label> {
+  var size = largest
+  loop {
+    var labels = List<Label>(), top = area.top
+    for paragraph in paragraphs {
+      for text in wrapping.at_spaces(paragraph, F64(area.width), s => F64(text_width(s, size))) {
+        labels.push(Label { text, at: Point { x: area.left, y: top + size / 2 }, size, color })
+        top += size * 7 / 5
+      }
+
+      top += size / 2
+    }
+
+    if top <= area.bottom() { return labels }
+    size = size * 9 / 10
+  }
+}
+
+// Turns a label half a turn about the middle of an area.
+pub fn Label.upside_down_in(self, area: Area) -> Label {
+  at = Point { x: area.left + area.right() - @at.x, y: area.top + area.bottom() - @at.y }
+  Label { ..self, at, is_upside_down: true }
+}
+
 fn Label.svg(self) -> Html {
   baseline = @at.y + @size * 36 / 100
   weight = if @is_bold { 700 } else { 400 }
-  """
+  text: Html = """
     <text x="{@at.x}" y="{baseline}" font-size="{@size}" font-weight="{weight}" text-anchor="{@anchor.name}" fill="#{@color.hex()}">{@text}</text>
-
     """
+  if @is_upside_down {
+    "<g transform=\"rotate(180 {@at.x} {@at.y})\">{text}</g>\n"
+  } else {
+    "{text}\n"
+  }
 }
 
 fn Shape.svg(self) -> Html {

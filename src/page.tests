@@ -27,3 +27,16 @@ test "a text is only shrunk if it doesn't fit" {
   expect size_to_fit("abcdef", 300, 600) == 150
   expect size_to_fit("", 300, 0) == 300
 }
+
+test "an upside-down label turns about its own point" {
+  label = Label { text: "7", at: Point { x: 1, y: 2 }, size: 100, is_upside_down: true }
+  expect label.svg().text().starts_with(`<g transform="rotate(180 1 2)"><text x="1" y="38"`)
+}
+
+test "a long text is shrunk, and not cut" {
+  area = Area { left: 0, top: 0, width: 84 * mm, height: 39 * mm }
+  sentences = List.filled_by(27, at => "Squares {at}, 40–41, 70, 99 are color A.")
+  labels = flow(sentences, area, 4 * mm)
+  expect labels.map(label => label.text).join(" ") == sentences.join(" ")
+  expect labels.all(label => 0 < label.upside_down_in(area).at.y < area.bottom())
+}

@@ -1,5 +1,10 @@
 // All that the book says, in English and in Indonesian.
+import ./clues { Run }
+import ./colors { blank }
+import ./drawing { Drawing }
 import ./grade { Grade }
+import ./grid { Line }
+import ./hints { Finding }
 
 pub type Language = en | id
 
@@ -21,4 +26,57 @@ pub fn Language.grade(self, grade: Grade) -> Text {
     :hard => @pick("Hard", "Sulit")
     :expert => @pick("Expert", "Sangat sulit")
   }
+}
+
+pub fn Language.solutions(self) -> Text { @pick("Solutions", "Kunci jawaban") }
+
+// Stages count from 0.
+pub fn Language.hints(self, stage: Int) -> Text {
+  @pick("Hints, stage {stage + 1}", "Petunjuk tahap {stage + 1}")
+}
+
+pub fn Language.look_at(self, line: Line) -> Text {
+  match line {
+    :row(row) => @pick("Look at row {row + 1}.", "Perhatikan baris {row + 1}.")
+    :column(column) => @pick("Look at column {column + 1}.", "Perhatikan kolom {column + 1}.")
+  }
+}
+
+pub fn Language.its_clue(self, drawing: Drawing, clue: [Run]) -> Text {
+  runs = clue.map(run => "{run.length}{drawing.letter_of(run.ink)}")
+  numbers = if runs.is_empty() { "0" } else { runs.join(", ") }
+  @pick("Its clue is {numbers}.", "Angkanya {numbers}.")
+}
+
+// Writes rising positions as a reader counts them, such as "1, 4–6".
+fn list_positions(positions: [Int]) -> Text {
+  var ranges = List<Text>(), first = 0
+  for at, position in positions {
+    if positions.get(at + 1) == position + 1 { continue }
+    ranges.push(
+      if at == first { "{position + 1}" } else { "{positions[first] + 1}–{position + 1}" }
+    )
+    first = at + 1
+  }
+
+  ranges.join(", ")
+}
+
+// Returns a sentence for each color that was found, with the blank squares last.
+pub fn Language.findings(self, drawing: Drawing, findings: [Finding]) -> List<Text> {
+  colors = Set.of(findings.map(finding => finding.color)).keys()
+  colors.sorted_by(color => (color == blank, color)).map(color => {
+    positions = findings.filter(finding => finding.color == color).map(finding => finding.at)
+    state = if color == blank {
+      @pick("blank", "kosong")
+    } else if drawing.inks.size == 1 {
+      @pick("filled", "terisi")
+    } else {
+      @pick("color {drawing.letter_of(color)}", "berwarna {drawing.letter_of(color)}")
+    }
+
+    list = list_positions(positions)
+    subject = if positions.size == 1 { "Square {list} is" } else { "Squares {list} are" }
+    @pick("{subject} {state}.", "Kotak {list} {state}.")
+  })
 }

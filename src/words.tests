@@ -1,0 +1,17 @@
+import ./samples { sketch }
+
+test "positions count from 1, and neighbors are joined" {
+  expect list_positions([0]) == "1"
+  expect list_positions([0, 3, 4, 5, 7, 8]) == "1, 4–6, 8–9"
+  expect Language.en.look_at(:row(0)) == "Look at row 1."
+  expect Language.id.look_at(:column(6)) == "Perhatikan kolom 7."
+}
+
+test "findings are told a color at a time" {
+  found = [(0, 0), (1, 1), (2, 1), (4, 2)].map(((at, color)) => Finding { at, color })
+  expect Language.en.findings(sketch("ab"), found)
+    == ["Squares 2–3 are color A.", "Square 5 is color B.", "Square 1 is blank."]
+  expect Language.en.findings(sketch("#"), found[..3])
+    == ["Squares 2–3 are filled.", "Square 1 is blank."]
+  expect Language.id.findings(sketch("#"), found[..3]) == ["Kotak 2–3 terisi.", "Kotak 1 kosong."]
+}
