@@ -4,10 +4,9 @@ import ./colors { Color, Rgb, black, blank, gray }
 import ./drawing { Drawing }
 import ./grid { Line, Square }
 import ./hints { Hint }
-import ./page { Area, Label, Page, Point, mm, size_to_fit }
+import ./page { Area, Label, Page, Point, faint, mm, size_to_fit }
 import ./solver { Board }
 
-pub const faint = gray(110)
 const thin_line = gray(165)
 const clue_shade = gray(236)
 const highlight = Rgb { red: 255, green: 240, blue: 160 }

@@ -1,38 +1,27 @@
 // Lays the book out in pages.
 import ./book { Entry }
-import ./diagram { Diagram, faint }
+import ./diagram { Diagram }
 import ./drawing { Drawing }
+import ./front_pages { Credits }
+import ./grade { Grade }
 import ./hints { Hint, stage_count }
-import ./page { Area, Label, Page, Point, mm }
+import ./page { Area, Label, Page, Point, body, faint, mm }
 import ./words { Language }
-
-const margin = 15 * mm
-
-// The part of a page between its heading and its foot.
-const body = Area { left: margin, top: 34 * mm, width: page.width - 2 * margin, height: 240 * mm }
-
-fn headed_page(heading: Str, aside: Str = "") -> Page {
-  var sheet = Page {}
-  (left, right) = (Point { x: body.left, y: 20 * mm }, Point { x: body.right(), y: 21 * mm })
-  sheet.write(Label { text: heading, at: left, size: 8 * mm, is_bold: true })
-  if not aside.is_empty() {
-    sheet.write(Label { text: aside, at: right, size: 5 * mm, anchor: :end, color: faint })
-  }
-
-  sheet.fill(Area { ..body, top: 27 * mm, height: mm / 3 }, faint)
-  sheet
-}
 
 fn puzzle_diagram(entry: Entry) -> Diagram {
   Diagram.fit_with_clues(entry.puzzle.drawing, entry.puzzle.clues, body)
 }
 
 // The drawing's title is left for the solution, since it would give the picture away.
-fn puzzle_page(number: Int, entry: Entry, language: Language) -> Page {
+fn puzzle_page(number: Int, entry: Entry, references: [Text], language: Language) -> Page {
   puzzle = entry.puzzle
   size = "{puzzle.drawing.picture.width} × {puzzle.drawing.picture.height}"
-  var sheet = headed_page(language.puzzle(number), "{language.grade(entry.grade())} · {size}")
+  var sheet = Page.headed(language.puzzle(number), "{language.grade(entry.grade())} · {size}")
   puzzle_diagram(entry).draw_puzzle(edit sheet, puzzle.drawing, puzzle.clues, puzzle.start())
+
+  text = references.join(" · ")
+  at = Point { x: page.width / 2, y: 278 * mm }
+  sheet.write(Label { text, at, size: 3 * mm, anchor: :middle, color: faint })
   sheet
 }
 
@@ -91,7 +80,7 @@ const slot_rows = 3
 // Gives a puzzle the next free slot, on a new page if the last is full.
 fn Section.add(edit self, number: Int, draw: fn(edit Page, Area)) {
   slot = @page_of.size % (slot_rows * @columns)
-  if slot == 0 { @pages.push(headed_page(@heading)) }
+  if slot == 0 { @pages.push(Page.headed(@heading)) }
   @page_of[number] = @pages.size - 1
 
   (width, height) = (body.width / @columns, body.height / slot_rows)
@@ -123,15 +112,44 @@ fn solution_section(entries: [Entry], language: Language) -> Section {
   section
 }
 
-pub fn pages(entries: [Entry], language: Language) -> List<Page> {
-  var sheets = List<Page>()
-  for index, entry in entries { sheets.push(puzzle_page(index + 1, entry, language)) }
-  for stage in 0..stage_count { sheets.append(hint_section(entries, stage, language).pages) }
-  sheets.append(solution_section(entries, language).pages)
+// The cover and the instructions come before the puzzles, which have a page each.
+const first_puzzle_page = 3
 
-  foot = Point { x: page.width / 2, y: 286 * mm }
-  for index, edit sheet in sheets {
-    sheet.write(Label { text: "{index + 1}", at: foot, size: 4 * mm, anchor: :middle })
+pub fn pages(entries: [Entry], credits: Credits, language: Language) -> List<Page> {
+  var contents = List<(Text, Int)>()
+  for grade in Grade.all {
+    index = entries.find_where(entry => entry.grade() == grade) else continue
+    contents.push((language.grade(grade), first_puzzle_page + index))
+  }
+
+  var sections = List.filled_by(stage_count, stage => hint_section(entries, stage, language))
+  sections.push(solution_section(entries, language))
+  sections.retain(section => not section.pages.is_empty())
+
+  var back = List<Page>(), references = List.filled(entries.size, List<Text>())
+  for section in take sections {
+    first_page = first_puzzle_page + entries.size + back.size
+    contents.push((section.heading, first_page))
+    for number, offset in section.page_of {
+      references[number - 1].push(language.reference(section.heading, first_page + offset))
+    }
+
+    back.append(section.pages)
+  }
+
+  var sheets: List<Page> = [
+    front_pages.cover(credits, entries.size, language),
+    front_pages.instructions(contents, language),
+  ]
+
+  for index, entry in entries {
+    sheets.push(puzzle_page(index + 1, entry, references[index], language))
+  }
+
+  sheets.append(back)
+  for index in 1..sheets.size {
+    foot = Point { x: page.width / 2, y: 286 * mm }
+    sheets[index].write(Label { text: "{index + 1}", at: foot, size: 4 * mm, anchor: :middle })
   }
 
   sheets

@@ -5,22 +5,72 @@ fn texts_on(sheet: Page) -> List<Text> {
 }
 
 fn pages_for(drawings: [Drawing], language: Language = :en) -> List<Page> {
-  pages(book.entries_for(drawings), language)
+  pages(book.entries_for(drawings), Credits { title: "Book", author: none }, language)
 }
 
 test "the puzzles come first, then each stage of hints, and then the solutions" {
   sheets = pages_for(List.filled_by(7, seed => noise(10, 10, 1, 60, seed)))
   expect sheets.map(sheet => texts_on(sheet)[0])
-    == List.filled_by(7, index => "Puzzle {index + 1}")
+    == ["Book", "How to solve them"]
+      + List.filled_by(7, index => "Puzzle {index + 1}")
       + List.filled_by(9, index => "Hints, stage {index / 3 + 1}")
       + List.filled_by(2, _ => "Solutions")
 }
 
 test "a hint names its line and its findings, and only the solution has the title" {
   sheets = pages_for([sketch("#..../####./#....")])
-  expect texts_on(sheets[1]).has("Look at row 2.")
-  expect texts_on(sheets[1]).has("Its clue is 4.")
-  expect texts_on(sheets[1]).has("Squares 2–4 are filled.")
+  expect texts_on(sheets[3]).has("Look at row 2.")
+  expect texts_on(sheets[3]).has("Its clue is 4.")
+  expect texts_on(sheets[3]).has("Squares 2–4 are filled.")
   expect sheets.map(sheet => texts_on(sheet).any(text => text.contains("Sketch"))).find(true)
     == sheets.size - 1
+}
+
+// Some of these have fewer than three hints, and they span three grades.
+fn mixed_drawings() -> List<Drawing> {
+  List.filled_by(9, seed => noise(1 + 2 * seed, 1 + 2 * seed, 1 + seed % 3, 60, seed))
+}
+
+test "each puzzle points to the pages with its hints and its solution" {
+  entries = book.entries_for(mixed_drawings())
+  sheets = pages_for(mixed_drawings())
+  for index, entry in entries {
+    footer = texts_on(sheets[index + 2]).first_where(text => text.contains(": p. ")) else ""
+    references = footer.split_text(" · ").list()
+    expect references.size == entry.hints.size + 1
+    for reference in references {
+      (heading, some(number)) = reference.cut_text(": p. ") else panic("no page number")
+      there = texts_on(sheets[(number.to_int() else 0) - 1])
+      expect there[0] == heading and there.last() == number
+      expect there.has(
+        if heading == "Solutions" { "{index + 1}. Sketch" } else { "Puzzle {index + 1}" }
+      )
+    }
+  }
+}
+
+test "the contents give the first page of each part" {
+  texts = pages_for(mixed_drawings()).map(texts_on)
+  contents = texts[1][(texts[1].find("Contents") else 0) + 1..texts[1].size - 1]
+  expect contents.size >= 2 * 7
+  for line in contents.chunks(2) {
+    first = texts[2..].find_where(there => there[0] == line[0] or there[1].starts_with(line[0]))
+    expect first.map(index => "{index + 3}") == line[1]
+  }
+}
+
+fn is_printable(at: Point) -> Bool {
+  10 * mm <= at.x <= page.width - 10 * mm and 10 * mm <= at.y <= page.height - 10 * mm
+}
+
+test "nothing runs off a page, whatever the drawing's shape" {
+  drawing = noise(each(1, 100), each(1, 12), each(1, 3), 80, 1)
+  for sheet in pages_for([drawing, noise(12, 100, 3, 90, 2)], each(Language.all)) {
+    expect sheet.shapes.all(shape => match shape {
+      :block(area, _) => is_printable(Point { x: area.left, y: area.top })
+        and is_printable(Point { x: area.right(), y: area.bottom() })
+      :stroke(from, to, _, _) => is_printable(from) and is_printable(to)
+      :label(label) => is_printable(label.at) and label.size > 0
+    })
+  }
 }

@@ -4,6 +4,7 @@ import io
 import system
 import ./book
 import ./drawing { Drawing }
+import ./front_pages { Credits }
 import ./layout
 import ./page
 import ./summary
@@ -15,6 +16,7 @@ data Options {
   drawings: Files,           // the drawings, as text
   out: cli.File,             // the book to write, which ends in .html
   title: Text?,              // the book's title
+  author: Text?,             // the name on the cover
   language: Language = :en,  // English or Indonesian
 }
 
@@ -87,8 +89,8 @@ fn main() -> u8 {
 
   entries = book.entries_for(drawings)
   language = options.language
-  title = options.title else language.default_title()
-  html = page.document(title, language.name, layout.pages(entries, language))
+  credits = Credits { title: options.title else language.default_title(), author: options.author }
+  html = page.document(credits.title, language.name, layout.pages(entries, credits, language))
   io.save(options.out.path(), html) catch e { return report_not_saved(e) }
 
   Console.print(summary.table_of(entries).trim_end())

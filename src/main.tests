@@ -49,11 +49,14 @@ test "a wrong command line exits with 2" with scenarios {
   })
 }
 
-test "the book can be in Indonesian" with scenarios {
+test "the book can be in Indonesian, with a title and an author" with scenarios {
   with_tool(() => {
-    expect run_command("slash.txt -o buku.html --language id").exit_code == 0
+    expect run_command(
+      "slash.txt -o buku.html --language id --title Nusantara --author Sari"
+    ).exit_code == 0
     html = read_file("buku.html") else panic("no book")
     expect html.contains(`<html lang="id">`) and html.contains(">Teka-teki 1<")
+    expect html.contains("<title>Nusantara</title>") and html.contains(">Sari<")
   })
 }
 

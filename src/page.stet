@@ -4,11 +4,14 @@
 import markup
 import unicode
 import unicode/wrapping
-import ./colors { Rgb, black }
+import ./colors { Rgb, black, gray }
 
 pub const mm = 100
 pub const width = 210 * mm
 pub const height = 297 * mm
+
+// For what shouldn't catch the eye.
+pub const faint = gray(110)
 
 pub data Point { x: Int, y: Int }
 pub data Area { left: Int, top: Int, width: Int, height: Int }
@@ -58,6 +61,23 @@ pub fn Page.outline(edit self, area: Area, thickness: Int, color: Rgb) {
 }
 
 pub fn Page.write(edit self, take label: Label) { @shapes.push(:label(label)) }
+
+const margin = 15 * mm
+
+// The part of a page between its heading and its foot.
+pub const body = Area { left: margin, top: 34 * mm, width: width - 2 * margin, height: 240 * mm }
+
+pub fn Page.headed(heading: Str, aside: Str = "") -> Page {
+  var sheet = Page {}
+  (left, right) = (Point { x: body.left, y: 20 * mm }, Point { x: body.right(), y: 21 * mm })
+  sheet.write(Label { text: heading, at: left, size: 8 * mm, is_bold: true })
+  if not aside.is_empty() {
+    sheet.write(Label { text: aside, at: right, size: 5 * mm, anchor: :end, color: faint })
+  }
+
+  sheet.fill(Area { ..body, top: 27 * mm, height: mm / 3 }, faint)
+  sheet
+}
 
 // The reader's browser picks the font, so this guesses how wide a text is, on the generous side.
 pub fn text_width(text: Str, size: Int) -> Int { unicode.display_width(text) * size * 2 / 3 }

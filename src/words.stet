@@ -80,3 +80,24 @@ pub fn Language.findings(self, drawing: Drawing, findings: [Finding]) -> List<Te
     @pick("{subject} {state}.", "Kotak {list} {state}.")
   })
 }
+
+pub fn Language.subtitle(self, count: Int) -> Text {
+  @pick(count.with_noun("picture puzzle", "picture puzzles"), "{count} teka-teki gambar")
+}
+
+pub fn Language.contents(self) -> Text { @pick("Contents", "Daftar isi") }
+
+pub fn Language.reference(self, heading: Str, page: Int) -> Text {
+  @pick("{heading}: p. {page}", "{heading}: hlm. {page}")
+}
+
+pub fn Language.how_to_solve(self) -> Text { @pick("How to solve them", "Cara bermain") }
+
+const english_instructions: Str = embed "instructions.en.txt"
+const indonesian_instructions: Str = embed "instructions.id.txt"
+
+// Returns the paragraphs, which have an empty line between them in their file.
+pub fn Language.instructions(self) -> List<Text> {
+  text = @pick(english_instructions, indonesian_instructions)
+  text.split_text("\n\n").map(paragraph => paragraph.lines().join(" "))
+}
