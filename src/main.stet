@@ -7,13 +7,14 @@ import ./drawing { Drawing }
 import ./front_pages { Credits }
 import ./layout
 import ./page
+import ./png_drawing
 import ./summary
 import ./text_drawing
 import ./words { Language }
 
 // Turns pixel drawings into a book of nonograms, ordered by difficulty.
 data Options {
-  drawings: Files,           // the drawings, as text
+  drawings: Files,           // the drawings, as PNG or text
   out: cli.File,             // the book to write, which ends in .html
   title: Text?,              // the book's title
   author: Text?,             // the name on the cover
@@ -40,11 +41,20 @@ fn file_stem(path: Str) -> Str {
 
 expect file_stem(each("art/v1.2/cat.txt", "cat.txt", "art.old/cat", "cat")) == "cat"
 
+data UnknownFormat {}
+
+fn parse_drawing(contents: [u8], name: Str) -> Drawing {
+  if png_drawing.is_png(contents) { return png_drawing.parse(contents, name) }
+  text_drawing.parse(contents.utf8() else fail UnknownFormat {}, name)
+}
+
 fn read_drawing(file: cli.File) -> Drawing {
-  text_drawing.parse(io.read_text(file.path()), file_stem(file.text())) catch e {
+  parse_drawing(io.read(file.path()), file_stem(file.text())) catch e {
     reason = match e {
       io.Error(error) => "{error.unquoted()}"
       text_drawing.Error(error) => "{file.text()}: {error.message()}"
+      png_drawing.Error(error) => "{file.text()}: {error.message()}"
+      UnknownFormat(_) => "{file.text()}: it's neither a PNG nor UTF-8 text"
       drawing.Problem(problem) => "{file.text()}: {problem.message()}"
     }
 

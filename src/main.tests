@@ -81,3 +81,21 @@ test "a book that can't be saved exits with 3" with scenarios {
 test "whatever fails, the book is the old one or the new one" with scenarios {
   with_tool(() => check_all_or_nothing("slash.txt -o book.html"))
 }
+
+const flower: [u8] = embed "../examples/kembang-sepatu.png"
+
+test "a PNG is known by its contents, and named after its file" with scenarios {
+  with_tool(() => {
+    write_file("bunga.gambar", flower)
+    expect run_command("bunga.gambar -o book.html").stdout.contains("bunga  15x15       4")
+
+    write_file("cut.png", flower[..50])
+    write_file("photo.jpg", [0xff, 0xd8, 0xff])
+    stderr = """
+      nonogram-book: cut.png: the PNG file is damaged
+      nonogram-book: photo.jpg: it's neither a PNG nor UTF-8 text
+
+      """
+    expect run_command("cut.png photo.jpg -o book.html") == CommandResult { exit_code: 1, stderr }
+  })
+}
