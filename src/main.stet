@@ -104,5 +104,11 @@ fn main() -> u8 {
   io.save(options.out.path(), html) catch e { return report_not_saved(e) }
 
   Console.print(summary.table_of(entries).trim_end())
+  for index, entry in entries {
+    if layout.is_cramped(entry) {
+      complain("puzzle {index + 1} has squares under 3 mm on A4, so print it on larger paper")
+    }
+  }
+
   0
 }

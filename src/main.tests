@@ -99,3 +99,14 @@ test "a PNG is known by its contents, and named after its file" with scenarios {
     expect run_command("cut.png photo.jpg -o book.html") == CommandResult { exit_code: 1, stderr }
   })
 }
+
+test "a puzzle that's too fine for A4 is still in the book, with a warning" with scenarios {
+  with_tool(() => {
+    write_file("fits.txt", "#".repeat(58))
+    write_file("long.txt", "#".repeat(59))
+    result = run_command("long.txt fits.txt -o book.html")
+    expect result.exit_code == 0
+    expect result.stderr
+      == "nonogram-book: puzzle 2 has squares under 3 mm on A4, so print it on larger paper\n"
+  })
+}
