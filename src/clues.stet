@@ -1,4 +1,6 @@
 // The numbers that are printed beside each row and column.
+part proofs/clues
+
 import ./colors { Color, blank }
 import ./drawing { Picture }
 import ./grid { Line }
@@ -11,15 +13,41 @@ pub data Run { ink: Ink, length: Int where it >= 1 }
 pub type Clue = List<Run>
 pub data Clues { rows: List<Clue>, columns: List<Clue> }
 
+// The rule of the puzzle: apart from blanks at its end, a line ends with the whole of the clue's
+// last run, and what comes before that fits the rest of the clue.
+pub spec fn fits(clue: [Run], squares: [Color]) -> Bool {
+  decreases squares.size
+
+  if squares.size == 0 { return clue.size == 0 }
+  if squares[squares.size - 1] == blank { return fits(clue, squares[..squares.size - 1]) }
+  if clue.size == 0 { return false }
+
+  run = clue[clue.size - 1]
+  start = squares.size - run.length
+  start >= 0
+    and (every at in start..squares.size { squares[at] == run.ink })
+    and (start == 0 or squares[start - 1] != run.ink)
+    and fits(clue[..clue.size - 1], squares[..start])
+}
+
 pub fn clue_for(squares: [Color]) -> Clue {
+  claim fits(result, squares)
+
   var clue = List<Run>()
   for at, color in squares {
+    invariant fits(clue, squares[..at])
+
+    spec before = clue
+    prove squares[..at + 1][..at] == squares[..at]
     if color == blank { continue }
     if at > 0 and squares[at - 1] == color {
       clue[clue.size - 1].length += 1
     } else {
       clue.push(Run { ink: color, length: 1 })
     }
+
+    proof fits_last_square(clue, squares[..at + 1])
+    prove without_last_square(clue) == before
   }
 
   clue
