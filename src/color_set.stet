@@ -1,19 +1,29 @@
 // The colors that a square may still be, which is all that a reader can know about it.
 import ./colors { Color, max_inks }
 
-pub data ColorSet { bits: u32 }
+pub data ColorSet { bits: u32 where it < 2 << max_inks }
 
 pub const no_color = ColorSet { bits: 0 }
 pub const any_color = ColorSet { bits: (2 << max_inks) - 1 }
 
-pub fn only(color: Color) -> ColorSet { ColorSet { bits: u32(1) << color } }
+pub fn only(color: Color) -> ColorSet {
+  claim every other: Color { result.has(other) == (other == color) }
+
+  ColorSet { bits: u32(1) << color }
+}
 
 pub fn ColorSet.has(self, color: Color) -> Bool { (@bits >> color) & 1 == 1 }
 
-pub fn ColorSet.plus(self, color: Color) -> ColorSet { ColorSet { bits: @bits | only(color).bits } }
+pub fn ColorSet.plus(self, color: Color) -> ColorSet {
+  claim every other: Color { result.has(other) == (other == color or @has(other)) }
+
+  ColorSet { bits: @bits | only(color).bits }
+}
 
 // Returns the square's color, if just one is left.
 pub fn ColorSet.settled(self) -> Color? {
+  claim every color: Color { (result == color) == (self == only(color)) }
+
   if @bits == 0 or @bits & (@bits - 1) != 0 { return none }
   Color(@bits.trailing_zeros())
 }
