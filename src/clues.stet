@@ -3,7 +3,7 @@ part proofs/clues
 
 import ./colors { Color, blank }
 import ./drawing { Picture }
-import ./grid { Line }
+import ./grid { Grid, Line }
 
 pub type Ink = Color where it != blank
 
@@ -64,7 +64,20 @@ pub fn shortest_span(clue: [Run]) -> Int {
   span
 }
 
+pub spec fn Clues.are_for<T>(self, grid: Grid<T>) -> Bool {
+  @rows.size == grid.height and @columns.size == grid.width
+}
+
+// Every row and column of the picture fits its clue.
+pub spec fn is_answer(clues: Clues, picture: Picture) -> Bool {
+  clues.are_for(picture) and every line: Line {
+    if picture.has_line(line) { fits(clues.beside(line), picture.along(line)) }
+  }
+}
+
 pub fn Clues.of(picture: Picture) -> Clues {
+  claim is_answer(result, picture)
+
   Clues {
     rows: List.filled_by(picture.height, row => clue_for(picture.along(:row(row)))),
     columns: List.filled_by(picture.width, column => clue_for(picture.along(:column(column)))),
@@ -72,6 +85,9 @@ pub fn Clues.of(picture: Picture) -> Clues {
 }
 
 pub fn Clues.beside(self, line: Line) -> [Run] {
+  require 0 <= line.square(0).row < @rows.size and 0 <= line.square(0).column < @columns.size
+  claim never panics
+
   match line {
     :row(row) => @rows[row]
     :column(column) => @columns[column]

@@ -30,6 +30,23 @@ pub fn ColorSet.settled(self) -> Color? {
 
 pub fn ColorSet.is_settled(self) -> Bool { @settled() is not none }
 
+// Every color but this one has been crossed out.
+pub spec fn ColorSet.is_down_to(self, color: Color) -> Bool {
+  every other: Color {
+    if @has(other) { other == color }
+  }
+}
+
+pub proof fn last_color_settles(colors: ColorSet, color: Color) {
+  require colors.has(color)
+  claim colors.is_down_to(color) == (colors == only(color))
+  claim colors.is_settled() == (colors == only(color))
+
+  prove if every other in 0..27 { other == color or not colors.has(other) } {
+    colors.bits == u32(1) << color
+  } by bits
+}
+
 expect only(each(0..=max_inks)).settled() is not none
 expect no_color.plus(3).plus(3).settled() == 3
 expect each(no_color, any_color, only(0).plus(max_inks)).settled() is none

@@ -8,7 +8,7 @@ fn printed(rows: Str) -> List<Text> {
   puzzle = Puzzle.of(sketch(rows))
   diagram = Diagram.fit_with_clues(puzzle.drawing, puzzle.clues, room)
   var page = Page {}
-  diagram.draw_puzzle(edit page, puzzle.drawing, puzzle.clues, puzzle.start())
+  diagram.draw_puzzle(edit page, puzzle.drawing, puzzle.clues, puzzle.start)
   List.filled_by(diagram.rows + 2, row => {
     List
       .filled_by(diagram.columns + 2, column => {

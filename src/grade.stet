@@ -21,7 +21,7 @@ fn numbers_left(clues: Clues, board: Board) -> Int {
 // Returns how many clue numbers a reader looks at, if they go over every unfinished line in each
 // round. That grows with a puzzle's size, and faster when each round gives only a little.
 pub fn effort(puzzle: Puzzle) -> Int {
-  var board = puzzle.start(), total = 0
+  var board = copy puzzle.start, total = 0
   for round in puzzle.steps.chunks_by(step => step.round) {
     total += numbers_left(puzzle.clues, board)
     for step in round { board.put_along(step.line, step.squares) }

@@ -15,6 +15,14 @@ pub fn Line.square(self, at: Int) -> Square {
   }
 }
 
+pub spec fn Line.has(self, square: Square) -> Bool {
+  self == :row(square.row) or self == :column(square.column)
+}
+
+pub spec fn Line.position_of(self, square: Square) -> Int {
+  if self is :row(_) { square.column } else { square.row }
+}
+
 pub fn Line.crossing(self, at: Int) -> Line {
   match self {
     :row(_) => :column(at)
@@ -25,13 +33,33 @@ pub fn Line.crossing(self, at: Int) -> Line {
 pub type Grid<T> { pub readonly width: Side, pub readonly height: Side, rows: List<List<T>> }
   claim @rows.size == @height and every row in @rows { row.size == @width }
 
-pub fn Grid.filled_by<T>(width: Side, height: Side, item: fn(Square) -> T) -> Grid<T> {
+pub fn Grid.filled_by<T: Plain>(width: Side, height: Side, item: fn(Square) -> T) -> Grid<T> {
+  claim result.width == width and result.height == height
+  claim every square: Square {
+    if result.has(square) { identical(result.at(square), item(square)) }
+  }
+
   rows =
     List.filled_by(height, row => List.filled_by(width, column => item(Square { row, column })))
   Grid { width, height, rows }
 }
 
-pub fn Grid.at<T: Copy>(self, square: Square) -> T { @rows[square.row][square.column] }
+pub fn Grid.has<T>(self, square: Square) -> Bool {
+  0 <= square.row < @height and 0 <= square.column < @width
+}
+
+pub fn Grid.has_line<T>(self, line: Line) -> Bool { @has(line.square(0)) }
+
+pub spec fn same_size<T, U>(a: Grid<T>, b: Grid<U>) -> Bool {
+  a.width == b.width and a.height == b.height
+}
+
+pub fn Grid.at<T: Plain>(self, square: Square) -> T {
+  require @has(square)
+  claim never panics
+
+  @rows[square.row][square.column]
+}
 
 pub fn Grid.length_of<T>(self, line: Line) -> Side {
   match line {
@@ -40,27 +68,99 @@ pub fn Grid.length_of<T>(self, line: Line) -> Side {
   }
 }
 
-pub fn Grid.along<T: Copy>(self, line: Line) -> List<T> {
+pub fn Grid.along<T: Plain>(self, line: Line) -> List<T> {
+  require @has_line(line)
+  claim never panics
+  claim result.size == @length_of(line)
+  claim every at in 0..result.size { identical(result[at], @at(line.square(at))) }
+
   List.filled_by(@length_of(line), at => @at(line.square(at)))
 }
 
-pub fn Grid.put<T>(edit self, square: Square, take item: T) {
+pub fn Grid.put<T: Plain>(edit self, square: Square, item: T) {
+  claim same_size(self, old self)
+  claim every each: Square {
+    if @has(each) {
+      identical(@at(each), if each == square { item } else { (old self).at(each) })
+    }
+  }
+
   @rows[square.row][square.column] = item
 }
 
 pub fn Grid.put_along<T: Plain>(edit self, line: Line, items: [T]) {
-  for at, item in items { @put(line.square(at), item) }
+  require items.size == @length_of(line)
+  claim same_size(self, old self)
+  claim every square: Square {
+    if @has(square) {
+      identical(
+        @at(square),
+        if line.has(square) { items[line.position_of(square)] } else { (old self).at(square) },
+      )
+    }
+  }
+
+  for at, item in items {
+    invariant same_size(self, old self)
+    invariant every square: Square {
+      if @has(square) {
+        is_done = line.has(square) and line.position_of(square) < at
+        identical(
+          @at(square),
+          if is_done { items[line.position_of(square)] } else { (old self).at(square) },
+        )
+      }
+    }
+
+    @put(line.square(at), item)
+  }
 }
 
 // The rows, and then the columns.
 pub fn Grid.lines<T>(self) -> List<Line> {
-  List.filled_by(@height, row => Line.row(row))
+  claim every line: Line { result.has(line) == @has_line(line) }
+
+  lines = List.filled_by(@height, row => Line.row(row))
     + List.filled_by(@width, column => Line.column(column))
+  prove every line: Line {
+    if @has_line(line) {
+      lines[
+        match line {
+          :row(row) => row
+          :column(column) => @height + column
+        }
+      ] == line
+    }
+  }
+
+  lines
+}
+
+pub fn Grid.all<T: Plain>(self, test: fn(T) -> Bool) -> Bool {
+  claim result == every square: Square {
+    if @has(square) { test(@at(square)) }
+  }
+
+  for row in 0..@height {
+    invariant every square: Square {
+      if @has(square) and square.row < row { test(@at(square)) }
+    }
+
+    for column in 0..@width {
+      invariant every done in 0..column { test(@rows[row][done]) }
+
+      if not test(@at(Square { row, column })) { return false }
+    }
+  }
+
+  true
 }
 
 pub fn Grid.count<T>(self, test: fn(T) -> Bool) -> Int { @rows.sum(row => row.count(test)) }
 
 // All the squares, in reading order.
 pub fn Grid.squares<T>(self) -> List<Square> {
+  claim every square in result { @has(square) }
+
   List.filled_by(@height * @width, at => Square { row: at / @width, column: at % @width })
 }

@@ -44,7 +44,7 @@ fn best_hint(clues: Clues, known: Board) -> Hint? {
 // Follows the solver's steps, and gives a hint as soon as it can in each stage. A small puzzle may
 // be over before the last stage.
 pub fn hints_for(puzzle: Puzzle) -> List<Hint> {
-  var known = puzzle.start(), hints = List<Hint>()
+  var known = copy puzzle.start, hints = List<Hint>()
   given = count_settled(known)
   to_find = known.width * known.height - given
   for step in puzzle.steps {

@@ -9,7 +9,7 @@ fn found_by(hint: Hint) -> List<(Int, Int)> {
 test "the first hint starts from the printed puzzle, with the line that gives most" {
   puzzle = Puzzle.of(sketch("#..../####./#...."))
   first = hints_for(puzzle)[0]
-  expect first.known == puzzle.start()
+  expect first.known == puzzle.start
   expect first.line == :row(1)
   expect found_by(first) == [(1, 1), (2, 1), (3, 1)]
 }

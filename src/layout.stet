@@ -20,7 +20,7 @@ fn puzzle_page(number: Int, entry: Entry, references: [Text], language: Language
   puzzle = entry.puzzle
   size = "{puzzle.drawing.picture.width} × {puzzle.drawing.picture.height}"
   var sheet = Page.headed(language.puzzle(number), "{language.grade(entry.grade())} · {size}")
-  puzzle_diagram(entry).draw_puzzle(edit sheet, puzzle.drawing, puzzle.clues, puzzle.start())
+  puzzle_diagram(entry).draw_puzzle(edit sheet, puzzle.drawing, puzzle.clues, puzzle.start)
 
   text = references.join(" · ")
   at = Point { x: page.width / 2, y: 278 * mm }

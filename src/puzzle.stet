@@ -1,23 +1,86 @@
 // A drawing that's ready to publish.
-import ./clues { Clues }
-import ./drawing { Drawing }
-import ./grid { Square }
-import ./solver { Board, Step }
-import ./starters { starting_board }
+import ./clues { Clues, is_answer }
+import ./color_set { only }
+import ./drawing { Drawing, Picture }
+import ./grid { Square, same_size }
+import ./solver { Board, Step, admits, is_reasoning, known_after }
+import ./starters { is_needed, is_start, starting_board }
+
+// These steps reason on single lines, and leave each square with just its color in the picture.
+pub spec fn solves(steps: [Step], clues: Clues, start: Board, picture: Picture) -> Bool {
+  same_size(start, picture) and is_reasoning(clues, start, steps) and every square: Square {
+    if start.has(square) {
+      known_after(start, steps, square) == only(picture.at(square))
+    }
+  }
+}
 
 pub type Puzzle {
   pub readonly drawing: Drawing,
   pub readonly clues: Clues,
   pub readonly starters: List<Square>,
+  pub readonly start: Board,       // the board as it's printed
   pub readonly steps: List<Step>,  // one way to solve it
 }
+  // The clues are the runs in the drawing, and the printed board shows just the starters.
+  claim is_answer(@clues, @drawing.picture) and is_start(@start, @drawing.picture, @starters)
+  // It can be finished a line at a time, without guessing, and that gives the drawing.
+  claim solves(@steps, @clues, @start, @drawing.picture)
+  // Without any one of the starters, reasoning gets stuck.
+  claim every starter in @starters { is_needed(starter, @starters, @drawing.picture, @clues) }
 
-pub fn Puzzle.of(take drawing: Drawing) -> Puzzle {
-  clues = Clues.of(drawing.picture)
-  chosen = starters.choose(drawing.picture, clues)
-  var board = starting_board(drawing.picture, chosen)
+pub fn Puzzle.of(drawing: Drawing) -> Puzzle {
+  claim result.drawing == drawing
+
+  picture = drawing.picture
+  clues = Clues.of(picture)
+  chosen = starters.choose(picture, clues)
+  start = starting_board(picture, chosen)
+  var board = copy start
   steps = solver.solve(clues, edit board)
-  Puzzle { drawing, clues, starters: chosen, steps }
+  proof starters.reaches_first_halt(picture, clues, start, steps, board)
+  prove starters.shows(board, picture, chosen, none)
+  prove solver.shows_all(board, picture)
+  prove every square: Square {
+    if board.has(square) { board.at(square) == only(picture.at(square)) }
+  } by {
+    color_set.last_color_settles(board.at(square), picture.at(square))
+  }
+
+  Puzzle { drawing, clues, starters: chosen, start, steps }
 }
 
-pub fn Puzzle.start(self) -> Board { starting_board(@drawing.picture, @starters) }
+// No other picture fits the clues and the starters, however a reader goes about it.
+pub proof fn has_one_answer(puzzle: Puzzle, other: Picture) {
+  require is_answer(puzzle.clues, other), admits(puzzle.start, other)
+  claim every square: Square {
+    if other.has(square) { other.at(square) == puzzle.drawing.picture.at(square) }
+  }
+
+  solver.keeps_every_answer(puzzle.clues, puzzle.start, puzzle.steps, other)
+}
+
+// If any starter is left out, no reasoning on single lines solves the puzzle, in whatever order.
+pub proof fn needs_every_starter(
+  puzzle: Puzzle,
+  left_out: Square,
+  others: [Square],
+  start: Board,
+  steps: [Step],
+) {
+  require puzzle.starters.has(left_out), is_start(start, puzzle.drawing.picture, others)
+  require every square in others { square != left_out and puzzle.starters.has(square) }
+  claim not solves(steps, puzzle.clues, start, puzzle.drawing.picture)
+
+  picture = puzzle.drawing.picture
+  if not solves(steps, puzzle.clues, start, picture) { return }
+  prove is_needed(left_out, puzzle.starters, picture, puzzle.clues)
+  prove every end: Board {
+    if starters.is_halt(end, picture, puzzle.clues)
+        and starters.shows(end, picture, puzzle.starters, left_out) {
+      solver.shows_all(end, picture)
+    }
+  } by {
+    solver.cannot_pass(puzzle.clues, start, steps, end)
+  }
+}

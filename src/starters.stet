@@ -1,17 +1,64 @@
 // Chooses the squares that are printed in a puzzle, so that line reasoning never gets stuck.
+part proofs/starters
+
 import parallel
-import ./clues { Clues }
+import ./clues { Clues, is_answer }
 import ./color_set { any_color, only }
-import ./colors { blank }
+import ./colors { Color, blank }
 import ./drawing { Picture }
-import ./grid { Grid, Line, Square }
-import ./solver { Board, is_finished }
+import ./grid { Grid, Line, Square, same_size }
+import ./solver { Board, Step, admits, is_finished, is_stuck, is_within, shows_all }
 
 // How many squares are tried each time that the solver is stuck. More may give fewer starters.
 const squares_to_try = 32
 
+// The starters have their colors from the picture, and nothing is known about any other square.
+pub spec fn is_start(board: Board, picture: Picture, starters: [Square]) -> Bool {
+  same_size(board, picture) and every square: Square {
+    if board.has(square) {
+      board.at(square) == if starters.has(square) { only(picture.at(square)) } else { any_color }
+    }
+  }
+}
+
+// A board that agrees with the picture, and on which line reasoning can do no more.
+pub spec fn is_halt(board: Board, picture: Picture, clues: Clues) -> Bool {
+  admits(board, picture) and is_stuck(clues, board, [])
+}
+
+// The board knows the picture's color for each of these squares, apart from the one that's left
+// out.
+pub spec fn shows(board: Board, picture: Picture, squares: [Square], left_out: Square?) -> Bool {
+  same_size(board, picture) and every square: Square {
+    if board.has(square) and squares.has(square) and square != left_out {
+      board.at(square).is_down_to(picture.at(square))
+    }
+  }
+}
+
+// With these squares revealed, reasoning can't come to a halt before it has the whole picture.
+pub spec fn are_enough(squares: [Square], picture: Picture, clues: Clues) -> Bool {
+  every end: Board {
+    if is_halt(end, picture, clues) and shows(end, picture, squares, none) {
+      shows_all(end, picture)
+    }
+  }
+}
+
+// With all the other squares revealed, reasoning can come to a halt on an unfinished board.
+pub spec fn is_needed(square: Square, squares: [Square], picture: Picture, clues: Clues) -> Bool {
+  any end: Board {
+    is_halt(end, picture, clues)
+      and shows(end, picture, squares, square)
+      and not shows_all(end, picture)
+  }
+}
+
 // The board as it's printed.
 pub fn starting_board(picture: Picture, starters: [Square]) -> Board {
+  claim never panics
+  claim is_start(result, picture, starters) and admits(result, picture)
+
   Grid.filled_by(picture.width, picture.height, square => {
     if starters.has(square) { only(picture.at(square)) } else { any_color }
   })
@@ -19,20 +66,37 @@ pub fn starting_board(picture: Picture, starters: [Square]) -> Board {
 
 // Shows some squares to a reader who's stuck, and returns how far they get then.
 fn after_revealing(picture: Picture, clues: Clues, stuck: Board, squares: [Square]) -> Board {
+  proved require is_answer(clues, picture) and is_halt(stuck, picture, clues)
+  claim is_next_halt(result, picture, clues, stuck, squares)
+
   var board = copy stuck, disturbed = List<Line>()
-  for square in squares {
+  for at, square in squares {
+    invariant is_revealed(board, picture, stuck, squares[..at])
+    invariant every line in disturbed { board.has_line(line) }
+    invariant every each in squares[..at] {
+      disturbed.has(:row(each.row)) and disturbed.has(:column(each.column))
+    }
+
+    prove squares[..at + 1] == squares[..at] + [square]
     board.put(square, only(picture.at(square)))
     disturbed.push_unique(:row(square.row))
     disturbed.push_unique(:column(square.column))
   }
 
-  _ = solver.deduce(clues, edit board, disturbed)
+  spec revealed = board
+  prove squares[..squares.size] == squares
+  proof only_disturbed_lines_change(picture, clues, stuck, squares, board, disturbed)
+  _steps = solver.deduce(clues, edit board, disturbed)
+  proof reaches_first_halt(picture, clues, revealed, _steps, board)
+  proof halts_after_revealing(picture, clues, stuck, squares, revealed, board)
   board
 }
 
 // Tries open squares from all over the board, and returns the one that settles the most. In a tie,
 // a filled square wins, since it looks better on the page.
 fn most_helpful(picture: Picture, clues: Clues, stuck: Board) -> Square {
+  proved require is_answer(clues, picture) and is_halt(stuck, picture, clues)
+
   open = stuck.squares().filter(square => not stuck.at(square).is_settled())
   count = min(open.size, squares_to_try)
   tried = List.filled_by(count, at => open[at * open.size / count])
@@ -46,13 +110,21 @@ fn most_helpful(picture: Picture, clues: Clues, stuck: Board) -> Square {
 
 // Reveals one square after another, until the puzzle is finished.
 fn propose(picture: Picture, clues: Clues, stuck: Board) -> List<Square> {
+  proved require is_answer(clues, picture) and is_halt(stuck, picture, clues)
+  claim finish_from(stuck, result, picture, clues)
+
   var board = copy stuck, revealed = List<Square>()
   while not is_finished(board) {
+    invariant is_halt(board, picture, clues) and comes_first(board, picture, clues, stuck, revealed)
+
+    spec before = board
     square = most_helpful(picture, clues, board)
     board = after_revealing(picture, clues, board, [square])
+    proof reveal_in_turn(picture, clues, stuck, revealed, before, [square], board)
     revealed.push(square)
   }
 
+  proof finished_stays_finished(picture, clues, stuck, revealed, board)
   revealed
 }
 
@@ -61,19 +133,69 @@ fn propose(picture: Picture, clues: Clues, stuck: Board) -> List<Square> {
 // Solving from the start without each square in turn would take minutes on a large, sparse drawing.
 // So this sifts each half with the other half revealed, as Junker's QuickXplain does.
 fn keep_needed(picture: Picture, clues: Clues, stuck: Board, squares: [Square]) -> List<Square> {
-  if is_finished(stuck) { return [] }
-  if squares.size <= 1 { return copy squares }
+  proved require is_answer(clues, picture) and is_halt(stuck, picture, clues)
+  proved require finish_from(stuck, squares, picture, clues)
+  claim every square in result { squares.has(square) }
+  claim finish_from(stuck, result, picture, clues)
+  claim every square in result { is_needed_from(stuck, square, result, picture, clues) }
+
+  if is_finished(stuck) {
+    proof finished_stays_finished(picture, clues, stuck, [], stuck)
+    return []
+  }
+
+  if squares.size <= 1 {
+    prove every square in squares { is_dead_end(stuck, stuck, square, squares, picture, clues) }
+    return copy squares
+  }
 
   first = squares[..squares.size / 2]
   second = squares[squares.size / 2..]
-  from_first = keep_needed(picture, clues, after_revealing(picture, clues, stuck, second), first)
-  from_second =
-    keep_needed(picture, clues, after_revealing(picture, clues, stuck, from_first), second)
+  prove squares == first + second
+  with_second = after_revealing(picture, clues, stuck, second)
+  proof finish_in_two_parts(picture, clues, stuck, second, with_second, first, squares)
+  from_first = keep_needed(picture, clues, with_second, first)
+
+  with_first = after_revealing(picture, clues, stuck, from_first)
+  proof finish_in_two_parts(
+    picture,
+    clues,
+    stuck,
+    second,
+    with_second,
+    from_first,
+    from_first + second,
+  )
+  proof finish_in_two_parts(
+    picture,
+    clues,
+    stuck,
+    from_first,
+    with_first,
+    second,
+    from_first + second,
+  )
+  from_second = keep_needed(picture, clues, with_first, second)
+
+  spec kept = from_first + from_second
+  proof finish_in_two_parts(picture, clues, stuck, from_first, with_first, from_second, kept)
+  proof needed_in_whole(picture, clues, stuck, second, with_second, from_first, kept)
+  proof needed_in_whole(picture, clues, stuck, from_first, with_first, from_second, kept)
   from_first + from_second
 }
 
 pub fn choose(picture: Picture, clues: Clues) -> List<Square> {
+  proved require is_answer(clues, picture)
+  claim are_enough(result, picture, clues)
+  claim every square in result { is_needed(square, result, picture, clues) }
+
   var stuck = starting_board(picture, [])
-  _ = solver.solve(clues, edit stuck)
+  spec start = stuck
+  _steps = solver.solve(clues, edit stuck)
+  proof reaches_first_halt(picture, clues, start, _steps, stuck)
+  prove every end: Board {
+    if is_halt(end, picture, clues) { is_within(end, start) }
+  }
+
   keep_needed(picture, clues, stuck, propose(picture, clues, stuck))
 }
