@@ -5,7 +5,13 @@ import ./grade { Grade }
 import ./hints { Hint, hints_for }
 import ./puzzle { Puzzle }
 
-pub data Entry { puzzle: Puzzle, effort: Int, hints: List<Hint> }
+pub type Entry {
+  pub readonly puzzle: Puzzle,
+  pub readonly effort: Int,
+  pub readonly hints: List<Hint>,
+}
+  // Each hint follows from what's printed with it, and is true to the drawing.
+  claim every hint in @hints { hint.is_fair_for(@puzzle) }
 
 fn Entry.of(drawing: Drawing) -> Entry {
   puzzle = Puzzle.of(drawing)

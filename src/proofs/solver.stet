@@ -142,3 +142,28 @@ pub proof fn keeps_every_answer(clues: Clues, start: Board, steps: [Step], pictu
   prove every at in 0..way.size { is_possible(clue, known, at, way[at]) }
   prove every at in 0..way.size { step.squares[at].has(way[at]) }
 }
+
+pub proof fn each_step_is_right(
+  clues: Clues,
+  start: Board,
+  steps: [Step],
+  picture: Picture,
+  index: Int,
+) {
+  require is_reasoning(clues, start, steps), is_answer(clues, picture), admits(start, picture)
+  require 0 <= index < steps.size
+  decreases steps.size
+
+  spec step = steps[index]
+  claim picture.has_line(step.line) and step.squares.size == picture.length_of(step.line)
+  claim every at in 0..step.squares.size { step.squares[at].has(picture.at(step.line.square(at))) }
+
+  if index < steps.size - 1 {
+    each_step_is_right(clues, start, steps[..steps.size - 1], picture, index)
+  } else {
+    keeps_every_answer(clues, start, steps, picture)
+    prove every at in 0..step.squares.size {
+      known_after(start, steps, step.line.square(at)) == step.squares[at]
+    }
+  }
+}
