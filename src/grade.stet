@@ -5,7 +5,7 @@ import ./solver { Board }
 
 pub type Grade = easy | medium | hard | expert
 
-pub table grade_for(effort: Int) -> Grade {
+pub table grade_for(effort: Size) -> Grade {
   0..=99    => :easy
   100..=399 => :medium
   400..=999 => :hard
@@ -20,7 +20,7 @@ fn numbers_left(clues: Clues, board: Board) -> Int {
 
 // Returns how many clue numbers a reader looks at, if they go over every unfinished line in each
 // round. That grows with a puzzle's size, and faster when each round gives only a little.
-pub fn effort(puzzle: Puzzle) -> Int {
+pub fn effort(puzzle: Puzzle) -> Size {
   var board = copy puzzle.start, total = 0
   for round in puzzle.steps.chunks_by(step => step.round) {
     total += numbers_left(puzzle.clues, board)

@@ -92,6 +92,13 @@ fn refusal_to_save(options: Options) -> LogLine? {
 }
 
 fn main() -> u8 {
+  // All that it ever writes is the book, in one step, and only under a name that wasn't refused.
+  claim never uses files except [files.read, io.save]
+  claim io.save.calls.size <= 1
+  claim before io.save(path, _, _) {
+    any refusal_to_save(checked) returned refusal { refusal is none and path == checked.out.path() }
+  }
+
   options = cli.read<Options>("nonogram-book") catch e { return cli.report(e) }
   drawings = read_drawings(options.drawings) else return bad_drawing
   refusal = refusal_to_save(options) catch e { return report_not_saved(e) }
