@@ -29,6 +29,7 @@ pub fn Error.message(self) -> Text {
     :dot_has_color => "a dot is always blank, so it can't be given a color"
     :color_given_twice(symbol) => "'{symbol}' already has a color"
     :title_given_twice => "the drawing already has a title"
+    :no_color(' ' | '\t') => "a row can't have spaces. Write a dot for a blank square"
     :no_color(symbol) => "'{symbol}' has no color. Give it one above the rows"
     :wrong_width(found, expected) =>
       "this row has {found.with_noun("square", "squares")}, but the first has {expected}"
@@ -91,7 +92,9 @@ fn Reader.color_of(self, symbol: Char) -> Rgb {
 pub fn parse(text: Str, default_title: Str) -> Drawing {
   var reader = Reader {}
   for index, line in text.lines() {
-    reader.read_line(line.trim()) catch mistake { fail Error { line_number: index + 1, mistake } }
+    reader.read_line(line.trim_end()) catch mistake {
+      fail Error { line_number: index + 1, mistake }
+    }
   }
 
   first_row = reader.rows.first() else fail drawing.Problem.nothing_drawn

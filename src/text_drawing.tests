@@ -44,6 +44,10 @@ test "each mistake is reported with its line" {
   expect parse("##\n\n\n##", "") fails Error { line_number: 4, mistake: :after_the_end }
 }
 
+test "spaces in front of a row are refused, since dropping them would change the picture" {
+  expect parse("#\n #\n  #", "") fails Error { line_number: 2, mistake: :no_color(' ') }
+}
+
 test "a drawing has to have something in it, and be small" {
   expect parse(each("", "title: a", "..\n.."), "") fails drawing.Problem.nothing_drawn
   expect parse("{"#".repeat(100)}\n".repeat(100), "").picture.width == 100
