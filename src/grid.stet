@@ -101,7 +101,6 @@ pub fn Grid.put_along<T: Plain>(edit self, line: Line, items: [T]) {
   }
 
   for at, item in items {
-    invariant same_size(self, old self)
     invariant every square: Square {
       if @has(square) {
         is_done = line.has(square) and line.position_of(square) < at
@@ -142,13 +141,7 @@ pub fn Grid.all<T: Plain>(self, test: fn(T) -> Bool) -> Bool {
   }
 
   for row in 0..@height {
-    invariant every square: Square {
-      if @has(square) and square.row < row { test(@at(square)) }
-    }
-
     for column in 0..@width {
-      invariant every done in 0..column { test(@rows[row][done]) }
-
       if not test(@at(Square { row, column })) { return false }
     }
   }

@@ -63,7 +63,6 @@ proof fn what_follows_is_true(hint: Hint, puzzle: Puzzle) {
   (clue, known) = (puzzle.clues.beside(hint.line), hint.known.along(hint.line))
   way = puzzle.drawing.picture.along(hint.line)
   prove is_way(clue, known, way)
-  prove every at in 0..way.size { is_possible(clue, known, at, way[at]) }
 }
 
 // Returns the open squares that a line's clue settles.
@@ -73,11 +72,8 @@ fn findings_in(clues: Clues, known: Board, line: Line) -> List<Finding> {
   before = known.along(line)
   var findings = List<Finding>()
   for at, square in narrow(clues.beside(line), before) {
-    invariant every finding in findings { is_forced(finding, clues.beside(line), before) }
-
     if not before[at].is_settled() and square.settled() is some(color) {
       prove every other: Color { square.has(other) == (other == color) }
-      prove is_forced(Finding { at, color }, clues.beside(line), before)
       findings.push(Finding { at, color })
     }
   }
@@ -111,18 +107,13 @@ pub fn hints_for(puzzle: Puzzle) -> List<Hint> {
   to_find = known.width * known.height - given
   for index, step in puzzle.steps {
     invariant is_progress(known, picture, puzzle.starters)
-    invariant every hint in hints { hint.is_fair_for(puzzle) }
 
     if hints.size == stage_count { break }
 
     is_due = (count_settled(known) - given) * stage_count >= to_find * hints.size
     if is_due and best_hint(puzzle.clues, known) is some(hint) {
       proof what_follows_is_true(hint, puzzle)
-      for finding in hint.findings {
-        invariant is_progress(known, picture, puzzle.starters)
-
-        known.put(hint.line.square(finding.at), only(finding.color))
-      }
+      for finding in hint.findings { known.put(hint.line.square(finding.at), only(finding.color)) }
 
       hints.push(hint)
     }

@@ -28,10 +28,7 @@ fn pattern_for(clue: [Run]) -> List<Color> {
   claim result == pattern_of(clue)
 
   var pattern: List<Color> = [blank]
-  for at, run in clue {
-    invariant pattern == pattern_of(clue[..at])
-
-    prove clue[..at + 1][..at] == clue[..at]
+  for run in clue {
     pattern.grow_by(run.length, run.ink)
     pattern.push(blank)
   }
@@ -72,10 +69,6 @@ fn colors_in(pattern: [Color], slots: [Bool]) -> ColorSet {
 
   var colors = no_color
   for slot, color in pattern {
-    invariant every each: Color {
-      colors.has(each) == any done in 0..slot { slots[done] and pattern[done] == each }
-    }
-
     if slots[slot] { colors = colors.plus(color) }
   }
 
@@ -98,7 +91,6 @@ pub fn narrow(clue: [Run], known: [ColorSet]) -> List<ColorSet> {
     invariant every count in 0..=at { lists_reached(pattern, known, count, reached[count]) }
 
     next = step_forward(pattern, reached[at], square)
-    prove lists_reached(pattern, known, at + 1, next)
     reached.push(next)
   }
 
@@ -109,11 +101,6 @@ pub fn narrow(clue: [Run], known: [ColorSet]) -> List<ColorSet> {
   var narrowed = List.filled(known.size, no_color)
   for at in reverse 0..known.size {
     invariant lists_live(pattern, known, at, live) and narrowed.size == known.size
-    invariant every done in at..known.size {
-      every color: Color {
-        narrowed[done].has(color) == is_possible(clue, known, done, color)
-      }
-    }
 
     narrowed[at] = colors_in(pattern, live)
     prove every color: Color {

@@ -40,11 +40,8 @@ pub fn Puzzle.of(drawing: Drawing) -> Puzzle {
   steps = solver.solve(clues, edit board)
   proof starters.reaches_first_halt(picture, clues, start, steps, board)
   prove starters.shows(board, picture, chosen, none)
-  prove solver.shows_all(board, picture)
   prove every square: Square {
     if board.has(square) { board.at(square) == only(picture.at(square)) }
-  } by {
-    color_set.last_color_settles(board.at(square), picture.at(square))
   }
 
   Puzzle { drawing, clues, starters: chosen, start, steps }
@@ -74,7 +71,6 @@ pub proof fn needs_every_starter(
 
   picture = puzzle.drawing.picture
   if not solves(steps, puzzle.clues, start, picture) { return }
-  prove is_needed(left_out, puzzle.starters, picture, puzzle.clues)
   prove every end: Board {
     if starters.is_halt(end, picture, puzzle.clues)
         and starters.shows(end, picture, puzzle.starters, left_out) {

@@ -139,16 +139,9 @@ fn look_at_next(clues: Clues, edit board: Board, edit pending: List<Line>) -> Li
   known = board.along(line)
   squares = narrow(clues.beside(line), known)
   proof narrowing_exhausts(clues.beside(line), known, squares)
-  prove every each in old pending { each == line or pending.has(each) }
   if squares == known { return none }
 
   for at, square in squares {
-    invariant every each in old pending { each == line or pending.has(each) }
-    invariant every each in pending { board.has_line(each) }
-    invariant every done in 0..at {
-      squares[done] == known[done] or pending.has(line.crossing(done))
-    }
-
     if square != known[at] { pending.push_unique(line.crossing(at)) }
   }
 
@@ -168,9 +161,9 @@ pub fn deduce(clues: Clues, edit board: Board, first_lines: [Line]) -> List<Step
   var steps = List<Step>(), pending = copy first_lines
   var round = 0, left_in_round = 0
   while not pending.is_empty() {
+    // The steps so far lead to this board, and only the pending lines can give anything more.
     invariant is_reasoning(clues, old board, steps) and leads_to(old board, steps, board)
-    invariant is_stuck(clues, board, pending) and is_within(board, old board)
-    invariant every line in pending { board.has_line(line) }
+    invariant is_stuck(clues, board, pending)
 
     if left_in_round == 0 { (round, left_in_round) = (round + 1, pending.size) }
     left_in_round -= 1

@@ -70,21 +70,13 @@ fn after_revealing(picture: Picture, clues: Clues, stuck: Board, squares: [Squar
   claim is_next_halt(result, picture, clues, stuck, squares)
 
   var board = copy stuck, disturbed = List<Line>()
-  for at, square in squares {
-    invariant is_revealed(board, picture, stuck, squares[..at])
-    invariant every line in disturbed { board.has_line(line) }
-    invariant every each in squares[..at] {
-      disturbed.has(:row(each.row)) and disturbed.has(:column(each.column))
-    }
-
-    prove squares[..at + 1] == squares[..at] + [square]
+  for square in squares {
     board.put(square, only(picture.at(square)))
     disturbed.push_unique(:row(square.row))
     disturbed.push_unique(:column(square.column))
   }
 
   spec revealed = board
-  prove squares[..squares.size] == squares
   proof only_disturbed_lines_change(picture, clues, stuck, squares, board, disturbed)
   _steps = solver.deduce(clues, edit board, disturbed)
   proof reaches_first_halt(picture, clues, revealed, _steps, board)
@@ -115,6 +107,7 @@ fn propose(picture: Picture, clues: Clues, stuck: Board) -> List<Square> {
 
   var board = copy stuck, revealed = List<Square>()
   while not is_finished(board) {
+    // The board is as far as reasoning gets with the squares that have been revealed.
     invariant is_halt(board, picture, clues) and comes_first(board, picture, clues, stuck, revealed)
 
     spec before = board
@@ -139,19 +132,12 @@ fn keep_needed(picture: Picture, clues: Clues, stuck: Board, squares: [Square]) 
   claim finish_from(stuck, result, picture, clues)
   claim every square in result { is_needed_from(stuck, square, result, picture, clues) }
 
-  if is_finished(stuck) {
-    proof finished_stays_finished(picture, clues, stuck, [], stuck)
-    return []
-  }
+  if is_finished(stuck) { return [] }
 
-  if squares.size <= 1 {
-    prove every square in squares { is_dead_end(stuck, stuck, square, squares, picture, clues) }
-    return copy squares
-  }
+  if squares.size <= 1 { return copy squares }
 
   first = squares[..squares.size / 2]
   second = squares[squares.size / 2..]
-  prove squares == first + second
   with_second = after_revealing(picture, clues, stuck, second)
   proof finish_in_two_parts(picture, clues, stuck, second, with_second, first, squares)
   from_first = keep_needed(picture, clues, with_second, first)

@@ -16,10 +16,4 @@ pub proof fn fits_last_square(clue: [Run], squares: [Color]) {
       and clue[clue.size - 1].ink == squares[last]
       and (clue[clue.size - 1].length > 1) == (last > 0 and squares[last - 1] == squares[last])
       and fits(without_last_square(clue), squares[..last]))
-
-  if clue.size > 0 and 1 < clue[clue.size - 1].length <= squares.size {
-    start = squares.size - clue[clue.size - 1].length
-    prove squares[..last][..start] == squares[..start]
-    prove without_last_square(clue)[..clue.size - 1] == clue[..clue.size - 1]
-  }
 }

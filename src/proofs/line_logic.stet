@@ -51,18 +51,6 @@ spec fn shortened(pattern: [Color]) -> [Color] {
   if before[before.size - 1] == blank { before } else { before + [blank] }
 }
 
-// Two patterns that end in a run are equal just if their last squares and the rest are.
-proof fn compare_ends(a: [Color], b: [Color]) {
-  require a.size >= 3, b.size >= 3, a[a.size - 1] == blank, b[b.size - 1] == blank
-  claim (a == b)
-    == (a[a.size - 2] == b[b.size - 2]
-      and (a[a.size - 3] == blank) == (b[b.size - 3] == blank)
-      and shortened(a) == shortened(b))
-
-  prove a == a[..a.size - 2] + [a[a.size - 2], blank]
-  prove b == b[..b.size - 2] + [b[b.size - 2], blank]
-}
-
 proof fn end_of_pattern(clue: [Run]) {
   require clue.size > 0
 
@@ -70,23 +58,6 @@ proof fn end_of_pattern(clue: [Run]) {
   claim pattern.size >= 3 and pattern[pattern.size - 2] == clue[clue.size - 1].ink
   claim (pattern[pattern.size - 3] == blank) == (clue[clue.size - 1].length == 1)
   claim shortened(pattern) == pattern_of(clues.without_last_square(clue))
-
-  run = clue[clue.size - 1]
-  before = pattern_of(clue[..clue.size - 1])
-  prove pattern[..pattern.size - 2] == before + ink_squares(run.ink, run.length - 1)
-  if run.length > 1 {
-    prove clues.without_last_square(clue)[..clue.size - 1] == clue[..clue.size - 1]
-  }
-}
-
-proof fn end_of_outline(squares: [Color]) {
-  require squares.size > 0, squares[squares.size - 1] != blank
-
-  spec last = squares.size - 1
-  spec closed = closed_outline(squares)
-  claim closed.size >= 3 and closed[closed.size - 2] == squares[last]
-  claim (closed[closed.size - 3] != blank) == (last > 0 and squares[last - 1] == squares[last])
-  claim shortened(closed) == closed_outline(squares[..last])
 }
 
 proof fn fits_means_same_outline(clue: [Run], squares: [Color]) {
@@ -97,15 +68,11 @@ proof fn fits_means_same_outline(clue: [Run], squares: [Color]) {
   before = squares[..squares.size - 1]
   if squares[squares.size - 1] == blank {
     fits_means_same_outline(clue, before)
-    prove closed_outline(squares) == closed_outline(before)
     return
   }
 
-  end_of_outline(squares)
   if clue.size == 0 { return }
   end_of_pattern(clue)
-  compare_ends(closed_outline(squares), pattern_of(clue))
-  clues.fits_last_square(clue, squares)
   fits_means_same_outline(clues.without_last_square(clue), before)
 }
 
@@ -123,23 +90,6 @@ spec fn slot_after(squares: [Color]) -> Int { outline(squares).size - 1 }
 spec fn is_on_track(pattern: [Color], squares: [Color]) -> Bool {
   slot_after(squares) < pattern.size
     and every slot in 0..=slot_after(squares) { outline(squares)[slot] == pattern[slot] }
-}
-
-proof fn on_track_before(pattern: [Color], squares: [Color]) {
-  require squares.size > 0, is_on_track(pattern, squares)
-
-  spec before = squares[..squares.size - 1]
-  claim is_on_track(pattern, before) and is_move(pattern, slot_after(before), slot_after(squares))
-  claim pattern[slot_after(squares)] == squares[squares.size - 1]
-}
-
-proof fn on_track_after(pattern: [Color], squares: [Color], to: Int) {
-  require is_pattern(pattern), is_on_track(pattern, squares)
-  require is_move(pattern, slot_after(squares), to)
-  claim slot_after(squares + [pattern[to]]) == to and is_on_track(pattern, squares + [pattern[to]])
-
-  prove (squares + [pattern[to]])[..squares.size] == squares
-  prove pattern[slot_after(squares)] == outline(squares)[slot_after(squares)]
 }
 
 proof fn fits_means_walk_ends(clue: [Run], squares: [Color]) {
@@ -189,7 +139,6 @@ proof fn walk_is_reached(pattern: [Color], known: [ColorSet], squares: [Color]) 
   claim is_reached(pattern, known, squares.size, slot_after(squares))
 
   if squares.size == 0 { return }
-  on_track_before(pattern, squares)
   walk_is_reached(pattern, known, squares[..squares.size - 1])
 }
 
@@ -200,12 +149,9 @@ proof fn way_is_live(clue: [Run], known: [ColorSet], squares: [Color], count: In
   claim is_live(pattern_of(clue), known, count, slot_after(squares[..count]))
 
   if count == known.size {
-    prove squares[..count] == squares
     fits_means_walk_ends(clue, squares)
   } else {
     way_is_live(clue, known, squares, count + 1)
-    on_track_before(pattern_of(clue), squares[..count + 1])
-    prove squares[..count + 1][..count] == squares[..count]
   }
 
   walk_is_reached(pattern_of(clue), known, squares[..count])
@@ -235,7 +181,6 @@ proof fn walk_gets_there(pattern: [Color], known: [ColorSet], count: Int, slot: 
   if count == 0 { return }
   from = slot_before(pattern, known, count, slot)
   walk_gets_there(pattern, known, count - 1, from)
-  on_track_after(pattern, walk_to(pattern, known, count - 1, from), slot)
 }
 
 proof fn live_walk_can_finish(clue: [Run], known: [ColorSet], squares: [Color], at: Int) {
@@ -247,7 +192,6 @@ proof fn live_walk_can_finish(clue: [Run], known: [ColorSet], squares: [Color], 
 
   if squares.size == known.size {
     fits_means_walk_ends(clue, squares)
-    prove is_way(clue, known, squares)
     return
   }
 
@@ -261,9 +205,6 @@ proof fn live_walk_can_finish(clue: [Run], known: [ColorSet], squares: [Color], 
     from + 2
   }
 
-  prove is_move(pattern, from, to) and is_live(pattern, known, squares.size + 1, to)
-  prove known[squares.size].has(pattern[to])
-  on_track_after(pattern, squares, to)
   live_walk_can_finish(clue, known, squares + [pattern[to]], at)
 }
 
@@ -294,7 +235,5 @@ proof fn possible_means_live(clue: [Run], known: [ColorSet], at: Int, color: Col
     if is_way(clue, known, squares) and squares.get(at) == color { is_listed }
   } by {
     way_is_live(clue, known, squares, at + 1)
-    on_track_before(pattern, squares[..at + 1])
-    prove live[slot_after(squares[..at + 1])]
   }
 }

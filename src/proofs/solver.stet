@@ -24,10 +24,6 @@ pub proof fn still_possible(clue: [Run], narrower: [ColorSet], wider: [ColorSet]
       if is_possible(clue, narrower, at, color) { is_possible(clue, wider, at, color) }
     }
   }
-
-  prove every way: List<Color> {
-    if is_way(clue, narrower, way) { is_way(clue, wider, way) }
-  }
 }
 
 proof fn narrowing_exhausts(clue: [Run], known: [ColorSet], squares: [ColorSet]) {
@@ -47,8 +43,6 @@ proof fn narrowing_exhausts(clue: [Run], known: [ColorSet], squares: [ColorSet])
 
   prove every way: List<Color> {
     if is_way(clue, known, way) { is_way(clue, squares, way) }
-  } by {
-    prove every at in 0..known.size { is_possible(clue, known, at, way[at]) }
   }
 }
 
@@ -90,9 +84,6 @@ proof fn one_more_step(
   require start.has_line(step.line), is_rewritten(before, step.line, step.squares, after)
   require follows(clues.beside(step.line), before.along(step.line), step.squares)
   claim is_reasoning(clues, start, steps + [step]) and leads_to(start, steps + [step], after)
-
-  prove (steps + [step])[..steps.size] == steps
-  prove line_after(start, steps, step.line) == before.along(step.line)
 }
 
 // No reasoning, in any order, gets past a board on which it's stuck.
@@ -139,7 +130,6 @@ pub proof fn keeps_every_answer(clues: Clues, start: Board, steps: [Step], pictu
   known = line_after(start, earlier, step.line)
   way = picture.along(step.line)
   prove is_way(clue, known, way)
-  prove every at in 0..way.size { is_possible(clue, known, at, way[at]) }
   prove every at in 0..way.size { step.squares[at].has(way[at]) }
 }
 
@@ -162,8 +152,5 @@ pub proof fn each_step_is_right(
     each_step_is_right(clues, start, steps[..steps.size - 1], picture, index)
   } else {
     keeps_every_answer(clues, start, steps, picture)
-    prove every at in 0..step.squares.size {
-      known_after(start, steps, step.line.square(at)) == step.squares[at]
-    }
   }
 }

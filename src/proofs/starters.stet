@@ -149,13 +149,6 @@ proof fn reveal_in_turn(
   require comes_first(middle, picture, clues, base, earlier),
     comes_first(board, picture, clues, middle, later)
   claim comes_first(board, picture, clues, base, earlier + later)
-
-  prove every end: Board {
-    if is_halt_beyond(end, picture, clues, base, earlier + later) { is_within(end, board) }
-  } by {
-    prove is_halt_beyond(end, picture, clues, base, earlier)
-    prove is_halt_beyond(end, picture, clues, middle, later)
-  }
 }
 
 proof fn finished_stays_finished(
@@ -185,14 +178,6 @@ proof fn finish_in_two_parts(
   }
 
   claim finish_from(base, all, picture, clues) == finish_from(middle, later, picture, clues)
-
-  prove every end: Board {
-    if is_halt_beyond(end, picture, clues, base, all) {
-      is_halt_beyond(end, picture, clues, middle, later)
-    }
-  } by {
-    prove is_halt_beyond(end, picture, clues, base, earlier)
-  }
 
   prove every end: Board {
     if is_halt_beyond(end, picture, clues, middle, later) {
