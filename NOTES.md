@@ -17,3 +17,23 @@
 5. Each hint follows from what is already known.
 6. Each of my drawings is in the book once, and no puzzle comes before an easier one.
 7. A run that fails never damages my drawings or my last book.
+
+## Other rules
+- A puzzle's effort is the count of clue numbers beside unfinished lines, added up over the rounds of
+  solving. Under 100 is easy, under 400 medium, under 1,000 hard, and the rest expert.
+- Puzzles with the same effort stay in the order that they were given.
+- Runs of different colors may touch. Runs of one color have a blank between them.
+- A starter may be a blank square, which is printed as ×.
+- The hints come at the start, after a third of the squares, and after two thirds. Each shows the
+  squares that reasoning has settled by then, names a line, and prints what follows upside down.
+- A hint never relies on a reader's notes. If every next move needs them, the hint's board goes on to
+  the first move that doesn't, so even a first hint may show more than the starters.
+- A drawing's title appears only with its solution.
+- Colors are lettered in the order that they first appear. A puzzle with one color has no letters, and
+  is printed in black until its solution.
+- Pure white is blank in text drawings too. Blank margins are kept.
+- A drawing with nothing in it, or with a partly transparent pixel, is refused.
+- A PNG's colors are taken as they're stored, at 8 bits each, with no color profile applied.
+- If any drawing is refused, each such drawing is reported and no book is written.
+- `--out` has to end in .html, and replaces a book that's already there.
+- A puzzle whose squares come out under 3 mm on A4 is still published, with a warning.
