@@ -42,13 +42,14 @@ out a color for a square because no way of filling in its row, or its column, gi
 - If any starter is left out, no reasoning finishes the puzzle, in any order. (`needs_every_starter`)
 - A hint's board has the starters, and no square that differs from the drawing. What the hint says is
   new, is true, and follows from one clue and that board alone. (`Entry`, in src/book.stet)
-- No puzzle comes before one with a lower effort or an easier grade. (`entries_for`)
+- The book's list of puzzles has each drawing as often as it was given, and no puzzle comes before
+  one with a lower effort or an easier grade. (`entries_for`)
 - A run changes files only by saving one whole file, after its name has passed a check. (`main`)
 
 ## What's only tested
 
 - Reading PNG and text files, and the check that `--out` would not replace a drawing.
-- That a run finishes, and that each drawing is in the book once.
+- That a run finishes.
 - That each puzzle gets hints, that they're spread over the solve, and that each hint's board has all
   that the earlier ones told.
 - Working out the effort. It's a measure of our own, and hasn't been tried on readers.

@@ -1,5 +1,4 @@
 // What goes in the book, and in which order.
-import parallel
 import ./drawing { Drawing }
 import ./grade { Grade }
 import ./hints { Hint, hints_for }
@@ -22,11 +21,34 @@ fn Entry.of(drawing: Drawing) -> Entry {
 
 pub fn Entry.grade(self) -> Grade { grade.grade_for(@effort) }
 
+// Makes the puzzles on all cores. The prover follows `parallel_each` here, but not `parallel.map`.
+fn entries_in_given_order(drawings: [Drawing]) -> List<Entry> {
+  claim result.map(entry => entry.puzzle.drawing) == drawings
+
+  var slots = List.filled_by<Entry?>(drawings.size, _ => none)
+  slots.parallel_each((at, edit slot) => {
+    invariant every done in 0..at {
+      slots[done] is some(entry) and entry.puzzle.drawing == drawings[done]
+    }
+
+    slot = Entry.of(drawings[at])
+  })
+
+  var entries = List<Entry>()
+  for at, slot in take slots {
+    invariant entries.size == at
+      and every done in 0..at { entries[done].puzzle.drawing == drawings[done] }
+
+    entries.push(slot else panic("every drawing has been made into a puzzle"))
+  }
+
+  entries
+}
+
 // Returns the puzzles from the easiest to the hardest. Ties stay in the order that they were given.
 pub fn entries_for(drawings: [Drawing]) -> List<Entry> {
-  // Each drawing is in the book as often as it was given. The prover can't follow this through
-  // `parallel.map`.
-  tested claim is_permutation(result.map(entry => entry.puzzle.drawing), drawings)
+  // Each drawing is in the book as often as it was given.
+  claim is_permutation(result.map(entry => entry.puzzle.drawing), drawings)
 
   // No puzzle comes before one that takes less effort, or one of an easier grade.
   claim every later in 0..result.size {
@@ -36,9 +58,10 @@ pub fn entries_for(drawings: [Drawing]) -> List<Entry> {
     }
   }
 
-  var entries = parallel.map(drawings, drawing => Entry.of(drawing))
-
+  var entries = entries_in_given_order(drawings)
+  spec unsorted = entries
   entries.sort_by(entry => entry.effort)
+  proof permutation_map(entries, unsorted, entry => entry.puzzle.drawing)
 
   entries
 }
