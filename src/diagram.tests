@@ -1,5 +1,6 @@
 import ./puzzle { Puzzle }
 import ./samples { sketch }
+import ./starters
 
 const room = Area { left: 0, top: 0, width: 100 * mm, height: 100 * mm }
 
@@ -54,4 +55,19 @@ test "a solution is the drawing, in its own colors" {
     :block(diagram.area_of(Square { row: 1, column: 1 }), drawing.inks[drawing.inks.size / 2]),
     :block(diagram.area_of(Square { row: 1, column: 2 }), Rgb { red: 242, green: 201, blue: 76 }),
   ]
+}
+
+test "a hint marks just its own line, under the squares that are known" {
+  drawing = sketch("###/###")
+  (line, band) = each(
+    (Line.row(1), Area { left: 100, top: 210, width: 30, height: 10 }),
+    (Line.column(2), Area { left: 120, top: 200, width: 10, height: 20 }),
+  )
+
+  known = starters.starting_board(drawing.picture, [Square { row: 1, column: 2 }])
+  diagram = Diagram { corner: Point { x: 100, y: 200 }, side: 10, columns: 3, rows: 2 }
+  var page = Page {}
+  diagram.draw_hint(edit page, drawing, Hint { known, line, findings: [] })
+  expect page.shapes.filter(shape => shape is :block(_, _))
+    == [:block(band, highlight), :block(Area { left: 120, top: 210, width: 10, height: 10 }, black)]
 }

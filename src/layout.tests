@@ -26,6 +26,22 @@ test "a hint names its line and its findings, and only the solution has the titl
     == sheets.size - 1
 }
 
+test "a hint gives its clue in order, and only its answer is upside down" {
+  labels = pages_for([sketch("##.#")])[3].shapes.filter_map(shape => {
+    if shape is :label(label) { (label.text, label.is_upside_down) } else { none }
+  })
+
+  expect labels == [
+    ("Hints, stage 1", false),
+    ("Puzzle 1", false),
+    ("Look at row 1.", false),
+    ("Its clue is 2, 1.", false),
+    ("Squares 1–2, 4 are filled.", true),
+    ("Square 3 is blank.", true),
+    ("4", false),
+  ]
+}
+
 // Some of these have fewer than three hints, and they span three grades.
 fn mixed_drawings() -> List<Drawing> {
   List.filled_by(9, seed => noise(1 + 2 * seed, 1 + 2 * seed, 1 + seed % 3, 60, seed))

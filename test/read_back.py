@@ -13,6 +13,7 @@ import subprocess
 
 BLANK = "."
 PALETTE = {"a": "#c8102e", "b": "#1d4e9e", "c": "#f2c94c"}
+HIGHLIGHT, POINTER = "#fff0a0", "#c81e1e"
 
 
 def make_drawings():
@@ -35,31 +36,64 @@ def make_drawings():
 
 
 def shapes_on(page):
+    pattern = r'(<g transform="rotate\(180 [^>]*>)?<(rect|line|text) ([^>]*)>([^<\n]*)'
     return [
-        {"tag": tag, "text": text, **dict(re.findall(r'([\w-]+)="([^"]*)"', attributes))}
-        for tag, attributes, text in re.findall(r"<(rect|line|text) ([^>]*)>([^<\n]*)", page)
+        {"tag": tag, "text": text, "is_upside_down": bool(turn), **{
+            name: int(value) if value.isdigit() else value
+            for name, value in re.findall(r'([\w-]+)="([^"]*)"', attributes)
+        }}
+        for turn, tag, attributes, text in re.findall(pattern, page)
     ]
+
+
+def words_in(shapes, is_upside_down):
+    """Reads the lines of text that are one way up, from the top as a reader would hold them."""
+    labels = [s for s in shapes if s.get("text-anchor") == "start" and s["is_upside_down"] == is_upside_down]
+    return " ".join(s["text"] for s in sorted(labels, key=lambda s: s["y"], reverse=is_upside_down))
+
+
+def read_clue(numbers):
+    """Reads numbers such as 3 or 2B as (ink, length), where # is the only ink of its puzzle."""
+    if numbers == ["0"]:
+        return ()
+    runs = [re.fullmatch(r"([1-9]\d*)([A-Z]?)", number).groups() for number in numbers]
+    return tuple((letter or "#", int(length)) for length, letter in runs)
 
 
 class Grid:
     """The grid that some shapes draw. Clues are in squares at negative positions."""
 
     def __init__(self, shapes):
-        rules = [s for s in shapes if s["tag"] == "line"]
-        xs = sorted({int(s["x1"]) for s in rules if s["x1"] == s["x2"]})
-        ys = sorted({int(s["y1"]) for s in rules if s["y1"] == s["y2"]})
-        side, self.width, self.height = xs[1] - xs[0], len(xs) - 1, len(ys) - 1
+        rules = [s for s in shapes if s["tag"] == "line" and s["stroke"] != POINTER]
+        self.xs = sorted({s["x1"] for s in rules if s["x1"] == s["x2"]})
+        self.ys = sorted({s["y1"] for s in rules if s["y1"] == s["y2"]})
+        self.side, self.width, self.height = self.xs[1] - self.xs[0], len(self.xs) - 1, len(self.ys) - 1
+        self.squares = list(itertools.product(range(self.height), range(self.width)))
         self.paint, self.text = {}, {}
         for shape in shapes:
-            if shape["tag"] == "line":
-                continue
-            square = ((int(shape["y"]) - ys[0]) // side, (int(shape["x"]) - xs[0]) // side)
-            if shape["tag"] == "text":
-                if shape["text-anchor"] == "middle":
-                    self.text[square] = shape["text"]
-            elif shape["width"] == shape["height"] and shape["fill"] != "#fff0a0":
-                self.paint[square] = shape["fill"]
-        self.squares = list(itertools.product(range(self.height), range(self.width)))
+            if shape.get("text-anchor") == "middle":
+                assert not shape["is_upside_down"]
+                square = self.square_at(shape["x"], shape["y"])
+                assert shape["fill"] != self.paint.get(square, "#ffffff"), f"{shape} can't be seen"
+                self.text[square] = shape["text"]
+            elif shape["tag"] == "rect":
+                self.cover(shape)
+
+    def square_at(self, x, y):
+        return ((y - self.ys[0]) // self.side, (x - self.xs[0]) // self.side)
+
+    def cover(self, rect):
+        """Paints over whatever was in the squares under a rectangle."""
+        top, left = self.square_at(rect["x"], rect["y"])
+        bottom, right = self.square_at(rect["x"] + rect["width"] - 1, rect["y"] + rect["height"] - 1)
+        for square in itertools.product(range(top, bottom + 1), range(left, right + 1)):
+            self.paint[square] = rect["fill"]
+            self.text.pop(square, None)
+
+    def edges_of(self, line):
+        """Returns the left, top, right and bottom of a row or a column."""
+        (top, left), (bottom, right) = self.along(line)[0], self.along(line)[-1]
+        return self.xs[left], self.ys[top], self.xs[right + 1], self.ys[bottom + 1]
 
     def lines(self):
         return [("row", y) for y in range(self.height)] + [("column", x) for x in range(self.width)]
@@ -71,17 +105,16 @@ class Grid:
         return [self.square(line, at) for at in range(self.width if line[0] == "row" else self.height)]
 
     def clue(self, line):
-        runs = []
-        while text := self.text.get(self.square(line, -1 - len(runs))):
-            length, letter = re.fullmatch(r"(\d+)([A-Z]?)", text).groups()
-            runs.insert(0, (letter or "#", int(length)))
-        assert runs, f"{line} has no clue"
-        return tuple(run for run in runs if run[1] > 0)
+        numbers = []
+        while text := self.text.get(self.square(line, -1 - len(numbers))):
+            numbers.insert(0, text)
+        assert numbers, f"{line} has no clue"
+        return read_clue(numbers)
 
     def known(self):
         return {
             square: self.text.get(square, "#").replace("×", BLANK)
-            for square in self.squares if square in self.paint or square in self.text
+            for square in self.squares if square in self.text or self.paint.get(square, HIGHLIGHT) != HIGHLIGHT
         }
 
 
@@ -126,24 +159,51 @@ def check_puzzle(grid, drawing):
     return answer
 
 
+def check_marks(shapes, board, line):
+    """The highlight and its frame are on the line that the hint names, and the margins count to it."""
+    left, top, right, bottom = board.edges_of(line)
+    bands = [(s["x"], s["y"], s["width"], s["height"]) for s in shapes if s.get("fill") == HIGHLIGHT]
+    assert bands == [(left, top, right - left, bottom - top)], f"the highlight isn't on {line}"
+    frame = {(s["x1"], s["y1"], s["x2"], s["y2"]) for s in shapes if s.get("stroke") == POINTER}
+    assert frame == {(x, top, x, bottom) for x in (left, right)} | {(left, y, right, y) for y in (top, bottom)}
+    for each in board.lines():
+        number = each[1] + 1
+        margin = board.text.get(board.square(each, len(board.along(each))))
+        assert margin == (str(number) if number % 5 == 0 else None), f"{each} is numbered {margin}"
+
+
+def read_findings(words):
+    """Returns the color that a hint's answer gives to each position in its line."""
+    sentence = r"Squares? ([\d–, ]+) (?:is|are) (blank|filled|color [A-Z])\."
+    assert not re.sub(sentence, "", words).strip(), words
+    found = []
+    for places, state in re.findall(sentence, words):
+        ink = {"blank": BLANK, "filled": "#"}.get(state, state[-1])
+        for first, last in re.findall(r"(\d+)–?(\d*)", places):
+            found += [(at, ink) for at in range(int(first) - 1, int(last or first))]
+    return sorted(found)
+
+
 def check_hint(shapes, puzzle, answer, told):
-    known = Grid(shapes).known()
+    board = Grid(shapes)
+    known = board.known()
+    assert (board.width, board.height) == (puzzle.width, puzzle.height)
     assert told.items() <= known.items() <= answer.items()
 
-    words = " ".join(shape["text"] for shape in shapes if shape.get("text-anchor") == "start")
-    kind, number = re.search(r"Look at (\w+) (\d+)\.", words).groups()
-    line = (kind, int(number) - 1)
-    found = {}
-    for places, state in re.findall(r"Squares? ([\d–, ]+) (?:is|are) (?:color )?(\w+)\.", words):
-        for first, last in re.findall(r"(\d+)–?(\d*)", places):
-            for at in range(int(first) - 1, int(last or first)):
-                found[puzzle.square(line, at)] = {"blank": BLANK, "filled": "#"}.get(state, state)
+    # Only the nudge is the right way up, so that a glance doesn't give the answer away.
+    nudge = words_in(shapes, is_upside_down=False)
+    parts = re.fullmatch(r"Puzzle \d+ Look at (row|column) (\d+)\. Its clue is ([\dA-Z, ]+)\.", nudge)
+    assert parts, nudge
+    line, clue = (parts[1], int(parts[2]) - 1), read_clue(parts[3].split(", "))
+    assert clue == puzzle.clue(line), f"{nudge} But the puzzle has {puzzle.clue(line)}"
+    check_marks(shapes, board, line)
 
-    squares = puzzle.along(line)
-    left = narrow(puzzle.clue(line), [set(known.get(square, ".#ABC")) for square in squares])
+    found = read_findings(words_in(shapes, is_upside_down=True))
+    squares = board.along(line)
+    left = narrow(clue, [set(known.get(square, ".#ABC")) for square in squares])
     assert found
-    assert found == {s: min(inks) for s, inks in zip(squares, left) if len(inks) == 1 and s not in known}
-    told.update(known | found)
+    assert found == [(at, min(inks)) for at, inks in enumerate(left) if len(inks) == 1 and squares[at] not in known]
+    told.update(known | {squares[at]: ink for at, ink in found})
 
 
 def split_after(shapes, is_last):
@@ -181,7 +241,7 @@ def main():
 
     hinted = []
     for page in pages_headed("Hints"):
-        for shapes in split_after(page, lambda shape: shape.get("width") == "18000"):
+        for shapes in split_after(page, lambda shape: shape.get("width") == 18000):
             at = next(int(s["text"][7:]) for s in shapes if s["text"].startswith("Puzzle ")) - 1
             check_hint(shapes, puzzles[at], answers[at], told[at])
             hinted.append(at)
