@@ -48,26 +48,32 @@ fn mixed_drawings() -> List<Drawing> {
 }
 
 test "each puzzle points to the pages with its hints and its solution" {
+  (language, page_word) = each((Language.en, ": p. "), (Language.id, ": hlm. "))
   entries = book.entries_for(mixed_drawings())
-  sheets = pages_for(mixed_drawings())
+  sheets = pages_for(mixed_drawings(), language)
   for index, entry in entries {
-    footer = texts_on(sheets[index + 2]).first_where(text => text.contains(": p. ")) else ""
+    footer = texts_on(sheets[index + 2]).first_where(text => text.contains(page_word)) else ""
     references = footer.split_text(" · ").list()
     expect references.size == entry.hints.size + 1
     for reference in references {
-      (heading, some(number)) = reference.cut_text(": p. ") else panic("no page number")
+      (heading, some(number)) = reference.cut_text(page_word) else panic("no page number")
       there = texts_on(sheets[(number.to_int() else 0) - 1])
       expect there[0] == heading and there.last() == number
       expect there.has(
-        if heading == "Solutions" { "{index + 1}. Sketch" } else { "Puzzle {index + 1}" }
+        if heading == language.solutions() {
+          "{index + 1}. Sketch"
+        } else {
+          language.puzzle(index + 1)
+        }
       )
     }
   }
 }
 
 test "the contents give the first page of each part" {
-  texts = pages_for(mixed_drawings()).map(texts_on)
-  contents = texts[1][(texts[1].find("Contents") else 0) + 1..texts[1].size - 1]
+  (language, heading) = each((Language.en, "Contents"), (Language.id, "Daftar isi"))
+  texts = pages_for(mixed_drawings(), language).map(texts_on)
+  contents = texts[1][(texts[1].find(heading) else 0) + 1..texts[1].size - 1]
   expect contents.size >= 2 * 7
   for line in contents.chunks(2) {
     first = texts[2..].find_where(there => there[0] == line[0] or there[1].starts_with(line[0]))

@@ -3,8 +3,17 @@ import ./samples { sketch }
 test "positions count from 1, and neighbors are joined" {
   expect list_positions([0]) == "1"
   expect list_positions([0, 3, 4, 5, 7, 8]) == "1, 4–6, 8–9"
-  expect Language.en.look_at(:row(0)) == "Look at row 1."
-  expect Language.id.look_at(:column(6)) == "Perhatikan kolom 7."
+  expect Language.all.map(language => language.look_at(:row(0)))
+    == ["Look at row 1.", "Perhatikan baris 1."]
+  expect Language.all.map(language => language.look_at(:column(6)))
+    == ["Look at column 7.", "Perhatikan kolom 7."]
+}
+
+test "a clue is told in order, with its letters" {
+  clue = clues.clue_for([2, 2, 1])
+  expect Language.all.map(language => language.its_clue(sketch("ab"), clue))
+    == ["Its clue is 2B, 1A.", "Angkanya 2B, 1A."]
+  expect Language.id.its_clue(sketch("#"), []) == "Angkanya 0."
 }
 
 test "findings are told a color at a time" {
@@ -14,4 +23,6 @@ test "findings are told a color at a time" {
   expect Language.en.findings(sketch("#"), found[..3])
     == ["Squares 2–3 are filled.", "Square 1 is blank."]
   expect Language.id.findings(sketch("#"), found[..3]) == ["Kotak 2–3 terisi.", "Kotak 1 kosong."]
+  expect Language.id.findings(sketch("ab"), found)
+    == ["Kotak 2–3 berwarna A.", "Kotak 5 berwarna B.", "Kotak 1 kosong."]
 }

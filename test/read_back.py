@@ -4,6 +4,7 @@
 The proofs end before the pages are drawn, so this covers the rest of the way. Its solver shares
 nothing with the program's.
 """
+import dataclasses
 import functools
 import itertools
 import os
@@ -14,6 +15,36 @@ import subprocess
 BLANK = "."
 PALETTE = {"a": "#c8102e", "b": "#1d4e9e", "c": "#f2c94c"}
 HIGHLIGHT, POINTER = "#fff0a0", "#c81e1e"
+
+
+@dataclasses.dataclass
+class Language:
+    """The words that a reader has to understand. `nudge` and `finding` are patterns."""
+    tag: str
+    puzzle: str
+    hints: str
+    solutions: str
+    nudge: str
+    lines: dict
+    finding: str
+    states: dict
+
+
+ENGLISH = Language(
+    tag="en", puzzle="Puzzle", hints="Hints, stage", solutions="Solutions",
+    nudge=r"Puzzle \d+ Look at (\w+) (\d+)\. Its clue is ([\dA-Z, ]+)\.",
+    lines={"row": "row", "column": "column"},
+    finding=r"Squares? ([\d–, ]+) (?:is|are) (?:(blank|filled)|color ([A-Z]))\.",
+    states={"blank": BLANK, "filled": "#"},
+)
+
+INDONESIAN = Language(
+    tag="id", puzzle="Teka-teki", hints="Petunjuk tahap", solutions="Kunci jawaban",
+    nudge=r"Teka-teki \d+ Perhatikan (\w+) (\d+)\. Angkanya ([\dA-Z, ]+)\.",
+    lines={"baris": "row", "kolom": "column"},
+    finding=r"Kotak ([\d–, ]+) (?:(kosong|terisi)|berwarna ([A-Z]))\.",
+    states={"kosong": BLANK, "terisi": "#"},
+)
 
 
 def make_drawings():
@@ -172,19 +203,18 @@ def check_marks(shapes, board, line):
         assert margin == (str(number) if number % 5 == 0 else None), f"{each} is numbered {margin}"
 
 
-def read_findings(words):
+def read_findings(words, language):
     """Returns the color that a hint's answer gives to each position in its line."""
-    sentence = r"Squares? ([\d–, ]+) (?:is|are) (blank|filled|color [A-Z])\."
-    assert not re.sub(sentence, "", words).strip(), words
+    assert not re.sub(language.finding, "", words).strip(), words
     found = []
-    for places, state in re.findall(sentence, words):
-        ink = {"blank": BLANK, "filled": "#"}.get(state, state[-1])
+    for places, state, letter in re.findall(language.finding, words):
+        ink = letter or language.states[state]
         for first, last in re.findall(r"(\d+)–?(\d*)", places):
             found += [(at, ink) for at in range(int(first) - 1, int(last or first))]
     return sorted(found)
 
 
-def check_hint(shapes, puzzle, answer, told):
+def check_hint(shapes, puzzle, answer, told, language):
     board = Grid(shapes)
     known = board.known()
     assert (board.width, board.height) == (puzzle.width, puzzle.height)
@@ -192,13 +222,13 @@ def check_hint(shapes, puzzle, answer, told):
 
     # Only the nudge is the right way up, so that a glance doesn't give the answer away.
     nudge = words_in(shapes, is_upside_down=False)
-    parts = re.fullmatch(r"Puzzle \d+ Look at (row|column) (\d+)\. Its clue is ([\dA-Z, ]+)\.", nudge)
+    parts = re.fullmatch(language.nudge, nudge)
     assert parts, nudge
-    line, clue = (parts[1], int(parts[2]) - 1), read_clue(parts[3].split(", "))
+    line, clue = (language.lines[parts[1]], int(parts[2]) - 1), read_clue(parts[3].split(", "))
     assert clue == puzzle.clue(line), f"{nudge} But the puzzle has {puzzle.clue(line)}"
     check_marks(shapes, board, line)
 
-    found = read_findings(words_in(shapes, is_upside_down=True))
+    found = read_findings(words_in(shapes, is_upside_down=True), language)
     squares = board.along(line)
     left = narrow(clue, [set(known.get(square, ".#ABC")) for square in squares])
     assert found
@@ -216,10 +246,10 @@ def split_after(shapes, is_last):
             part = []
 
 
-def main():
-    drawings = make_drawings()
+def check_book(drawings, language):
     files = [f"{name}.txt" for name in drawings]
-    subprocess.run([os.environ["PROGRAM"], *files, "--out", "book.html"], check=True, capture_output=True)
+    command = [os.environ["PROGRAM"], *files, "--out", "book.html", "--language", language.tag]
+    subprocess.run(command, check=True, capture_output=True)
     with open("book.html", encoding="utf-8") as file:
         pages = [shapes_on(page) for page in file.read().split("<svg")[3:]]
 
@@ -227,25 +257,34 @@ def main():
         return [page for page in pages if page[0]["text"].startswith(start)]
 
     titles = []
-    for page in pages_headed("Solutions"):
+    for page in pages_headed(language.solutions):
         for shapes in split_after(page, lambda shape: shape["tag"] == "text"):
             titles.append(shapes[-1]["text"].removeprefix(f"{len(titles) + 1}. "))
             grid = Grid(shapes)
             assert {s: grid.paint.get(s, BLANK) for s in grid.squares} == drawings[titles[-1]]
     assert sorted(titles) == sorted(drawings)
 
-    puzzles = [Grid(page) for page in pages_headed("Puzzle")]
+    numbers = {f"{language.puzzle} {at + 1}": at for at in range(len(titles))}
+    assert [page[0]["text"] for page in pages_headed(language.puzzle)] == list(numbers)
+    puzzles = [Grid(page) for page in pages_headed(language.puzzle)]
     answers = [check_puzzle(grid, drawings[title]) for grid, title in zip(puzzles, titles, strict=True)]
     told = [grid.known() for grid in puzzles]
     assert sum(map(len, told)) > 20, "the drawings should need starters"
 
     hinted = []
-    for page in pages_headed("Hints"):
+    for page in pages_headed(language.hints):
         for shapes in split_after(page, lambda shape: shape.get("width") == 18000):
-            at = next(int(s["text"][7:]) for s in shapes if s["text"].startswith("Puzzle ")) - 1
-            check_hint(shapes, puzzles[at], answers[at], told[at])
+            at = next(numbers[shape["text"]] for shape in shapes if shape["text"] in numbers)
             hinted.append(at)
+            assert page[0]["text"] == f"{language.hints} {hinted.count(at)}"
+            check_hint(shapes, puzzles[at], answers[at], told[at], language)
     assert all(1 <= hinted.count(at) <= 3 for at in range(len(puzzles)))
+
+
+def main():
+    drawings = make_drawings()
+    for language in (ENGLISH, INDONESIAN):
+        check_book(drawings, language)
 
 
 main()
