@@ -53,8 +53,9 @@ out a color for a square because no way of filling in its row, or its column, gi
 - That each puzzle gets hints, that they're spread over the solve, and that each hint's board has all
   that the earlier ones told.
 - Working out the effort. It's a measure of our own, and hasn't been tried on readers.
-- Drawing the pages. test/read_back.py builds a book, and solves it again from the shapes on its
-  pages, with a solver of its own. Printing from a browser hasn't been tried.
+- Drawing the pages. test/read_back.py builds a book in each language, from PNG and text files of up
+  to 100 squares a side and 26 colors. It solves the puzzles and checks the hints from the shapes on
+  the pages, with a solver of its own. Printing from a browser hasn't been tried.
 - That the last book survives a kill, a power cut or a failing disk during a save.
 
 NOTES.md has the open questions and the smaller rules.

@@ -1,19 +1,19 @@
 #!/usr/bin/env python3
 """Builds a book, and checks it as a reader would, from nothing but the shapes on its pages.
 
-The proofs end before the pages are drawn, so this covers the rest of the way. Its solver shares
-nothing with the program's.
+The proofs end before the pages are drawn, so this covers the rest of the way. It starts from the
+files in artwork.py, and solves the puzzles with reasoning.py.
 """
 import dataclasses
-import functools
 import itertools
 import os
-import random
 import re
+import string
 import subprocess
 
-BLANK = "."
-PALETTE = {"a": "#c8102e", "b": "#1d4e9e", "c": "#f2c94c"}
+from artwork import WHITE, save_drawings
+from reasoning import BLANK, narrow, options_for, solve
+
 HIGHLIGHT, POINTER = "#fff0a0", "#c81e1e"
 
 
@@ -45,25 +45,6 @@ INDONESIAN = Language(
     finding=r"Kotak ([\d–, ]+) (?:(kosong|terisi)|berwarna ([A-Z]))\.",
     states={"kosong": BLANK, "terisi": "#"},
 )
-
-
-def make_drawings():
-    rng = random.Random(1)
-    drawings = {}
-    for number in range(40):
-        width, height = rng.randint(1, 14), rng.randint(1, 14)
-        inks, share = "abc"[: rng.randint(1, 3)], rng.choice([0.15, 0.3, 0.6])
-        rows = [[rng.choice(inks) if rng.random() < share else BLANK for _ in range(width)]
-                for _ in range(height)]
-        rows[rng.randrange(height)][rng.randrange(width)] = "a"
-        with open(f"art{number}.txt", "w") as file:
-            file.writelines(f"{symbol} = {color}\n" for symbol, color in PALETTE.items())
-            file.writelines("".join(row) + "\n" for row in rows)
-        drawings[f"art{number}"] = {
-            (y, x): PALETTE.get(symbol, BLANK)
-            for y, row in enumerate(rows) for x, symbol in enumerate(row)
-        }
-    return drawings
 
 
 def shapes_on(page):
@@ -104,8 +85,9 @@ class Grid:
         for shape in shapes:
             if shape.get("text-anchor") == "middle":
                 assert not shape["is_upside_down"]
-                square = self.square_at(shape["x"], shape["y"])
-                assert shape["fill"] != self.paint.get(square, "#ffffff"), f"{shape} can't be seen"
+                # A text's y is its baseline, and capitals are about 0.7 of its size.
+                square = self.square_at(shape["x"], shape["y"] - shape["font-size"] * 35 // 100)
+                assert shape["fill"] != self.paint.get(square, WHITE), f"{shape} can't be seen"
                 self.text[square] = shape["text"]
             elif shape["tag"] == "rect":
                 self.cover(shape)
@@ -149,41 +131,30 @@ class Grid:
         }
 
 
-@functools.lru_cache(None)
-def ways(clue, length):
-    """Lists every way to fill in a line."""
-    if not clue:
-        return [BLANK * length]
-    (ink, size), rest = clue[0], clue[1:]
-    run = ink * size + (BLANK if rest and rest[0][0] == ink else "")
-    return [BLANK * skip + run + tail
-            for skip in range(length - len(run) + 1)
-            for tail in ways(rest, length - skip - len(run))]
+def by_square(rows):
+    return {(y, x): color for y, row in enumerate(rows) for x, color in enumerate(row)}
 
 
-def narrow(clue, options):
-    fitting = [way for way in ways(clue, len(options)) if all(map(set.__contains__, options, way))]
-    return [{way[at] for way in fitting} for at in range(len(options))]
+def inks_of(drawing):
+    """Returns the letter of each color. They're lettered in the order that they first appear."""
+    colors = [color for color in dict.fromkeys(drawing.values()) if color != WHITE]
+    return {WHITE: BLANK, **dict(zip(colors, string.ascii_uppercase if len(colors) > 1 else "#"))}
 
 
-def solve(grid, known):
-    """Returns the squares that reasoning on single lines settles."""
-    board = {square: set(known.get(square, ".#ABC")) for square in grid.squares}
-    while True:
-        before = dict(board)
-        for line in grid.lines():
-            squares = grid.along(line)
-            board.update(zip(squares, narrow(grid.clue(line), [board[s] for s in squares])))
-        if board == before:
-            return {square: min(left) for square, left in board.items() if len(left) == 1}
+def check_paint(grid, drawing):
+    """Each lettered square or clue has its letter's color, and a lone color is printed in black."""
+    colors = {ink: color for color, ink in inks_of(drawing).items()} | {"#": "#000000"}
+    lettered = {square: text[-1] for square, text in grid.text.items() if text[-1].isupper()}
+    for square, ink in (grid.known() | lettered).items():
+        paint = grid.paint.get(square, WHITE).replace(HIGHLIGHT, WHITE)
+        assert paint == colors[ink], f"{square} is {paint}, but says {ink}"
 
 
 def check_puzzle(grid, drawing):
-    starters = grid.known()
+    check_paint(grid, drawing)
+    starters, inks = grid.known(), inks_of(drawing)
     answer = solve(grid, starters)
-    colors = {text[-1]: grid.paint[square] for square, text in grid.text.items() if text[-1].isupper()}
-    colors.update({BLANK: BLANK, "#": PALETTE["a"]})
-    assert {square: colors[ink] for square, ink in answer.items()} == drawing
+    assert answer == {square: inks[color] for square, color in drawing.items()}
     for starter in starters:
         others = {square: ink for square, ink in starters.items() if square != starter}
         assert len(solve(grid, others)) < len(drawing), f"{starter} isn't needed"
@@ -214,8 +185,9 @@ def read_findings(words, language):
     return sorted(found)
 
 
-def check_hint(shapes, puzzle, answer, told, language):
+def check_hint(shapes, puzzle, drawing, answer, told, language):
     board = Grid(shapes)
+    check_paint(board, drawing)
     known = board.known()
     assert (board.width, board.height) == (puzzle.width, puzzle.height)
     assert told.items() <= known.items() <= answer.items()
@@ -230,7 +202,7 @@ def check_hint(shapes, puzzle, answer, told, language):
 
     found = read_findings(words_in(shapes, is_upside_down=True), language)
     squares = board.along(line)
-    left = narrow(clue, [set(known.get(square, ".#ABC")) for square in squares])
+    left = narrow(clue, options_for(known, squares))
     assert found
     assert found == [(at, min(inks)) for at, inks in enumerate(left) if len(inks) == 1 and squares[at] not in known]
     told.update(known | {squares[at]: ink for at, ink in found})
@@ -246,8 +218,8 @@ def split_after(shapes, is_last):
             part = []
 
 
-def check_book(drawings, language):
-    files = [f"{name}.txt" for name in drawings]
+def check_book(files, language):
+    drawings = {name.split(".")[0]: by_square(rows) for name, rows in files.items()}
     command = [os.environ["PROGRAM"], *files, "--out", "book.html", "--language", language.tag]
     subprocess.run(command, check=True, capture_output=True)
     with open("book.html", encoding="utf-8") as file:
@@ -261,7 +233,7 @@ def check_book(drawings, language):
         for shapes in split_after(page, lambda shape: shape["tag"] == "text"):
             titles.append(shapes[-1]["text"].removeprefix(f"{len(titles) + 1}. "))
             grid = Grid(shapes)
-            assert {s: grid.paint.get(s, BLANK) for s in grid.squares} == drawings[titles[-1]]
+            assert {s: grid.paint.get(s, WHITE) for s in grid.squares} == drawings[titles[-1]]
     assert sorted(titles) == sorted(drawings)
 
     numbers = {f"{language.puzzle} {at + 1}": at for at in range(len(titles))}
@@ -277,14 +249,14 @@ def check_book(drawings, language):
             at = next(numbers[shape["text"]] for shape in shapes if shape["text"] in numbers)
             hinted.append(at)
             assert page[0]["text"] == f"{language.hints} {hinted.count(at)}"
-            check_hint(shapes, puzzles[at], answers[at], told[at], language)
+            check_hint(shapes, puzzles[at], drawings[titles[at]], answers[at], told[at], language)
     assert all(1 <= hinted.count(at) <= 3 for at in range(len(puzzles)))
 
 
 def main():
-    drawings = make_drawings()
+    files = save_drawings()
     for language in (ENGLISH, INDONESIAN):
-        check_book(drawings, language)
+        check_book(files, language)
 
 
 main()
