@@ -21,6 +21,8 @@
 ## Other rules
 - A puzzle's effort is the count of clue numbers beside unfinished lines, added up over the rounds of
   solving. Under 100 is easy, under 400 medium, under 1,000 hard, and the rest expert.
+- The first round looks at every line, starting with those that have the least room to spare. A line
+  that crosses a changed square goes in the next round, unless it's still waiting for its turn.
 - Puzzles with the same effort stay in the order that they were given.
 - Runs of different colors may touch. Runs of one color have a blank between them.
 - A starter may be a blank square, which is printed as ×.

@@ -12,7 +12,7 @@ import string
 import subprocess
 
 from artwork import WHITE, save_drawings
-from reasoning import BLANK, narrow, options_for, solve
+from reasoning import BLANK, effort, narrow, options_for, solve
 
 HIGHLIGHT, POINTER = "#fff0a0", "#c81e1e"
 
@@ -24,6 +24,7 @@ class Language:
     puzzle: str
     hints: str
     solutions: str
+    grades: list
     nudge: str
     lines: dict
     finding: str
@@ -32,6 +33,7 @@ class Language:
 
 ENGLISH = Language(
     tag="en", puzzle="Puzzle", hints="Hints, stage", solutions="Solutions",
+    grades=["Easy", "Medium", "Hard", "Expert"],
     nudge=r"Puzzle \d+ Look at (\w+) (\d+)\. Its clue is ([\dA-Z, ]+)\.",
     lines={"row": "row", "column": "column"},
     finding=r"Squares? ([\d–, ]+) (?:is|are) (?:(blank|filled)|color ([A-Z]))\.",
@@ -40,6 +42,7 @@ ENGLISH = Language(
 
 INDONESIAN = Language(
     tag="id", puzzle="Teka-teki", hints="Petunjuk tahap", solutions="Kunci jawaban",
+    grades=["Mudah", "Sedang", "Sulit", "Sangat sulit"],
     nudge=r"Teka-teki \d+ Perhatikan (\w+) (\d+)\. Angkanya ([\dA-Z, ]+)\.",
     lines={"baris": "row", "kolom": "column"},
     finding=r"Kotak ([\d–, ]+) (?:(kosong|terisi)|berwarna ([A-Z]))\.",
@@ -161,6 +164,20 @@ def check_puzzle(grid, drawing):
     return answer
 
 
+def check_grades(pages, puzzles, titles, summary, language):
+    """The order, the printed grades and the command's table all follow from the printed puzzles."""
+    efforts = [effort(grid, grid.known()) for grid in puzzles]
+    assert efforts == sorted(efforts), efforts
+    grades = [sum(each >= least for least in (100, 400, 1000)) for each in efforts]
+    assert len(set(grades)) == 4, "the drawings should have every grade"
+    rows = [row.split() for row in summary.splitlines()[1:]]
+    for at, (page, grid, row) in enumerate(zip(pages, puzzles, rows, strict=True)):
+        assert page[1]["text"] == f"{language.grades[grades[at]]} · {grid.width} × {grid.height}"
+        inks = {ink for line in grid.lines() for ink, _ in grid.clue(line)}
+        facts = [at + 1, titles[at], f"{grid.width}x{grid.height}", len(inks), len(grid.known()), efforts[at]]
+        assert row == [*map(str, facts), ENGLISH.grades[grades[at]].lower()], (row, facts)
+
+
 def check_marks(shapes, board, line):
     """The highlight and its frame are on the line that the hint names, and the margins count to it."""
     left, top, right, bottom = board.edges_of(line)
@@ -221,7 +238,7 @@ def split_after(shapes, is_last):
 def check_book(files, language):
     drawings = {name.split(".")[0]: by_square(rows) for name, rows in files.items()}
     command = [os.environ["PROGRAM"], *files, "--out", "book.html", "--language", language.tag]
-    subprocess.run(command, check=True, capture_output=True)
+    summary = subprocess.run(command, check=True, capture_output=True, encoding="utf-8").stdout
     with open("book.html", encoding="utf-8") as file:
         pages = [shapes_on(page) for page in file.read().split("<svg")[3:]]
 
@@ -240,6 +257,8 @@ def check_book(files, language):
     assert [page[0]["text"] for page in pages_headed(language.puzzle)] == list(numbers)
     puzzles = [Grid(page) for page in pages_headed(language.puzzle)]
     answers = [check_puzzle(grid, drawings[title]) for grid, title in zip(puzzles, titles, strict=True)]
+    check_grades(pages_headed(language.puzzle), puzzles, titles, summary, language)
+
     told = [grid.known() for grid in puzzles]
     assert sum(map(len, told)) > 20, "the drawings should need starters"
 

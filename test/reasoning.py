@@ -51,3 +51,28 @@ def solve(grid, known):
             board.update(zip(squares, narrow(clue, tuple(board[square] for square in squares))))
         if board == before:
             return {square: min(left) for square, left in board.items() if len(left) == 1}
+
+
+def effort(grid, known):
+    """Works out a puzzle's effort by the rule in NOTES.md."""
+    def room_to_spare(line):
+        clue = grid.clue(line)
+        gaps = sum(left[0] == right[0] for left, right in zip(clue, clue[1:]))
+        return len(grid.along(line)) - sum(length for _, length in clue) - gaps
+
+    board = dict(zip(grid.squares, options_for(known, grid.squares)))
+    this_round, total = sorted(grid.lines(), key=room_to_spare), 0
+    while this_round:
+        unfinished = [line for line in grid.lines() if any(len(board[square]) > 1 for square in grid.along(line))]
+        total += sum(len(grid.clue(line)) or 1 for line in unfinished)
+        next_round = []
+        while this_round:
+            line = this_round.pop(0)
+            squares = grid.along(line)
+            for at, inks in enumerate(narrow(grid.clue(line), tuple(board[square] for square in squares))):
+                crossing = ("column" if line[0] == "row" else "row", at)
+                if inks != board[squares[at]] and crossing not in this_round + next_round:
+                    next_round.append(crossing)
+                board[squares[at]] = inks
+        this_round = next_round
+    return total
