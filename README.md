@@ -42,6 +42,8 @@ out a color for a square because no way of filling in its row, or its column, gi
 - If any starter is left out, no reasoning finishes the puzzle, in any order. (`needs_every_starter`)
 - A hint's board has the starters, and no square that differs from the drawing. What the hint says is
   new, is true, and follows from one clue and that board alone. (`Entry`, in src/book.stet)
+- A puzzle's effort is the count of clue numbers beside unfinished lines, added up over the rounds of
+  the steps that solve it. (`Entry`)
 - The book's list of puzzles has each drawing as often as it was given, and no puzzle comes before
   one with a lower effort or an easier grade. (`entries_for`)
 - A run changes files only by saving one whole file, after its name has passed a check. (`main`)
@@ -52,7 +54,9 @@ out a color for a square because no way of filling in its row, or its column, gi
 - That a run finishes.
 - That each puzzle gets hints, that they're spread over the solve, and that each hint's board has all
   that the earlier ones told.
-- Working out the effort. It's a measure of our own, and hasn't been tried on readers.
+- The order in which the solver takes the lines, and how it groups them into rounds. test/read_back.py
+  works out each effort again from the printed puzzle. The measure is our own, and hasn't been tried
+  on readers.
 - Drawing the pages. test/read_back.py builds a book in each language, from PNG and text files of up
   to 100 squares a side and 26 colors. It solves the puzzles and checks the hints from the shapes on
   the pages, with a solver of its own. Printing from a browser hasn't been tried.

@@ -11,6 +11,8 @@ pub type Entry {
 }
   // Each hint follows from what's printed with it, and is true to the drawing.
   claim every hint in @hints { hint.is_fair_for(@puzzle) }
+  // The effort is that of the steps that solve the puzzle.
+  claim @effort == grade.effort_of(@puzzle, @puzzle.steps)
 
 fn Entry.of(drawing: Drawing) -> Entry {
   claim result.puzzle.drawing == drawing
