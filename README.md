@@ -36,6 +36,8 @@ such drawings takes a second or two, and the worst that we found, 100 by 100 of 
 These hold for every drawing, whenever the program makes a puzzle of it. "Reasoning" means crossing
 out a color for a square because no way of filling in its row, or its column, gives it that color.
 
+- Numbering a drawing's colors changes no pixel, and gives each color just one number. It refuses only
+  a drawing that's empty or has more than 26 colors. (`Drawing.of_pixels`, in src/drawing.stet)
 - Each row and column of the drawing fits its clue. (`Puzzle`, in src/puzzle.stet)
 - Reasoning finishes the puzzle from its starters, and gives exactly the drawing. (`Puzzle`)
 - No other picture fits the clues and the starters. (`has_one_answer`)
@@ -50,7 +52,7 @@ out a color for a square because no way of filling in its row, or its column, gi
 
 ## What's only tested
 
-- Reading PNG and text files, and the check that `--out` would not replace a drawing.
+- Getting the pixels out of PNG and text files, and the check that `--out` would not replace a drawing.
 - That a run finishes.
 - That each puzzle gets hints, that they're spread over the solve, and that each hint's board has all
   that the earlier ones told.

@@ -1,11 +1,43 @@
 // One of the artist's drawings, whatever kind of file it came from.
 import ./colors { Color, Rgb, blank, max_inks, white }
-import ./grid { Grid, Side, max_side }
+import ./grid { Grid, Side, Square, max_side, same_size }
 
 pub type Picture = Grid<Color>
 
 // The color numbered n is `inks[n - 1]`.
-pub data Drawing { title: Text, inks: List<Rgb>, picture: Picture }
+pub type Drawing {
+  pub readonly title: Text,
+  pub readonly inks: List<Rgb>,
+  pub readonly picture: Picture,
+}
+  // Each number in the picture stands for a color, and no two stand for the same one.
+  claim @inks.size <= max_inks and every square: Square {
+    if @picture.has(square) { @picture.at(square) <= @inks.size }
+  }
+  claim every later in 0..@inks.size {
+    @inks[later] != white and every earlier in 0..later { @inks[earlier] != @inks[later] }
+  }
+
+// With each number put back to its color, the drawing is these pixels.
+pub spec fn Drawing.looks_like(self, pixels: Grid<Rgb>) -> Bool {
+  same_size(@picture, pixels) and every square: Square {
+    if pixels.has(square) {
+      color = @picture.at(square)
+      pixels.at(square) == if color == blank { white } else { @inks[color - 1] }
+    }
+  }
+}
+
+spec fn has_color(pixels: Grid<Rgb>, color: Rgb) -> Bool {
+  any square: Square { pixels.has(square) and pixels.at(square) == color }
+}
+
+// Something is drawn, and all of it is in these inks.
+spec fn is_drawn_in(pixels: Grid<Rgb>, inks: [Rgb]) -> Bool {
+  (any color: Rgb { color != white and has_color(pixels, color) }) and every color: Rgb {
+    if has_color(pixels, color) { color == white or inks.has(color) }
+  }
+}
 
 pub type Problem = nothing_drawn | too_large(width: Int, height: Int) | too_many_colors(Int)
 
@@ -27,12 +59,38 @@ pub fn check_size(width: Int, height: Int) -> (Side, Side) {
 
 // White is the paper, so it's blank. The inks are numbered in reading order.
 pub fn Drawing.of_pixels(title: Str, pixels: Grid<Rgb>) -> Drawing {
+  claim if succeeds { result.title == title and result.looks_like(pixels) }
+  claim if succeeds {
+    every ink in result.inks { has_color(pixels, ink) }
+  }
+
+  // It's refused only if it's empty or has too many colors.
+  claim every palette: List<Rgb> {
+    if palette.size <= max_inks and is_drawn_in(pixels, palette) { succeeds }
+  }
+
   var seen = Set<Rgb>()
-  for square in pixels.squares() {
+  squares = pixels.squares()
+  for done, square in squares {
+    invariant every ink in seen { ink != white and has_color(pixels, ink) }
+    invariant every at in 0..done {
+      pixels.at(squares[at]) == white or seen.has(pixels.at(squares[at]))
+    }
+
     if pixels.at(square) != white { seen.add(pixels.at(square)) }
   }
 
   inks = seen.keys()
+  prove every square: Square {
+    if pixels.has(square) { pixels.at(square) == white or inks.has(pixels.at(square)) }
+  }
+
+  prove every palette: List<Rgb> {
+    if is_drawn_in(pixels, palette) { 0 < inks.size <= palette.size }
+  } by {
+    pigeonhole(inks, ink => ink, palette)
+  }
+
   if inks.is_empty() { fail Problem.nothing_drawn }
   if inks.size > max_inks { fail Problem.too_many_colors(inks.size) }
   picture = Grid.filled_by<Color>(pixels.width, pixels.height, square => {

@@ -153,7 +153,12 @@ pub fn Grid.count<T>(self, test: fn(T) -> Bool) -> Int { @rows.sum(row => row.co
 
 // All the squares, in reading order.
 pub fn Grid.squares<T>(self) -> List<Square> {
-  claim every square in result { @has(square) }
+  claim every square: Square { result.has(square) == @has(square) }
 
-  List.filled_by(@height * @width, at => Square { row: at / @width, column: at % @width })
+  squares = List.filled_by(@height * @width, at => Square { row: at / @width, column: at % @width })
+  prove every square: Square {
+    if @has(square) { squares[square.row * @width + square.column] == square }
+  }
+
+  squares
 }
