@@ -44,6 +44,10 @@ out a color for a square because no way of filling in its row, or its column, gi
 - If any starter is left out, no reasoning finishes the puzzle, in any order. (`needs_every_starter`)
 - A hint's board has the starters, and no square that differs from the drawing. What the hint says is
   new, is true, and follows from one clue and that board alone. (`Entry`, in src/book.stet)
+- A hint's board shows the starters, the squares that the solver has settled so far and what the
+  earlier hints told, and nothing else. The hint comes at the first step where its stage is due and
+  a line gives a square without notes. (`are_staged`, in src/hints.stet) So if a line gives a square
+  on the printed puzzle, the first hint shows only the starters. (`first_hint_gives_nothing_away`)
 - A puzzle's effort is the count of clue numbers beside unfinished lines, added up over the rounds of
   the steps that solve it. (`Entry`)
 - The book's list of puzzles has each drawing as often as it was given, and no puzzle comes before
@@ -54,8 +58,7 @@ out a color for a square because no way of filling in its row, or its column, gi
 
 - Getting the pixels out of PNG and text files, and the check that `--out` would not replace a drawing.
 - That a run finishes.
-- That each puzzle gets hints, that they're spread over the solve, and that each hint's board has all
-  that the earlier ones told.
+- That each puzzle gets a hint.
 - The order in which the solver takes the lines, and how it groups them into rounds. test/read_back.py
   works out each effort again from the printed puzzle. The measure is our own, and hasn't been tried
   on readers.

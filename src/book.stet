@@ -1,7 +1,7 @@
 // What goes in the book, and in which order.
 import ./drawing { Drawing }
 import ./grade { Grade }
-import ./hints { Hint, hints_for }
+import ./hints { Hint, are_staged, hints_for }
 import ./puzzle { Puzzle }
 
 pub type Entry {
@@ -11,6 +11,8 @@ pub type Entry {
 }
   // Each hint follows from what's printed with it, and is true to the drawing.
   claim every hint in @hints { hint.is_fair_for(@puzzle) }
+  // Each hint comes as soon as it can in its stage, and shows no more than has been found by then.
+  claim are_staged(@hints, @puzzle)
   // The effort is that of the steps that solve the puzzle.
   claim @effort == grade.effort_of(@puzzle, @puzzle.steps)
 

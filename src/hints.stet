@@ -1,4 +1,6 @@
 // Hints in stages: one to get started, one a third of the way in, and one after two thirds.
+part proofs/hints
+
 import ./clues { Clues, Run, is_answer }
 import ./color_set { ColorSet, any_color, only }
 import ./colors { Color, blank }
@@ -7,6 +9,7 @@ import ./grid { Line, Square, same_size }
 import ./line_logic { is_possible, is_way, narrow }
 import ./puzzle { Puzzle }
 import ./solver { Board, Step, count_settled }
+import ./starters { is_start }
 
 pub const stage_count = 3
 
@@ -14,8 +17,9 @@ pub const stage_count = 3
 pub data Finding { at: Int, color: Color }
 
 // `known` is printed with the hint. It has only settled squares, and none of the solver's notes, so
-// a reader can check the findings against what's on the page.
-pub data Hint { known: Board, line: Line, findings: List<Finding> }
+// a reader can check the findings against what's on the page. It comes after `steps_done` of the
+// puzzle's steps.
+pub data Hint { known: Board, line: Line, findings: List<Finding>, steps_done: Size }
 
 // The board has all the starters, and each other square is either open or as it is in the picture.
 pub spec fn is_progress(board: Board, picture: Picture, starters: [Square]) -> Bool {
@@ -55,23 +59,96 @@ pub spec fn Hint.is_fair_for(self, puzzle: Puzzle) -> Bool {
     and @is_true_to(puzzle.drawing.picture)
 }
 
-proof fn what_follows_is_true(hint: Hint, puzzle: Puzzle) {
-  require is_progress(hint.known, puzzle.drawing.picture, puzzle.starters),
-    hint.follows(puzzle.clues)
-  claim hint.is_true_to(puzzle.drawing.picture)
+spec fn settles(step: Step, square: Square) -> Bool {
+  step.line.has(square)
+    and step.squares.get(step.line.position_of(square)) is some(known)
+    and known.is_settled()
+}
 
-  (clue, known) = (puzzle.clues.beside(hint.line), hint.known.along(hint.line))
-  way = puzzle.drawing.picture.along(hint.line)
-  prove is_way(clue, known, way)
+spec fn Hint.tells(self, square: Square) -> Bool {
+  any finding in @findings { @line.square(finding.at) == square }
+}
+
+// The board shows the starters, what the first steps settle and what these hints told, and no more.
+spec fn is_board_after(board: Board, puzzle: Puzzle, steps_done: Int, told: [Hint]) -> Bool {
+  picture = puzzle.drawing.picture
+  0 <= steps_done <= puzzle.steps.size and same_size(board, picture) and every square: Square {
+    if board.has(square) {
+      is_shown = puzzle.starters.has(square)
+        or (any index in 0..steps_done { settles(puzzle.steps[index], square) })
+        or any hint in told { hint.tells(square) }
+      board.at(square) == if is_shown { only(picture.at(square)) } else { any_color }
+    }
+  }
+}
+
+// Some line settles a square, without any notes.
+pub spec fn has_move(clues: Clues, board: Board) -> Bool {
+  clues.are_for(board) and any line: Line {
+    board.has_line(line)
+      and any finding: Finding { is_forced(finding, clues.beside(line), board.along(line)) }
+  }
+}
+
+// Stage 0 is due at once, and stage n when n thirds of the puzzle's open squares are settled.
+spec fn is_due(stage: Int, board: Board, puzzle: Puzzle) -> Bool {
+  given = count_settled(puzzle.start)
+  stage == 0 or 3 * (count_settled(board) - given) >= stage * (board.width * board.height - given)
+}
+
+// At this point in the solve, the next hint isn't due, or there's none to give.
+spec fn is_too_soon(puzzle: Puzzle, steps_done: Int, told: [Hint]) -> Bool {
+  any board: Board {
+    is_board_after(board, puzzle, steps_done, told)
+      and not (is_due(told.size, board, puzzle) and has_move(puzzle.clues, board))
+  }
+}
+
+// No chance for the next hint is passed over before this point. Hints are at least a step apart.
+spec fn has_to_wait(puzzle: Puzzle, told: [Hint], until: Int) -> Bool {
+  first = if told.last() is some(hint) { hint.steps_done + 1 } else { 0 }
+  first <= until and every steps_done in first..until { is_too_soon(puzzle, steps_done, told) }
+}
+
+// Each hint comes at the first chance in its stage, and shows just what's been found by then.
+spec fn are_on_time(hints: [Hint], puzzle: Puzzle) -> Bool {
+  hint = hints.last() else return true
+  earlier = hints[..hints.size - 1]
+  are_on_time(earlier, puzzle)
+    and is_board_after(hint.known, puzzle, hint.steps_done, earlier)
+    and is_due(earlier.size, hint.known, puzzle)
+    and has_to_wait(puzzle, earlier, hint.steps_done)
+}
+
+// There are three hints, unless the puzzle is over before there's a chance for the next.
+pub spec fn are_staged(hints: [Hint], puzzle: Puzzle) -> Bool {
+  are_on_time(hints, puzzle)
+    and (hints.size == 3 or (hints.size < 3 and has_to_wait(puzzle, hints, puzzle.steps.size)))
 }
 
 // Returns the open squares that a line's clue settles.
 fn findings_in(clues: Clues, known: Board, line: Line) -> List<Finding> {
   claim every finding in result { is_forced(finding, clues.beside(line), known.along(line)) }
+  claim every finding: Finding {
+    if is_forced(finding, clues.beside(line), known.along(line)) { result.has(finding) }
+  }
 
   before = known.along(line)
   var findings = List<Finding>()
-  for at, square in narrow(clues.beside(line), before) {
+  after = narrow(clues.beside(line), before)
+  for at, square in after {
+    invariant every finding: Finding {
+      if finding.at < at and is_forced(finding, clues.beside(line), before) {
+        findings.has(finding)
+      }
+    }
+
+    prove every color: Color {
+      if is_forced(Finding { at, color }, clues.beside(line), before) { square == only(color) }
+    } by {
+      color_set.last_color_settles(square, color)
+    }
+
     if not before[at].is_settled() and square.settled() is some(color) {
       prove every other: Color { square.has(other) == (other == color) }
       findings.push(Finding { at, color })
@@ -82,9 +159,13 @@ fn findings_in(clues: Clues, known: Board, line: Line) -> List<Finding> {
 }
 
 // Picks the line that gives the most filled squares, and then the most blank ones.
-fn best_hint(clues: Clues, known: Board) -> Hint? {
+fn best_hint(clues: Clues, known: Board, steps_done: Size) -> Hint? {
   proved require clues.are_for(known)
-  claim if result is some(hint) { hint.known == known and hint.follows(clues) }
+  claim if result is some(hint) {
+    hint.known == known and hint.follows(clues) and hint.steps_done == steps_done
+  }
+
+  claim if result is none { not has_move(clues, known) }
 
   line = try known.lines().max_by(each => {
     found = findings_in(clues, known, each)
@@ -93,39 +174,81 @@ fn best_hint(clues: Clues, known: Board) -> Hint? {
 
   findings = findings_in(clues, known, line)
   if findings.is_empty() { return none }
-  Hint { known, line, findings }
+  Hint { known, line, findings, steps_done }
+}
+
+// Adds what a hint tells to the board.
+fn add_findings(edit known: Board, hint: Hint) {
+  claim adds_findings(old known, hint, hint.findings.size, known)
+
+  for done, finding in hint.findings {
+    invariant adds_findings(old known, hint, done, known)
+
+    known.put(hint.line.square(finding.at), only(finding.color))
+  }
+}
+
+// Adds the squares that a step settles to the board, and leaves out its notes.
+fn add_settled(edit known: Board, step: Step) {
+  claim adds_settled(old known, step, step.squares.size, known)
+
+  for at, colors in step.squares {
+    invariant adds_settled(old known, step, at, known)
+
+    if colors.is_settled() { known.put(step.line.square(at), colors) }
+  }
 }
 
 // Follows the solver's steps, and gives a hint as soon as it can in each stage. A small puzzle may
 // be over before the last stage.
 pub fn hints_for(puzzle: Puzzle) -> List<Hint> {
   claim every hint in result { hint.is_fair_for(puzzle) }
+  claim are_staged(result, puzzle)
 
-  spec picture = puzzle.drawing.picture
   var known = copy puzzle.start, hints = List<Hint>()
   given = count_settled(known)
   to_find = known.width * known.height - given
   for index, step in puzzle.steps {
-    invariant is_progress(known, picture, puzzle.starters)
+    invariant is_board_after(known, puzzle, index, hints) and hints.size <= stage_count
+    invariant are_on_time(hints, puzzle) and has_to_wait(puzzle, hints, index)
+    invariant every hint in hints { hint.is_fair_for(puzzle) }
 
     if hints.size == stage_count { break }
 
-    is_due = (count_settled(known) - given) * stage_count >= to_find * hints.size
-    if is_due and best_hint(puzzle.clues, known) is some(hint) {
+    is_time =
+      hints.is_empty() or (count_settled(known) - given) * stage_count >= to_find * hints.size
+    prove is_time == is_due(hints.size, known, puzzle)
+    if is_time and best_hint(puzzle.clues, known, index) is some(hint) {
       proof what_follows_is_true(hint, puzzle)
-      for finding in hint.findings { known.put(hint.line.square(finding.at), only(finding.color)) }
-
+      add_findings(edit known, hint)
+      proof one_more_hint(puzzle, hints, hint, known)
       hints.push(hint)
+    } else {
+      proof waits_one_more_step(puzzle, hints, index, known)
     }
 
-    proof solver.each_step_is_right(puzzle.clues, puzzle.start, puzzle.steps, picture, index)
-    for at, square in step.squares {
-      invariant is_progress(known, picture, puzzle.starters)
-
-      proof color_set.last_color_settles(square, picture.at(step.line.square(at)))
-      if square.is_settled() { known.put(step.line.square(at), square) }
-    }
+    spec before = known
+    add_settled(edit known, step)
+    proof one_more_step(puzzle, hints, index, before, known)
   }
 
   hints
+}
+
+// If a line gives a square on the puzzle as it's printed, the first hint shows only the starters.
+pub proof fn first_hint_gives_nothing_away(hints: [Hint], puzzle: Puzzle) {
+  require are_staged(hints, puzzle), hints.size > 0, has_move(puzzle.clues, puzzle.start)
+  claim is_start(hints[0].known, puzzle.drawing.picture, puzzle.starters)
+
+  first_is_on_time(hints, puzzle)
+  prove every board: Board {
+    if is_board_after(board, puzzle, 0, []) { has_move(puzzle.clues, board) }
+  } by {
+    prove every line: Line {
+      if board.has_line(line) { board.along(line) == puzzle.start.along(line) }
+    }
+  }
+
+  prove not is_too_soon(puzzle, 0, [])
+  prove hints[0].steps_done == 0
 }

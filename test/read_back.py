@@ -202,12 +202,20 @@ def read_findings(words, language):
     return sorted(found)
 
 
+def settled_by(clue, squares, known):
+    """Returns the position and the ink of each open square that a line settles, without notes."""
+    left = narrow(clue, options_for(known, squares))
+    return [(at, min(inks)) for at, inks in enumerate(left) if len(inks) == 1 and squares[at] not in known]
+
+
 def check_hint(shapes, puzzle, drawing, answer, told, language):
     board = Grid(shapes)
     check_paint(board, drawing)
     known = board.known()
     assert (board.width, board.height) == (puzzle.width, puzzle.height)
     assert told.items() <= known.items() <= answer.items()
+    if told == puzzle.known() and any(settled_by(puzzle.clue(each), puzzle.along(each), told) for each in puzzle.lines()):
+        assert known == told, "the first hint shows more than the starters"
 
     # Only the nudge is the right way up, so that a glance doesn't give the answer away.
     nudge = words_in(shapes, is_upside_down=False)
@@ -219,9 +227,7 @@ def check_hint(shapes, puzzle, drawing, answer, told, language):
 
     found = read_findings(words_in(shapes, is_upside_down=True), language)
     squares = board.along(line)
-    left = narrow(clue, options_for(known, squares))
-    assert found
-    assert found == [(at, min(inks)) for at, inks in enumerate(left) if len(inks) == 1 and squares[at] not in known]
+    assert found and found == settled_by(clue, squares, known)
     told.update(known | {squares[at]: ink for at, ink in found})
 
 
