@@ -42,8 +42,9 @@ out a color for a square because no way of filling in its row, or its column, gi
 - Reasoning finishes the puzzle from its starters, and gives exactly the drawing. (`Puzzle`)
 - No other picture fits the clues and the starters. (`has_one_answer`)
 - If any starter is left out, no reasoning finishes the puzzle, in any order. (`needs_every_starter`)
+- Every puzzle has one to three hints. (`Entry`, in src/book.stet)
 - A hint's board has the starters, and no square that differs from the drawing. What the hint says is
-  new, is true, and follows from one clue and that board alone. (`Entry`, in src/book.stet)
+  new, is true, and follows from one clue and that board alone. (`Entry`)
 - A hint's board shows the starters, the squares that the solver has settled so far and what the
   earlier hints told, and nothing else. The hint comes at the first step where its stage is due and
   a line gives a square without notes. (`are_staged`, in src/hints.stet) So if a line gives a square
@@ -58,7 +59,6 @@ out a color for a square because no way of filling in its row, or its column, gi
 
 - Getting the pixels out of PNG and text files, and the check that `--out` would not replace a drawing.
 - That a run finishes.
-- That each puzzle gets a hint.
 - The order in which the solver takes the lines, and how it groups them into rounds. test/read_back.py
   works out each effort again from the printed puzzle. The measure is our own, and hasn't been tried
   on readers.

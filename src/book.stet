@@ -13,6 +13,8 @@ pub type Entry {
   claim every hint in @hints { hint.is_fair_for(@puzzle) }
   // Each hint comes as soon as it can in its stage, and shows no more than has been found by then.
   claim are_staged(@hints, @puzzle)
+  // No puzzle is left without one.
+  claim @hints.size > 0
   // The effort is that of the steps that solve the puzzle.
   claim @effort == grade.effort_of(@puzzle, @puzzle.steps)
 

@@ -203,12 +203,14 @@ fn add_settled(edit known: Board, step: Step) {
 // be over before the last stage.
 pub fn hints_for(puzzle: Puzzle) -> List<Hint> {
   claim every hint in result { hint.is_fair_for(puzzle) }
-  claim are_staged(result, puzzle)
+  claim are_staged(result, puzzle) and result.size > 0
 
   var known = copy puzzle.start, hints = List<Hint>()
   given = count_settled(known)
   to_find = known.width * known.height - given
+  proof starts_open(puzzle)
   for index, step in puzzle.steps {
+    invariant hints.size > 0 or has_open_square(known)
     invariant is_board_after(known, puzzle, index, hints) and hints.size <= stage_count
     invariant are_on_time(hints, puzzle) and has_to_wait(puzzle, hints, index)
     invariant every hint in hints { hint.is_fair_for(puzzle) }
@@ -230,8 +232,12 @@ pub fn hints_for(puzzle: Puzzle) -> List<Hint> {
     spec before = known
     add_settled(edit known, step)
     proof one_more_step(puzzle, hints, index, before, known)
+    prove if hints.is_empty() { has_open_square(known) } by {
+      stays_open(puzzle, before, step, known)
+    }
   }
 
+  proof ends_settled(puzzle, known, hints)
   hints
 }
 

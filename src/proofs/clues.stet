@@ -17,3 +17,34 @@ pub proof fn fits_last_square(clue: [Run], squares: [Color]) {
       and (clue[clue.size - 1].length > 1) == (last > 0 and squares[last - 1] == squares[last])
       and fits(without_last_square(clue), squares[..last]))
 }
+
+proof fn clue_gives_count(clue: [Run], squares: [Color], ink: Ink) {
+  require fits(clue, squares)
+  decreases squares.size
+  claim squares.count_of(ink) == clue.sum(run => if run.ink == ink { run.length } else { 0 })
+
+  if squares.size == 0 { return }
+  if squares[squares.size - 1] == blank {
+    clue_gives_count(clue, squares[..squares.size - 1], ink)
+    return
+  }
+
+  run = clue[clue.size - 1]
+  start = squares.size - run.length
+  clue_gives_count(clue[..clue.size - 1], squares[..start], ink)
+  prove squares[start..].count_of(ink) == if run.ink == ink { run.length } else { 0 }
+  prove squares == squares[..start] + squares[start..]
+}
+
+// A clue says how many squares each ink has, so two lines that fit it can't differ in just one.
+pub proof fn last_square_follows(clue: [Run], a: [Color], b: [Color], at: Int) {
+  require fits(clue, a), fits(clue, b), a.size == b.size, 0 <= at < a.size
+  require every other in 0..a.size { other == at or a[other] == b[other] }
+  claim a[at] == b[at]
+
+  if a[at] == b[at] { return }
+  ink = if a[at] == blank { b[at] } else { a[at] }
+  clue_gives_count(clue, a, ink)
+  clue_gives_count(clue, b, ink)
+  prove b == a.with_item_at(at, b[at])
+}
