@@ -53,11 +53,13 @@ out a color for a square because no way of filling in its row, or its column, gi
   the steps that solve it. (`Entry`)
 - The book's list of puzzles has each drawing as often as it was given, and no puzzle comes before
   one with a lower effort or an easier grade. (`entries_for`)
-- A run changes files only by saving one whole file, after its name has passed a check. (`main`)
+- Pages are laid out only if every file was read, and from all of the drawings. (`main`)
+- A run changes files only by saving one whole file, after the system has said that it's none of the
+  drawings. (`main`, `refusal_to_save`)
 
 ## What's only tested
 
-- Getting the pixels out of PNG and text files, and the check that `--out` would not replace a drawing.
+- Getting the pixels out of PNG and text files, and that `--out` has to end in .html.
 - That a run finishes.
 - The order in which the solver takes the lines, and how it groups them into rounds. test/read_back.py
   works out each effort again from the printed puzzle. The measure is our own, and hasn't been tried

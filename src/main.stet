@@ -72,6 +72,12 @@ fn report_not_saved(error: io.Error) -> u8 {
 
 // Reports every unusable drawing, so that they can all be mended before the next run.
 fn read_drawings(files: [cli.File]) -> List<Drawing>? {
+  claim if result is some(drawings) {
+    drawings.size == files.size and every at in 0..files.size {
+      any read_drawing(file) returned drawing { file == files[at] and drawing == drawings[at] }
+    }
+  }
+
   var drawings = List<Drawing>()
   for file in files {
     drawings.push(read_drawing(file)) catch e { complain(e.reason) }
@@ -83,6 +89,15 @@ fn read_drawings(files: [cli.File]) -> List<Drawing>? {
 // Returns why the book mustn't be saved under that name. Insisting on .html also catches a slip
 // such as `--out *.txt`, where the shell would make the first drawing the book.
 fn refusal_to_save(options: Options) -> LogLine? {
+  // A name is let through only if the system has said that it's none of the drawings.
+  claim if succeeds and result is none {
+    every file in options.drawings {
+      any io.is_same_file(drawing, book) returned is_same {
+        drawing == file.path() and book == options.out.path() and not is_same
+      }
+    }
+  }
+
   if not options.out.text().lower_ascii().ends_with(".html") { return "--out has to end in .html" }
   if options.drawings.any(file => io.is_same_file(file.path(), options.out.path())) {
     return "--out is one of the drawings"
@@ -97,6 +112,22 @@ fn main() -> u8 {
   claim io.save.calls.size <= 1
   claim before io.save(path, _, _) {
     any refusal_to_save(checked) returned refusal { refusal is none and path == checked.out.path() }
+  }
+
+  // No drawing is dropped on the way from the command line to the check, or to the pages.
+  claim before refusal_to_save(checked) {
+    any cli.read<Options> returned given { checked == given }
+  }
+
+  claim before read_drawings(named) {
+    any cli.read<Options> returned given { named == given.drawings }
+  }
+
+  claim before layout.pages(entries, _, _) {
+    any read_drawings(_) returned found {
+      found is some(drawings)
+        and is_permutation(entries.map(entry => entry.puzzle.drawing), drawings)
+    }
   }
 
   options = cli.read<Options>("nonogram-book") catch e { return cli.report(e) }

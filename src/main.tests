@@ -36,6 +36,7 @@ test "every unusable drawing is reported, and the last book is kept" with scenar
       """
     expect run_command("ragged.txt slash.txt lost.txt empty.txt -o book.html")
       == CommandResult { exit_code: 1, stderr }
+    expect run_command("art/plus.txt ragged.txt slash.txt -o book.html").exit_code == 1
     expect read_file("book.html") == "the last book"
   })
 }
@@ -67,7 +68,19 @@ test "the book never replaces a drawing" with scenarios {
 
     write_file("odd.html", "#")
     expect run_command("odd.html --out ./odd.html").exit_code == 2
+    expect run_command("slash.txt odd.html art/plus.txt --out odd.html").exit_code == 2
     expect read_file("odd.html") == "#"
+  })
+}
+
+test "the book's name has to end in .html, in either case" with scenarios {
+  with_tool(() => {
+    for name in ["book.html.txt", "bookhtml", "book.htm"] {
+      expect run_command("slash.txt --out {name}").exit_code == 2
+      expect read_file(name) is none
+    }
+
+    expect run_command("slash.txt --out BOOK.HTML").exit_code == 0
   })
 }
 

@@ -26,5 +26,19 @@ expect_text book.html 'Puzzle 1'
 expect_exit 1 "$PROGRAM" missing.txt --out book.html
 expect_text err 'no such file or folder'
 
+# A save follows a link, so this one would replace the drawing.
+ln -s slash.txt link.html
+expect_exit 2 "$PROGRAM" slash.txt --out link.html
+expect_text err 'one of the drawings'
+[ "$(cat slash.txt)" = "$(printf '.#\n#.')" ]
+
+# Every drawing of a long book is listed, and has its puzzle and its solution.
+for number in $(seq 200); do printf '#.\n##\n' > "art$number.txt"; done
+expect_exit 0 "$PROGRAM" art*.txt --out long.html
+[ "$(grep -c ' art[0-9]* ' out)" = 200 ]
+[ "$(grep -o '>Puzzle [0-9]*<' long.html | sort -u | wc -l)" -eq 200 ]
+[ "$(grep -o '\. art[0-9]*<' long.html | sort -u | wc -l)" -eq 200 ]
+expect_text long.html '>200 picture puzzles<'
+
 expect_exit 0 "$PROGRAM" --help
 expect_text out usage
