@@ -29,8 +29,10 @@ pub fn Rgb.hex(self) -> Text { "{Int(@red).hex(2)}{Int(@green).hex(2)}{Int(@blue
 
 // Returns whichever of black and white is easier to read on this color.
 pub fn Rgb.contrast(self) -> Rgb {
-  brightness = (299 * Int(@red) + 587 * Int(@green) + 114 * Int(@blue)) / 1000
-  if brightness >= 135 { black } else { white }
+  // The light that a level gives is about its square.
+  (red, green, blue) = (Int(@red), Int(@green), Int(@blue))
+  light = (213 * red * red + 715 * green * green + 72 * blue * blue) / 1000
+  if light >= 135 * 135 { black } else { white }
 }
 
 expect white.contrast() == black and black.contrast() == white
