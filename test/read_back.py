@@ -12,6 +12,7 @@ import string
 import subprocess
 
 from artwork import WHITE, save_drawings
+from legibility import box_around, box_of, check_apart, check_page
 from reasoning import BLANK, effort, narrow, options_for, solve
 
 HIGHLIGHT, POINTER = "#fff0a0", "#c81e1e"
@@ -83,13 +84,18 @@ class Grid:
         self.xs = sorted({s["x1"] for s in rules if s["x1"] == s["x2"]})
         self.ys = sorted({s["y1"] for s in rules if s["y1"] == s["y2"]})
         self.side, self.width, self.height = self.xs[1] - self.xs[0], len(self.xs) - 1, len(self.ys) - 1
+        assert all(far - near == self.side for edges in (self.xs, self.ys) for near, far in zip(edges, edges[1:]))
+        for rule in rules:
+            axis, edges = ("y", self.ys) if rule["x1"] == rule["x2"] else ("x", self.xs)
+            assert rule[axis + "1"] <= edges[0] and rule[axis + "2"] == edges[-1], f"{rule} stops short"
+
         self.squares = list(itertools.product(range(self.height), range(self.width)))
         self.paint, self.text = {}, {}
         for shape in shapes:
             if shape.get("text-anchor") == "middle":
                 assert not shape["is_upside_down"]
-                # A text's y is its baseline, and capitals are about 0.7 of its size.
-                square = self.square_at(shape["x"], shape["y"] - shape["font-size"] * 35 // 100)
+                _, top, _, bottom = box_of(shape)
+                square = self.square_at(shape["x"], (top + bottom) // 2)
                 assert shape["fill"] != self.paint.get(square, WHITE), f"{shape} can't be seen"
                 self.text[square] = shape["text"]
             elif shape["tag"] == "rect":
@@ -217,6 +223,9 @@ def check_hint(shapes, puzzle, drawing, answer, told, language):
     if told == puzzle.known() and any(settled_by(puzzle.clue(each), puzzle.along(each), told) for each in puzzle.lines()):
         assert known == told, "the first hint shows more than the starters"
 
+    words = [shape for shape in shapes if shape.get("text-anchor") == "start"]
+    check_apart([box_around(words), box_around([shape for shape in shapes[:-1] if shape not in words]), box_of(shapes[-1])])
+
     # Only the nudge is the right way up, so that a glance doesn't give the answer away.
     nudge = words_in(shapes, is_upside_down=False)
     parts = re.fullmatch(language.nudge, nudge)
@@ -233,12 +242,14 @@ def check_hint(shapes, puzzle, drawing, answer, told, language):
 
 def split_after(shapes, is_last):
     """Splits the shapes of a page that several puzzles share, without its heading and number."""
-    part = []
+    parts, part = [], []
     for shape in shapes[2:-1]:
         part.append(shape)
         if is_last(shape):
-            yield part
-            part = []
+            parts, part = parts + [part], []
+    assert not part
+    check_apart(map(box_around, [shapes[:2], *parts, shapes[-1:]]))
+    return parts
 
 
 def check_book(files, language):
@@ -246,7 +257,9 @@ def check_book(files, language):
     command = [os.environ["PROGRAM"], *files, "--out", "book.html", "--language", language.tag]
     summary = subprocess.run(command, check=True, capture_output=True, encoding="utf-8").stdout
     with open("book.html", encoding="utf-8") as file:
-        pages = [shapes_on(page) for page in file.read().split("<svg")[3:]]
+        cover, instructions, *pages = [shapes_on(page) for page in file.read().split("<svg")[1:]]
+    for page in [cover, instructions, *pages]:
+        check_page(page)
 
     def pages_headed(start):
         return [page for page in pages if page[0]["text"].startswith(start)]
