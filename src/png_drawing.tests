@@ -47,6 +47,56 @@ fn chunk(name: Str, body: [u8]) -> List<u8> {
   concat([u32(body.size).be_bytes(), checked, crc.crc32(0, checked).be_bytes()])
 }
 
+// A file of one unfiltered row, with any other chunks before its pixels.
+fn one_row(kind: Kind, depth: u8, width: u8, row: [u8], other_chunks: [u8] = []) -> List<u8> {
+  concat([
+    signature,
+    chunk("IHDR", [0, 0, 0, width, 0, 0, 0, 1, depth, kind.code, 0, 0, 0]),
+    other_chunks,
+    chunk("IDAT", gzip.compress(concat([[0], row]), format: :zlib)),
+    chunk("IEND", []),
+  ])
+}
+
+test "grays of any depth keep their shades" {
+  file = each(
+    one_row(:gray, 2, 4, [0b00_01_10_11]),
+    one_row(:gray, 4, 4, [0x05, 0xaf]),
+    one_row(:gray, 8, 4, [0, 85, 170, 255]),
+    one_row(:gray, 16, 4, [0, 1, 85, 0, 170, 200, 255, 200]),
+  )
+
+  expect parse(file, "").inks == [colors.gray(0), colors.gray(85), colors.gray(170)]
+  expect samples.rows_of(parse(file, "").picture) == [[1, 2, 3, 0]]
+}
+
+test "a pixel that's nearly solid, or nearly clear, is refused too" {
+  alpha: u8 = each(1, 254)
+  palette = concat([chunk("PLTE", [0, 0, 0, 9, 9, 9]), chunk("tRNS", [255, alpha])])
+  file = each(
+    one_row(:gray_alpha, 8, 2, [0, 255, 0, alpha]),
+    one_row(:gray_alpha, 16, 2, [0, 0, 255, 255, 0, 0, if alpha == 1 { 0 } else { 255 }, alpha]),
+    one_row(:indexed, 8, 2, [0, 1], palette),
+  )
+
+  expect parse(file, "") fails Error.partly_clear(Square { row: 0, column: 1 })
+}
+
+test "an unknown chunk is passed over, unless it says that it's needed" {
+  expect parse(one_row(:gray, 8, 1, [0], chunk("abCD", [1])), "Sketch") == sketch("#")
+  expect parse(one_row(:gray, 8, 1, [0], chunk("AbCD", [1])), "") fails Error.damaged
+}
+
+test "too few pixels, too many, or one that's not in the palette are refused" {
+  file = each(
+    one_row(:gray, 8, 2, [0]),
+    one_row(:gray, 8, 2, [0, 0, 0]),
+    one_row(:indexed, 8, 2, [0, 1], chunk("PLTE", [0, 0, 0])),
+  )
+
+  expect parse(file, "") fails Error.damaged
+}
+
 type Tiny = u8 where it <= 4
 
 test "nonsense with the right checksums is either read or refused" (
