@@ -14,6 +14,10 @@ test "the first hint starts from the printed puzzle, with the line that gives mo
   expect found_by(first) == [(1, 1), (2, 1), (3, 1)]
 }
 
+test "a line that gives filled squares is preferred to one that gives more blanks" {
+  expect hints_for(Puzzle.of(sketch("..../#.../#...")))[0].line == :column(0)
+}
+
 test "a puzzle whose first move needs notes gets a hint once squares are enough" {
   [hint] = hints_for(Puzzle.of(sketch("a./.b"))) else panic("expected one hint")
   expect count_settled(hint.known) == 2

@@ -26,3 +26,9 @@ test "findings are told a color at a time" {
   expect Language.id.findings(sketch("ab"), found)
     == ["Kotak 2–3 berwarna A.", "Kotak 5 berwarna B.", "Kotak 1 kosong."]
 }
+
+test "each language has its own instructions, with the same paragraphs" {
+  (english, indonesian) = (Language.en.instructions(), Language.id.instructions())
+  expect english[0].starts_with("Each grid") and indonesian[0].starts_with("Setiap kisi")
+  expect english.size == indonesian.size
+}
