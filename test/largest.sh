@@ -2,18 +2,7 @@
 # Builds a book from the largest drawings: 100 squares a side, with one color and with 26.
 set -eu
 
-# Scatters so many colors over so many percent of the squares. Noise needs the most starters.
-noise() {
-  awk -v inks="$1" -v percent="$2" 'BEGIN {
-    for (ink = 0; ink < inks; ink++) printf "%c = #%02x4080\n", 97 + ink, 9 * ink
-    seed = 1
-    for (square = 1; square <= 10000; square++) {
-      seed = seed * 16807 % 2147483647
-      if (seed % 100 < percent) printf "%c", 97 + int(seed / 100) % inks; else printf "."
-      if (square % 100 == 0) printf "\n"
-    }
-  }'
-}
+. "$(dirname "$0")/noise.sh"
 
 noise 1 12 > sparse.txt
 noise 26 100 > crowded.txt
