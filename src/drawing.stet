@@ -64,9 +64,9 @@ pub fn Drawing.of_pixels(title: Str, pixels: Grid<Rgb>) -> Drawing {
     every ink in result.inks { has_color(pixels, ink) }
   }
 
-  // It's refused only if it's empty or has too many colors.
+  // It's refused only if it's empty or has more than 26 colors.
   claim every palette: List<Rgb> {
-    if palette.size <= max_inks and is_drawn_in(pixels, palette) { succeeds }
+    if palette.size <= 26 and is_drawn_in(pixels, palette) { succeeds }
   }
 
   var seen = Set<Rgb>()

@@ -8,7 +8,7 @@ import ./drawing { Picture }
 import ./grid { Line, Square, same_size }
 import ./line_logic { is_possible, is_way, narrow }
 import ./puzzle { Puzzle }
-import ./solver { Board, Step, count_settled }
+import ./solver { Board, Step, count_settled, settled_squares }
 import ./starters { is_start }
 
 pub const stage_count = 3
@@ -92,8 +92,8 @@ pub spec fn has_move(clues: Clues, board: Board) -> Bool {
 
 // Stage 0 is due at once, and stage n when n thirds of the puzzle's open squares are settled.
 spec fn is_due(stage: Int, board: Board, puzzle: Puzzle) -> Bool {
-  given = count_settled(puzzle.start)
-  stage == 0 or 3 * (count_settled(board) - given) >= stage * (board.width * board.height - given)
+  given = settled_squares(puzzle.start)
+  stage == 0 or 3 * (settled_squares(board) - given) >= stage * (board.width * board.height - given)
 }
 
 // At this point in the solve, the next hint isn't due, or there's none to give.
