@@ -65,9 +65,7 @@ pub fn entries_for(drawings: [Drawing]) -> List<Entry> {
   }
 
   var entries = entries_in_given_order(drawings)
-  spec unsorted = entries
   entries.sort_by(entry => entry.effort)
-  proof permutation_map(entries, unsorted, entry => entry.puzzle.drawing)
 
   entries
 }

@@ -39,12 +39,6 @@ fn numbers_beside(puzzle: Puzzle, board: Board, line: Line) -> Int {
     if leads_to(puzzle.start, steps, board) { result == numbers_to_read(puzzle, steps, line) }
   }
 
-  prove every steps: List<Step> {
-    if leads_to(puzzle.start, steps, board) and board.has_line(line) {
-      board.along(line) == line_after(puzzle.start, steps, line)
-    }
-  }
-
   if board.along(line).all(square => square.is_settled()) { return 0 }
   max(puzzle.clues.beside(line).size, 1)
 }
@@ -68,9 +62,10 @@ pub fn effort(puzzle: Puzzle) -> Size {
   var board = copy puzzle.start, total = 0
   for index, step in puzzle.steps {
     invariant leads_to(puzzle.start, puzzle.steps[..index], board)
+
+    // The total covers each round that has begun.
     invariant total == effort_of(puzzle, puzzle.steps[..index])
 
-    prove puzzle.steps[..index + 1][..index] == puzzle.steps[..index]
     if index == 0 or puzzle.steps[index - 1].round != step.round {
       total += numbers_left(puzzle, board)
     }

@@ -150,7 +150,6 @@ fn findings_in(clues: Clues, known: Board, line: Line) -> List<Finding> {
     }
 
     if not before[at].is_settled() and square.settled() is some(color) {
-      prove every other: Color { square.has(other) == (other == color) }
       findings.push(Finding { at, color })
     }
   }
@@ -179,22 +178,16 @@ fn best_hint(clues: Clues, known: Board, steps_done: Size) -> Hint? {
 
 // Adds what a hint tells to the board.
 fn add_findings(edit known: Board, hint: Hint) {
-  claim adds_findings(old known, hint, hint.findings.size, known)
+  claim adds_findings(old known, hint, known)
 
-  for done, finding in hint.findings {
-    invariant adds_findings(old known, hint, done, known)
-
-    known.put(hint.line.square(finding.at), only(finding.color))
-  }
+  for finding in hint.findings { known.put(hint.line.square(finding.at), only(finding.color)) }
 }
 
 // Adds the squares that a step settles to the board, and leaves out its notes.
 fn add_settled(edit known: Board, step: Step) {
-  claim adds_settled(old known, step, step.squares.size, known)
+  claim adds_settled(old known, step, known)
 
   for at, colors in step.squares {
-    invariant adds_settled(old known, step, at, known)
-
     if colors.is_settled() { known.put(step.line.square(at), colors) }
   }
 }
@@ -212,21 +205,19 @@ pub fn hints_for(puzzle: Puzzle) -> List<Hint> {
   for index, step in puzzle.steps {
     invariant hints.size > 0 or has_open_square(known)
     invariant is_board_after(known, puzzle, index, hints) and hints.size <= stage_count
+
+    // No hint so far came early or late, and no chance for the next has been passed over.
     invariant are_on_time(hints, puzzle) and has_to_wait(puzzle, hints, index)
-    invariant every hint in hints { hint.is_fair_for(puzzle) }
 
     if hints.size == stage_count { break }
 
     is_time =
       hints.is_empty() or (count_settled(known) - given) * stage_count >= to_find * hints.size
-    prove is_time == is_due(hints.size, known, puzzle)
     if is_time and best_hint(puzzle.clues, known, index) is some(hint) {
       proof what_follows_is_true(hint, puzzle)
       add_findings(edit known, hint)
       proof one_more_hint(puzzle, hints, hint, known)
       hints.push(hint)
-    } else {
-      proof waits_one_more_step(puzzle, hints, index, known)
     }
 
     spec before = known
@@ -254,7 +245,4 @@ pub proof fn first_hint_gives_nothing_away(hints: [Hint], puzzle: Puzzle) {
       if board.has_line(line) { board.along(line) == puzzle.start.along(line) }
     }
   }
-
-  prove not is_too_soon(puzzle, 0, [])
-  prove hints[0].steps_done == 0
 }

@@ -171,8 +171,10 @@ pub fn deduce(clues: Clues, edit board: Board, first_lines: [Line]) -> List<Step
   var steps = List<Step>(), pending = copy first_lines
   var round = 0, left_in_round = 0
   while not pending.is_empty() {
-    // The steps so far lead to this board, and only the pending lines can give anything more.
+    // The steps so far lead to this board.
     invariant is_reasoning(clues, old board, steps) and leads_to(old board, steps, board)
+
+    // Only the pending lines can give anything more.
     invariant is_stuck(clues, board, pending)
 
     if left_in_round == 0 { (round, left_in_round) = (round + 1, pending.size) }

@@ -32,8 +32,6 @@ proof fn clue_gives_count(clue: [Run], squares: [Color], ink: Ink) {
   run = clue[clue.size - 1]
   start = squares.size - run.length
   clue_gives_count(clue[..clue.size - 1], squares[..start], ink)
-  prove squares[start..].count_of(ink) == if run.ink == ink { run.length } else { 0 }
-  prove squares == squares[..start] + squares[start..]
 }
 
 // A clue says how many squares each ink has, so two lines that fit it can't differ in just one.
@@ -46,5 +44,4 @@ pub proof fn last_square_follows(clue: [Run], a: [Color], b: [Color], at: Int) {
   ink = if a[at] == blank { b[at] } else { a[at] }
   clue_gives_count(clue, a, ink)
   clue_gives_count(clue, b, ink)
-  prove b == a.with_item_at(at, b[at])
 }

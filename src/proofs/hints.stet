@@ -10,25 +10,24 @@ proof fn what_follows_is_true(hint: Hint, puzzle: Puzzle) {
   prove is_way(clue, known, way)
 }
 
-// `after` is `before` with the first few of a hint's findings, whichever picture they're true to.
-spec fn adds_findings(before: Board, hint: Hint, count: Int, after: Board) -> Bool {
-  same_size(before, after) and count <= hint.findings.size and every picture: Picture {
+// `after` is `before` with a hint's findings, whichever picture they're true to.
+spec fn adds_findings(before: Board, hint: Hint, after: Board) -> Bool {
+  same_size(before, after) and every picture: Picture {
     every square: Square {
       if hint.is_true_to(picture) and after.has(square) {
-        is_told = any each in 0..count { hint.line.square(hint.findings[each].at) == square }
-        after.at(square) == if is_told { only(picture.at(square)) } else { before.at(square) }
+        after.at(square)
+          == if hint.tells(square) { only(picture.at(square)) } else { before.at(square) }
       }
     }
   }
 }
 
-// `after` is `before` with what a step settles in the first few squares of its line.
-spec fn adds_settled(before: Board, step: Step, count: Int, after: Board) -> Bool {
+// `after` is `before` with the squares that a step settles.
+spec fn adds_settled(before: Board, step: Step, after: Board) -> Bool {
   same_size(before, after) and every square: Square {
     if after.has(square) {
       at = step.line.position_of(square)
-      after.at(square)
-        == if at < count and settles(step, square) { step.squares[at] } else { before.at(square) }
+      after.at(square) == if settles(step, square) { step.squares[at] } else { before.at(square) }
     }
   }
 }
@@ -37,24 +36,15 @@ proof fn one_more_hint(puzzle: Puzzle, earlier: [Hint], hint: Hint, after: Board
   require are_on_time(earlier, puzzle), has_to_wait(puzzle, earlier, hint.steps_done)
   require is_board_after(hint.known, puzzle, hint.steps_done, earlier),
     is_due(earlier.size, hint.known, puzzle)
-  require hint.is_true_to(puzzle.drawing.picture),
-    adds_findings(hint.known, hint, hint.findings.size, after)
+  require hint.is_true_to(puzzle.drawing.picture), adds_findings(hint.known, hint, after)
   claim are_on_time(earlier + [hint], puzzle)
     and has_to_wait(puzzle, earlier + [hint], hint.steps_done + 1)
   claim is_board_after(after, puzzle, hint.steps_done, earlier + [hint])
 }
 
-proof fn waits_one_more_step(puzzle: Puzzle, told: [Hint], index: Int, board: Board) {
-  require has_to_wait(puzzle, told, index), is_board_after(board, puzzle, index, told)
-  require not (is_due(told.size, board, puzzle) and has_move(puzzle.clues, board))
-  claim has_to_wait(puzzle, told, index + 1)
-
-  prove is_too_soon(puzzle, index, told)
-}
-
 proof fn one_more_step(puzzle: Puzzle, told: [Hint], index: Int, before: Board, after: Board) {
   require index < puzzle.steps.size, is_board_after(before, puzzle, index, told)
-  require adds_settled(before, puzzle.steps[index], puzzle.steps[index].squares.size, after)
+  require adds_settled(before, puzzle.steps[index], after)
   claim is_board_after(after, puzzle, index + 1, told)
 
   (picture, step) = (puzzle.drawing.picture, puzzle.steps[index])
@@ -115,9 +105,6 @@ proof fn starts_open(puzzle: Puzzle) {
   if has_open_square(puzzle.start) { return }
   (picture, corner) = (puzzle.drawing.picture, Square { row: 0, column: 0 })
   prove not any_color.is_settled()
-  prove every square: Square {
-    if picture.has(square) { puzzle.starters.has(square) }
-  }
 
   prove starters.is_needed(corner, puzzle.starters, picture, puzzle.clues)
   prove every end: Board {
@@ -128,14 +115,12 @@ proof fn starts_open(puzzle: Puzzle) {
   } by {
     lone_square_follows(puzzle, end, :row(0), 0)
     prove solver.is_exhausted(puzzle.clues.beside(:row(0)), end.along(:row(0)))
-    prove end.along(:row(0))[0] == end.at(corner)
-    prove end.at(corner).is_down_to(picture.at(corner))
   }
 }
 
 proof fn stays_open(puzzle: Puzzle, before: Board, step: Step, after: Board) {
   require is_progress(before, puzzle.drawing.picture, puzzle.starters),
-    adds_settled(before, step, step.squares.size, after)
+    adds_settled(before, step, after)
   require has_open_square(before), not has_move(puzzle.clues, before)
   claim has_open_square(after)
 
@@ -147,7 +132,6 @@ proof fn stays_open(puzzle: Puzzle, before: Board, step: Step, after: Board) {
       prove step.line.has(square)
       line = step.line.crossing(step.line.position_of(square))
       at = line.position_of(square)
-      prove line.square(at) == square
       prove every other in 0..before.length_of(line) {
         other == at or before.at(line.square(other)).is_settled()
       } by {
@@ -180,7 +164,6 @@ proof fn ends_settled(puzzle: Puzzle, board: Board, told: [Hint]) {
   claim if is_board_after(board, puzzle, puzzle.steps.size, told) { not has_open_square(board) }
 
   if not is_board_after(board, puzzle, puzzle.steps.size, told) { return }
-  prove not any_color.is_settled()
   prove every square: Square {
     if board.has(square) { board.at(square).is_settled() }
   } by {
