@@ -24,10 +24,12 @@
 - The first round looks at every line, starting with those that have the least room to spare. A line
   that crosses a changed square goes in the next round, unless it's still waiting for its turn.
 - Puzzles with the same effort stay in the order that they were given.
+- A file that's named twice on the command line is in the book twice.
 - Runs of different colors may touch. Runs of one color have a blank between them.
 - A starter may be a blank square, which is printed as ×.
 - The hints come at the start, after a third of the squares, and after two thirds. Each shows the
   squares that reasoning has settled by then, names a line, and prints what follows upside down.
+- A hint names the line that gives the most filled squares, and then the most blank ones.
 - A hint never relies on a reader's notes. If every next move needs them, the hint's board goes on to
   the first move that doesn't, so even a first hint may show more than the starters.
 - A drawing's title appears only with its solution.

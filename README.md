@@ -46,12 +46,15 @@ out a color for a square because no way of filling in its row, or its column, gi
 - No other picture fits the clues and the starters. (`has_one_answer`)
 - If any starter is left out, no reasoning finishes the puzzle, in any order. (`needs_every_starter`)
 - Every puzzle has one to three hints. (`Entry`, in src/book.stet)
-- A hint's board has the starters, and no square that differs from the drawing. What the hint says is
-  new, is true, and follows from one clue and that board alone. (`Entry`)
+- What a hint says is new, is true, and follows from one clue and the hint's board alone. (`Entry`)
 - A hint's board shows the starters, the squares that the solver has settled so far and what the
-  earlier hints told, and nothing else. The hint comes at the first step where its stage is due and
-  a line gives a square without notes. (`are_staged`, in src/hints.stet) So if a line gives a square
-  on the printed puzzle, the first hint shows only the starters. (`first_hint_gives_nothing_away`)
+  earlier hints told, all as they are in the drawing, and nothing else. (`are_staged`, in
+  src/hints.stet)
+- The stages are due at the start, after a third of the open squares and after two thirds. Each hint
+  comes at the solver's first step, after the last hint's, where its stage is due and a line gives a
+  square without notes. (`are_staged`) So if a line gives a square on the printed puzzle, the first
+  hint shows only the starters. (`first_hint_gives_nothing_away`) If none does, there's no limit on
+  how much it shows.
 - A puzzle's effort is the count of clue numbers beside unfinished lines, added up over the rounds of
   the steps that solve it. (`Entry`)
 - The book's list of puzzles has each drawing as often as it was given, and no puzzle comes before
@@ -60,16 +63,22 @@ out a color for a square because no way of filling in its row, or its column, gi
 - A run changes files only by saving one whole file, after the system has said that it's none of the
   drawings. (`main`, `refusal_to_save`)
 
+The proofs start from a grid of pixels, and stop at the list of puzzles that's given to the layout.
+None of them rests on a check at run time. They say nothing of a run that panics or never ends.
+
 ## What's only tested
 
 - Getting the pixels out of PNG and text files, and that `--out` has to end in .html.
 - That a run finishes.
-- The order in which the solver takes the lines, and how it groups them into rounds. test/read_back.py
-  works out each effort again from the printed puzzle. The measure is our own, and hasn't been tried
-  on readers.
-- Drawing the pages. test/read_back.py builds a book in each language, from PNG and text files of up
-  to 100 squares a side and 26 colors. It solves the puzzles and checks the hints from the shapes on
-  the pages, with a solver of its own. Printing from a browser hasn't been tried.
+- The order in which the solver takes the lines, how it groups them into rounds, and the effort at
+  which each grade begins. test/read_back.py works these out again from each printed puzzle. The
+  measure is our own, and hasn't been tried on readers.
+- Which line a hint picks, and the order of the colors' letters and of puzzles with the same effort.
+- Drawing the pages, and all their words. test/read_back.py builds a book in each language, from PNG
+  and text files of up to 100 squares a side and 26 colors. From the shapes on the pages, and with a
+  solver of its own, it checks each puzzle and solution against the file's pixels, and each hint's
+  board, line, clue, highlight and upside-down answer. It also checks that nothing overlaps, by a
+  guess at the font's widths. Printing from a browser hasn't been tried.
 - That the last book survives a kill, a power cut or a failing disk during a save.
 
 NOTES.md has the open questions and the smaller rules.
