@@ -71,3 +71,10 @@ test "a hint marks just its own line, under the squares that are known" {
   expect page.shapes.filter(shape => shape is :block(_, _))
     == [:block(band, highlight), :block(Area { left: 120, top: 210, width: 10, height: 10 }, black)]
 }
+
+test "the longest number stays inside its square" {
+  var sheet = Page {}
+  paint(edit sheet, Area { ..room, width: 5 * mm, height: 5 * mm }, sketch("ab"), 2, "100")
+  [_, :label(label)] = sheet.shapes else panic("expected paint and a label")
+  expect label.text == "100B" and page.text_width(label.text, label.size) <= 5 * mm
+}
