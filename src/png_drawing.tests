@@ -82,6 +82,17 @@ test "a pixel that's nearly solid, or nearly clear, is refused too" {
   expect parse(file, "") fails Error.partly_clear(Square { row: 0, column: 1 })
 }
 
+test "a clear background stays blank, whatever is in the bits that its depth doesn't use" {
+  magenta = chunk("tRNS", [0xff, 0xff, 0, 0, 0xff, 0xff])
+  expect parse(one_row(:rgb, 8, 2, [255, 0, 255, 0, 0, 0], magenta), "Sketch") == sketch(".#")
+}
+
+test "a file that says twice what's clear is refused" {
+  (first_is_clear, palette) = (chunk("tRNS", [0]), chunk("PLTE", [9, 9, 9, 200, 16, 46, 0, 0, 0]))
+  file = one_row(:indexed, 8, 3, [0, 1, 2], concat([palette, first_is_clear, first_is_clear]))
+  expect parse(file, "") fails Error.damaged
+}
+
 test "an unknown chunk is passed over, unless it says that it's needed" {
   expect parse(one_row(:gray, 8, 1, [0], chunk("abCD", [1])), "Sketch") == sketch("#")
   expect parse(one_row(:gray, 8, 1, [0], chunk("AbCD", [1])), "") fails Error.damaged
