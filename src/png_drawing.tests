@@ -93,6 +93,40 @@ test "a file that says twice what's clear is refused" {
   expect parse(file, "") fails Error.damaged
 }
 
+// Stores samples as a row does, from the high bits down.
+fn packed(samples: [u16], depth: u8) -> List<u8> {
+  bits = samples.flat_map(sample => {
+    List.filled_by(depth, at => Int(sample >> (Int(depth) - 1 - at)) & 1)
+  })
+
+  bits.chunks(8).map(byte => u8(List.filled_by(byte.size, at => byte[at] << (7 - at)).sum()))
+}
+
+test "just the pixels that have the clear color are blank" (clear: [u16; 3], other: [u16; 3]) {
+  (kind, depth): (Kind, u8) =
+    each((:gray, 1), (:gray, 2), (:gray, 4), (:gray, 8), (:gray, 16), (:rgb, 8), (:rgb, 16))
+  (first, second) = (packed(clear[..kind.channels], depth), packed(other[..kind.channels], depth))
+  row = packed(clear[..kind.channels] + other[..kind.channels], depth)
+  solid = read_pixels(one_row(kind, depth, 2, row)).along(:row(0))
+  named = chunk("tRNS", packed(clear[..kind.channels], 16))
+  expect read_pixels(one_row(kind, depth, 2, row, named)).along(:row(0))
+    == [white, if first == second { white } else { solid[1] }]
+}
+
+test "a file that says what's clear is refused, unless it says so once and at the right length" {
+  // A clear color takes two bytes a channel. A palette may have an alpha for each of its entries.
+  (kind, least, most) = each((Kind.gray, 2, 2), (Kind.rgb, 6, 6), (Kind.indexed, 1, 256))
+  (size, times) = (each(1..=8), each(1..=3))
+  named = List.filled(times, chunk("tRNS", List.filled(size, u8(0)))).flat_map(bytes => bytes)
+  palette = if kind is :indexed { chunk("PLTE", List.filled(9, u8(0))) } else { [] }
+  file = one_row(kind, 8, 1, List.filled(kind.channels, u8(0)), palette + named)
+  if times == 1 and least <= size <= most {
+    expect read_pixels(file).along(:row(0)) == [white]
+  } else {
+    expect read_pixels(file) fails Error.damaged
+  }
+}
+
 test "an unknown chunk is passed over, unless it says that it's needed" {
   expect parse(one_row(:gray, 8, 1, [0], chunk("abCD", [1])), "Sketch") == sketch("#")
   expect parse(one_row(:gray, 8, 1, [0], chunk("AbCD", [1])), "") fails Error.damaged
