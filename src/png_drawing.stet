@@ -51,6 +51,12 @@ data Chunks {
   compressed: List<u8> = [],
 }
 
+// Only the compressed pixels may be spread over several chunks.
+fn keep_once(edit kept: List<u8>, body: [u8]) {
+  if not kept.is_empty() { fail Error.damaged }
+  kept.extend(body)
+}
+
 fn read_chunks(file: [u8]) -> Chunks {
   var input = cursor.new(file), chunks = Chunks {}
   _ = input.bytes(signature.size)
@@ -59,9 +65,9 @@ fn read_chunks(file: [u8]) -> Chunks {
     (name, body) = (input.bytes(4), input.bytes(size))
     if input.be32() != crc.crc32(crc.crc32(0, name), body) { fail Error.damaged }
     match name.utf8() else fail Error.damaged {
-      "IHDR" => chunks.header.extend(body)
-      "PLTE" => chunks.palette.extend(body)
-      "tRNS" => chunks.transparency.extend(body)
+      "IHDR" => keep_once(edit chunks.header, body)
+      "PLTE" => keep_once(edit chunks.palette, body)
+      "tRNS" => keep_once(edit chunks.transparency, body)
       "IDAT" => chunks.compressed.extend(body)
       "IEND" => return chunks
       // A capital says that the picture can't be read without this chunk.
@@ -163,8 +169,11 @@ fn Chunks.pixel(self, header: Header, samples: [Int]) -> Pixel {
     return with_alpha(color, samples[samples.size - 1], most)
   }
 
-  // Without an alpha channel, the file may name one color that stands for clear.
-  clear_samples = List.filled_by(@transparency.size / 2, at => sample_at(@transparency, at, 16))
+  // Without an alpha channel, the file may name one color that stands for clear. Each of its
+  // samples takes 16 bits, of which only the low ones count.
+  if @transparency.is_empty() { return :solid(color) }
+  if @transparency.size != 2 * samples.size { fail Error.damaged }
+  clear_samples = List.filled_by(samples.size, at => sample_at(@transparency, at, 16) & most)
   if samples == clear_samples { :clear } else { :solid(color) }
 }
 
