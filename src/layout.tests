@@ -1,3 +1,5 @@
+import ./colors
+import ./grid { Grid, Square }
 import ./samples { noise, sketch }
 
 fn texts_on(sheet: Page) -> List<Text> {
@@ -95,4 +97,29 @@ test "nothing runs off a page, whatever the drawing's shape" {
       :label(label) => is_printable(label.at) and label.size > 0
     })
   }
+}
+
+// About 5 points, as in the small print on a label.
+const smallest_words = 18 * mm / 10
+
+// Each square has a number from 1 to 26 for its ink, or 0 if it's blank.
+fn numbered(width: Int, height: Int, ink_at: fn(Square) -> Int) -> Drawing {
+  pixels = Grid.filled_by(width, height, square => colors.gray(u8(255 - 9 * ink_at(square))))
+  Drawing.of_pixels("Sketch", pixels) catch _ { panic("every square is blank") }
+}
+
+// Leaves out what's written in the middle of a square, which goes by the square's size.
+fn expect_readable_words(drawing: Drawing, language: Language) {
+  for sheet in pages_for([drawing], language) {
+    for shape in sheet.shapes {
+      if shape is :label(label) and label.anchor is not :middle {
+        expect label.size >= smallest_words
+      }
+    }
+  }
+}
+
+test "the answer to a hint can be read when its line has many colors" {
+  inks = each(12, 26)
+  expect_readable_words(numbered(inks, 1, square => square.column + 1), :en)
 }
