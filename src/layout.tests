@@ -1,5 +1,5 @@
-import ./colors
-import ./grid { Grid, Square }
+import ./colors { Color }
+import ./grid { Grid, Side, Square }
 import ./samples { noise, sketch }
 
 fn texts_on(sheet: Page) -> List<Text> {
@@ -102,8 +102,7 @@ test "nothing runs off a page, whatever the drawing's shape" {
 // About 5 points, as in the small print on a label.
 const smallest_words = 18 * mm / 10
 
-// Each square has a number from 1 to 26 for its ink, or 0 if it's blank.
-fn numbered(width: Int, height: Int, ink_at: fn(Square) -> Int) -> Drawing {
+fn numbered(width: Side, height: Side, ink_at: fn(Square) -> Color) -> Drawing {
   pixels = Grid.filled_by(width, height, square => colors.gray(u8(255 - 9 * ink_at(square))))
   Drawing.of_pixels("Sketch", pixels) catch _ { panic("every square is blank") }
 }
@@ -122,4 +121,16 @@ fn expect_readable_words(drawing: Drawing, language: Language) {
 test "the answer to a hint can be read when its line has many colors" {
   inks = each(12, 26)
   expect_readable_words(numbered(inks, 1, square => square.column + 1), :en)
+}
+
+// A drawing of one row has the most to say in a hint, since the hint is about all of it.
+test "the book's words can be read, whatever a hint has to say" (length: Side, inks: [Color; 100]) {
+  drawing = numbered(length, 1, square => if square.column == 0 { 1 } else { inks[square.column] })
+  expect_readable_words(drawing, each(Language.all))
+}
+
+test "that's so at the largest size too, with any count of colors taking turns" {
+  (inks, blanks) = (each(1..=26), each(0, 1))
+  drawing = numbered(100, 1, square => inks - square.column % (inks + blanks))
+  expect_readable_words(drawing, each(Language.all))
 }
