@@ -46,13 +46,16 @@ fn draw_hint(
   heading = Point { x: left, y: slot.top + 4 * mm }
   sheet.write(Label { text: language.puzzle(number), at: heading, size: 5 * mm, is_bold: true })
 
-  nudge = Area { left, top: slot.top + 11 * mm, width: slot.right() - left, height: 22 * mm }
+  nudge = Area { left, top: slot.top + 11 * mm, width: slot.right() - left, height: 24 * mm }
   clue = entry.puzzle.clues.beside(hint.line)
   sentences = [language.look_at(hint.line), language.its_clue(drawing, clue)]
   for label in page.flow(sentences, nudge, 4 * mm) { sheet.write(label) }
 
+  // With many colors, a paragraph for each would make the words too small to read.
+  findings = language.findings(drawing, hint.findings)
+  paragraphs: List<Text> = if findings.size <= 3 { findings } else { [findings.join(" ")] }
   answer = Area { ..nudge, top: nudge.bottom(), height: 39 * mm }
-  for label in page.flow(language.findings(drawing, hint.findings), answer, 7 * mm / 2, faint) {
+  for label in page.flow(paragraphs, answer, 7 * mm / 2, faint) {
     sheet.write(label.upside_down_in(answer))
   }
 
