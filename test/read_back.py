@@ -12,6 +12,7 @@ import string
 import subprocess
 
 from artwork import WHITE, save_drawings
+from font import width_of
 from legibility import box_around, box_of, check_apart, check_page
 from reasoning import BLANK, effort, narrow, options_for, solve
 
@@ -252,12 +253,17 @@ def split_after(shapes, is_last):
     return parts
 
 
-def check_book(files, language):
-    drawings = {name.split(".")[0]: by_square(rows) for name, rows in files.items()}
-    command = [os.environ["PROGRAM"], *files, "--out", "book.html", "--language", language.tag]
+def build(*arguments):
+    """Returns what the command prints, and the shapes on each page of its book."""
+    command = [os.environ["PROGRAM"], *arguments, "--out", "book.html"]
     summary = subprocess.run(command, check=True, capture_output=True, encoding="utf-8").stdout
     with open("book.html", encoding="utf-8") as file:
-        cover, instructions, *pages = [shapes_on(page) for page in file.read().split("<svg")[1:]]
+        return summary, [shapes_on(page) for page in file.read().split("<svg")[1:]]
+
+
+def check_book(files, language):
+    drawings = {name.split(".")[0]: by_square(rows) for name, rows in files.items()}
+    summary, (cover, instructions, *pages) = build(*files, "--language", language.tag)
     for page in [cover, instructions, *pages]:
         check_page(page)
 
@@ -291,8 +297,16 @@ def check_book(files, language):
     assert all(1 <= hinted.count(at) <= 3 for at in range(len(puzzles)))
 
 
+def check_title(title):
+    """The book's title is white, so it can't be seen outside its dark panel."""
+    _, (cover, *_) = build("art0.txt", "--title", title)
+    panel, label = next(pair for pair in zip(cover, cover[1:]) if pair[1]["text"] == title)
+    assert width_of(label) <= panel["width"], f"{title} is {width_of(label)} wide, on a panel of {panel['width']}"
+
+
 def main():
     files = save_drawings()
+    check_title("NONOGRAM NUSANTARA")
     for language in (ENGLISH, INDONESIAN):
         check_book(files, language)
 
