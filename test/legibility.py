@@ -4,6 +4,8 @@ A box is (left, top, right, bottom), in hundredths of a millimeter.
 """
 import bisect
 
+from font import width_of
+
 PRINTABLE = (1000, 1000, 20000, 28900)
 
 
@@ -13,9 +15,8 @@ def box_of(shape):
     if shape["tag"] == "line":
         return shape["x1"], shape["y1"], shape["x2"], shape["y2"]
 
-    # In Helvetica a digit is 0.56 of the font's size wide, and 0.72 high. A text's y is its baseline.
-    size = shape["font-size"]
-    width = len(shape["text"]) * size * 56 // 100
+    # A digit is 0.72 of the font's size high. A text's y is its baseline.
+    size, width = shape["font-size"], width_of(shape)
     before = {"start": 0, "middle": width // 2, "end": width}[shape["text-anchor"]]
     left = shape["x"] - (width - before if shape["is_upside_down"] else before)
     return left, shape["y"] - size * 72 // 100, left + width, shape["y"]

@@ -5,14 +5,15 @@ The proofs end before the pages are drawn, so this covers the rest of the way. I
 files in artwork.py, and solves the puzzles with reasoning.py.
 """
 import dataclasses
+import html
 import itertools
 import os
 import re
 import string
 import subprocess
 
-from artwork import WHITE, save_drawings
-from font import width_of
+from artwork import PALETTE, WHITE, as_text, save_drawings
+from font import CHARACTERS, width_of
 from legibility import box_around, box_of, check_apart, check_page
 from reasoning import BLANK, effort, narrow, options_for, solve
 
@@ -55,7 +56,7 @@ INDONESIAN = Language(
 def shapes_on(page):
     pattern = r'(<g transform="rotate\(180 [^>]*>)?<(rect|line|text) ([^>]*)>([^<\n]*)'
     return [
-        {"tag": tag, "text": text, "is_upside_down": bool(turn), **{
+        {"tag": tag, "text": html.unescape(text), "is_upside_down": bool(turn), **{
             name: int(value) if value.isdigit() else value
             for name, value in re.findall(r'([\w-]+)="([^"]*)"', attributes)
         }}
@@ -98,6 +99,7 @@ class Grid:
                 _, top, _, bottom = box_of(shape)
                 square = self.square_at(shape["x"], (top + bottom) // 2)
                 assert shape["fill"] != self.paint.get(square, WHITE), f"{shape} can't be seen"
+                assert square not in self.paint or width_of(shape) <= self.side, f"{shape} is wider than its square"
                 self.text[square] = shape["text"]
             elif shape["tag"] == "rect":
                 self.cover(shape)
@@ -298,15 +300,34 @@ def check_book(files, language):
 
 
 def check_title(title):
-    """The book's title is white, so it can't be seen outside its dark panel."""
-    _, (cover, *_) = build("art0.txt", "--title", title)
+    """Words that the artist chose fit as the book's title, as her name, and over two solutions side by side."""
+    with open("titled.txt", "w", encoding="utf-8") as file:
+        file.write(f"title: {title}\n#\n")
+    _, (cover, *_, solutions) = build("titled.txt", "titled.txt", f"--title={title}", f"--author={title}")
+    check_page(cover)
+    check_page(solutions)
+
+    # The book's title is white, so it can't be seen outside its dark panel.
     panel, label = next(pair for pair in zip(cover, cover[1:]) if pair[1]["text"] == title)
     assert width_of(label) <= panel["width"], f"{title} is {width_of(label)} wide, on a panel of {panel['width']}"
 
 
+def check_long_runs(length):
+    """A long run's clue is still right, and stays in its square, with each of the 26 letters."""
+    rows = [[color] * length for color in PALETTE]
+    with open("stripes.txt", "wb") as file:
+        file.write(as_text(rows))
+    _, (_, _, puzzle, *_) = build("stripes.txt")
+    check_puzzle(Grid(puzzle), by_square(rows))
+
+
 def main():
+    for title in ["NONOGRAM NUSANTARA", *(character * 40 for character in CHARACTERS.strip())]:
+        check_title(title)
+    for length in (10, 100):
+        check_long_runs(length)
+
     files = save_drawings()
-    check_title("NONOGRAM NUSANTARA")
     for language in (ENGLISH, INDONESIAN):
         check_book(files, language)
 
