@@ -47,7 +47,7 @@ pub fn cover(credits: Credits, puzzle_count: Int, language: Language) -> Page {
   sheet.write(Label {
     text: credits.title,
     at: panel.center(),
-    size: page.size_to_fit(credits.title, 18 * mm, panel.width - 20 * mm),
+    size: page.size_to_fit(credits.title, 18 * mm, panel.width - 20 * mm, is_bold: true),
     anchor: :middle,
     color: white,
     is_bold: true,
@@ -57,7 +57,7 @@ pub fn cover(credits: Credits, puzzle_count: Int, language: Language) -> Page {
   sheet.write(Label { text: language.subtitle(puzzle_count), at, size: 6 * mm, anchor: :middle })
   if credits.author is some(author) {
     at.y += 16 * mm
-    size = page.size_to_fit(author, 8 * mm, panel.width)
+    size = page.size_to_fit(author, 8 * mm, panel.width, is_bold: true)
     sheet.write(Label { text: author, at, size, anchor: :middle, is_bold: true })
   }
 

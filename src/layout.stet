@@ -68,7 +68,7 @@ fn draw_solution(edit sheet: Page, slot: Area, number: Int, drawing: Drawing) {
   diagram.draw_solution(edit sheet, drawing)
 
   caption = "{number}. {drawing.title}"
-  size = page.size_to_fit(caption, 9 * mm / 2, slot.width - 14 * mm)
+  size = page.size_to_fit(caption, 9 * mm / 2, slot.width - 14 * mm, is_bold: true)
   at = Point { x: slot.center().x - diagram.side / 2, y: slot.top + 4 * mm }
   sheet.write(Label { text: caption, at, size, anchor: :middle, is_bold: true })
 }

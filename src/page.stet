@@ -79,12 +79,27 @@ pub fn Page.headed(heading: Str, aside: Str = "") -> Page {
   sheet
 }
 
-// The reader's browser picks the font, so this guesses how wide a text is, on the generous side.
-pub fn text_width(text: Str, size: Int) -> Int { unicode.display_width(text) * size * 2 / 3 }
+// In sixths of the font's size. Other characters go by their columns in a terminal: 0, 1 or 2.
+fn width_of(character: Char) -> Int {
+  match character {
+    ' ' | ',' | '.' | 'i' | 'j' | 'l' | 'r' | 't' => 3
+    'm' | 'w' | 'M' | 'W' => 6
+    'a'..='z' | '0'..='9' => 4
+    'A'..='Z' => 5
+    else => [0, 6, 8][unicode.char_width(character)]
+  }
+}
+
+// The reader's browser picks the font, so this guesses how wide a text is. It allows for DejaVu
+// Sans, which is wider than Helvetica and Arial, and stands in for them on Linux.
+pub fn text_width(text: Str, size: Int, is_bold: Bool = false) -> Int {
+  plain = text.char_list().sum(width_of) * size / 6
+  if is_bold { plain * 9 / 8 } else { plain }
+}
 
 // Returns the largest font size up to `size` at which a text fits in the room.
-pub fn size_to_fit(text: Str, size: Int, room: Int) -> Int {
-  needed = text_width(text, size)
+pub fn size_to_fit(text: Str, size: Int, room: Int, is_bold: Bool = false) -> Int {
+  needed = text_width(text, size, is_bold)
   if needed <= room { size } else { size * room / needed }
 }
 
