@@ -32,6 +32,21 @@ expect_exit 2 "$PROGRAM" slash.txt --out link.html
 expect_text err 'one of the drawings'
 [ "$(cat slash.txt)" = "$(printf '.#\n#.')" ]
 
+# If nobody reads the table, as after `| head`, the run still succeeds and gives its warnings.
+printf '%059d\n' 0 | tr 0 '#' > wide.txt
+mkfifo unread
+exec 3<> unread 4> unread 3<&-
+expect_exit 0 sh -c '"$PROGRAM" wide.txt --out unread.html >&4'
+exec 4>&-
+expect_text err 'larger paper'
+expect_text unread.html 'Puzzle 1'
+
+# If the table is lost, the run says that the book was saved all the same.
+expect_exit 4 sh -c '"$PROGRAM" wide.txt --out full.html > /dev/full'
+expect_text err 'larger paper'
+expect_text err 'the book was saved'
+expect_text full.html 'Puzzle 1'
+
 # Every drawing of a long book is listed, and has its puzzle and its solution.
 for number in $(seq 200); do printf '#.\n##\n' > "art$number.txt"; done
 expect_exit 0 "$PROGRAM" art*.txt --out long.html
