@@ -130,6 +130,13 @@ fn main() -> u8 {
     }
   }
 
+  // The exit code says whether there's a new book. Only --help exits with 0 and saves none.
+  claim if io.save returned _ { result == 0 or result == 4 }
+  claim if (result == 0 or result == 4) and cli.report never called { io.save returned _ }
+
+  // A print that fails would end the run on the spot, with an exit code of its own.
+  claim never uses Console except [cli.read, cli.report]
+
   options = cli.read<Options>("nonogram-book") catch e { return cli.report(e) }
   drawings = read_drawings(options.drawings) else return bad_drawing
   refusal = refusal_to_save(options) catch e { return report_not_saved(e) }
