@@ -29,6 +29,7 @@ Options is cli.Cli {
 
 const bad_drawing: u8 = 1
 const not_saved: u8 = 3
+const table_lost: u8 = 4
 
 // A drawing that can't go in the book, and why.
 data Unusable { reason: Text }
@@ -134,8 +135,8 @@ fn main() -> u8 {
   claim if io.save returned _ { result == 0 or result == 4 }
   claim if (result == 0 or result == 4) and cli.report never called { io.save returned _ }
 
-  // A print that fails would end the run on the spot, with an exit code of its own.
-  claim never uses Console except [cli.read, cli.report]
+  // A plain print that failed would end the run on the spot, with an exit code of its own.
+  claim never uses Console except [cli.read, cli.report, io.write_stdout]
 
   options = cli.read<Options>("nonogram-book") catch e { return cli.report(e) }
   drawings = read_drawings(options.drawings) else return bad_drawing
@@ -148,11 +149,16 @@ fn main() -> u8 {
   html = page.document(credits.title, language.name, layout.pages(entries, credits, language))
   io.save(options.out.path(), html) catch e { return report_not_saved(e) }
 
-  Console.print(summary.table_of(entries).trim_end())
   for index, entry in entries {
     if layout.is_cramped(entry) {
       complain("puzzle {index + 1} has squares under 3 mm on A4, so print it on larger paper")
     }
+  }
+
+  io.write_stdout(summary.table_of(entries)) catch e {
+    if e.reason is :closed { return 0 }  // Its reader has seen enough, as with `| head`.
+    complain("the book was saved, but its table couldn't be printed: {e.unquoted()}")
+    return table_lost
   }
 
   0
