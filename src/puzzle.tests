@@ -31,6 +31,17 @@ test "the same is true of sparse drawings, which need several" {
   expect_fair_starters(Puzzle.of(noise(7, 7, 1, 22, each(0..40))))
 }
 
+test "a small puzzle that one starter would finish gets no more" {
+  puzzle = Puzzle.of(noise(5, 5, each(1, 2), 25, each(0..100)))
+  if puzzle.starters.size <= 1 { return }
+
+  answer = rows_of(puzzle.drawing.picture)
+  finished = answer.map(row => row.map(color => List.filled(1, color)))
+  for square in puzzle.start.squares() {
+    expect model.solve(answer, [(square.row, square.column)]) != finished
+  }
+}
+
 test "a starter that later ones make needless is dropped" {
   puzzle = Puzzle.of(noise(20, 20, each(1, 3), 25, each(0..3)))
   expect puzzle.starters.size >= 3
