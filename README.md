@@ -15,10 +15,10 @@ can't be used, with 2 for a wrong command line, and with 3 if the book can't be 
 ## Drawings
 
 A drawing has up to 100 squares a side and 26 colors. Up to about 35 a side suits A4. A book of 200
-such drawings takes about two seconds on four cores. Scattered squares at the largest size are much
-slower: one color over 30% of 100 by 100 takes about a minute, and the worst that we found, two colors
-over 40%, takes about 80 seconds and 20 MB. That's for each such drawing, and isn't a proved limit.
-slow/scattered.sh times both.
+such drawings takes about two seconds on four cores. Scattered squares and thin stripes at the largest
+size are much slower. At 100 by 100, one or two scattered colors take 40 to 80 seconds, and the worst
+that we found, diagonal stripes in two colors, takes twice as long. That's for each such drawing, and
+isn't a proved limit. slow/scattered.sh times all three.
 
 - **PNG,** with one pixel for each square. White and transparent pixels are blank. The file's name is
   the title.

@@ -1,6 +1,6 @@
 #!/bin/sh
-# Times the slowest drawings that we know of, which take about a minute each: one or two colors
-# scattered over 100 by 100. The gate doesn't run this. Run it as `slow/scattered.sh tmp/main`.
+# Times the slowest drawings that we know of, which take a minute or so each: scattered squares and
+# thin stripes, at 100 by 100. The gate doesn't run this. Run it as `slow/scattered.sh tmp/main`.
 set -eu
 
 program=$(realpath "$1")
@@ -9,11 +9,22 @@ folder=$(mktemp -d)
 trap 'rm -r "$folder"' EXIT
 cd "$folder"
 
-for kind in '1 30' '2 40'; do
-  noise $kind > scattered.txt
+# Diagonal stripes that are one square wide: one of each of two colors, and then three blank ones.
+stripes() {
+  printf 'a = #c8102e\nb = #1d4e9e\n'
+  awk 'BEGIN {
+    for (row = 0; row < 100; row++) {
+      for (column = 0; column < 100; column++) printf "%s", substr("ab...", (row + column) % 5 + 1, 1)
+      printf "\n"
+    }
+  }'
+}
+
+for kind in 'noise 1 30' 'noise 2 40' stripes; do
+  $kind > scattered.txt
   started=$(date +%s)
   timeout 300 "$program" scattered.txt --out book.html > out
   grep -q 100x100 out
   [ "$(tail -n 1 book.html)" = '</html>' ]
-  echo "noise $kind: $(($(date +%s) - started)) s"
+  echo "$kind: $(($(date +%s) - started)) s"
 done
