@@ -7,7 +7,20 @@
   be red without showing what it is. We count such notes as reasoning on single lines, so no starter
   is added where they're enough.
 - **Does "a few" mean the fewest?** We take it that no starter can be left out. Another choice of
-  squares might need fewer.
+  squares might need fewer. Thin stripes need far more than a few: a diagonal line on every fourth
+  square of 24 by 24 gets 108. Such a puzzle is published, and only the command's list shows the
+  count. It could get a warning, or be refused.
+- **May a first hint start from more than the printed puzzle?** If every first move needs notes, its
+  board shows squares that the reader isn't told how to find. That was so for 1 in 20 small random
+  drawings in several colors, and the worst showed 40% of the squares. The other way is a hint that
+  names both a row and a column.
+- **Is a long puzzle a hard one?** Effort grows with size, and blank lines count. So one dot on 50 by
+  50 is graded medium, and comes after small puzzles that take real thought. Blank and full lines
+  could be left out of the count.
+- **Should a file that's named twice be in the book twice?** It is, with no warning, as after
+  `art/* art/cat.txt`. It could be refused, or put in once.
+- **Should a large puzzle's hints get more room?** Each has a third of a page, so at 35 a side its
+  board has 2 mm squares, and letters of 1.2 mm. The warning is only about the puzzle's own page.
 
 ## Rules that must always hold
 1. The numbers beside each row and column are the runs in my drawing.
@@ -15,7 +28,7 @@
 3. A finished puzzle is exactly my drawing. No other picture fits its clues and starters.
 4. No starter square remains if the puzzle can be solved that way without it.
 5. Each hint follows from what is already known.
-6. Each of my drawings is in the book once, and no puzzle comes before an easier one.
+6. Each drawing is in the book as often as I named it, and no puzzle comes before an easier one.
 7. A run that fails never damages my drawings or my last book.
 
 ## Other rules
@@ -24,7 +37,6 @@
 - The first round looks at every line, starting with those that have the least room to spare. A line
   that crosses a changed square goes in the next round, unless it's still waiting for its turn.
 - Puzzles with the same effort stay in the order that they were given.
-- A file that's named twice on the command line is in the book twice.
 - Runs of different colors may touch. Runs of one color have a blank between them.
 - A starter may be a blank square, which is printed as ×.
 - The hints come at the start, after a third of the squares, and after two thirds. Each shows the
@@ -38,6 +50,10 @@
 - Pure white is blank in text drawings too. Blank margins are kept.
 - A drawing with nothing in it, or with a partly transparent pixel, is refused.
 - A PNG's colors are taken as they're stored, at 8 bits each, with no color profile applied.
+  An animated PNG gives its still picture.
+- A PNG is refused as damaged if it gives its palette or its transparency twice, or if its clear color
+  has the wrong length.
 - If any drawing is refused, each such drawing is reported and no book is written.
 - `--out` has to end in .html, and replaces a book that's already there.
 - A puzzle whose squares come out under 3 mm on A4 is still published, with a warning.
+- If nobody reads the command's list, as after `| head`, the run still succeeds.

@@ -10,7 +10,8 @@ cover, instructions, the puzzles from easiest to hardest, up to three stages of 
 
 The book is one HTML file of A4 pages, in English or Indonesian. Open it in a browser to print it or
 save it as a PDF. The command lists each puzzle's starters and grade. It exits with 1 if a drawing
-can't be used, with 2 for a wrong command line, and with 3 if the book can't be saved.
+can't be used, with 2 for a wrong command line, with 3 if the book can't be saved, and with 4 if the
+book was saved but the list couldn't be printed.
 
 ## Drawings
 
@@ -62,6 +63,7 @@ out a color for a square because no way of filling in its row, or its column, gi
 - Pages are laid out only if every file was read, and from all of the drawings. (`main`)
 - A run changes files only by saving one whole file, after the system has said that it's none of the
   drawings. (`main`, `refusal_to_save`)
+- Apart from `--help`, a run exits with 0 or 4 just when that save has succeeded. (`main`)
 
 The proofs start from a grid of pixels, and stop at the list of puzzles that's given to the layout.
 None of them rests on a check at run time. They say nothing of a run that panics or never ends.
@@ -70,15 +72,18 @@ None of them rests on a check at run time. They say nothing of a run that panics
 
 - Getting the pixels out of PNG and text files, and that `--out` has to end in .html.
 - That a run finishes.
+- That the starters are few. It's only tested that a small puzzle gets one where one is enough.
 - The order in which the solver takes the lines, how it groups them into rounds, and the effort at
   which each grade begins. test/read_back.py works these out again from each printed puzzle. The
   measure is our own, and hasn't been tried on readers.
 - Which line a hint picks, and the order of the colors' letters and of puzzles with the same effort.
-- Drawing the pages, and all their words. test/read_back.py builds a book in each language, from PNG
-  and text files of up to 100 squares a side and 26 colors. From the shapes on the pages, and with a
-  solver of its own, it checks each puzzle and solution against the file's pixels, and each hint's
-  board, line, clue, highlight and upside-down answer. It also checks that nothing overlaps, by a
-  guess at the font's widths. Printing from a browser hasn't been tried.
+- Drawing the pages, all their words, and that they're what is saved. test/read_back.py builds a book
+  in each language, from PNG and text files of up to 100 squares a side and 26 colors. From the shapes
+  on the pages, and with a solver of its own, it checks each puzzle and solution against the file's
+  pixels, and each hint's board, line, clue, highlight and upside-down answer. It also checks that
+  nothing overlaps, by the widths of DejaVu Sans, with each ASCII character as a title. Other scripts,
+  such as Javanese, and printing from a browser haven't been tried.
+- That a hint's sentences are at least 1.8 mm high, which is about 5 points.
 - That the last book survives a kill, a power cut or a failing disk during a save.
 
 NOTES.md has the open questions and the smaller rules.
