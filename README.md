@@ -63,7 +63,8 @@ out a color for a square because no way of filling in its row, or its column, gi
 - Pages are laid out only if every file was read, and from all of the drawings. (`main`)
 - A run changes files only by saving one whole file, after the system has said that it's none of the
   drawings. (`main`, `refusal_to_save`)
-- Apart from `--help`, a run exits with 0 or 4 just when that save has succeeded. (`main`)
+- A run exits with 0 or 4 if that save has succeeded. Otherwise it does so only after a message about
+  the command line, as for `--help`. (`main`)
 
 The proofs start from a grid of pixels, and stop at the list of puzzles that's given to the layout.
 None of them rests on a check at run time. They say nothing of a run that panics or never ends.

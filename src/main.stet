@@ -131,7 +131,7 @@ fn main() -> u8 {
     }
   }
 
-  // The exit code says whether there's a new book. Only --help exits with 0 and saves none.
+  // The exit code says whether there's a new book. cli.report chooses its own, which is 0 for help.
   claim if io.save returned _ { result == 0 or result == 4 }
   claim if (result == 0 or result == 4) and cli.report never called { io.save returned _ }
 
