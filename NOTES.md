@@ -1,15 +1,6 @@
 # Notes
 
 ## Open questions
-- **How small is "small"?** We take it as at most 100 squares a side and 26 colors, one for each
-  letter that labels a color in the book. A larger drawing is refused.
-- **May a reader keep notes?** In a puzzle of several colors, a line often shows that a square can't
-  be red without showing what it is. We count such notes as reasoning on single lines, so no starter
-  is added where they're enough.
-- **Does "a few" mean the fewest?** We take it that no starter can be left out. Another choice of
-  squares might need fewer. Thin stripes need far more than a few: a diagonal line on every fourth
-  square of 24 by 24 gets 108. Such a puzzle is published, and only the command's list shows the
-  count. It could get a warning, or be refused.
 - **May a first hint start from more than the printed puzzle?** If every first move needs notes, its
   board shows squares that the reader isn't told how to find. That was so for 1 in 20 small random
   drawings in several colors, and the worst showed 40% of the squares. The other way is a hint that
@@ -17,8 +8,6 @@
 - **Is a long puzzle a hard one?** Effort grows with size, and blank lines count. So one dot on 50 by
   50 is graded medium, and comes after small puzzles that take real thought. Blank and full lines
   could be left out of the count.
-- **Should a file that's named twice be in the book twice?** It is, with no warning, as after
-  `art/* art/cat.txt`. It could be refused, or put in once.
 - **Should a large puzzle's hints get more room?** Each has a third of a page, so at 35 a side its
   board has 2 mm squares, and letters of 1.2 mm. The warning is only about the puzzle's own page.
 
@@ -32,6 +21,10 @@
 7. A run that fails never damages my drawings or my last book.
 
 ## Other rules
+- A drawing has at most 100 squares a side and 26 colors. A larger one is refused.
+- A reader's notes, such as that a square can't be red, count as reasoning on single lines. No starter
+  is added where they're enough.
+- It's enough that no starter can be left out, though another choice of squares might need fewer.
 - A puzzle's effort is the count of clue numbers beside unfinished lines, added up over the rounds of
   solving. Under 100 is easy, under 400 medium, under 1,000 hard, and the rest expert.
 - The first round looks at every line, starting with those that have the least room to spare. A line
@@ -56,4 +49,10 @@
 - If any drawing is refused, each such drawing is reported and no book is written.
 - `--out` has to end in .html, and replaces a book that's already there.
 - A puzzle whose squares come out under 3 mm on A4 is still published, with a warning.
+- So is a puzzle with more than 10 starters. Exactly 10 gets no warning.
+- Two drawings are the same if they have the same size and the same color in every square, whatever
+  their titles, files or formats. Both stay in the book, and a warning about each later one names the
+  first in the book.
+- Warnings go on standard error before the command's list, in the order of the puzzles. They don't
+  change the exit code.
 - If nobody reads the command's list, as after `| head`, the run still succeeds.
