@@ -16,3 +16,8 @@ test "the grades follow the effort" {
   expect [0, 99, 100, 399, 400, 999, 1000].map(grade_for)
     == [:easy, :easy, :medium, :medium, :hard, :hard, :expert]
 }
+
+test "one dot on a large, blank sheet is easy" {
+  dot = (["#" + ".".repeat(49)] + List.filled(49, ".".repeat(50))).join("/")
+  expect effort_of(dot) == 4
+}
