@@ -13,11 +13,11 @@ pub table grade_for(effort: Size) -> Grade {
   else      => :expert
 }
 
-// A line's numbers count until all its squares are settled. A blank line's clue is the number 0.
+// A line's runs count until all its squares are settled, so the 0 of a blank line counts nothing.
 spec fn numbers_to_read(puzzle: Puzzle, steps: [Step], line: Line) -> Int {
   if not puzzle.start.has_line(line) { return 0 }
   is_finished = every square in line_after(puzzle.start, steps, line) { square.is_settled() }
-  if is_finished { 0 } else { max(puzzle.clues.beside(line).size, 1) }
+  if is_finished { 0 } else { puzzle.clues.beside(line).size }
 }
 
 spec fn numbers_after(puzzle: Puzzle, steps: [Step]) -> Int {

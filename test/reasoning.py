@@ -64,7 +64,7 @@ def effort(grid, known):
     this_round, total = sorted(grid.lines(), key=room_to_spare), 0
     while this_round:
         unfinished = [line for line in grid.lines() if any(len(board[square]) > 1 for square in grid.along(line))]
-        total += sum(len(grid.clue(line)) or 1 for line in unfinished)
+        total += sum(len(grid.clue(line)) for line in unfinished)
         next_round = []
         while this_round:
             line = this_round.pop(0)
