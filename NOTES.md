@@ -5,9 +5,6 @@
   board shows squares that the reader isn't told how to find. That was so for 1 in 20 small random
   drawings in several colors, and the worst showed 40% of the squares. The other way is a hint that
   names both a row and a column.
-- **Is a long puzzle a hard one?** Effort grows with size, and blank lines count. So one dot on 50 by
-  50 is graded medium, and comes after small puzzles that take real thought. Blank and full lines
-  could be left out of the count.
 - **Should a large puzzle's hints get more room?** Each has a third of a page, so at 35 a side its
   board has 2 mm squares, and letters of 1.2 mm. The warning is only about the puzzle's own page.
 
@@ -26,7 +23,8 @@
   is added where they're enough.
 - It's enough that no starter can be left out, though another choice of squares might need fewer.
 - A puzzle's effort is the count of clue numbers beside unfinished lines, added up over the rounds of
-  solving. Under 100 is easy, under 400 medium, under 1,000 hard, and the rest expert.
+  solving. The 0 of a blank line counts nothing, but a full line counts. Under 100 is easy, under 400
+  medium, under 1,000 hard, and the rest expert.
 - The first round looks at every line, starting with those that have the least room to spare. A line
   that crosses a changed square goes in the next round, unless it's still waiting for its turn.
 - Puzzles with the same effort stay in the order that they were given.

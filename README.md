@@ -57,7 +57,7 @@ out a color for a square because no way of filling in its row, or its column, gi
   hint shows only the starters. (`first_hint_gives_nothing_away`) If none does, there's no limit on
   how much it shows.
 - A puzzle's effort is the count of clue numbers beside unfinished lines, added up over the rounds of
-  the steps that solve it. (`Entry`)
+  the steps that solve it. The 0 of a blank line counts nothing. (`Entry`)
 - The book's list of puzzles has each drawing as often as it was given, and no puzzle comes before
   one with a lower effort or an easier grade. (`entries_for`)
 - Pages are laid out only if every file was read, and from all of the drawings. (`main`)

@@ -40,10 +40,10 @@ fn numbers_beside(puzzle: Puzzle, board: Board, line: Line) -> Int {
   }
 
   if board.along(line).all(square => square.is_settled()) { return 0 }
-  max(puzzle.clues.beside(line).size, 1)
+  puzzle.clues.beside(line).size
 }
 
-// Counts the numbers beside the lines that aren't finished.
+// Counts the numbers beside the lines that aren't finished, apart from the 0s of blank lines.
 fn numbers_left(puzzle: Puzzle, board: Board) -> Int {
   claim every steps: List<Step> {
     if leads_to(puzzle.start, steps, board) { result == numbers_after(puzzle, steps) }
@@ -55,7 +55,7 @@ fn numbers_left(puzzle: Puzzle, board: Board) -> Int {
 }
 
 // Returns how many clue numbers a reader looks at, if they go over every unfinished line in each
-// round. That grows with a puzzle's size, and faster when each round gives only a little.
+// round. That grows with a puzzle's runs, and faster when each round gives only a little.
 pub fn effort(puzzle: Puzzle) -> Size {
   claim result == effort_of(puzzle, puzzle.steps)
 

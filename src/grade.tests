@@ -5,9 +5,9 @@ import ./colors
 
 fn effort_of(rows: Str) -> Int { effort(Puzzle.of(sketch(rows))) }
 
-test "a puzzle that takes one round costs one look at each number" {
+test "a puzzle that takes one round costs one look at each number but 0" {
   expect effort_of(".#./###/.#.") == 6
-  expect effort_of("#.#/...") == 6
+  expect effort_of("#.#/...") == 4
 }
 
 test "a chain of small deductions is harder than a picture with as many numbers" {

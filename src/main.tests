@@ -123,3 +123,53 @@ test "a puzzle that's too fine for A4 is still in the book, with a warning" with
       == "nonogram-book: puzzle 2 has squares under 3 mm on A4, so print it on larger paper\n"
   })
 }
+
+const hati = ".#.#.\n#####\n#####\n.###.\n..#..\n"
+
+// Writes a square drawing, with the character that's given for each row and column.
+fn square_drawing(side: Int, symbol: fn(Int, Int) -> Text) -> Text {
+  List
+    .filled_by(side, row => List.filled_by(side, column => symbol(row, column)).join("") + "\n")
+    .join("")
+}
+
+test "one dot on a large sheet comes before a small heart" with scenarios {
+  with_tool(() => {
+    write_file("hati.txt", hati)
+    write_file("dot.txt", square_drawing(50, (row, column) => if row + column == 0 {
+      "#"
+    } else {
+      "."
+    }))
+
+    stdout = """
+      No.  Title   Size  Colors  Starters  Effort  Grade
+        1  dot    50x50       1         0       4  easy
+        2  hati     5x5       1         0      21  easy
+
+      """
+    expect run_command("hati.txt dot.txt --out book.html") == CommandResult { stdout }
+  })
+}
+
+const kopi: Str = embed "../examples/kopi.txt"
+const layang: Str = embed "../examples/layang-layang.txt"
+
+// Leaves out a text drawing's first line, which is its title.
+fn untitled(drawing: Str) -> Text { drawing.lines()[1..].join("\n") }
+
+test "an easy drawing is still easy in the middle of a larger sheet" with scenarios {
+  with_tool(() => {
+    (side, above) = (".".repeat(11), "{".".repeat(32)}\n".repeat(11))
+    cup = untitled(kopi).words().map(row => "{side}{row}{side}\n").join("")
+    write_file("kopi.txt", "{above}{cup}{above}")
+    write_file("layang.txt", untitled(layang))
+    stdout = """
+      No.  Title    Size  Colors  Starters  Effort  Grade
+        1  layang  12x12       3         3      76  easy
+        2  kopi    32x32       1         0      88  easy
+
+      """
+    expect run_command("kopi.txt layang.txt --out book.html") == CommandResult { stdout }
+  })
+}
