@@ -10,6 +10,7 @@ import ./page
 import ./png_drawing
 import ./summary
 import ./text_drawing
+import ./warnings
 import ./words { Language }
 
 // Turns pixel drawings into a book of nonograms, ordered by difficulty.
@@ -149,11 +150,7 @@ fn main() -> u8 {
   html = page.document(credits.title, language.name, layout.pages(entries, credits, language))
   io.save(options.out.path(), html) catch e { return report_not_saved(e) }
 
-  for index, entry in entries {
-    if layout.is_cramped(entry) {
-      complain("puzzle {index + 1} has squares under 3 mm on A4, so print it on larger paper")
-    }
-  }
+  for warning in warnings.about(entries) { complain(warning) }
 
   io.write_stdout(summary.table_of(entries)) catch e {
     if e.reason is :closed { return 0 }  // Its reader has seen enough, as with `| head`.

@@ -173,3 +173,43 @@ test "an easy drawing is still easy in the middle of a larger sheet" with scenar
     expect run_command("kopi.txt layang.txt --out book.html") == CommandResult { stdout }
   })
 }
+
+fn diagonal(side: Int) -> Text {
+  square_drawing(side, (row, column) => if row == column { "#" } else { "." })
+}
+
+test "11 starters get a warning, and 10 don't" with scenarios {
+  with_tool(() => {
+    write_file("ten.txt", diagonal(11))
+    write_file("eleven.txt", diagonal(12))
+    stdout = """
+      No.  Title    Size  Colors  Starters  Effort  Grade
+        1  ten     11x11       1        10      22  easy
+        2  eleven  12x12       1        11      24  easy
+
+      """
+    stderr =
+      "nonogram-book: puzzle 2 needs 11 starter squares, so its drawing may need retouching\n"
+    expect run_command("ten.txt eleven.txt --out book.html") == CommandResult { stdout, stderr }
+  })
+}
+
+test "thin stripes are still in the book, with a warning about their starters" with scenarios {
+  with_tool(() => {
+    write_file("stripes.txt", square_drawing(24, (row, column) => if (row + column) % 4 == 0 {
+      "#"
+    } else {
+      "."
+    }))
+
+    stdout = """
+      No.  Title     Size  Colors  Starters  Effort  Grade
+        1  stripes  24x24       1       108     348  medium
+
+      """
+    stderr =
+      "nonogram-book: puzzle 1 needs 108 starter squares, so its drawing may need retouching\n"
+    expect run_command("stripes.txt --out book.html") == CommandResult { stdout, stderr }
+    expect read_file("book.html") is some(html) and html.contains(">Puzzle 1<")
+  })
+}

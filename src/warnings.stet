@@ -1,0 +1,22 @@
+// What the artist should know about puzzles that are in the book all the same.
+import ./book { Entry }
+import ./layout
+
+const few_starters = 10
+
+pub fn about(entries: [Entry]) -> List<Text> {
+  var warnings = List<Text>()
+  for index, entry in entries {
+    puzzle = "puzzle {index + 1}"
+    if layout.is_cramped(entry) {
+      warnings.push("{puzzle} has squares under 3 mm on A4, so print it on larger paper")
+    }
+
+    starters = entry.puzzle.starters.size
+    if starters > few_starters {
+      warnings.push("{puzzle} needs {starters} starter squares, so its drawing may need retouching")
+    }
+  }
+
+  warnings
+}
