@@ -13,6 +13,9 @@ save it as a PDF. The command lists each puzzle's starters and grade. It exits w
 can't be used, with 2 for a wrong command line, with 3 if the book can't be saved, and with 4 if the
 book was saved but the list couldn't be printed.
 
+Before the list, it warns of each puzzle that has squares under 3 mm, is the same drawing as an
+earlier one, or needs more than 10 starters. Those puzzles are still in the book.
+
 ## Drawings
 
 A drawing has up to 100 squares a side and 26 colors. Up to about 35 a side suits A4. A book of 200
@@ -72,7 +75,7 @@ None of them rests on a check at run time. They say nothing of a run that panics
 ## What's only tested
 
 - Getting the pixels out of PNG and text files, and that `--out` has to end in .html.
-- That a run finishes.
+- That a run finishes, and its warnings.
 - That the starters are few. It's only tested that a small puzzle gets one where one is enough.
 - The order in which the solver takes the lines, how it groups them into rounds, and the effort at
   which each grade begins. test/read_back.py works these out again from each printed puzzle. The

@@ -100,6 +100,16 @@ pub fn Drawing.of_pixels(title: Str, pixels: Grid<Rgb>) -> Drawing {
   Drawing { title, inks, picture }
 }
 
+// Returns the color of each square, however the inks happen to be numbered.
+pub fn Drawing.pixels(self) -> Grid<Rgb> {
+  claim @looks_like(result)
+
+  Grid.filled_by(@picture.width, @picture.height, square => {
+    color = @picture.at(square)
+    if color == blank { white } else { @inks[color - 1] }
+  })
+}
+
 // Names an ink for readers who can't tell the colors apart, or have a gray copy. A drawing with one
 // ink needs no letters.
 pub fn Drawing.letter_of(self, ink: Color) -> Text {

@@ -213,3 +213,37 @@ test "thin stripes are still in the book, with a warning about their starters" w
     expect read_file("book.html") is some(html) and html.contains(">Puzzle 1<")
   })
 }
+
+const pair = "a = #c8102e\nb = #1d4e9e\n\na.\n.b\n"
+
+test "a file that's named twice is in the book twice, with a warning" with scenarios {
+  with_tool(() => {
+    write_file("art/hati.txt", hati)
+    write_file("art/pair.txt", pair)
+    stdout = """
+      No.  Title  Size  Colors  Starters  Effort  Grade
+        1  pair    2x2       2         0       4  easy
+        2  hati    5x5       1         0      21  easy
+        3  hati    5x5       1         0      21  easy
+
+      """
+    stderr = "nonogram-book: puzzle 3 is the same drawing as puzzle 2\n"
+    expect run_command("art/hati.txt art/pair.txt art/hati.txt --out book.html")
+      == CommandResult { stdout, stderr }
+  })
+}
+
+test "a copy gets that warning too, whatever its title and its symbols" with scenarios {
+  with_tool(() => {
+    write_file("hati.txt", hati)
+    write_file("copy.txt", "title: Cinta\nk = #000000\n\n{hati.replace("#", "k")}")
+    stdout = """
+      No.  Title  Size  Colors  Starters  Effort  Grade
+        1  hati    5x5       1         0      21  easy
+        2  Cinta   5x5       1         0      21  easy
+
+      """
+    stderr = "nonogram-book: puzzle 2 is the same drawing as puzzle 1\n"
+    expect run_command("hati.txt copy.txt --out book.html") == CommandResult { stdout, stderr }
+  })
+}

@@ -6,10 +6,15 @@ const few_starters = 10
 
 pub fn about(entries: [Entry]) -> List<Text> {
   var warnings = List<Text>()
+  pixels = entries.map(entry => entry.puzzle.drawing.pixels())
   for index, entry in entries {
     puzzle = "puzzle {index + 1}"
     if layout.is_cramped(entry) {
       warnings.push("{puzzle} has squares under 3 mm on A4, so print it on larger paper")
+    }
+
+    if pixels[..index].find(pixels[index]) is some(first) {
+      warnings.push("{puzzle} is the same drawing as puzzle {first + 1}")
     }
 
     starters = entry.puzzle.starters.size

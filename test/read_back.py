@@ -8,11 +8,12 @@ import dataclasses
 import html
 import itertools
 import os
+import random
 import re
 import string
 import subprocess
 
-from artwork import PALETTE, WHITE, as_text, save_drawings
+from artwork import PALETTE, WHITE, as_png, as_text, save_drawings, scatter
 from font import CHARACTERS, width_of
 from legibility import box_around, box_of, check_apart, check_page
 from reasoning import BLANK, effort, narrow, options_for, solve
@@ -321,7 +322,23 @@ def check_long_runs(length):
     check_puzzle(Grid(puzzle), by_square(rows))
 
 
+def check_copies():
+    """A drawing is known again in every format, and each warning comes before the table."""
+    rng = random.Random(1)
+    rows = scatter(rng, 6, 5, 3, 0.6)
+    copies = {f"{style}.png": as_png(rng, rows, style, False) for style in ("rgb", "alpha", "deep", "indexed")}
+    copies["typed.txt"] = as_text(rows)
+    for name, contents in copies.items():
+        with open(name, "wb") as file:
+            file.write(contents)
+    command = [os.environ["PROGRAM"], *copies, "--out", "book.html"]
+    printed = subprocess.run(command, check=True, stdout=subprocess.PIPE, stderr=subprocess.STDOUT, text=True).stdout
+    warnings = [f"nonogram-book: puzzle {number} is the same drawing as puzzle 1\n" for number in range(2, 6)]
+    assert printed.startswith("".join(warnings) + "No."), printed
+
+
 def main():
+    check_copies()
     for title in ["NONOGRAM NUSANTARA", *(character * 40 for character in CHARACTERS.strip())]:
         check_title(title)
     for length in (10, 100):
