@@ -1,4 +1,4 @@
-import ./colors { Color }
+import ./colors { Color, Rgb }
 import ./grid { Grid, Side, Square }
 import ./samples { noise, sketch }
 
@@ -133,4 +133,24 @@ test "that's so at the largest size too, with any count of colors taking turns" 
   (inks, blanks) = (each(1..=26), each(0, 1))
   drawing = numbered(100, 1, square => inks - square.column % (inks + blanks))
   expect_readable_words(drawing, each(Language.all))
+}
+
+const highlight = Rgb { red: 255, green: 240, blue: 160 }
+
+// A highlighted line is one square across, so this gives the size of the squares beside each.
+fn highlighted_squares(sheet: Page) -> List<Int> {
+  sheet.shapes.filter_map(shape => {
+    if shape is :block(area, color) and color == highlight {
+      min(area.width, area.height)
+    } else {
+      none
+    }
+  })
+}
+
+test "the hints for a drawing of 35 a side have 3 mm squares" {
+  slope = numbered(35, 35, square => if square.column <= square.row { 1 } else { 2 })
+  sides = pages_for([slope]).flat_map(highlighted_squares)
+  expect sides.size == 3
+  for side in sides { expect side >= 3 * mm }
 }
