@@ -154,3 +154,31 @@ test "the hints for a drawing of 35 a side have 3 mm squares" {
   expect sides.size == 3
   for side in sides { expect side >= 3 * mm }
 }
+
+// Lays out three copies of a drawing, so that their hints can share a page if there's room.
+fn expect_room_for_hints(width: Side, height: Side) {
+  entries = book.entries_for([numbered(width, height, _ => 1)]).repeat(3)
+  sheets = pages(entries, Credits { title: "Book", author: none }, :en)
+  hint_pages = sheets.map(highlighted_squares).filter(sides => not sides.is_empty())
+  expect hint_pages.sum(sides => sides.size) == 3 * entries[0].hints.size
+  for sides in hint_pages {
+    if width > 50 or height > 50 {
+      expect sides.size == 1
+    } else {
+      for side in sides { expect side >= 3 * mm }
+    }
+
+    // These are the boards that have 3 mm squares beside their words, in a third of a page.
+    if width <= 29 and height <= 23 { expect sides.size == 3 }
+  }
+}
+
+test "a hint has 3 mm squares up to 50 a side, and then its own page" (width: Side, height: Side) {
+  expect_room_for_hints(width, height)
+}
+
+test "that's so for each width and each height, on both sides of every limit" {
+  (length, other) = (each(1..=51), each(1, 23, 24, 29, 30, 50, 51))
+  expect_room_for_hints(length, other)
+  expect_room_for_hints(other, length)
+}

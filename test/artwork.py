@@ -16,7 +16,8 @@ PALETTE += [f"#{14 * at:02x}{255 - 9 * at:02x}80" for at in range(26 - len(PALET
 
 # Width, height, colors, and the share of squares that are filled.
 LARGE = [(25, 25, 1, 0.45), (35, 30, 1, 0.7), (30, 35, 5, 0.7), (22, 18, 12, 0.3), (13, 2, 26, 1),
-         (100, 1, 1, 0.5), (1, 100, 2, 0.5), (100, 4, 3, 0.6), (3, 100, 1, 0.7), (100, 100, 26, 0.97)]
+         (100, 1, 1, 0.5), (1, 100, 2, 0.5), (100, 4, 3, 0.6), (3, 100, 1, 0.7), (100, 100, 26, 0.97),
+         (50, 50, 4, 0.9), (50, 3, 2, 0.7), (40, 14, 1, 0.7), (29, 50, 3, 0.9), (29, 23, 2, 0.8), (34, 26, 2, 0.8)]
 
 # The passes of an interlaced PNG: first row, first column, row step and column step.
 ADAM7 = [(0, 0, 8, 8), (0, 4, 8, 8), (4, 0, 8, 4), (0, 2, 4, 4), (2, 0, 4, 2), (0, 1, 2, 2), (1, 0, 2, 1)]

@@ -201,6 +201,13 @@ def check_marks(shapes, board, line):
         assert margin == (str(number) if number % 5 == 0 else None), f"{each} is numbered {margin}"
 
 
+def check_room(board, hints_on_page):
+    if max(board.width, board.height) <= 50:
+        assert board.side >= 300, f"a hint of {board.width} by {board.height} has squares of {board.side / 100} mm"
+    else:
+        assert hints_on_page == 1, f"a hint of {board.width} by {board.height} shares its page"
+
+
 def read_findings(words, language):
     """Returns the color that a hint's answer gives to each position in its line."""
     assert not re.sub(language.finding, "", words).strip(), words
@@ -292,7 +299,9 @@ def check_book(files, language):
 
     hinted = []
     for page in pages_headed(language.hints):
-        for shapes in split_after(page, lambda shape: shape.get("width") == 18000):
+        hints = split_after(page, lambda shape: shape.get("width") == 18000)
+        for shapes in hints:
+            check_room(Grid(shapes), len(hints))
             at = next(numbers[shape["text"]] for shape in shapes if shape["text"] in numbers)
             hinted.append(at)
             assert page[0]["text"] == f"{language.hints} {hinted.count(at)}"
