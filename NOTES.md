@@ -5,8 +5,6 @@
   board shows squares that the reader isn't told how to find. That was so for 1 in 20 small random
   drawings in several colors, and the worst showed 40% of the squares. The other way is a hint that
   names both a row and a column.
-- **Should a large puzzle's hints get more room?** Each has a third of a page, so at 35 a side its
-  board has 2 mm squares, and letters of 1.2 mm. The warning is only about the puzzle's own page.
 
 ## Rules that must always hold
 1. The numbers beside each row and column are the runs in my drawing.
@@ -35,6 +33,11 @@
 - A hint names the line that gives the most filled squares, and then the most blank ones.
 - A hint never relies on a reader's notes. If every next move needs them, the hint's board goes on to
   the first move that doesn't, so even a first hint may show more than the starters.
+- For a drawing of up to 50 a side, a hint takes a third of a page, a half, two thirds or all of it,
+  whichever is the least that gives its board 3 mm squares. Its words go below the board if they can't
+  be beside it. A hint for a larger drawing has a page to itself, however small its squares come out.
+- Hints are in the order of their puzzles, even where that leaves part of a page empty. Each stage has
+  its own pages.
 - A drawing's title appears only with its solution.
 - Colors are lettered in the order that they first appear. A puzzle with one color has no letters, and
   is printed in black until its solution.

@@ -4,6 +4,7 @@ import ./diagram { Diagram }
 import ./drawing { Drawing }
 import ./front_pages { Credits }
 import ./grade { Grade }
+import ./hint_frame { Frame, Parts }
 import ./hints { Hint, stage_count }
 import ./page { Area, Label, Page, Point, body, faint, mm }
 import ./words { Language }
@@ -33,20 +34,19 @@ fn puzzle_page(number: Int, entry: Entry, references: [Text], language: Language
 fn draw_hint(
   edit sheet: Page,
   slot: Area,
+  frame: Frame,
   number: Int,
   entry: Entry,
   hint: Hint,
   language: Language,
 ) {
   drawing = entry.puzzle.drawing
-  picture = Area { ..slot, width: slot.width / 2, height: slot.height - 6 * mm }
-  Diagram.fit(drawing, picture).draw_hint(edit sheet, drawing, hint)
+  frame.diagram(drawing, slot.top).draw_hint(edit sheet, drawing, hint)
 
-  left = picture.right() + 6 * mm
-  heading = Point { x: left, y: slot.top + 4 * mm }
+  Parts { nudge, answer, .. } = frame.parts(slot.top)
+  heading = Point { x: nudge.left, y: nudge.top - 7 * mm }
   sheet.write(Label { text: language.puzzle(number), at: heading, size: 5 * mm, is_bold: true })
 
-  nudge = Area { left, top: slot.top + 11 * mm, width: slot.right() - left, height: 24 * mm }
   clue = entry.puzzle.clues.beside(hint.line)
   sentences = [language.look_at(hint.line), language.its_clue(drawing, clue)]
   for label in page.flow(sentences, nudge, 4 * mm) { sheet.write(label) }
@@ -54,7 +54,6 @@ fn draw_hint(
   // With many colors, a paragraph for each would make the words too small to read.
   findings = language.findings(drawing, hint.findings)
   paragraphs: List<Text> = if findings.size <= 3 { findings } else { [findings.join(" ")] }
-  answer = Area { ..nudge, top: nudge.bottom(), height: 39 * mm }
   for label in page.flow(paragraphs, answer, 7 * mm / 2, faint) {
     sheet.write(label.upside_down_in(answer))
   }
@@ -79,19 +78,21 @@ type Section {
   columns: Int,
   pages: List<Page> = [],
   page_of: Map<Int, Int> = Map(),  // from a puzzle's number to an index in `pages`
+  free_from: Int = body.bottom(),  // how far down the last page its rows are full
 }
 
-const slot_rows = 3
+// Gives a puzzle the next free slot, on a new page if the last has no room for it.
+fn Section.add(edit self, number: Int, height: Int, draw: fn(edit Page, Area)) {
+  if @free_from + height > body.bottom() {
+    @pages.push(Page.headed(@heading))
+    @free_from = body.top
+  }
 
-// Gives a puzzle the next free slot, on a new page if the last is full.
-fn Section.add(edit self, number: Int, draw: fn(edit Page, Area)) {
-  slot = @page_of.size % (slot_rows * @columns)
-  if slot == 0 { @pages.push(Page.headed(@heading)) }
+  (column, width) = (@page_of.size % @columns, body.width / @columns)
+  slot = Area { left: body.left + column * width, top: @free_from, width, height }
+  draw(edit @pages[@pages.size - 1], slot)
   @page_of[number] = @pages.size - 1
-
-  (width, height) = (body.width / @columns, body.height / slot_rows)
-  (left, top) = (body.left + slot % @columns * width, body.top + slot / @columns * height)
-  draw(edit @pages[@pages.size - 1], Area { left, top, width, height })
+  if column == @columns - 1 { @free_from = slot.bottom() }
 }
 
 // Each stage has its own pages, so that looking up one hint doesn't show the next.
@@ -99,8 +100,9 @@ fn hint_section(entries: [Entry], stage: Int, language: Language) -> Section {
   var section = Section { heading: language.hints(stage), columns: 1 }
   for index, entry in entries {
     hint = entry.hints.get(stage) else continue
-    section.add(index + 1, (edit sheet, slot) => {
-      draw_hint(edit sheet, slot, index + 1, entry, hint, language)
+    frame = Frame.of(entry.puzzle.drawing)
+    section.add(index + 1, frame.height, (edit sheet, slot) => {
+      draw_hint(edit sheet, slot, frame, index + 1, entry, hint, language)
     })
   }
 
@@ -110,7 +112,7 @@ fn hint_section(entries: [Entry], stage: Int, language: Language) -> Section {
 fn solution_section(entries: [Entry], language: Language) -> Section {
   var section = Section { heading: language.solutions(), columns: 2 }
   for index, entry in entries {
-    section.add(index + 1, (edit sheet, slot) => {
+    section.add(index + 1, body.height / 3, (edit sheet, slot) => {
       draw_solution(edit sheet, slot, index + 1, entry.puzzle.drawing)
     })
   }

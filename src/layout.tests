@@ -44,9 +44,12 @@ test "a hint gives its clue in order, and only its answer is upside down" {
   ]
 }
 
-// Some of these have fewer than three hints, and they span three grades.
+// Some of these have fewer than three hints. They span three grades, and each height of hint.
 fn mixed_drawings() -> List<Drawing> {
   List.filled_by(9, seed => noise(1 + 2 * seed, 1 + 2 * seed, 1 + seed % 3, 60, seed))
+    + [(2, 30), (2, 45), (40, 2), (35, 12), (60, 1)].map(
+      ((width, height)) => noise(width, height, 2, 80, 0)
+    )
 }
 
 test "each puzzle points to the pages with its hints and its solution" {

@@ -247,3 +247,16 @@ test "a copy gets that warning too, whatever its title and its symbols" with sce
     expect run_command("hati.txt copy.txt --out book.html") == CommandResult { stdout, stderr }
   })
 }
+
+test "a drawing of 35 a side needs no warning" with scenarios {
+  with_tool(() => {
+    slope = square_drawing(35, (row, column) => if column <= row { "#" } else { "r" })
+    write_file("slope.txt", "r = #ff0000\n{slope}")
+    stdout = """
+      No.  Title   Size  Colors  Starters  Effort  Grade
+        1  slope  35x35       2         0     138  medium
+
+      """
+    expect run_command("slope.txt --out book.html") == CommandResult { stdout }
+  })
+}

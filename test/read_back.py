@@ -297,15 +297,17 @@ def check_book(files, language):
     told = [grid.known() for grid in puzzles]
     assert sum(map(len, told)) > 20, "the drawings should need starters"
 
-    hinted = []
+    hinted, places = [], []
     for page in pages_headed(language.hints):
         hints = split_after(page, lambda shape: shape.get("width") == 18000)
         for shapes in hints:
             check_room(Grid(shapes), len(hints))
             at = next(numbers[shape["text"]] for shape in shapes if shape["text"] in numbers)
             hinted.append(at)
+            places.append((hinted.count(at), at))
             assert page[0]["text"] == f"{language.hints} {hinted.count(at)}"
             check_hint(shapes, puzzles[at], drawings[titles[at]], answers[at], told[at], language)
+    assert places == sorted(places), "the hints aren't in order of stage, and then of puzzle"
     assert all(1 <= hinted.count(at) <= 3 for at in range(len(puzzles)))
 
 
