@@ -18,9 +18,10 @@ test "a line that gives filled squares is preferred to one that gives more blank
   expect hints_for(Puzzle.of(sketch("..../#.../#...")))[0].line == :column(0)
 }
 
-test "a puzzle whose first move needs notes gets a hint once squares are enough" {
-  [hint] = hints_for(Puzzle.of(sketch("a./.b"))) else panic("expected one hint")
-  expect count_settled(hint.known) == 2
+test "the first hint starts from the printed puzzle, even if no line settles a square there" {
+  puzzle = Puzzle.of(sketch(each("a./.b", "..a/.ab/ab.")))
+  expect puzzle.starters.is_empty()
+  expect count_settled(hints_for(puzzle)[0].known) == 0
 }
 
 test "the hints are spread over the solve" {
