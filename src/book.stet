@@ -3,6 +3,7 @@ import ./drawing { Drawing }
 import ./grade { Grade }
 import ./hints { Hint, are_staged, hints_for }
 import ./puzzle { Puzzle }
+import ./starters { is_start }
 
 pub type Entry {
   pub readonly puzzle: Puzzle,
@@ -13,8 +14,8 @@ pub type Entry {
   claim every hint in @hints { hint.is_fair_for(@puzzle) }
   // Each hint comes as soon as it can in its stage, and shows no more than has been found by then.
   claim are_staged(@hints, @puzzle)
-  // No puzzle is left without one.
-  claim @hints.size > 0
+  // Every puzzle has a first hint, and its board shows the starters and nothing else.
+  claim @hints.size > 0 and is_start(@hints[0].known, @puzzle.drawing.picture, @puzzle.starters)
   // The effort is that of the steps that solve the puzzle.
   claim @effort == grade.effort_of(@puzzle, @puzzle.steps)
 

@@ -37,6 +37,7 @@ test "each hint is new, true and follows from its own picture" (doodle: Doodle) 
   picture = puzzle.drawing.picture
   hints = hints_for(puzzle)
   expect 1 <= hints.size <= 3
+  expect hints[0].known == puzzle.start
 
   var told = copy puzzle.starters
   for hint in hints {

@@ -19,6 +19,9 @@ LARGE = [(25, 25, 1, 0.45), (35, 30, 1, 0.7), (30, 35, 5, 0.7), (22, 18, 12, 0.3
          (100, 1, 1, 0.5), (1, 100, 2, 0.5), (100, 4, 3, 0.6), (3, 100, 1, 0.7), (100, 100, 26, 0.97),
          (50, 50, 4, 0.9), (50, 3, 2, 0.7), (40, 14, 1, 0.7), (29, 50, 3, 0.9), (29, 23, 2, 0.8), (34, 26, 2, 0.8)]
 
+# No single line settles a square on these, as they're printed. A letter is a color in the palette.
+NEED_NOTES = ["a./.b", "..a/.ab/ab."]
+
 # The passes of an interlaced PNG: first row, first column, row step and column step.
 ADAM7 = [(0, 0, 8, 8), (0, 4, 8, 8), (4, 0, 8, 4), (0, 2, 4, 4), (2, 0, 4, 2), (0, 1, 2, 2), (1, 0, 2, 1)]
 
@@ -89,4 +92,10 @@ def save_drawings():
         with open(name, "wb") as file:
             file.write(as_text(rows) if style == "text" else as_png(rng, rows, style, number % 2))
         drawings[name] = rows
+    colors = dict(zip(string.ascii_lowercase, PALETTE))
+    for number, sketch in enumerate(NEED_NOTES):
+        name = f"notes{number}.txt"
+        drawings[name] = [[colors.get(symbol, WHITE) for symbol in row] for row in sketch.split("/")]
+        with open(name, "wb") as file:
+            file.write(as_text(drawings[name]))
     return drawings

@@ -225,14 +225,13 @@ def settled_by(clue, squares, known):
     return [(at, min(inks)) for at, inks in enumerate(left) if len(inks) == 1 and squares[at] not in known]
 
 
-def check_hint(shapes, puzzle, drawing, answer, told, language):
+def check_hint(shapes, puzzle, drawing, answer, told, is_first, language):
     board = Grid(shapes)
     check_paint(board, drawing)
     known = board.known()
     assert (board.width, board.height) == (puzzle.width, puzzle.height)
     assert told.items() <= known.items() <= answer.items()
-    if told == puzzle.known() and any(settled_by(puzzle.clue(each), puzzle.along(each), told) for each in puzzle.lines()):
-        assert known == told, "the first hint shows more than the starters"
+    assert not is_first or known == puzzle.known(), "the first hint shows more than the starters"
 
     words = [shape for shape in shapes if shape.get("text-anchor") == "start"]
     check_apart([box_around(words), box_around([shape for shape in shapes[:-1] if shape not in words]), box_of(shapes[-1])])
@@ -306,7 +305,7 @@ def check_book(files, language):
             hinted.append(at)
             places.append((hinted.count(at), at))
             assert page[0]["text"] == f"{language.hints} {hinted.count(at)}"
-            check_hint(shapes, puzzles[at], drawings[titles[at]], answers[at], told[at], language)
+            check_hint(shapes, puzzles[at], drawings[titles[at]], answers[at], told[at], hinted.count(at) == 1, language)
     assert places == sorted(places), "the hints aren't in order of stage, and then of puzzle"
     assert all(1 <= hinted.count(at) <= 3 for at in range(len(puzzles)))
 
