@@ -156,15 +156,21 @@ pub fn Diagram.draw_solution(self, edit page: Page, drawing: Drawing) {
   @draw_lines(edit page)
 }
 
-// Draws what's known so far, and marks the hint's line. Its findings are left for the reader to
+fn Diagram.band_along(self, line: Line) -> Area {
+  first = @area_of(line.square(0))
+  match line {
+    :row(_) => Area { ..first, width: @columns * @side }
+    :column(_) => Area { ..first, height: @rows * @side }
+  }
+}
+
+// Draws what's known so far, and marks the hint's lines. Its findings are left for the reader to
 // add.
 pub fn Diagram.draw_hint(self, edit page: Page, drawing: Drawing, hint: Hint) {
-  first = @area_of(hint.line.square(0))
-  last = @area_of(hint.line.square(hint.known.length_of(hint.line) - 1))
-  band = Area { ..first, width: last.right() - first.left, height: last.bottom() - first.top }
-  page.fill(band, highlight)
+  bands = hint.move.lines().map(line => @band_along(line))
+  for band in bands { page.fill(band, highlight) }
   @draw_known(edit page, drawing, hint.known)
   @draw_lines(edit page)
   @draw_line_numbers(edit page)
-  page.outline(band, @side / 12 + 10, pointer)
+  for band in bands { page.outline(band, @side / 12 + 10, pointer) }
 }

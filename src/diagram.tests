@@ -67,7 +67,7 @@ test "a hint marks just its own line, under the squares that are known" {
   known = starters.starting_board(drawing.picture, [Square { row: 1, column: 2 }])
   diagram = Diagram { corner: Point { x: 100, y: 200 }, side: 10, columns: 3, rows: 2 }
   var page = Page {}
-  diagram.draw_hint(edit page, drawing, Hint { known, line, findings: [], steps_done: 0 })
+  diagram.draw_hint(edit page, drawing, Hint { known, move: :settle(line, []), steps_done: 0 })
   expect page.shapes.filter(shape => shape is :block(_, _))
     == [:block(band, highlight), :block(Area { left: 120, top: 210, width: 10, height: 10 }, black)]
 }

@@ -1,25 +1,23 @@
 // Hints in stages: one to get started, one a third of the way in, and one after two thirds.
 part proofs/hints
 
-import ./clues { Clues, Run, is_answer }
-import ./color_set { ColorSet, any_color, only }
-import ./colors { Color, blank }
+import ./clues { Clues }
+import ./color_set { any_color, only }
+import ./colors { Color }
 import ./drawing { Picture }
 import ./grid { Line, Square, same_size }
-import ./line_logic { is_possible, is_way, narrow }
+import ./line_logic { is_possible, is_way }
+import ./moves { Finding, Move, best_line_move, has_line_move, is_forced }
 import ./puzzle { Puzzle }
 import ./solver { Board, Step, count_settled, settled_squares }
 import ./starters { is_start }
 
 pub const stage_count = 3
 
-// The square at this position in a line has this color.
-pub data Finding { at: Int, color: Color }
-
 // `known` is printed with the hint. It has only settled squares, and none of the solver's notes, so
-// a reader can check the findings against what's on the page. It comes after `steps_done` of the
+// a reader can check the move against what's on the page. It comes after `steps_done` of the
 // puzzle's steps.
-pub data Hint { known: Board, line: Line, findings: List<Finding>, steps_done: Size }
+pub data Hint { known: Board, move: Move, steps_done: Size }
 
 // The board has all the starters, and each other square is either open or as it is in the picture.
 pub spec fn is_progress(board: Board, picture: Picture, starters: [Square]) -> Bool {
@@ -31,42 +29,16 @@ pub spec fn is_progress(board: Board, picture: Picture, starters: [Square]) -> B
   }
 }
 
-// The square is open, and the clue and the line's settled squares leave it just this color.
-pub spec fn is_forced(finding: Finding, clue: [Run], known: [ColorSet]) -> Bool {
-  0 <= finding.at < known.size and not known[finding.at].is_settled() and every color: Color {
-    is_possible(clue, known, finding.at, color) == (color == finding.color)
-  }
-}
-
-// The hint says something new, which follows from one line of the board that's printed with it.
-pub spec fn Hint.follows(self, clues: Clues) -> Bool {
-  clues.are_for(@known)
-    and @known.has_line(@line)
-    and @findings.size > 0
-    and every finding in @findings { is_forced(finding, clues.beside(@line), @known.along(@line)) }
-}
-
-// Nothing that the hint says differs from the picture.
-pub spec fn Hint.is_true_to(self, picture: Picture) -> Bool {
-  every finding in @findings {
-    picture.has(@line.square(finding.at)) and picture.at(@line.square(finding.at)) == finding.color
-  }
-}
-
 pub spec fn Hint.is_fair_for(self, puzzle: Puzzle) -> Bool {
   is_progress(@known, puzzle.drawing.picture, puzzle.starters)
-    and @follows(puzzle.clues)
-    and @is_true_to(puzzle.drawing.picture)
+    and @move.follows(puzzle.clues, @known)
+    and @move.is_true_to(puzzle.drawing.picture)
 }
 
 spec fn settles(step: Step, square: Square) -> Bool {
   step.line.has(square)
     and step.squares.get(step.line.position_of(square)) is some(known)
     and known.is_settled()
-}
-
-spec fn Hint.tells(self, square: Square) -> Bool {
-  any finding in @findings { @line.square(finding.at) == square }
 }
 
 // The board shows the starters, what the first steps settle and what these hints told, and no more.
@@ -76,17 +48,9 @@ spec fn is_board_after(board: Board, puzzle: Puzzle, steps_done: Int, told: [Hin
     if board.has(square) {
       is_shown = puzzle.starters.has(square)
         or (any index in 0..steps_done { settles(puzzle.steps[index], square) })
-        or any hint in told { hint.tells(square) }
+        or any hint in told { hint.move.tells(square) }
       board.at(square) == if is_shown { only(picture.at(square)) } else { any_color }
     }
-  }
-}
-
-// Some line settles a square, without any notes.
-pub spec fn has_move(clues: Clues, board: Board) -> Bool {
-  clues.are_for(board) and any line: Line {
-    board.has_line(line)
-      and any finding: Finding { is_forced(finding, clues.beside(line), board.along(line)) }
   }
 }
 
@@ -100,7 +64,7 @@ spec fn is_due(stage: Int, board: Board, puzzle: Puzzle) -> Bool {
 spec fn is_too_soon(puzzle: Puzzle, steps_done: Int, told: [Hint]) -> Bool {
   any board: Board {
     is_board_after(board, puzzle, steps_done, told)
-      and not (is_due(told.size, board, puzzle) and has_move(puzzle.clues, board))
+      and not (is_due(told.size, board, puzzle) and has_line_move(puzzle.clues, board))
   }
 }
 
@@ -126,61 +90,15 @@ pub spec fn are_staged(hints: [Hint], puzzle: Puzzle) -> Bool {
     and (hints.size == 3 or (hints.size < 3 and has_to_wait(puzzle, hints, puzzle.steps.size)))
 }
 
-// Returns the open squares that a line's clue settles.
-fn findings_in(clues: Clues, known: Board, line: Line) -> List<Finding> {
-  claim every finding in result { is_forced(finding, clues.beside(line), known.along(line)) }
-  claim every finding: Finding {
-    if is_forced(finding, clues.beside(line), known.along(line)) { result.has(finding) }
-  }
-
-  before = known.along(line)
-  var findings = List<Finding>()
-  after = narrow(clues.beside(line), before)
-  for at, square in after {
-    invariant every finding: Finding {
-      if finding.at < at and is_forced(finding, clues.beside(line), before) {
-        findings.has(finding)
-      }
-    }
-
-    prove every color: Color {
-      if is_forced(Finding { at, color }, clues.beside(line), before) { square == only(color) }
-    } by {
-      color_set.last_color_settles(square, color)
-    }
-
-    if not before[at].is_settled() and square.settled() is some(color) {
-      findings.push(Finding { at, color })
-    }
-  }
-
-  findings
-}
-
-// Picks the line that gives the most filled squares, and then the most blank ones.
-fn best_hint(clues: Clues, known: Board, steps_done: Size) -> Hint? {
-  proved require clues.are_for(known)
-  claim if result is some(hint) {
-    hint.known == known and hint.follows(clues) and hint.steps_done == steps_done
-  }
-
-  claim if result is none { not has_move(clues, known) }
-
-  line = try known.lines().max_by(each => {
-    found = findings_in(clues, known, each)
-    (found.count(finding => finding.color != blank), found.size)
-  })
-
-  findings = findings_in(clues, known, line)
-  if findings.is_empty() { return none }
-  Hint { known, line, findings, steps_done }
-}
-
 // Adds what a hint tells to the board.
 fn add_findings(edit known: Board, hint: Hint) {
   claim adds_findings(old known, hint, known)
 
-  for finding in hint.findings { known.put(hint.line.square(finding.at), only(finding.color)) }
+  match hint.move {
+    :settle(line, findings) => for finding in findings {
+      known.put(line.square(finding.at), only(finding.color))
+    }
+  }
 }
 
 // Adds the squares that a step settles to the board, and leaves out its notes.
@@ -213,7 +131,8 @@ pub fn hints_for(puzzle: Puzzle) -> List<Hint> {
 
     is_time =
       hints.is_empty() or (count_settled(known) - given) * stage_count >= to_find * hints.size
-    if is_time and best_hint(puzzle.clues, known, index) is some(hint) {
+    if is_time and best_line_move(puzzle.clues, known) is some(move) {
+      hint = Hint { known, move, steps_done: index }
       proof what_follows_is_true(hint, puzzle)
       add_findings(edit known, hint)
       proof one_more_hint(puzzle, hints, hint, known)
@@ -234,12 +153,12 @@ pub fn hints_for(puzzle: Puzzle) -> List<Hint> {
 
 // If a line gives a square on the puzzle as it's printed, the first hint shows only the starters.
 pub proof fn first_hint_gives_nothing_away(hints: [Hint], puzzle: Puzzle) {
-  require are_staged(hints, puzzle), hints.size > 0, has_move(puzzle.clues, puzzle.start)
+  require are_staged(hints, puzzle), hints.size > 0, has_line_move(puzzle.clues, puzzle.start)
   claim is_start(hints[0].known, puzzle.drawing.picture, puzzle.starters)
 
   first_is_on_time(hints, puzzle)
   prove every board: Board {
-    if is_board_after(board, puzzle, 0, []) { has_move(puzzle.clues, board) }
+    if is_board_after(board, puzzle, 0, []) { has_line_move(puzzle.clues, board) }
   } by {
     prove every line: Line {
       if board.has_line(line) { board.along(line) == puzzle.start.along(line) }

@@ -2,20 +2,19 @@ import ./color_set { any_color }
 import ./model
 import ./samples { Doodle, noise, sketch }
 
-fn found_by(hint: Hint) -> List<(Int, Int)> {
-  hint.findings.map(finding => (finding.at, Int(finding.color)))
+fn pairs_of(findings: [Finding]) -> List<(Int, Int)> {
+  findings.map(finding => (finding.at, Int(finding.color)))
 }
 
 test "the first hint starts from the printed puzzle, with the line that gives most" {
   puzzle = Puzzle.of(sketch("#..../####./#...."))
   first = hints_for(puzzle)[0]
   expect first.known == puzzle.start
-  expect first.line == :row(1)
-  expect found_by(first) == [(1, 1), (2, 1), (3, 1)]
+  expect first.move == :settle(:row(1), [1, 2, 3].map(at => Finding { at, color: 1 }))
 }
 
 test "a line that gives filled squares is preferred to one that gives more blanks" {
-  expect hints_for(Puzzle.of(sketch("..../#.../#...")))[0].line == :column(0)
+  expect hints_for(Puzzle.of(sketch("..../#.../#...")))[0].move.lines() == [:column(0)]
 }
 
 test "the first hint starts from the printed puzzle, even if no line settles a square there" {
@@ -46,14 +45,15 @@ test "each hint is new, true and follows from its own picture" (doodle: Doodle) 
       expect is_shown or (hint.known.at(square) == any_color and not told.has(square))
     }
 
-    shown = hint.known.along(hint.line).map(square => [0, 1, 2, 3].filter(c => square.has(c)))
-    answer = picture.along(hint.line).map(color => Int(color))
+    :settle(line, findings) = hint.move
+    shown = hint.known.along(line).map(square => [0, 1, 2, 3].filter(c => square.has(c)))
+    answer = picture.along(line).map(color => Int(color))
     left = model.narrow(model.runs(answer), shown)
     newly_settled = List
       .filled_by(answer.size, at => (at, answer[at]))
       .filter(((at, _)) => left[at].size == 1 and shown[at].size > 1)
     expect not newly_settled.is_empty()
-    expect found_by(hint) == newly_settled
-    told += hint.findings.map(finding => hint.line.square(finding.at))
+    expect pairs_of(findings) == newly_settled
+    told += findings.map(finding => line.square(finding.at))
   }
 }

@@ -47,12 +47,11 @@ fn draw_hint(
   heading = Point { x: nudge.left, y: nudge.top - 7 * mm }
   sheet.write(Label { text: language.puzzle(number), at: heading, size: 5 * mm, is_bold: true })
 
-  clue = entry.puzzle.clues.beside(hint.line)
-  sentences = [language.look_at(hint.line), language.its_clue(drawing, clue)]
+  sentences = language.nudge(drawing, entry.puzzle.clues, hint.move)
   for label in page.flow(sentences, nudge, 4 * mm) { sheet.write(label) }
 
   // With many colors, a paragraph for each would make the words too small to read.
-  findings = language.findings(drawing, hint.findings)
+  findings = language.answer(drawing, hint.move)
   paragraphs: List<Text> = if findings.size <= 3 { findings } else { [findings.join(" ")] }
   for label in page.flow(paragraphs, answer, 7 * mm / 2, faint) {
     sheet.write(label.upside_down_in(answer))

@@ -1,10 +1,10 @@
 // All that the book says, in English and in Indonesian.
-import ./clues { Run }
+import ./clues { Clues, Run }
 import ./colors { blank }
 import ./drawing { Drawing }
 import ./grade { Grade }
 import ./grid { Line }
-import ./hints { Finding }
+import ./moves { Finding, Move }
 
 pub type Language = en | id
 
@@ -35,14 +35,14 @@ pub fn Language.hints(self, stage: Int) -> Text {
   @pick("Hints, stage {stage + 1}", "Petunjuk tahap {stage + 1}")
 }
 
-pub fn Language.look_at(self, line: Line) -> Text {
+fn Language.look_at(self, line: Line) -> Text {
   match line {
     :row(row) => @pick("Look at row {row + 1}.", "Perhatikan baris {row + 1}.")
     :column(column) => @pick("Look at column {column + 1}.", "Perhatikan kolom {column + 1}.")
   }
 }
 
-pub fn Language.its_clue(self, drawing: Drawing, clue: [Run]) -> Text {
+fn Language.its_clue(self, drawing: Drawing, clue: [Run]) -> Text {
   runs = clue.map(run => "{run.length}{drawing.letter_of(run.ink)}")
   numbers = if runs.is_empty() { "0" } else { runs.join(", ") }
   @pick("Its clue is {numbers}.", "Angkanya {numbers}.")
@@ -63,7 +63,7 @@ fn list_positions(positions: [Int]) -> Text {
 }
 
 // Returns a sentence for each color that was found, with the blank squares last.
-pub fn Language.findings(self, drawing: Drawing, findings: [Finding]) -> List<Text> {
+fn Language.findings(self, drawing: Drawing, findings: [Finding]) -> List<Text> {
   colors = Set.of(findings.map(finding => finding.color)).keys()
   colors.sorted_by(color => (color == blank, color)).map(color => {
     positions = findings.filter(finding => finding.color == color).map(finding => finding.at)
@@ -79,6 +79,20 @@ pub fn Language.findings(self, drawing: Drawing, findings: [Finding]) -> List<Te
     subject = if positions.size == 1 { "Square {list} is" } else { "Squares {list} are" }
     @pick("{subject} {state}.", "Kotak {list} {state}.")
   })
+}
+
+// The part of a hint that's upright: where to look.
+pub fn Language.nudge(self, drawing: Drawing, clues: Clues, move: Move) -> List<Text> {
+  match move {
+    :settle(line, _) => [@look_at(line), @its_clue(drawing, clues.beside(line))]
+  }
+}
+
+// The part that's upside down: what follows there.
+pub fn Language.answer(self, drawing: Drawing, move: Move) -> List<Text> {
+  match move {
+    :settle(_, findings) => @findings(drawing, findings)
+  }
 }
 
 pub fn Language.subtitle(self, count: Int) -> Text {

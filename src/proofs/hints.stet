@@ -2,21 +2,23 @@ part of hints
 
 proof fn what_follows_is_true(hint: Hint, puzzle: Puzzle) {
   require is_progress(hint.known, puzzle.drawing.picture, puzzle.starters),
-    hint.follows(puzzle.clues)
-  claim hint.is_true_to(puzzle.drawing.picture)
+    hint.move.follows(puzzle.clues, hint.known)
+  claim hint.move.is_true_to(puzzle.drawing.picture)
 
-  (clue, known) = (puzzle.clues.beside(hint.line), hint.known.along(hint.line))
-  way = puzzle.drawing.picture.along(hint.line)
-  prove is_way(clue, known, way)
+  prove every line: Line {
+    if hint.known.has_line(line) {
+      is_way(puzzle.clues.beside(line), hint.known.along(line), puzzle.drawing.picture.along(line))
+    }
+  }
 }
 
 // `after` is `before` with a hint's findings, whichever picture they're true to.
 spec fn adds_findings(before: Board, hint: Hint, after: Board) -> Bool {
   same_size(before, after) and every picture: Picture {
     every square: Square {
-      if hint.is_true_to(picture) and after.has(square) {
+      if hint.move.is_true_to(picture) and after.has(square) {
         after.at(square)
-          == if hint.tells(square) { only(picture.at(square)) } else { before.at(square) }
+          == if hint.move.tells(square) { only(picture.at(square)) } else { before.at(square) }
       }
     }
   }
@@ -36,7 +38,7 @@ proof fn one_more_hint(puzzle: Puzzle, earlier: [Hint], hint: Hint, after: Board
   require are_on_time(earlier, puzzle), has_to_wait(puzzle, earlier, hint.steps_done)
   require is_board_after(hint.known, puzzle, hint.steps_done, earlier),
     is_due(earlier.size, hint.known, puzzle)
-  require hint.is_true_to(puzzle.drawing.picture), adds_findings(hint.known, hint, after)
+  require hint.move.is_true_to(puzzle.drawing.picture), adds_findings(hint.known, hint, after)
   claim are_on_time(earlier + [hint], puzzle)
     and has_to_wait(puzzle, earlier + [hint], hint.steps_done + 1)
   claim is_board_after(after, puzzle, hint.steps_done, earlier + [hint])
@@ -121,7 +123,7 @@ proof fn starts_open(puzzle: Puzzle) {
 proof fn stays_open(puzzle: Puzzle, before: Board, step: Step, after: Board) {
   require is_progress(before, puzzle.drawing.picture, puzzle.starters),
     adds_settled(before, step, after)
-  require has_open_square(before), not has_move(puzzle.clues, before)
+  require has_open_square(before), not has_line_move(puzzle.clues, before)
   claim has_open_square(after)
 
   if has_open_square(after) { return }

@@ -1,0 +1,109 @@
+// What a reader can work out from a board and its clues, without any notes of their own.
+import ./clues { Clues, Run }
+import ./color_set { ColorSet, only }
+import ./colors { Color, blank }
+import ./drawing { Picture }
+import ./grid { Line, Square }
+import ./line_logic { is_possible, narrow }
+import ./solver { Board }
+
+// The square at this position in a line has this color.
+pub data Finding { at: Int, color: Color }
+
+pub type Move = settle(line: Line, findings: List<Finding>)
+
+// The square is open, and the clue and the line's settled squares leave it just this color.
+pub spec fn is_forced(finding: Finding, clue: [Run], known: [ColorSet]) -> Bool {
+  0 <= finding.at < known.size and not known[finding.at].is_settled() and every color: Color {
+    is_possible(clue, known, finding.at, color) == (color == finding.color)
+  }
+}
+
+// The move says something new, which follows from the board and the clues of the lines it names.
+pub spec fn Move.follows(self, clues: Clues, board: Board) -> Bool {
+  clues.are_for(board) and match self {
+    :settle(line, findings) => board.has_line(line)
+      and findings.size > 0
+      and every finding in findings { is_forced(finding, clues.beside(line), board.along(line)) }
+  }
+}
+
+// Nothing that the move says differs from the picture.
+pub spec fn Move.is_true_to(self, picture: Picture) -> Bool {
+  match self {
+    :settle(line, findings) => every finding in findings {
+      picture.has(line.square(finding.at)) and picture.at(line.square(finding.at)) == finding.color
+    }
+  }
+}
+
+// The move says what color this square is.
+pub spec fn Move.tells(self, square: Square) -> Bool {
+  match self {
+    :settle(line, findings) => any finding in findings { line.square(finding.at) == square }
+  }
+}
+
+// Some line settles a square, without any notes.
+pub spec fn has_line_move(clues: Clues, board: Board) -> Bool {
+  clues.are_for(board) and any line: Line {
+    board.has_line(line)
+      and any finding: Finding { is_forced(finding, clues.beside(line), board.along(line)) }
+  }
+}
+
+pub fn Move.lines(self) -> List<Line> {
+  match self {
+    :settle(line, _) => [line]
+  }
+}
+
+// Returns the open squares that a line's clue settles.
+fn findings_in(clues: Clues, known: Board, line: Line) -> List<Finding> {
+  claim every finding in result { is_forced(finding, clues.beside(line), known.along(line)) }
+  claim every finding: Finding {
+    if is_forced(finding, clues.beside(line), known.along(line)) { result.has(finding) }
+  }
+
+  before = known.along(line)
+  var findings = List<Finding>()
+  after = narrow(clues.beside(line), before)
+  for at, square in after {
+    invariant every finding: Finding {
+      if finding.at < at and is_forced(finding, clues.beside(line), before) {
+        findings.has(finding)
+      }
+    }
+
+    prove every color: Color {
+      if is_forced(Finding { at, color }, clues.beside(line), before) { square == only(color) }
+    } by {
+      color_set.last_color_settles(square, color)
+    }
+
+    if not before[at].is_settled() and square.settled() is some(color) {
+      findings.push(Finding { at, color })
+    }
+  }
+
+  findings
+}
+
+// Picks the line that gives the most filled squares, and then the most blank ones.
+pub fn best_line_move(clues: Clues, known: Board) -> Move? {
+  proved require clues.are_for(known)
+  claim if result is some(move) {
+    move is :settle(_, _) and move.follows(clues, known)
+  } else {
+    not has_line_move(clues, known)
+  }
+
+  line = try known.lines().max_by(each => {
+    found = findings_in(clues, known, each)
+    (found.count(finding => finding.color != blank), found.size)
+  })
+
+  findings = findings_in(clues, known, line)
+  if findings.is_empty() { return none }
+  Move.settle(line, findings)
+}
