@@ -20,6 +20,16 @@ pub fn ColorSet.plus(self, color: Color) -> ColorSet {
   ColorSet { bits: @bits | only(color).bits }
 }
 
+pub fn ColorSet.shared_with(self, other: ColorSet) -> ColorSet {
+  claim every color: Color { result.has(color) == (@has(color) and other.has(color)) }
+
+  ColorSet { bits: @bits & other.bits }
+}
+
+pub fn ColorSet.list(self) -> List<Color> {
+  List.filled_by<Color>(max_inks + 1, color => color).filter(color => @has(color))
+}
+
 // Returns the square's color, if just one is left.
 pub fn ColorSet.settled(self) -> Color? {
   claim every color: Color { (result == color) == (self == only(color)) }
@@ -51,3 +61,4 @@ expect only(each(0..=max_inks)).settled() is not none
 expect no_color.plus(3).plus(3).settled() == 3
 expect each(no_color, any_color, only(0).plus(max_inks)).settled() is none
 expect any_color.has(each(0..=max_inks))
+expect only(max_inks).plus(0).plus(3).shared_with(only(0).plus(max_inks)).list() == [0, max_inks]

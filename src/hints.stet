@@ -7,7 +7,7 @@ import ./colors { Color }
 import ./drawing { Picture }
 import ./grid { Line, Square, same_size }
 import ./line_logic { is_possible, is_way }
-import ./moves { Finding, Move, best_line_move, has_line_move, is_forced }
+import ./moves { Finding, Move, best_line_move, first_move, has_line_move, is_forced }
 import ./puzzle { Puzzle }
 import ./solver { Board, Step, count_settled, settled_squares }
 import ./starters { is_start }
@@ -98,6 +98,7 @@ fn add_findings(edit known: Board, hint: Hint) {
     :settle(line, findings) => for finding in findings {
       known.put(line.square(finding.at), only(finding.color))
     }
+    :cross(crossing) => known.put(crossing.square, only(crossing.color))
   }
 }
 
@@ -129,9 +130,16 @@ pub fn hints_for(puzzle: Puzzle) -> List<Hint> {
 
     if hints.size == stage_count { break }
 
-    is_time =
-      hints.is_empty() or (count_settled(known) - given) * stage_count >= to_find * hints.size
-    if is_time and best_line_move(puzzle.clues, known) is some(move) {
+    next = if index == 0 {
+      first_move(puzzle)
+    } else if hints.is_empty()
+        or (count_settled(known) - given) * stage_count >= to_find * hints.size {
+      best_line_move(puzzle.clues, known)
+    } else {
+      none
+    }
+
+    if next is some(move) {
       hint = Hint { known, move, steps_done: index }
       proof what_follows_is_true(hint, puzzle)
       add_findings(edit known, hint)

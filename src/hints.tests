@@ -45,7 +45,13 @@ test "each hint is new, true and follows from its own picture" (doodle: Doodle) 
       expect is_shown or (hint.known.at(square) == any_color and not told.has(square))
     }
 
-    :settle(line, findings) = hint.move
+    // moves.tests checks what a first hint says when no line settles a square.
+    :settle(line, findings) = hint.move else {
+      expect hint == hints[0]
+      if hint.move is :cross(crossing) { told.push(crossing.square) }
+      continue
+    }
+
     shown = hint.known.along(line).map(square => [0, 1, 2, 3].filter(c => square.has(c)))
     answer = picture.along(line).map(color => Int(color))
     left = model.narrow(model.runs(answer), shown)

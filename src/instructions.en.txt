@@ -18,3 +18,6 @@ rules out color B, only one choice may be left.
 If you get stuck, there are up to three stages of hints. Each shows how far you can get by that
 stage, and points to a line that gives more. Try that line before you turn the book upside down for
 the answer. Count squares from the left in a row, and from the top in a column.
+
+A first hint starts from the puzzle as it is printed. If no line settles a square by itself, the hint
+points to a row and a column, which together settle the square where they cross.

@@ -19,3 +19,7 @@ menyingkirkan warna A dan kolomnya menyingkirkan warna B, mungkin hanya tersisa 
 Jika Anda buntu, tersedia hingga tiga tahap petunjuk. Setiap petunjuk memperlihatkan kemajuan sampai
 tahap itu dan menunjuk baris atau kolom yang bisa dilanjutkan. Cobalah dahulu sebelum memutar buku
 untuk membaca jawabannya. Hitung kotak dari kiri untuk baris, dan dari atas untuk kolom.
+
+Petunjuk pertama dimulai dari teka-teki seperti yang tercetak. Jika tidak ada satu baris atau kolom
+pun yang memastikan sebuah kotak, petunjuk itu menunjuk satu baris dan satu kolom, yang bersama-sama
+memastikan kotak di persilangannya.

@@ -29,7 +29,7 @@ fn puzzle_page(number: Int, entry: Entry, references: [Text], language: Language
   sheet
 }
 
-// A hint first names a line, and then says what follows in it, upside down so that a glance
+// A hint first names a line or two, and then says what follows there, upside down so that a glance
 // doesn't give that away.
 fn draw_hint(
   edit sheet: Page,

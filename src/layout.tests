@@ -6,6 +6,12 @@ fn texts_on(sheet: Page) -> List<Text> {
   sheet.shapes.filter_map(shape => if shape is :label(label) { label.text } else { none })
 }
 
+fn words_on(sheet: Page, is_upside_down: Bool) -> Text {
+  shapes =
+    sheet.shapes.filter(shape => shape is :label(label) and label.is_upside_down == is_upside_down)
+  texts_on(Page { shapes }).join(" ")
+}
+
 fn pages_for(drawings: [Drawing], language: Language = :en) -> List<Page> {
   pages(book.entries_for(drawings), Credits { title: "Book", author: none }, language)
 }
@@ -184,4 +190,25 @@ test "that's so for each width and each height, on both sides of every limit" {
   (length, other) = (each(1..=51), each(1, 23, 24, 29, 30, 50, 51))
   expect_room_for_hints(length, other)
   expect_room_for_hints(other, length)
+}
+
+test "a hint about a crossing gives both clues, and upside down what each line allows" {
+  (language, upright, upside_down) = each(
+    (
+      Language.en,
+      "Look at row 1 and column 2. The row's clue is 1A. The column's clue is 1B.",
+      "Where they cross, row 1 allows A or blank. Column 2 allows B or blank. So that square is blank.",
+    ),
+    (
+      Language.id,
+      "Perhatikan baris 1 dan kolom 2. Angka barisnya 1A. Angka kolomnya 1B.",
+      "Di persilangannya, baris 1 memungkinkan A atau kosong. Kolom 2 memungkinkan B atau kosong. Jadi, kotak itu kosong.",
+    ),
+  )
+
+  sheet = pages_for([sketch("a./.b")], language)[3]
+  expect words_on(sheet, is_upside_down: false)
+    == "{language.hints(0)} {language.puzzle(1)} {upright} 4"
+  expect words_on(sheet, is_upside_down: true) == upside_down
+  expect highlighted_squares(sheet).size == 2
 }

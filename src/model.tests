@@ -25,7 +25,11 @@ fn transposed<T: Copy>(rows: [List<T>]) -> List<List<T>> {
   List.filled_by(rows[0].size, column => rows.map(row => row[column]))
 }
 
-fn narrow_rows(answer: [List<Int>], board: Board) -> Board {
+pub fn narrow_columns(answer: [List<Int>], board: Board) -> Board {
+  transposed(narrow_rows(transposed(answer), transposed(board)))
+}
+
+pub fn narrow_rows(answer: [List<Int>], board: Board) -> Board {
   List.filled_by(answer.size, row => narrow(runs(answer[row]), board[row]))
 }
 
@@ -36,7 +40,7 @@ pub fn solve(answer: [List<Int>], starters: [(Int, Int)]) -> Board {
   var board = List.filled_by(answer.size, row => List.filled(answer[row].size, colors))
   for (row, column) in starters { board[row][column] = [answer[row][column]] }
   loop {
-    next = transposed(narrow_rows(transposed(answer), transposed(narrow_rows(answer, board))))
+    next = narrow_columns(answer, narrow_rows(answer, board))
     if next == board { return board }
     board = next
   }

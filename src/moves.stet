@@ -5,17 +5,46 @@ import ./colors { Color, blank }
 import ./drawing { Picture }
 import ./grid { Line, Square }
 import ./line_logic { is_possible, narrow }
+import ./puzzle { Puzzle }
 import ./solver { Board }
 
 // The square at this position in a line has this color.
 pub data Finding { at: Int, color: Color }
 
-pub type Move = settle(line: Line, findings: List<Finding>)
+// What a square's row and its column each allow there, and the one color that both do.
+pub data Crossing { square: Square, in_row: ColorSet, in_column: ColorSet, color: Color }
+
+pub type Move =
+  | settle(line: Line, findings: List<Finding>)  // one line settles these squares
+  | cross(Crossing)                              // a row and a column settle one between them
 
 // The square is open, and the clue and the line's settled squares leave it just this color.
 pub spec fn is_forced(finding: Finding, clue: [Run], known: [ColorSet]) -> Bool {
   0 <= finding.at < known.size and not known[finding.at].is_settled() and every color: Color {
     is_possible(clue, known, finding.at, color) == (color == finding.color)
+  }
+}
+
+spec fn line_allows(clues: Clues, board: Board, line: Line, square: Square, color: Color) -> Bool {
+  clues.are_for(board)
+    and board.has_line(line)
+    and is_possible(clues.beside(line), board.along(line), line.position_of(square), color)
+}
+
+// The square is open, and this is the only color that both its row and its column allow.
+spec fn is_forced_across(square: Square, color: Color, clues: Clues, board: Board) -> Bool {
+  board.has(square) and not board.at(square).is_settled() and every each: Color {
+    (each == color)
+      == (line_allows(clues, board, :row(square.row), square, each)
+        and line_allows(clues, board, :column(square.column), square, each))
+  }
+}
+
+spec fn Crossing.follows(self, clues: Clues, board: Board) -> Bool {
+  is_forced_across(@square, @color, clues, board) and every color: Color {
+    @in_row.has(color) == line_allows(clues, board, :row(@square.row), @square, color)
+      and @in_column.has(color)
+        == line_allows(clues, board, :column(@square.column), @square, color)
   }
 }
 
@@ -25,6 +54,7 @@ pub spec fn Move.follows(self, clues: Clues, board: Board) -> Bool {
     :settle(line, findings) => board.has_line(line)
       and findings.size > 0
       and every finding in findings { is_forced(finding, clues.beside(line), board.along(line)) }
+    :cross(crossing) => crossing.follows(clues, board)
   }
 }
 
@@ -34,6 +64,8 @@ pub spec fn Move.is_true_to(self, picture: Picture) -> Bool {
     :settle(line, findings) => every finding in findings {
       picture.has(line.square(finding.at)) and picture.at(line.square(finding.at)) == finding.color
     }
+    :cross(crossing) =>
+      picture.has(crossing.square) and picture.at(crossing.square) == crossing.color
   }
 }
 
@@ -41,6 +73,7 @@ pub spec fn Move.is_true_to(self, picture: Picture) -> Bool {
 pub spec fn Move.tells(self, square: Square) -> Bool {
   match self {
     :settle(line, findings) => any finding in findings { line.square(finding.at) == square }
+    :cross(crossing) => crossing.square == square
   }
 }
 
@@ -55,6 +88,7 @@ pub spec fn has_line_move(clues: Clues, board: Board) -> Bool {
 pub fn Move.lines(self) -> List<Line> {
   match self {
     :settle(line, _) => [line]
+    :cross(crossing) => [:row(crossing.square.row), :column(crossing.square.column)]
   }
 }
 
@@ -106,4 +140,42 @@ pub fn best_line_move(clues: Clues, known: Board) -> Move? {
   findings = findings_in(clues, known, line)
   if findings.is_empty() { return none }
   Move.settle(line, findings)
+}
+
+// Returns the open squares that their row and their column settle between them.
+fn crossings_on(clues: Clues, known: Board) -> List<Crossing> {
+  proved require clues.are_for(known)
+  claim every crossing in result { crossing.follows(clues, known) }
+
+  rows =
+    List.filled_by(known.height, row => narrow(clues.beside(:row(row)), known.along(:row(row))))
+  columns = List.filled_by(
+    known.width,
+    column => narrow(clues.beside(:column(column)), known.along(:column(column))),
+  )
+
+  var crossings = List<Crossing>()
+  for square in known.squares() {
+    (in_row, in_column) = (rows[square.row][square.column], columns[square.column][square.row])
+    if not known.at(square).is_settled()
+        and in_row.shared_with(in_column).settled() is some(color) {
+      crossings.push(Crossing { square, in_row, in_column, color })
+    }
+  }
+
+  crossings
+}
+
+// Picks a filled square if there is one, then the topmost, and then the leftmost.
+fn best_crossing(clues: Clues, known: Board) -> Crossing? {
+  proved require clues.are_for(known)
+
+  crossings_on(clues, known)
+    .min_by(each => (each.color == blank, each.square.row, each.square.column))
+}
+
+// Returns the simplest kind of move that there is on a puzzle as it's printed.
+pub fn first_move(puzzle: Puzzle) -> Move? {
+  if best_line_move(puzzle.clues, puzzle.start) is some(move) { return move }
+  Move.cross(try best_crossing(puzzle.clues, puzzle.start))
 }

@@ -1,10 +1,10 @@
 // All that the book says, in English and in Indonesian.
 import ./clues { Clues, Run }
-import ./colors { blank }
+import ./colors { Color, blank }
 import ./drawing { Drawing }
 import ./grade { Grade }
-import ./grid { Line }
-import ./moves { Finding, Move }
+import ./grid { Line, Square }
+import ./moves { Crossing, Finding, Move }
 
 pub type Language = en | id
 
@@ -42,9 +42,13 @@ fn Language.look_at(self, line: Line) -> Text {
   }
 }
 
-fn Language.its_clue(self, drawing: Drawing, clue: [Run]) -> Text {
+fn list_runs(drawing: Drawing, clue: [Run]) -> Text {
   runs = clue.map(run => "{run.length}{drawing.letter_of(run.ink)}")
-  numbers = if runs.is_empty() { "0" } else { runs.join(", ") }
+  if runs.is_empty() { "0" } else { runs.join(", ") }
+}
+
+fn Language.its_clue(self, drawing: Drawing, clue: [Run]) -> Text {
+  numbers = list_runs(drawing, clue)
   @pick("Its clue is {numbers}.", "Angkanya {numbers}.")
 }
 
@@ -62,29 +66,69 @@ fn list_positions(positions: [Int]) -> Text {
   ranges.join(", ")
 }
 
+fn Language.state(self, drawing: Drawing, color: Color) -> Text {
+  if color == blank {
+    @pick("blank", "kosong")
+  } else if drawing.inks.size == 1 {
+    @pick("filled", "terisi")
+  } else {
+    @pick("color {drawing.letter_of(color)}", "berwarna {drawing.letter_of(color)}")
+  }
+}
+
+// Writes colors as in "A, C or blank". Only a drawing with several inks has a hint that needs this.
+fn Language.any_of(self, drawing: Drawing, colors: [Color]) -> Text {
+  var names = colors.sorted_by(color => (color == blank, color)).map(color => {
+    if color == blank { @state(drawing, blank) } else { drawing.letter_of(color) }
+  })
+
+  last = names.pop() else panic("a hint names at least one color")
+  if names.is_empty() { last } else { "{names.join(", ")} {@pick("or", "atau")} {last}" }
+}
+
 // Returns a sentence for each color that was found, with the blank squares last.
 fn Language.findings(self, drawing: Drawing, findings: [Finding]) -> List<Text> {
   colors = Set.of(findings.map(finding => finding.color)).keys()
   colors.sorted_by(color => (color == blank, color)).map(color => {
     positions = findings.filter(finding => finding.color == color).map(finding => finding.at)
-    state = if color == blank {
-      @pick("blank", "kosong")
-    } else if drawing.inks.size == 1 {
-      @pick("filled", "terisi")
-    } else {
-      @pick("color {drawing.letter_of(color)}", "berwarna {drawing.letter_of(color)}")
-    }
-
+    state = @state(drawing, color)
     list = list_positions(positions)
     subject = if positions.size == 1 { "Square {list} is" } else { "Squares {list} are" }
     @pick("{subject} {state}.", "Kotak {list} {state}.")
   })
 }
 
+fn Language.look_at_both(self, drawing: Drawing, clues: Clues, square: Square) -> List<Text> {
+  (row, column) = (square.row + 1, square.column + 1)
+  across = list_runs(drawing, clues.beside(:row(square.row)))
+  down = list_runs(drawing, clues.beside(:column(square.column)))
+  [
+    @pick("Look at row {row} and column {column}.", "Perhatikan baris {row} dan kolom {column}."),
+    @pick("The row's clue is {across}.", "Angka barisnya {across}."),
+    @pick("The column's clue is {down}.", "Angka kolomnya {down}."),
+  ]
+}
+
+fn Language.crossing(self, drawing: Drawing, crossing: Crossing) -> List<Text> {
+  (row, column) = (crossing.square.row + 1, crossing.square.column + 1)
+  across = @any_of(drawing, crossing.in_row.list())
+  down = @any_of(drawing, crossing.in_column.list())
+  state = @state(drawing, crossing.color)
+  [
+    @pick(
+      "Where they cross, row {row} allows {across}.",
+      "Di persilangannya, baris {row} memungkinkan {across}.",
+    ),
+    @pick("Column {column} allows {down}.", "Kolom {column} memungkinkan {down}."),
+    @pick("So that square is {state}.", "Jadi, kotak itu {state}."),
+  ]
+}
+
 // The part of a hint that's upright: where to look.
 pub fn Language.nudge(self, drawing: Drawing, clues: Clues, move: Move) -> List<Text> {
   match move {
     :settle(line, _) => [@look_at(line), @its_clue(drawing, clues.beside(line))]
+    :cross(crossing) => @look_at_both(drawing, clues, crossing.square)
   }
 }
 
@@ -92,6 +136,7 @@ pub fn Language.nudge(self, drawing: Drawing, clues: Clues, move: Move) -> List<
 pub fn Language.answer(self, drawing: Drawing, move: Move) -> List<Text> {
   match move {
     :settle(_, findings) => @findings(drawing, findings)
+    :cross(crossing) => @crossing(drawing, crossing)
   }
 }
 

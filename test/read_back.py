@@ -23,7 +23,7 @@ HIGHLIGHT, POINTER = "#fff0a0", "#c81e1e"
 
 @dataclasses.dataclass
 class Language:
-    """The words that a reader has to understand. `nudge` and `finding` are patterns."""
+    """The words that a reader has to understand. Those of the hints are patterns."""
     tag: str
     puzzle: str
     hints: str
@@ -33,6 +33,9 @@ class Language:
     lines: dict
     finding: str
     states: dict
+    either: str
+    crossing_nudge: str
+    crossing: str
 
 
 ENGLISH = Language(
@@ -42,6 +45,9 @@ ENGLISH = Language(
     lines={"row": "row", "column": "column"},
     finding=r"Squares? ([\d–, ]+) (?:is|are) (?:(blank|filled)|color ([A-Z]))\.",
     states={"blank": BLANK, "filled": "#"},
+    either="or",
+    crossing_nudge=r"Puzzle \d+ Look at row (\d+) and column (\d+)\. The row's clue is (.+)\. The column's clue is (.+)\.",
+    crossing=r"Where they cross, row (\d+) allows (.+)\. Column (\d+) allows (.+)\. So that square is (blank|color [A-Z])\.",
 )
 
 INDONESIAN = Language(
@@ -51,6 +57,10 @@ INDONESIAN = Language(
     lines={"baris": "row", "kolom": "column"},
     finding=r"Kotak ([\d–, ]+) (?:(kosong|terisi)|berwarna ([A-Z]))\.",
     states={"kosong": BLANK, "terisi": "#"},
+    either="atau",
+    crossing_nudge=r"Teka-teki \d+ Perhatikan baris (\d+) dan kolom (\d+)\. Angka barisnya (.+)\. Angka kolomnya (.+)\.",
+    crossing=r"Di persilangannya, baris (\d+) memungkinkan (.+)\. Kolom (\d+) memungkinkan (.+)\. "
+             r"Jadi, kotak itu (kosong|berwarna [A-Z])\.",
 )
 
 
@@ -188,13 +198,15 @@ def check_grades(pages, puzzles, titles, summary, language):
         assert row == [*map(str, facts), ENGLISH.grades[grades[at]].lower()], (row, facts)
 
 
-def check_marks(shapes, board, line):
-    """The highlight and its frame are on the line that the hint names, and the margins count to it."""
-    left, top, right, bottom = board.edges_of(line)
-    bands = [(s["x"], s["y"], s["width"], s["height"]) for s in shapes if s.get("fill") == HIGHLIGHT]
-    assert bands == [(left, top, right - left, bottom - top)], f"the highlight isn't on {line}"
-    frame = {(s["x1"], s["y1"], s["x2"], s["y2"]) for s in shapes if s.get("stroke") == POINTER}
-    assert frame == {(x, top, x, bottom) for x in (left, right)} | {(left, y, right, y) for y in (top, bottom)}
+def check_marks(shapes, board, lines):
+    """The highlights and their frames are on the lines that the hint names, and the margins count to them."""
+    edges = [board.edges_of(line) for line in lines]
+    assert [box_of(s) for s in shapes if s.get("fill") == HIGHLIGHT] == edges, f"the highlights aren't on {lines}"
+    frames = {box_of(s) for s in shapes if s.get("stroke") == POINTER}
+    assert frames == {
+        side for left, top, right, bottom in edges
+        for side in [(x, top, x, bottom) for x in (left, right)] + [(left, y, right, y) for y in (top, bottom)]
+    }
     for each in board.lines():
         number = each[1] + 1
         margin = board.text.get(board.square(each, len(board.along(each))))
@@ -225,6 +237,39 @@ def settled_by(clue, squares, known):
     return [(at, min(inks)) for at, inks in enumerate(left) if len(inks) == 1 and squares[at] not in known]
 
 
+def read_inks(words, language):
+    """Reads words such as "A, C or blank"."""
+    return {language.states.get(name, name) for name in re.split(f", | {language.either} ", words)}
+
+
+def allowed_by(puzzle, line, known):
+    """Returns the inks that a line allows for each of its open squares."""
+    squares = puzzle.along(line)
+    left = narrow(puzzle.clue(line), options_for(known, squares))
+    return {square: inks for square, inks in zip(squares, left) if square not in known}
+
+
+def crossings_on(puzzle, known):
+    """Returns the ink of each open square that its row and its column settle between them."""
+    allowed = {line: allowed_by(puzzle, line, known) for line in puzzle.lines()}
+    assert all(len(inks) > 1 for line in allowed.values() for inks in line.values()), "one line would have done"
+    both = {(y, x): allowed["row", y][y, x] & allowed["column", x][y, x] for y, x in puzzle.squares if (y, x) not in known}
+    return {square: min(inks) for square, inks in both.items() if len(inks) == 1}
+
+
+def check_crossing(words, puzzle, lines, known, language):
+    """Checks the answer to a hint about a row and a column, and returns the square that it settles."""
+    (_, y), (_, x) = lines
+    row, in_row, column, in_column, state = re.fullmatch(language.crossing, words).groups()
+    assert (int(row), int(column)) == (y + 1, x + 1), words
+    for line, inks in zip(lines, (in_row, in_column)):
+        assert read_inks(inks, language) == allowed_by(puzzle, line, known)[y, x], words
+    crossings = crossings_on(puzzle, known)
+    assert (y, x) == min(crossings, key=lambda square: (crossings[square] == BLANK, square))
+    assert language.states.get(state, state[-1]) == crossings[y, x], words
+    return {(y, x): crossings[y, x]}
+
+
 def check_hint(shapes, puzzle, drawing, answer, told, is_first, language):
     board = Grid(shapes)
     check_paint(board, drawing)
@@ -237,17 +282,25 @@ def check_hint(shapes, puzzle, drawing, answer, told, is_first, language):
     check_apart([box_around(words), box_around([shape for shape in shapes[:-1] if shape not in words]), box_of(shapes[-1])])
 
     # Only the nudge is the right way up, so that a glance doesn't give the answer away.
-    nudge = words_in(shapes, is_upside_down=False)
-    parts = re.fullmatch(language.nudge, nudge)
-    assert parts, nudge
-    line, clue = (language.lines[parts[1]], int(parts[2]) - 1), read_clue(parts[3].split(", "))
-    assert clue == puzzle.clue(line), f"{nudge} But the puzzle has {puzzle.clue(line)}"
-    check_marks(shapes, board, line)
+    nudge, upside_down = words_in(shapes, is_upside_down=False), words_in(shapes, is_upside_down=True)
+    if parts := re.fullmatch(language.crossing_nudge, nudge):
+        assert is_first, nudge
+        lines, clues = [("row", int(parts[1]) - 1), ("column", int(parts[2]) - 1)], [parts[3], parts[4]]
+        found = check_crossing(upside_down, puzzle, lines, known, language)
+    else:
+        parts = re.fullmatch(language.nudge, nudge)
+        assert parts, nudge
+        line = (language.lines[parts[1]], int(parts[2]) - 1)
+        lines, clues = [line], [parts[3]]
+        findings = read_findings(upside_down, language)
+        assert findings and findings == settled_by(puzzle.clue(line), board.along(line), known)
+        found = {board.square(line, at): ink for at, ink in findings}
 
-    found = read_findings(words_in(shapes, is_upside_down=True), language)
-    squares = board.along(line)
-    assert found and found == settled_by(clue, squares, known)
-    told.update(known | {squares[at]: ink for at, ink in found})
+    for line, clue in zip(lines, clues):
+        assert read_clue(clue.split(", ")) == puzzle.clue(line), f"{nudge} But the puzzle has {puzzle.clue(line)}"
+    check_marks(shapes, board, lines)
+    assert found.items() <= answer.items()
+    told.update(known | found)
 
 
 def split_after(shapes, is_last):
