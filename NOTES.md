@@ -1,19 +1,17 @@
 # Notes
 
 ## Open questions
-- **May a first hint start from more than the printed puzzle?** If every first move needs notes, its
-  board shows squares that the reader isn't told how to find. That was so for 1 in 20 small random
-  drawings in several colors, and the worst showed 40% of the squares. The other way is a hint that
-  names both a row and a column.
 
 ## Rules that must always hold
 1. The numbers beside each row and column are the runs in my drawing.
 2. Every puzzle can be finished one row or column at a time, without guessing.
 3. A finished puzzle is exactly my drawing. No other picture fits its clues and starters.
 4. No starter square remains if the puzzle can be solved that way without it.
-5. Each hint follows from what is already known.
+5. Whatever a hint says is new, is true of my drawing, and follows from its board and the clues that
+   it names.
 6. Each drawing is in the book as often as I named it, and no puzzle comes before an easier one.
 7. A run that fails never damages my drawings or my last book.
+8. Every puzzle has a first hint, and its board shows the starters and nothing else.
 
 ## Other rules
 - A drawing has at most 100 squares a side and 26 colors. A larger one is refused.
@@ -31,8 +29,14 @@
 - The hints come at the start, after a third of the squares, and after two thirds. Each shows the
   squares that reasoning has settled by then, names a line, and prints what follows upside down.
 - A hint names the line that gives the most filled squares, and then the most blank ones.
-- A hint never relies on a reader's notes. If every next move needs them, the hint's board goes on to
-  the first move that doesn't, so even a first hint may show more than the starters.
+- If no line settles a square on the printed puzzle, the first hint names a row and a column that
+  settle one between them, and says what each allows there. It prefers a filled square, then the
+  topmost, then the leftmost.
+- If there's no such square either, it names one line, and says which of the puzzle's colors that rules
+  out for which open squares. It picks the line that rules out the most of its own clue's colors, and
+  then the most in all.
+- A later hint never relies on a reader's notes. If every next move needs them, its board goes on to
+  the first move that doesn't. It shows the squares that earlier hints settled, but none of their notes.
 - For a drawing of up to 50 a side, a hint takes a third of a page, a half, two thirds or all of it,
   whichever is the least that gives its board 3 mm squares. Its words go below the board if they can't
   be beside it. A hint for a larger drawing has a page to itself, however small its squares come out.

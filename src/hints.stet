@@ -31,7 +31,7 @@ pub spec fn is_progress(board: Board, picture: Picture, starters: [Square]) -> B
 
 pub spec fn Hint.is_fair_for(self, puzzle: Puzzle) -> Bool {
   is_progress(@known, puzzle.drawing.picture, puzzle.starters)
-    and @move.follows(puzzle.clues, @known)
+    and @move.follows(puzzle.clues, @known, puzzle.drawing.inks.size)
     and @move.is_true_to(puzzle.drawing.picture)
 }
 
@@ -99,6 +99,7 @@ fn add_findings(edit known: Board, hint: Hint) {
       known.put(line.square(finding.at), only(finding.color))
     }
     :cross(crossing) => known.put(crossing.square, only(crossing.color))
+    :rule_out(_, _) => {}  // A hint's board never has notes.
   }
 }
 
@@ -130,10 +131,9 @@ pub fn hints_for(puzzle: Puzzle) -> List<Hint> {
 
     if hints.size == stage_count { break }
 
-    next = if index == 0 {
+    next: Move? = if index == 0 {
       first_move(puzzle)
-    } else if hints.is_empty()
-        or (count_settled(known) - given) * stage_count >= to_find * hints.size {
+    } else if (count_settled(known) - given) * stage_count >= to_find * hints.size {
       best_line_move(puzzle.clues, known)
     } else {
       none

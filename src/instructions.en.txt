@@ -20,4 +20,5 @@ stage, and points to a line that gives more. Try that line before you turn the b
 the answer. Count squares from the left in a row, and from the top in a column.
 
 A first hint starts from the puzzle as it is printed. If no line settles a square by itself, the hint
-points to a row and a column, which together settle the square where they cross.
+points to a row and a column, which together settle the square where they cross. If there is no
+such square, it points to one line, and says which colors that line rules out for which squares.

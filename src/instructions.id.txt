@@ -22,4 +22,5 @@ untuk membaca jawabannya. Hitung kotak dari kiri untuk baris, dan dari atas untu
 
 Petunjuk pertama dimulai dari teka-teki seperti yang tercetak. Jika tidak ada satu baris atau kolom
 pun yang memastikan sebuah kotak, petunjuk itu menunjuk satu baris dan satu kolom, yang bersama-sama
-memastikan kotak di persilangannya.
+memastikan kotak di persilangannya. Jika kotak seperti itu tidak ada, petunjuk itu menunjuk satu
+baris atau kolom, dan menyebutkan warna yang tidak mungkin untuk kotak-kotaknya.

@@ -260,3 +260,19 @@ test "a drawing of 35 a side needs no warning" with scenarios {
     expect run_command("slope.txt --out book.html") == CommandResult { stdout }
   })
 }
+
+test "drawings whose first move needs notes get a first hint of their own kind" with scenarios {
+  with_tool(() => {
+    write_file("pair.txt", pair)
+    write_file("stairs.txt", "a = #c8102e\nb = #1d4e9e\n\n..a\n.ab\nab.\n")
+    stdout = """
+      No.  Title   Size  Colors  Starters  Effort  Grade
+        1  pair     2x2       2         0       4  easy
+        2  stairs   3x3       2         0      26  easy
+
+      """
+    expect run_command("pair.txt stairs.txt --out book.html") == CommandResult { stdout }
+    html = read_file("book.html") else panic("no book")
+    expect html.contains(">Look at row 1 and column 2.<") and html.contains(">Which colors does it")
+  })
+}

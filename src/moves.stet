@@ -14,9 +14,13 @@ pub data Finding { at: Int, color: Color }
 // What a square's row and its column each allow there, and the one color that both do.
 pub data Crossing { square: Square, in_row: ColorSet, in_column: ColorSet, color: Color }
 
+// The square at this position in a line can't have this color.
+pub data Exclusion { at: Int, color: Color }
+
 pub type Move =
-  | settle(line: Line, findings: List<Finding>)  // one line settles these squares
-  | cross(Crossing)                              // a row and a column settle one between them
+  | settle(line: Line, findings: List<Finding>)        // one line settles these squares
+  | cross(Crossing)                                    // a row and a column settle one between them
+  | rule_out(line: Line, exclusions: List<Exclusion>)  // one line settles none, but gives notes
 
 // The square is open, and the clue and the line's settled squares leave it just this color.
 pub spec fn is_forced(finding: Finding, clue: [Run], known: [ColorSet]) -> Bool {
@@ -48,13 +52,27 @@ spec fn Crossing.follows(self, clues: Clues, board: Board) -> Bool {
   }
 }
 
+// The square is open, and the line leaves it no way to have this color. It would be no news to rule
+// out a color that isn't among the puzzle's inks.
+spec fn is_excluded(exclusion: Exclusion, clue: [Run], known: [ColorSet], ink_count: Int) -> Bool {
+  0 <= exclusion.at < known.size
+    and not known[exclusion.at].is_settled()
+    and exclusion.color <= ink_count
+    and not is_possible(clue, known, exclusion.at, exclusion.color)
+}
+
 // The move says something new, which follows from the board and the clues of the lines it names.
-pub spec fn Move.follows(self, clues: Clues, board: Board) -> Bool {
+pub spec fn Move.follows(self, clues: Clues, board: Board, ink_count: Int) -> Bool {
   clues.are_for(board) and match self {
     :settle(line, findings) => board.has_line(line)
       and findings.size > 0
       and every finding in findings { is_forced(finding, clues.beside(line), board.along(line)) }
     :cross(crossing) => crossing.follows(clues, board)
+    :rule_out(line, exclusions) => board.has_line(line)
+      and exclusions.size > 0
+      and every each in exclusions {
+        is_excluded(each, clues.beside(line), board.along(line), ink_count)
+      }
   }
 }
 
@@ -66,6 +84,9 @@ pub spec fn Move.is_true_to(self, picture: Picture) -> Bool {
     }
     :cross(crossing) =>
       picture.has(crossing.square) and picture.at(crossing.square) == crossing.color
+    :rule_out(line, exclusions) => every each in exclusions {
+      picture.has(line.square(each.at)) and picture.at(line.square(each.at)) != each.color
+    }
   }
 }
 
@@ -74,6 +95,7 @@ pub spec fn Move.tells(self, square: Square) -> Bool {
   match self {
     :settle(line, findings) => any finding in findings { line.square(finding.at) == square }
     :cross(crossing) => crossing.square == square
+    :rule_out(_, _) => false
   }
 }
 
@@ -87,7 +109,7 @@ pub spec fn has_line_move(clues: Clues, board: Board) -> Bool {
 
 pub fn Move.lines(self) -> List<Line> {
   match self {
-    :settle(line, _) => [line]
+    :settle(line, _) | :rule_out(line, _) => [line]
     :cross(crossing) => [:row(crossing.square.row), :column(crossing.square.column)]
   }
 }
@@ -127,7 +149,7 @@ fn findings_in(clues: Clues, known: Board, line: Line) -> List<Finding> {
 pub fn best_line_move(clues: Clues, known: Board) -> Move? {
   proved require clues.are_for(known)
   claim if result is some(move) {
-    move is :settle(_, _) and move.follows(clues, known)
+    move is :settle(_, _) and every ink_count: Int { move.follows(clues, known, ink_count) }
   } else {
     not has_line_move(clues, known)
   }
@@ -174,8 +196,39 @@ fn best_crossing(clues: Clues, known: Board) -> Crossing? {
     .min_by(each => (each.color == blank, each.square.row, each.square.column))
 }
 
+// Returns the colors that a line's clue rules out for each of its open squares.
+fn exclusions_in(clues: Clues, known: Board, line: Line, ink_count: Int) -> List<Exclusion> {
+  before = known.along(line)
+  var exclusions = List<Exclusion>()
+  for at, allowed in narrow(clues.beside(line), before) {
+    if before[at].is_settled() { continue }
+    for color in 0..=ink_count {
+      if not allowed.has(color) { exclusions.push(Exclusion { at, color }) }
+    }
+  }
+
+  exclusions
+}
+
+// Picks the line that rules out the most. The colors in its own clue count first, since anyone can
+// see that it has none of the others.
+fn best_notes(clues: Clues, known: Board, ink_count: Int) -> Move {
+  line = known.lines().max_by(each => {
+    found = exclusions_in(clues, known, each, ink_count)
+    (
+      found.count(exclusion => clues.beside(each).any(run => run.ink == exclusion.color)),
+      found.size,
+    )
+  }) else panic("a board has a row")
+
+  :rule_out(line, exclusions_in(clues, known, line, ink_count))
+}
+
 // Returns the simplest kind of move that there is on a puzzle as it's printed.
-pub fn first_move(puzzle: Puzzle) -> Move? {
+pub fn first_move(puzzle: Puzzle) -> Move {
+  claim result.follows(puzzle.clues, puzzle.start, puzzle.drawing.inks.size)
+
   if best_line_move(puzzle.clues, puzzle.start) is some(move) { return move }
-  Move.cross(try best_crossing(puzzle.clues, puzzle.start))
+  if best_crossing(puzzle.clues, puzzle.start) is some(crossing) { return :cross(crossing) }
+  best_notes(puzzle.clues, puzzle.start, puzzle.drawing.inks.size)
 }

@@ -1,8 +1,9 @@
 import ./model
 import ./samples { Doodle, rows_of, sketch }
+import ./starters
 
 fn crossing_for(rows: Str) -> (Int, Int, Int) {
-  some(:cross(crossing)) = first_move(Puzzle.of(sketch(rows))) else panic("expected a crossing")
+  :cross(crossing) = first_move(Puzzle.of(sketch(rows))) else panic("expected a crossing")
   (crossing.square.row, crossing.square.column, crossing.color)
 }
 
@@ -19,6 +20,18 @@ test "a filled square wins over blank ones that come before it" {
   expect crossings_on(puzzle.clues, puzzle.start)[0].color == blank
 }
 
+test "with no such square, a line that rules out its own colors wins over one that lacks a color" {
+  expect first_move(Puzzle.of(sketch("..a/.ab/ab.")))
+    == :rule_out(:row(1), [Exclusion { at: 0, color: 2 }, Exclusion { at: 2, color: 1 }])
+}
+
+test "notes leave out the squares that are shown, and the colors that the puzzle doesn't have" {
+  picture = sketch("a../bc.").picture
+  known = starters.starting_board(picture, [Square { row: 0, column: 1 }])
+  expect exclusions_in(Clues.of(picture), known, :row(0), 3).map(each => (each.at, Int(each.color)))
+    == [(0, 2), (0, 3), (2, 2), (2, 3)]
+}
+
 // Works out the first move from the rules in NOTES.md, with the slow model.
 fn expect_right_first_move(puzzle: Puzzle) {
   answer = rows_of(puzzle.drawing.picture)
@@ -30,7 +43,7 @@ fn expect_right_first_move(puzzle: Puzzle) {
   open = puzzle.start.squares().filter(square => not puzzle.starters.has(square))
   move = first_move(puzzle)
   if open.any(square => [across, down].any(left => left[square.row][square.column].size == 1)) {
-    expect move is some(:settle(_, _))
+    expect move is :settle(_, _)
     return
   }
 
@@ -41,14 +54,26 @@ fn expect_right_first_move(puzzle: Puzzle) {
 
   filled = crossed.filter(square => answer[square.row][square.column] != 0)
   if (filled + crossed).first() is some(square) {
-    some(:cross(crossing)) = move else panic("expected a crossing")
+    :cross(crossing) = move else panic("expected a crossing")
     expect crossing.square == square and crossing.color == answer[square.row][square.column]
     expect crossing.in_row.list().map(color => Int(color)) == across[square.row][square.column]
     expect crossing.in_column.list().map(color => Int(color)) == down[square.row][square.column]
     return
   }
 
-  expect move is none
+  :rule_out(line, exclusions) = move else panic("expected notes")
+  left = if line is :row(_) { across } else { down }
+  var expected = List<Exclusion>()
+  for at in 0..puzzle.start.length_of(line) {
+    square = line.square(at)
+    for color in palette {
+      if open.has(square) and not left[square.row][square.column].has(color) {
+        expected.push(Exclusion { at, color })
+      }
+    }
+  }
+
+  expect not expected.is_empty() and exclusions == expected
 }
 
 test "the first move is of the simplest kind that there is" (doodle: Doodle) {

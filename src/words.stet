@@ -4,7 +4,7 @@ import ./colors { Color, blank }
 import ./drawing { Drawing }
 import ./grade { Grade }
 import ./grid { Line, Square }
-import ./moves { Crossing, Finding, Move }
+import ./moves { Crossing, Exclusion, Finding, Move }
 
 pub type Language = en | id
 
@@ -124,11 +124,30 @@ fn Language.crossing(self, drawing: Drawing, crossing: Crossing) -> List<Text> {
   ]
 }
 
+// Returns a sentence for each color, or for several if they're ruled out for the same squares.
+fn Language.exclusions(self, drawing: Drawing, exclusions: [Exclusion]) -> List<Text> {
+  var colors_at = Map<List<Int>, List<Color>>()
+  for color, group in exclusions.group_by(each => each.color) {
+    colors_at.get_or_insert(group.map(each => each.at), []).push(color)
+  }
+
+  colors_at.map((positions, colors) => {
+    (list, names) = (list_positions(positions), @any_of(drawing, colors))
+    subject = if positions.size == 1 { "Square" } else { "Squares" }
+    @pick("{subject} {list} can't be {names}.", "Kotak {list} tidak mungkin {names}.")
+  })
+}
+
 // The part of a hint that's upright: where to look.
 pub fn Language.nudge(self, drawing: Drawing, clues: Clues, move: Move) -> List<Text> {
   match move {
     :settle(line, _) => [@look_at(line), @its_clue(drawing, clues.beside(line))]
     :cross(crossing) => @look_at_both(drawing, clues, crossing.square)
+    :rule_out(line, _) => [
+      @look_at(line),
+      @its_clue(drawing, clues.beside(line)),
+      @pick("Which colors does it rule out?", "Warna apa yang tidak mungkin?"),
+    ]
   }
 }
 
@@ -137,6 +156,7 @@ pub fn Language.answer(self, drawing: Drawing, move: Move) -> List<Text> {
   match move {
     :settle(_, findings) => @findings(drawing, findings)
     :cross(crossing) => @crossing(drawing, crossing)
+    :rule_out(_, exclusions) => @exclusions(drawing, exclusions)
   }
 }
 

@@ -27,6 +27,24 @@ test "findings are told a color at a time" {
     == ["Kotak 2–3 berwarna A.", "Kotak 5 berwarna B.", "Kotak 1 kosong."]
 }
 
+test "colors that are ruled out for the same squares share a sentence" {
+  ruled_out =
+    [(0, 0), (0, 2), (0, 3), (1, 1), (2, 1), (4, 1)].map(((at, color)) => Exclusion { at, color })
+  expect Language.en.exclusions(sketch("abc"), ruled_out)
+    == ["Square 1 can't be B, C or blank.", "Squares 2–3, 5 can't be A."]
+  expect Language.id.exclusions(sketch("abc"), ruled_out)
+    == ["Kotak 1 tidak mungkin B, C atau kosong.", "Kotak 2–3, 5 tidak mungkin A."]
+}
+
+test "the instructions mention both kinds of hint that only come first" {
+  (language, crossing, notes) = each(
+    (Language.en, "a row and a column", "which colors that line rules out"),
+    (Language.id, "satu baris dan satu kolom", "menyebutkan warna yang tidak mungkin"),
+  )
+
+  expect language.instructions().any(text => text.contains(crossing) and text.contains(notes))
+}
+
 test "each language has its own instructions, with the same paragraphs" {
   (english, indonesian) = (Language.en.instructions(), Language.id.instructions())
   expect english[0].starts_with("Each grid") and indonesian[0].starts_with("Setiap kisi")

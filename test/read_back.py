@@ -36,6 +36,8 @@ class Language:
     either: str
     crossing_nudge: str
     crossing: str
+    question: str
+    exclusion: str
 
 
 ENGLISH = Language(
@@ -48,6 +50,8 @@ ENGLISH = Language(
     either="or",
     crossing_nudge=r"Puzzle \d+ Look at row (\d+) and column (\d+)\. The row's clue is (.+)\. The column's clue is (.+)\.",
     crossing=r"Where they cross, row (\d+) allows (.+)\. Column (\d+) allows (.+)\. So that square is (blank|color [A-Z])\.",
+    question=" Which colors does it rule out?",
+    exclusion=r"Squares? ([\d–, ]+) can't be ([^.]+)\.",
 )
 
 INDONESIAN = Language(
@@ -61,6 +65,8 @@ INDONESIAN = Language(
     crossing_nudge=r"Teka-teki \d+ Perhatikan baris (\d+) dan kolom (\d+)\. Angka barisnya (.+)\. Angka kolomnya (.+)\.",
     crossing=r"Di persilangannya, baris (\d+) memungkinkan (.+)\. Kolom (\d+) memungkinkan (.+)\. "
              r"Jadi, kotak itu (kosong|berwarna [A-Z])\.",
+    question=" Warna apa yang tidak mungkin?",
+    exclusion=r"Kotak ([\d–, ]+) tidak mungkin ([^.]+)\.",
 )
 
 
@@ -220,14 +226,16 @@ def check_room(board, hints_on_page):
         assert hints_on_page == 1, f"a hint of {board.width} by {board.height} shares its page"
 
 
+def read_positions(places):
+    return [at for first, last in re.findall(r"(\d+)–?(\d*)", places) for at in range(int(first) - 1, int(last or first))]
+
+
 def read_findings(words, language):
     """Returns the color that a hint's answer gives to each position in its line."""
     assert not re.sub(language.finding, "", words).strip(), words
     found = []
     for places, state, letter in re.findall(language.finding, words):
-        ink = letter or language.states[state]
-        for first, last in re.findall(r"(\d+)–?(\d*)", places):
-            found += [(at, ink) for at in range(int(first) - 1, int(last or first))]
+        found += [(at, letter or language.states[state]) for at in read_positions(places)]
     return sorted(found)
 
 
@@ -270,6 +278,19 @@ def check_crossing(words, puzzle, lines, known, language):
     return {(y, x): crossings[y, x]}
 
 
+def check_exclusions(words, puzzle, line, known, language):
+    """Checks the answer to a hint that settles no square, and only rules colors out."""
+    assert not crossings_on(puzzle, known), "a row and a column would have done"
+    assert not re.sub(language.exclusion, "", words).strip(), words
+    said = [
+        (puzzle.square(line, at), ink) for places, inks in re.findall(language.exclusion, words)
+        for at in read_positions(places) for ink in read_inks(inks, language)
+    ]
+    palette = {BLANK} | {ink for each in puzzle.lines() for ink, _ in puzzle.clue(each)}
+    ruled_out = [(square, ink) for square, inks in allowed_by(puzzle, line, known).items() for ink in palette - inks]
+    assert said and sorted(said) == sorted(ruled_out), words
+
+
 def check_hint(shapes, puzzle, drawing, answer, told, is_first, language):
     board = Grid(shapes)
     check_paint(board, drawing)
@@ -288,13 +309,18 @@ def check_hint(shapes, puzzle, drawing, answer, told, is_first, language):
         lines, clues = [("row", int(parts[1]) - 1), ("column", int(parts[2]) - 1)], [parts[3], parts[4]]
         found = check_crossing(upside_down, puzzle, lines, known, language)
     else:
-        parts = re.fullmatch(language.nudge, nudge)
+        parts = re.fullmatch(language.nudge, nudge.removesuffix(language.question))
         assert parts, nudge
         line = (language.lines[parts[1]], int(parts[2]) - 1)
         lines, clues = [line], [parts[3]]
-        findings = read_findings(upside_down, language)
-        assert findings and findings == settled_by(puzzle.clue(line), board.along(line), known)
-        found = {board.square(line, at): ink for at, ink in findings}
+        if nudge.endswith(language.question):
+            assert is_first, nudge
+            check_exclusions(upside_down, puzzle, line, known, language)
+            found = {}
+        else:
+            findings = read_findings(upside_down, language)
+            assert findings and findings == settled_by(puzzle.clue(line), board.along(line), known)
+            found = {board.square(line, at): ink for at, ink in findings}
 
     for line, clue in zip(lines, clues):
         assert read_clue(clue.split(", ")) == puzzle.clue(line), f"{nudge} But the puzzle has {puzzle.clue(line)}"

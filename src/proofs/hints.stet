@@ -2,7 +2,7 @@ part of hints
 
 proof fn what_follows_is_true(hint: Hint, puzzle: Puzzle) {
   require is_progress(hint.known, puzzle.drawing.picture, puzzle.starters),
-    hint.move.follows(puzzle.clues, hint.known)
+    hint.move.follows(puzzle.clues, hint.known, puzzle.drawing.inks.size)
   claim hint.move.is_true_to(puzzle.drawing.picture)
 
   prove every line: Line {
