@@ -34,7 +34,7 @@
   topmost, then the leftmost.
 - If there's no such square either, it names one line, and says which of the puzzle's colors that rules
   out for which open squares. It picks the line that rules out the most of its own clue's colors, and
-  then the most in all.
+  then the most in all. A line that rules out one of its own and has no starter comes before the rest.
 - A later hint never relies on a reader's notes. If every next move needs them, its board goes on to
   the first move that doesn't. It shows the squares that earlier hints settled, but none of their notes.
 - For a drawing of up to 50 a side, a hint takes a third of a page, a half, two thirds or all of it,

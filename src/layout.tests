@@ -1,5 +1,10 @@
+import random
+import ./clues
+import ./color_set { any_color }
 import ./colors { Color, Rgb }
-import ./grid { Grid, Side, Square }
+import ./grid { Grid, Line, Side, Square }
+import ./line_logic
+import ./moves { Crossing, Exclusion, Move }
 import ./samples { noise, sketch }
 
 fn texts_on(sheet: Page) -> List<Text> {
@@ -117,14 +122,16 @@ fn numbered(width: Side, height: Side, ink_at: fn(Square) -> Color) -> Drawing {
 }
 
 // Leaves out what's written in the middle of a square, which goes by the square's size.
-fn expect_readable_words(drawing: Drawing, language: Language) {
-  for sheet in pages_for([drawing], language) {
-    for shape in sheet.shapes {
-      if shape is :label(label) and label.anchor is not :middle {
-        expect label.size >= smallest_words
-      }
+fn expect_readable(sheet: Page) {
+  for shape in sheet.shapes {
+    if shape is :label(label) and label.anchor is not :middle {
+      expect label.size >= smallest_words
     }
   }
+}
+
+fn expect_readable_words(drawing: Drawing, language: Language) {
+  for sheet in pages_for([drawing], language) { expect_readable(sheet) }
 }
 
 test "the answer to a hint can be read when its line has many colors" {
@@ -211,4 +218,62 @@ test "a hint about a crossing gives both clues, and upside down what each line a
     == "{language.hints(0)} {language.puzzle(1)} {upright} 4"
   expect words_on(sheet, is_upside_down: true) == upside_down
   expect highlighted_squares(sheet).size == 2
+}
+
+// Few drawings need the two kinds of hint that only come first, so these tests make such hints up.
+// Every square here is a run of its own, which gives the longest clues.
+fn expect_readable_move(width: Side, height: Side, move: Move) {
+  drawing = numbered(width, height, square => (square.row * 7 + square.column) % 26 + 1)
+  entry = book.entries_for([drawing])[0]
+  hint = Hint { known: entry.puzzle.start, move, steps_done: 0 }
+  frame = Frame.of(drawing)
+  for language in Language.all {
+    var sheet = Page {}
+    draw_hint(edit sheet, Area { ..body, height: frame.height }, frame, 1, entry, hint, language)
+    expect_readable(sheet)
+  }
+}
+
+// The largest drawings that get each frame.
+const fullest: List<(Side, Side)> = [
+  (29, 23),
+  (50, 3),
+  (29, 37),
+  (50, 16),
+  (29, 50),
+  (50, 29),
+  (50, 50),
+  (39, 100),
+  (100, 100),
+]
+
+test "a hint about a crossing can be read, with the longest clues and every color allowed" {
+  (width, height) = fullest[each(0..fullest.size)]
+  square = Square { row: height - 1, column: width - 1 }
+  expect_readable_move(width, height, :cross(Crossing {
+    square,
+    in_row: any_color,
+    in_column: any_color,
+    color: 23,
+  }))
+}
+
+// Scatters 26 colors along a line.
+test "a hint that rules colors out can be read, for a line with no starters" (seed: u32) {
+  var rng = random.new(seed)
+  (width, height) = fullest[rng.below(fullest.size)]
+  length = max(width, height)
+  blanks = 2 + rng.below(length - 2)
+  var squares = List.filled_by<Color>(length, at => if at < blanks { 0 } else { at % 26 + 1 })
+  rng.shuffle(edit squares)
+
+  var exclusions = List<Exclusion>()
+  for at, allowed in line_logic.narrow(clues.clue_for(squares), List.filled(length, any_color)) {
+    for color in 0..=26 {
+      if not allowed.has(color) { exclusions.push(Exclusion { at, color }) }
+    }
+  }
+
+  line: Line = if width >= height { :row(0) } else { :column(0) }
+  expect_readable_move(width, height, :rule_out(line, exclusions))
 }

@@ -210,17 +210,19 @@ fn exclusions_in(clues: Clues, known: Board, line: Line, ink_count: Int) -> List
   exclusions
 }
 
-// Picks the line that rules out the most. The colors in its own clue count first, since anyone can
-// see that it has none of the others.
-fn best_notes(clues: Clues, known: Board, ink_count: Int) -> Move {
-  line = known.lines().max_by(each => {
-    found = exclusions_in(clues, known, each, ink_count)
-    (
-      found.count(exclusion => clues.beside(each).any(run => run.ink == exclusion.color)),
-      found.size,
-    )
-  }) else panic("a board has a row")
+// What a line rules out among its own colors counts first, since anyone can see that it has no
+// others. A starter breaks up each color's list of squares, which can make it too long to print.
+fn worth_of_notes(clues: Clues, known: Board, line: Line, ink_count: Int) -> (Bool, Int, Int) {
+  found = exclusions_in(clues, known, line, ink_count)
+  own = found.count(exclusion => clues.beside(line).any(run => run.ink == exclusion.color))
+  has_starter = known.along(line).any(square => square.is_settled())
+  (own > 0 and not has_starter, own, found.size)
+}
 
+fn best_notes(clues: Clues, known: Board, ink_count: Int) -> Move {
+  lines = known.lines()
+  line = lines.max_by(each => worth_of_notes(clues, known, each, ink_count))
+    else panic("a board has lines")
   :rule_out(line, exclusions_in(clues, known, line, ink_count))
 }
 

@@ -25,6 +25,16 @@ test "with no such square, a line that rules out its own colors wins over one th
     == :rule_out(:row(1), [Exclusion { at: 0, color: 2 }, Exclusion { at: 2, color: 1 }])
 }
 
+test "a line with a starter loses to one without, even if it rules out more" {
+  picture = sketch("abcabc.../ab.......").picture
+  starter = [Square { row: 0, column: 8 }]
+  chosen = [starter[..0], starter[..]].map(shown => {
+    best_notes(Clues.of(picture), starters.starting_board(picture, shown), 3).lines()
+  })
+
+  expect chosen[0] == [:row(0)] and chosen[1] != [:row(0)]
+}
+
 test "notes leave out the squares that are shown, and the colors that the puzzle doesn't have" {
   picture = sketch("a../bc.").picture
   known = starters.starting_board(picture, [Square { row: 0, column: 1 }])

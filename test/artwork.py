@@ -20,7 +20,8 @@ LARGE = [(25, 25, 1, 0.45), (35, 30, 1, 0.7), (30, 35, 5, 0.7), (22, 18, 12, 0.3
          (50, 50, 4, 0.9), (50, 3, 2, 0.7), (40, 14, 1, 0.7), (29, 50, 3, 0.9), (29, 23, 2, 0.8), (34, 26, 2, 0.8)]
 
 # No single line settles a square on these, as they're printed. A letter is a color in the palette.
-NEED_NOTES = ["a./.b", "..a/.ab/ab.", "a.b/.b./..a", ".b.a..aa./aaa...bb./b....a.aa/b..a.baa./.b.aaa..b/.bb...a.b"]
+NEED_NOTES = ["a./.b", "..a/.ab/ab.", "a.b/.b./..a", ".b.a..aa./aaa...bb./b....a.aa/b..a.baa./.b.aaa..b/.bb...a.b",
+              "/".join(string.ascii_lowercase.center(52, ".")[row:row + 27].ljust(27, ".") for row in range(27))]
 
 # The passes of an interlaced PNG: first row, first column, row step and column step.
 ADAM7 = [(0, 0, 8, 8), (0, 4, 8, 8), (4, 0, 8, 4), (0, 2, 4, 4), (2, 0, 4, 2), (0, 1, 2, 2), (1, 0, 2, 1)]
