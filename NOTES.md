@@ -1,6 +1,9 @@
 # Notes
 
 ## Open questions
+- **Is a recolored drawing a repeat?** A red heart and a black one aren't the same drawing, so they get
+  no warning. But a puzzle with one color is printed in black, so the two look alike until their
+  solutions. The warning could cover that too.
 
 ## Rules that must always hold
 1. The numbers beside each row and column are the runs in my drawing.
@@ -27,7 +30,7 @@
 - Runs of different colors may touch. Runs of one color have a blank between them.
 - A starter may be a blank square, which is printed as ×.
 - The hints come at the start, after a third of the squares, and after two thirds. Each shows the
-  squares that reasoning has settled by then, names a line, and prints what follows upside down.
+  squares that reasoning has settled by then, says where to look, and prints what follows upside down.
 - A hint names the line that gives the most filled squares, and then the most blank ones.
 - If no line settles a square on the printed puzzle, the first hint names a row and a column that
   settle one between them, and says what each allows there. It prefers a filled square, then the

@@ -49,16 +49,21 @@ out a color for a square because no way of filling in its row, or its column, gi
 - Reasoning finishes the puzzle from its starters, and gives exactly the drawing. (`Puzzle`)
 - No other picture fits the clues and the starters. (`has_one_answer`)
 - If any starter is left out, no reasoning finishes the puzzle, in any order. (`needs_every_starter`)
-- Every puzzle has one to three hints. (`Entry`, in src/book.stet)
-- What a hint says is new, is true, and follows from one clue and the hint's board alone. (`Entry`)
-- A hint's board shows the starters, the squares that the solver has settled so far and what the
-  earlier hints told, all as they are in the drawing, and nothing else. (`are_staged`, in
+- Every puzzle has one to three hints. The first one's board shows the starters and nothing else.
+  (`Entry`, in src/book.stet)
+- What a hint says is new, is true, and follows from its board and the clues of the one or two lines
+  that it names. (`Entry`) "New" means that it's about squares that are open on that board, and rules
+  out only colors that the drawing has, or blank.
+- If one line settles a square on the printed puzzle, the first hint is about such a line. Failing
+  that, if a row and a column settle a square between them, it's about the first such square: filled
+  before blank, then topmost, then leftmost. Only otherwise does it just rule colors out.
+  (`is_first_choice`, in src/moves.stet)
+- A later hint's board shows the starters, the squares that the solver has settled so far and those
+  that the earlier hints settled, all as they are in the drawing, and nothing else. (`are_staged`, in
   src/hints.stet)
-- The stages are due at the start, after a third of the open squares and after two thirds. Each hint
+- The later stages are due after a third of the open squares and after two thirds. Each of those hints
   comes at the solver's first step, after the last hint's, where its stage is due and a line gives a
-  square without notes. (`are_staged`) So if a line gives a square on the printed puzzle, the first
-  hint shows only the starters. (`first_hint_gives_nothing_away`) If none does, there's no limit on
-  how much it shows.
+  square without notes. (`are_staged`)
 - A puzzle's effort is the count of clue numbers beside unfinished lines, added up over the rounds of
   the steps that solve it. The 0 of a blank line counts nothing. (`Entry`)
 - The book's list of puzzles has each drawing as often as it was given, and no puzzle comes before
@@ -70,6 +75,8 @@ out a color for a square because no way of filling in its row, or its column, gi
   the command line, as for `--help`. (`main`)
 
 The proofs start from a grid of pixels, and stop at the list of puzzles that's given to the layout.
+Past that, it's only proved that the room that's chosen for a hint fits 3 mm squares for a drawing of
+up to 50 a side, and is a whole page for a larger one. (`Frame.of`, in src/hint_frame.stet)
 None of them rests on a check at run time. They say nothing of a run that panics or never ends.
 
 ## What's only tested
@@ -80,14 +87,19 @@ None of them rests on a check at run time. They say nothing of a run that panics
 - The order in which the solver takes the lines, how it groups them into rounds, and the effort at
   which each grade begins. test/read_back.py works these out again from each printed puzzle. The
   measure is our own, and hasn't been tried on readers.
-- Which line a hint picks, and the order of the colors' letters and of puzzles with the same effort.
+- Which line a hint picks, that it tells all that the line settles or rules out, and the order of the
+  colors' letters and of puzzles with the same effort.
+- That hints are drawn in that room and in order, that those which fit still go three to a page, and
+  the contents and page references.
 - Drawing the pages, all their words, and that they're what is saved. test/read_back.py builds a book
   in each language, from PNG and text files of up to 100 squares a side and 26 colors. From the shapes
   on the pages, and with a solver of its own, it checks each puzzle and solution against the file's
-  pixels, and each hint's board, line, clue, highlight and upside-down answer. It also checks that
+  pixels, and each hint's board, lines, clues, highlights and upside-down answer. It also checks that
   nothing overlaps, by the widths of DejaVu Sans, with each ASCII character as a title. Other scripts,
   such as Javanese, and printing from a browser haven't been tried.
-- That a hint's sentences are at least 1.8 mm high, which is about 5 points.
+- That a hint's sentences are at least 1.8 mm high, which is about 5 points. A hint that rules colors
+  out is only tested for a line without starters. It takes a line with starters as a last resort, and
+  with 26 colors its answer could then be smaller.
 - That the last book survives a kill, a power cut or a failing disk during a save.
 
 NOTES.md has the open questions and the smaller rules.

@@ -11,7 +11,7 @@ pub type Drawing {
   pub readonly picture: Picture,
 }
   // Each number in the picture stands for a color, and no two stand for the same one.
-  claim @inks.size <= max_inks and every square: Square {
+  claim 0 < @inks.size <= max_inks and every square: Square {
     if @picture.has(square) { @picture.at(square) <= @inks.size }
   }
   claim every later in 0..@inks.size {

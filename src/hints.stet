@@ -1,16 +1,13 @@
 // Hints in stages: one to get started, one a third of the way in, and one after two thirds.
 part proofs/hints
 
-import ./clues { Clues }
 import ./color_set { any_color, only }
-import ./colors { Color }
 import ./drawing { Picture }
 import ./grid { Line, Square, same_size }
-import ./line_logic { is_possible, is_way }
-import ./moves { Finding, Move, best_line_move, first_move, has_line_move, is_forced }
+import ./line_logic { is_way }
+import ./moves { Move, best_line_move, first_move, has_line_move }
 import ./puzzle { Puzzle }
 import ./solver { Board, Step, count_settled, settled_squares }
-import ./starters { is_start }
 
 pub const stage_count = 3
 
@@ -54,10 +51,10 @@ spec fn is_board_after(board: Board, puzzle: Puzzle, steps_done: Int, told: [Hin
   }
 }
 
-// Stage 0 is due at once, and stage n when n thirds of the puzzle's open squares are settled.
+// Stage n is due when n thirds of the puzzle's open squares are settled.
 spec fn is_due(stage: Int, board: Board, puzzle: Puzzle) -> Bool {
   given = settled_squares(puzzle.start)
-  stage == 0 or 3 * (settled_squares(board) - given) >= stage * (board.width * board.height - given)
+  3 * (settled_squares(board) - given) >= stage * (board.width * board.height - given)
 }
 
 // At this point in the solve, the next hint isn't due, or there's none to give.
@@ -74,14 +71,25 @@ spec fn has_to_wait(puzzle: Puzzle, told: [Hint], until: Int) -> Bool {
   first <= until and every steps_done in first..until { is_too_soon(puzzle, steps_done, told) }
 }
 
-// Each hint comes at the first chance in its stage, and shows just what's been found by then.
+// The first hint comes before any step. A later one is about one line, at the first chance in its
+// stage.
+spec fn Hint.is_on_time(self, earlier: [Hint], puzzle: Puzzle) -> Bool {
+  if earlier.size == 0 {
+    return @steps_done == 0 and @move.is_first_choice(puzzle.clues, @known)
+  }
+
+  @move is :settle(_, _)
+    and is_due(earlier.size, @known, puzzle)
+    and has_to_wait(puzzle, earlier, @steps_done)
+}
+
+// Each hint is on time, and shows just what's been found by then.
 spec fn are_on_time(hints: [Hint], puzzle: Puzzle) -> Bool {
   hint = hints.last() else return true
   earlier = hints[..hints.size - 1]
   are_on_time(earlier, puzzle)
     and is_board_after(hint.known, puzzle, hint.steps_done, earlier)
-    and is_due(earlier.size, hint.known, puzzle)
-    and has_to_wait(puzzle, earlier, hint.steps_done)
+    and hint.is_on_time(earlier, puzzle)
 }
 
 // There are three hints, unless the puzzle is over before there's a chance for the next.
@@ -95,7 +103,17 @@ fn add_findings(edit known: Board, hint: Hint) {
   claim adds_findings(old known, hint, known)
 
   match hint.move {
-    :settle(line, findings) => for finding in findings {
+    :settle(line, findings) => for done, finding in findings {
+      invariant same_size(old known, known) and every picture: Picture {
+        every square: Square {
+          if hint.move.is_true_to(picture) and known.has(square) {
+            is_told = any at in 0..done { line.square(findings[at].at) == square }
+            known.at(square)
+              == if is_told { only(picture.at(square)) } else { (old known).at(square) }
+          }
+        }
+      }
+
       known.put(line.square(finding.at), only(finding.color))
     }
     :cross(crossing) => known.put(crossing.square, only(crossing.color))
@@ -112,18 +130,24 @@ fn add_settled(edit known: Board, step: Step) {
   }
 }
 
-// Follows the solver's steps, and gives a hint as soon as it can in each stage. A small puzzle may
-// be over before the last stage.
+// Gives a hint on the puzzle as it's printed. Then it follows the solver's steps, and gives one as
+// soon as it can in each later stage. A small puzzle may be over before the last stage.
 pub fn hints_for(puzzle: Puzzle) -> List<Hint> {
   claim every hint in result { hint.is_fair_for(puzzle) }
-  claim are_staged(result, puzzle) and result.size > 0
+  claim are_staged(result, puzzle)
+  claim result.size > 0 and result[0].known == puzzle.start
 
   var known = copy puzzle.start, hints = List<Hint>()
   given = count_settled(known)
   to_find = known.width * known.height - given
-  proof starts_open(puzzle)
+  prove puzzle.steps.size > 0 by { moves.starts_open(puzzle) }
   for index, step in puzzle.steps {
-    invariant hints.size > 0 or has_open_square(known)
+    invariant if index == 0 {
+      hints.size == 0 and known == puzzle.start
+    } else {
+      hints.size > 0 and hints[0].known == puzzle.start
+    }
+
     invariant is_board_after(known, puzzle, index, hints) and hints.size <= stage_count
 
     // No hint so far came early or late, and no chance for the next has been passed over.
@@ -150,26 +174,7 @@ pub fn hints_for(puzzle: Puzzle) -> List<Hint> {
     spec before = known
     add_settled(edit known, step)
     proof one_more_step(puzzle, hints, index, before, known)
-    prove if hints.is_empty() { has_open_square(known) } by {
-      stays_open(puzzle, before, step, known)
-    }
   }
 
-  proof ends_settled(puzzle, known, hints)
   hints
-}
-
-// If a line gives a square on the puzzle as it's printed, the first hint shows only the starters.
-pub proof fn first_hint_gives_nothing_away(hints: [Hint], puzzle: Puzzle) {
-  require are_staged(hints, puzzle), hints.size > 0, has_line_move(puzzle.clues, puzzle.start)
-  claim is_start(hints[0].known, puzzle.drawing.picture, puzzle.starters)
-
-  first_is_on_time(hints, puzzle)
-  prove every board: Board {
-    if is_board_after(board, puzzle, 0, []) { has_line_move(puzzle.clues, board) }
-  } by {
-    prove every line: Line {
-      if board.has_line(line) { board.along(line) == puzzle.start.along(line) }
-    }
-  }
 }

@@ -1,5 +1,6 @@
 import ./color_set { any_color }
 import ./model
+import ./moves { Finding }
 import ./samples { Doodle, noise, sketch }
 
 fn pairs_of(findings: [Finding]) -> List<(Int, Int)> {

@@ -1,12 +1,15 @@
 // What a reader can work out from a board and its clues, without any notes of their own.
+part proofs/moves
+
 import ./clues { Clues, Run }
-import ./color_set { ColorSet, only }
+import ./color_set { ColorSet, any_color, only }
 import ./colors { Color, blank }
 import ./drawing { Picture }
 import ./grid { Line, Square }
-import ./line_logic { is_possible, narrow }
+import ./line_logic { is_possible, is_way, narrow }
 import ./puzzle { Puzzle }
-import ./solver { Board }
+import ./solver { Board, Step }
+import ./starters
 
 // The square at this position in a line has this color.
 pub data Finding { at: Int, color: Color }
@@ -107,6 +110,34 @@ pub spec fn has_line_move(clues: Clues, board: Board) -> Bool {
   }
 }
 
+// Some line rules out a color for an open square.
+spec fn has_exclusion(clues: Clues, board: Board, ink_count: Int) -> Bool {
+  clues.are_for(board) and any line: Line {
+    board.has_line(line) and any exclusion: Exclusion {
+      is_excluded(exclusion, clues.beside(line), board.along(line), ink_count)
+    }
+  }
+}
+
+// A filled square comes before a blank one, then a higher one, and then one further left.
+spec fn Crossing.is_behind(self, square: Square, color: Color) -> Bool {
+  if (color == blank) != (@color == blank) { return color != blank }
+  square.row < @square.row or (square.row == @square.row and square.column < @square.column)
+}
+
+// It takes two lines only if no one line settles a square, and then no other crossing comes before
+// it. It settles nothing only if there's no crossing either.
+pub spec fn Move.is_first_choice(self, clues: Clues, board: Board) -> Bool {
+  self is :settle(_, _)
+    or (not has_line_move(clues, board) and every square: Square {
+      every color: Color {
+        if is_forced_across(square, color, clues, board) {
+          self is :cross(crossing) and not crossing.is_behind(square, color)
+        }
+      }
+    })
+}
+
 pub fn Move.lines(self) -> List<Line> {
   match self {
     :settle(line, _) | :rule_out(line, _) => [line]
@@ -168,6 +199,13 @@ pub fn best_line_move(clues: Clues, known: Board) -> Move? {
 fn crossings_on(clues: Clues, known: Board) -> List<Crossing> {
   proved require clues.are_for(known)
   claim every crossing in result { crossing.follows(clues, known) }
+  claim every square: Square {
+    every color: Color {
+      if is_forced_across(square, color, clues, known) {
+        any crossing in result { crossing.square == square and crossing.color == color }
+      }
+    }
+  }
 
   rows =
     List.filled_by(known.height, row => narrow(clues.beside(:row(row)), known.along(:row(row))))
@@ -177,10 +215,34 @@ fn crossings_on(clues: Clues, known: Board) -> List<Crossing> {
   )
 
   var crossings = List<Crossing>()
-  for square in known.squares() {
+  squares = known.squares()
+  for done, square in squares {
+    invariant every crossing in crossings { crossing.follows(clues, known) }
+    invariant every at in 0..done {
+      every color: Color {
+        if is_forced_across(squares[at], color, clues, known) {
+          any crossing in crossings { crossing.square == squares[at] and crossing.color == color }
+        }
+      }
+    }
+
     (in_row, in_column) = (rows[square.row][square.column], columns[square.column][square.row])
-    if not known.at(square).is_settled()
-        and in_row.shared_with(in_column).settled() is some(color) {
+    in_both = in_row.shared_with(in_column)
+    prove every color: Color {
+      in_row.has(color) == line_allows(clues, known, :row(square.row), square, color)
+        and in_column.has(color) == line_allows(clues, known, :column(square.column), square, color)
+    }
+
+    prove every color: Color {
+      if is_forced_across(square, color, clues, known) { in_both == only(color) }
+    } by {
+      color_set.last_color_settles(in_both, color)
+    }
+
+    if not known.at(square).is_settled() and in_both.settled() is some(color) {
+      prove every each: Color { in_both.has(each) == (each == color) }
+      prove is_forced_across(square, color, clues, known)
+      prove Crossing { square, in_row, in_column, color }.follows(clues, known)
       crossings.push(Crossing { square, in_row, in_column, color })
     }
   }
@@ -191,6 +253,14 @@ fn crossings_on(clues: Clues, known: Board) -> List<Crossing> {
 // Picks a filled square if there is one, then the topmost, and then the leftmost.
 fn best_crossing(clues: Clues, known: Board) -> Crossing? {
   proved require clues.are_for(known)
+  claim if result is some(crossing) { crossing.follows(clues, known) }
+  claim every square: Square {
+    every color: Color {
+      if is_forced_across(square, color, clues, known) {
+        result is some(crossing) and not crossing.is_behind(square, color)
+      }
+    }
+  }
 
   crossings_on(clues, known)
     .min_by(each => (each.color == blank, each.square.row, each.square.column))
@@ -198,11 +268,27 @@ fn best_crossing(clues: Clues, known: Board) -> Crossing? {
 
 // Returns the colors that a line's clue rules out for each of its open squares.
 fn exclusions_in(clues: Clues, known: Board, line: Line, ink_count: Int) -> List<Exclusion> {
+  claim every exclusion: Exclusion {
+    result.has(exclusion)
+      == is_excluded(exclusion, clues.beside(line), known.along(line), ink_count)
+  }
+
   before = known.along(line)
   var exclusions = List<Exclusion>()
   for at, allowed in narrow(clues.beside(line), before) {
+    invariant every each: Exclusion {
+      exclusions.has(each)
+        == (each.at < at and is_excluded(each, clues.beside(line), before, ink_count))
+    }
+
     if before[at].is_settled() { continue }
-    for color in 0..=ink_count {
+    for color in 0..ink_count + 1 {
+      invariant every each: Exclusion {
+        is_done = each.at < at or (each.at == at and each.color < color)
+        exclusions.has(each)
+          == (is_done and is_excluded(each, clues.beside(line), before, ink_count))
+      }
+
       if not allowed.has(color) { exclusions.push(Exclusion { at, color }) }
     }
   }
@@ -220,6 +306,10 @@ fn worth_of_notes(clues: Clues, known: Board, line: Line, ink_count: Int) -> (Bo
 }
 
 fn best_notes(clues: Clues, known: Board, ink_count: Int) -> Move {
+  proved require clues.are_for(known)
+  claim result is :rule_out(_, _)
+  claim if has_exclusion(clues, known, ink_count) { result.follows(clues, known, ink_count) }
+
   lines = known.lines()
   line = lines.max_by(each => worth_of_notes(clues, known, each, ink_count))
     else panic("a board has lines")
@@ -229,8 +319,10 @@ fn best_notes(clues: Clues, known: Board, ink_count: Int) -> Move {
 // Returns the simplest kind of move that there is on a puzzle as it's printed.
 pub fn first_move(puzzle: Puzzle) -> Move {
   claim result.follows(puzzle.clues, puzzle.start, puzzle.drawing.inks.size)
+  claim result.is_first_choice(puzzle.clues, puzzle.start)
 
   if best_line_move(puzzle.clues, puzzle.start) is some(move) { return move }
   if best_crossing(puzzle.clues, puzzle.start) is some(crossing) { return :cross(crossing) }
+  proof some_line_rules_out(puzzle)
   best_notes(puzzle.clues, puzzle.start, puzzle.drawing.inks.size)
 }

@@ -45,3 +45,12 @@ pub proof fn last_square_follows(clue: [Run], a: [Color], b: [Color], at: Int) {
   clue_gives_count(clue, a, ink)
   clue_gives_count(clue, b, ink)
 }
+
+pub proof fn has_same_inks(clue: [Run], a: [Color], b: [Color], at: Int) {
+  require fits(clue, a), fits(clue, b), 0 <= at < a.size
+  claim a[at] == blank or b.has(a[at])
+
+  if a[at] == blank { return }
+  clue_gives_count(clue, a, a[at])
+  clue_gives_count(clue, b, a[at])
+}
