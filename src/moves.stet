@@ -276,11 +276,6 @@ fn exclusions_in(clues: Clues, known: Board, line: Line, ink_count: Int) -> List
   before = known.along(line)
   var exclusions = List<Exclusion>()
   for at, allowed in narrow(clues.beside(line), before) {
-    invariant every each: Exclusion {
-      exclusions.has(each)
-        == (each.at < at and is_excluded(each, clues.beside(line), before, ink_count))
-    }
-
     if before[at].is_settled() { continue }
     for color in 0..ink_count + 1 {
       invariant every each: Exclusion {

@@ -46,6 +46,8 @@ pub proof fn last_square_follows(clue: [Run], a: [Color], b: [Color], at: Int) {
   clue_gives_count(clue, b, ink)
 }
 
+// Two lines that fit a clue have the same count of each ink, so neither has one that the other
+// lacks.
 pub proof fn has_same_inks(clue: [Run], a: [Color], b: [Color], at: Int) {
   require fits(clue, a), fits(clue, b), 0 <= at < a.size
   claim a[at] == blank or b.has(a[at])

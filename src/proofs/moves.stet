@@ -54,7 +54,6 @@ proof fn ways_keep_to_inks(puzzle: Puzzle, line: Line, way: [Color]) {
   claim every at in 0..way.size { way[at] <= puzzle.drawing.inks.size }
 
   answer = puzzle.drawing.picture.along(line)
-  prove every color in answer { color <= puzzle.drawing.inks.size }
   prove every at in 0..way.size { way[at] <= puzzle.drawing.inks.size } by {
     clues.has_same_inks(puzzle.clues.beside(line), way, answer, at)
   }
