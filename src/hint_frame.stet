@@ -69,5 +69,7 @@ pub fn Frame.of(drawing: Drawing) -> Frame {
       .max_by(each => each.diagram(drawing, body.top).side)
   }
 
+  // So the claim above doesn't rest on this panic.
+  prove frame is not none
   frame else panic("a whole page has room for 50 squares a side")
 }
