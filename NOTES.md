@@ -1,9 +1,9 @@
 # Notes
 
 ## Open questions
-- **Is a recolored drawing a repeat?** A red heart and a black one aren't the same drawing, so they get
-  no warning. But a puzzle with one color is printed in black, so the two look alike until their
-  solutions. The warning could cover that too.
+- **What color is a clear pixel in a solution, if the background is a color?** We read "clear is white
+  there" as being about a clear background. So with `--background 1d4e9e` every blank is navy, even in
+  a file whose blanks are all clear.
 
 ## Rules that must always hold
 1. The numbers beside each row and column are the runs in my drawing.
@@ -15,9 +15,29 @@
 6. Each drawing is in the book as often as I named it, and no puzzle comes before an easier one.
 7. A run that fails never damages my drawings or my last book.
 8. Every puzzle has a first hint, and its board shows the starters and nothing else.
+9. Cleaning up loses only blank margins. Enlarged and put back in place, the finished puzzle gives
+   every pixel of my file within the merge distance, with blank for background or clear.
+10. A cleaned drawing gets the same clues, starters, hints and grade as if I had drawn it that way.
+
+In rules 1 to 8, my drawing is the cleaned one. No run changes my files.
 
 ## Other rules
-- A drawing has at most 100 squares a side and 26 colors. A larger one is refused.
+- A file has at most 4,096 pixels a side, and its cleaned drawing at most 100 squares a side and 26
+  colors. A larger one is refused. The letters, the table and the warnings go by the cleaned drawing too.
+- Cleaning up goes in the order `--background`, `--merge`, `--trim`, `--scale`, on every drawing.
+- The background is white unless it's given. It and clear pixels are blank, and any other color is an
+  ink. `auto` takes only clear if any pixel is clear, and otherwise the top left pixel's color.
+- Merging keeps the background color first, even if no pixel has it. It takes the other colors from most
+  pixels to fewest, with ties in the order that they first appear. Each becomes the first kept color
+  whose red, green and blue are each within the distance, or else is kept.
+- `--scale N` refuses a drawing whose sides, after any trimming, aren't multiples of N, or that has a
+  mixed block. It names the first such block in reading order, by its top left pixel in the file.
+  Clear and background pixels may share a block. `auto` takes the largest N that isn't refused.
+- A refusal by `--scale` comes before one for the drawing's size, and that before one for its colors.
+- A solution's blanks take the background color. A clear background is white there, or if white is an
+  ink, a gray that's none of the inks and stands out from them as far as it can.
+- Puzzles and hints are on white paper. There a white ink has a frame as well as its letter, unless
+  it's the only ink, which is printed in black.
 - A reader's notes, such as that a square can't be red, count as reasoning on single lines. No starter
   is added where they're enough.
 - It's enough that no starter can be left out, though another choice of squares might need fewer.
@@ -48,8 +68,8 @@
 - A drawing's title appears only with its solution.
 - Colors are lettered in the order that they first appear. A puzzle with one color has no letters, and
   is printed in black until its solution.
-- Pure white is blank in text drawings too. Blank margins are kept.
-- A drawing with nothing in it, or with a partly transparent pixel, is refused.
+- In a text drawing, a character is a pixel and a dot is clear. Blank margins are kept without `--trim`.
+- A drawing that has nothing in it once it's cleaned, or a partly transparent pixel, is refused.
 - A PNG's colors are taken as they're stored, at 8 bits each, with no color profile applied.
   An animated PNG gives its still picture.
 - A PNG is refused as damaged if it gives its palette or its transparency twice, or if its clear color
@@ -59,8 +79,15 @@
 - A puzzle whose squares come out under 3 mm on A4 is still published, with a warning.
 - So is a puzzle with more than 10 starters. Exactly 10 gets no warning.
 - Two drawings are the same if they have the same size and the same color in every square, whatever
-  their titles, files or formats. Both stay in the book, and a warning about each later one names the
-  first in the book.
+  their titles, files, formats or backgrounds. Both stay in the book, and a warning about each later one
+  names the first in the book.
+- A drawing that repeats no earlier one, but is one recolored ink for ink, gets a warning that names the
+  first such. Two inks that trade places count as recolored.
+- Without `--scale`, a puzzle gets a warning if `--scale auto` would take 2 or more. `--scale 1` stops that.
+- A puzzle's warnings are in the order: small squares, same drawing, starters, enlarged, recolored.
+- Before them, one line lists the steps of cleaning up that changed it, if any did. The background
+  counts if it alters which pixels are blank, before any merging. The merged count is of the colors
+  that became another, or the background. The trimmed size is in pixels, before scaling.
 - Warnings go on standard error before the command's list, in the order of the puzzles. They don't
   change the exit code.
 - If nobody reads the command's list, as after `| head`, the run still succeeds.
