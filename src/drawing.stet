@@ -1,6 +1,9 @@
 // One of the artist's drawings, whatever kind of file it came from.
-import ./colors { Color, Rgb, blank, max_inks, white }
-import ./grid { Grid, Side, Square, max_side, same_size }
+import ./colors { Color, Rgb, blank, max_inks }
+import ./grid { Grid, Square, max_extent, same_size }
+
+// The spec asks for small drawings. NOTES.md says how we read that.
+const max_side = 100
 
 pub type Picture = Grid<Color>
 
@@ -10,79 +13,84 @@ pub type Drawing {
   pub readonly inks: List<Rgb>,
   pub readonly picture: Picture,
 }
+  claim @picture.width <= max_side and @picture.height <= max_side
   // Each number in the picture stands for a color, and no two stand for the same one.
   claim 0 < @inks.size <= max_inks and every square: Square {
     if @picture.has(square) { @picture.at(square) <= @inks.size }
   }
   claim every later in 0..@inks.size {
-    @inks[later] != white and every earlier in 0..later { @inks[earlier] != @inks[later] }
+    every earlier in 0..later { @inks[earlier] != @inks[later] }
   }
 
-// With each number put back to its color, the drawing is these pixels.
-pub spec fn Drawing.looks_like(self, pixels: Grid<Rgb>) -> Bool {
+// With each number put back to its color, the drawing is these pixels, where none is blank.
+pub spec fn Drawing.looks_like(self, pixels: Grid<Rgb?>) -> Bool {
   same_size(@picture, pixels) and every square: Square {
     if pixels.has(square) {
       color = @picture.at(square)
-      pixels.at(square) == if color == blank { white } else { @inks[color - 1] }
+      pixels.at(square) == if color == blank { none } else { @inks[color - 1] }
     }
   }
 }
 
-spec fn has_color(pixels: Grid<Rgb>, color: Rgb) -> Bool {
+spec fn has_color(pixels: Grid<Rgb?>, color: Rgb) -> Bool {
   any square: Square { pixels.has(square) and pixels.at(square) == color }
 }
 
 // Something is drawn, and all of it is in these inks.
-spec fn is_drawn_in(pixels: Grid<Rgb>, inks: [Rgb]) -> Bool {
-  (any color: Rgb { color != white and has_color(pixels, color) }) and every color: Rgb {
-    if has_color(pixels, color) { color == white or inks.has(color) }
+spec fn is_drawn_in(pixels: Grid<Rgb?>, inks: [Rgb]) -> Bool {
+  (any color: Rgb { has_color(pixels, color) }) and every color: Rgb {
+    if has_color(pixels, color) { inks.has(color) }
   }
 }
 
-pub type Problem = nothing_drawn | too_large(width: Int, height: Int) | too_many_colors(Int)
+pub type Problem =
+  | nothing_drawn
+  | too_many_pixels(width: Int, height: Int)
+  | too_large(width: Int, height: Int)
+  | too_many_colors(Int)
 
 pub fn Problem.message(self) -> Text {
   match self {
     :nothing_drawn => "nothing is drawn"
+    :too_many_pixels(width, height) =>
+      "it's {width} by {height} pixels, and a file can have at most {max_extent} a side"
     :too_large(width, height) =>
       "it's {width} by {height} squares, and a puzzle can have at most {max_side} a side"
     :too_many_colors(count) => "it has {count} colors, and a puzzle can have at most {max_inks}"
   }
 }
 
-// Checks a size that a file gives, before any memory is set aside for it.
-pub fn check_size(width: Int, height: Int) -> (Side, Side) {
-  if width <= 0 or height <= 0 { fail Problem.nothing_drawn }
-  if width > max_side or height > max_side { fail Problem.too_large(width, height) }
-  (width, height)
-}
-
-// White is the paper, so it's blank. The inks are numbered in reading order.
-pub fn Drawing.of_pixels(title: Str, pixels: Grid<Rgb>) -> Drawing {
+// A pixel that's none is blank. The inks are numbered in reading order.
+pub fn Drawing.of_pixels(title: Str, pixels: Grid<Rgb?>) -> Drawing {
   claim if succeeds { result.title == title and result.looks_like(pixels) }
   claim if succeeds {
     every ink in result.inks { has_color(pixels, ink) }
   }
 
-  // It's refused only if it's empty or has more than 26 colors.
+  // It's refused only if it's empty, or has more than 100 squares a side or 26 colors.
   claim every palette: List<Rgb> {
-    if palette.size <= 26 and is_drawn_in(pixels, palette) { succeeds }
+    is_small = pixels.width <= 100 and pixels.height <= 100 and palette.size <= 26
+    if is_small and is_drawn_in(pixels, palette) { succeeds }
+  }
+
+  if pixels.width > max_side or pixels.height > max_side {
+    fail Problem.too_large(pixels.width, pixels.height)
   }
 
   var seen = Set<Rgb>()
   squares = pixels.squares()
   for done, square in squares {
-    invariant every ink in seen { ink != white and has_color(pixels, ink) }
+    invariant every ink in seen { has_color(pixels, ink) }
     invariant every at in 0..done {
-      pixels.at(squares[at]) == white or seen.has(pixels.at(squares[at]))
+      if pixels.at(squares[at]) is some(ink) { seen.has(ink) }
     }
 
-    if pixels.at(square) != white { seen.add(pixels.at(square)) }
+    if pixels.at(square) is some(ink) { seen.add(ink) }
   }
 
   inks = seen.keys()
   prove every square: Square {
-    if pixels.has(square) { pixels.at(square) == white or inks.has(pixels.at(square)) }
+    if pixels.has(square) and pixels.at(square) is some(ink) { inks.has(ink) }
   }
 
   prove every palette: List<Rgb> {
@@ -94,19 +102,19 @@ pub fn Drawing.of_pixels(title: Str, pixels: Grid<Rgb>) -> Drawing {
   if inks.is_empty() { fail Problem.nothing_drawn }
   if inks.size > max_inks { fail Problem.too_many_colors(inks.size) }
   picture = Grid.filled_by<Color>(pixels.width, pixels.height, square => {
-    if inks.find(pixels.at(square)) is some(at) { at + 1 } else { blank }
+    if pixels.at(square) is some(ink) and inks.find(ink) is some(at) { at + 1 } else { blank }
   })
 
   Drawing { title, inks, picture }
 }
 
 // Returns the color of each square, however the inks happen to be numbered.
-pub fn Drawing.pixels(self) -> Grid<Rgb> {
+pub fn Drawing.pixels(self) -> Grid<Rgb?> {
   claim @looks_like(result)
 
   Grid.filled_by(@picture.width, @picture.height, square => {
     color = @picture.at(square)
-    if color == blank { white } else { @inks[color - 1] }
+    if color == blank { none } else { @inks[color - 1] }
   })
 }
 

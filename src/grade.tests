@@ -27,11 +27,15 @@ test "one dot on a large, blank sheet is easy" {
 
 fn with_margin(drawing: Drawing, margin: Int) -> Drawing {
   picture = drawing.picture
-  pixels = Grid.filled_by(picture.width + 2 * margin, picture.height + 2 * margin, square => {
-    inner = Square { row: square.row - margin, column: square.column - margin }
-    is_drawn = picture.has(inner) and picture.at(inner) != colors.blank
-    if is_drawn { drawing.inks[picture.at(inner) - 1] } else { colors.white }
-  })
+  pixels = Grid.filled_by<colors.Rgb?>(
+    picture.width + 2 * margin,
+    picture.height + 2 * margin,
+    square => {
+      inner = Square { row: square.row - margin, column: square.column - margin }
+      is_drawn = picture.has(inner) and picture.at(inner) != colors.blank
+      if is_drawn { drawing.inks[picture.at(inner) - 1] } else { none }
+    },
+  )
 
   Drawing.of_pixels(drawing.title, pixels) catch _ { panic("the margin spoiled the drawing") }
 }

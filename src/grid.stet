@@ -1,9 +1,9 @@
 // Rectangles of squares, and the rows and columns that run through them. Positions count from 0.
 
-// The spec asks for small drawings. NOTES.md says how we read that.
-pub const max_side = 100
+// The largest grid is a file's pixels. A drawing has a lower limit of its own.
+pub const max_extent = 4096
 
-pub type Side = Int where 1 <= it <= max_side
+pub type Extent = Int where 1 <= it <= max_extent
 pub data Square { row: Int, column: Int }
 pub type Line = row(Int) | column(Int)
 
@@ -30,10 +30,10 @@ pub fn Line.crossing(self, at: Int) -> Line {
   }
 }
 
-pub type Grid<T> { pub readonly width: Side, pub readonly height: Side, rows: List<List<T>> }
+pub type Grid<T> { pub readonly width: Extent, pub readonly height: Extent, rows: List<List<T>> }
   claim @rows.size == @height and every row in @rows { row.size == @width }
 
-pub fn Grid.filled_by<T: Plain>(width: Side, height: Side, item: fn(Square) -> T) -> Grid<T> {
+pub fn Grid.filled_by<T: Plain>(width: Extent, height: Extent, item: fn(Square) -> T) -> Grid<T> {
   claim result.width == width and result.height == height
   claim every square: Square {
     if result.has(square) { identical(result.at(square), item(square)) }
@@ -61,7 +61,7 @@ pub fn Grid.at<T: Plain>(self, square: Square) -> T {
   @rows[square.row][square.column]
 }
 
-pub fn Grid.length_of<T>(self, line: Line) -> Side {
+pub fn Grid.length_of<T>(self, line: Line) -> Extent {
   match line {
     :row(_) => @width
     :column(_) => @height

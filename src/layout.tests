@@ -2,10 +2,10 @@ import random
 import ./clues
 import ./color_set { any_color }
 import ./colors { Color, Rgb }
-import ./grid { Grid, Line, Side, Square }
+import ./grid { Grid, Line, Square }
 import ./line_logic
 import ./moves { Crossing, Exclusion, Move }
-import ./samples { noise, sketch }
+import ./samples { Side, noise, sketch }
 
 fn texts_on(sheet: Page) -> List<Text> {
   sheet.shapes.filter_map(shape => if shape is :label(label) { label.text } else { none })
@@ -117,7 +117,10 @@ test "nothing runs off a page, whatever the drawing's shape" {
 const smallest_words = 18 * mm / 10
 
 fn numbered(width: Side, height: Side, ink_at: fn(Square) -> Color) -> Drawing {
-  pixels = Grid.filled_by(width, height, square => colors.gray(u8(255 - 9 * ink_at(square))))
+  pixels = Grid.filled_by<colors.Rgb?>(width, height, square => {
+    if ink_at(square) == colors.blank { none } else { colors.gray(u8(255 - 9 * ink_at(square))) }
+  })
+
   Drawing.of_pixels("Sketch", pixels) catch _ { panic("every square is blank") }
 }
 

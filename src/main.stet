@@ -3,8 +3,10 @@ import cli
 import io
 import system
 import ./book
+import ./cleanup
 import ./drawing { Drawing }
 import ./front_pages { Credits }
+import ./image { Image }
 import ./layout
 import ./page
 import ./png_drawing
@@ -45,13 +47,13 @@ expect file_stem(each("art/v1.2/cat.txt", "cat.txt", "art.old/cat", "cat")) == "
 
 data UnknownFormat {}
 
-fn parse_drawing(contents: [u8], name: Str) -> Drawing {
+fn parse_image(contents: [u8], name: Str) -> Image {
   if png_drawing.is_png(contents) { return png_drawing.parse(contents, name) }
   text_drawing.parse(contents.utf8() else fail UnknownFormat {}, name)
 }
 
 fn read_drawing(file: cli.File) -> Drawing {
-  parse_drawing(io.read(file.path()), file_stem(file.text())) catch e {
+  cleanup.clean(parse_image(io.read(file.path()), file_stem(file.text()))) catch e {
     reason = match e {
       io.Error(error) => "{error.unquoted()}"
       text_drawing.Error(error) => "{file.text()}: {error.message()}"

@@ -1,11 +1,11 @@
-// Reads a drawing from a PNG file, with one pixel for each square. Clear pixels are blank, as white
-// ones are.
+// Reads a drawing's pixels from a PNG file.
 import crc
 import cursor
 import gzip
-import ./colors { Rgb, white }
-import ./drawing { Drawing }
-import ./grid { Grid, Side, Square }
+import ./colors { Rgb }
+import ./drawing
+import ./grid { Extent, Grid, Square }
+import ./image { Image }
 
 pub type Error = damaged | partly_clear(Square)
 
@@ -29,12 +29,12 @@ table Kind   | code: u8 | channels: Int | least_depth: Int | most_depth: Int {
   rgb_alpha  | 6        | 4             | 8                | 16
 }
 
-data Header { width: Side, height: Side, kind: Kind, depth: Int, is_interlaced: Bool }
+data Header { width: Extent, height: Extent, kind: Kind, depth: Int, is_interlaced: Bool }
 
 fn read_header(body: [u8]) -> Header {
   if body.size != 13 { fail Error.damaged }
   var fields = cursor.new(body)
-  (width, height) = drawing.check_size(fields.be32(), fields.be32())
+  (width, height) = image.check_size(fields.be32(), fields.be32())
   (depth, code) = (Int(fields.u8()), fields.u8())
   (compression, filtering, interlacing) = (fields.u8(), fields.u8(), fields.u8())
   kind = Kind.all.first_where(each => each.code == code) else fail Error.damaged
@@ -177,14 +177,14 @@ fn Chunks.pixel(self, header: Header, samples: [Int]) -> Pixel {
   if samples == clear_samples { :clear } else { :solid(color) }
 }
 
-fn read_pixels(file: [u8]) -> Grid<Rgb> {
+fn read_pixels(file: [u8]) -> Grid<Rgb?> {
   chunks = read_chunks(file)
   header = read_header(chunks.header)
   lines = header.scanlines()
   size = lines.sum(line => 1 + header.bytes_for(line.count))
   stored = gzip.decompress(chunks.compressed, max_output: size, format: :zlib)
 
-  var pixels = Grid.filled_by(header.width, header.height, _ => white)
+  var pixels = Grid.filled_by<Rgb?>(header.width, header.height, _ => none)
   var input = cursor.new(stored), row = List<u8>()
   channels = header.kind.channels
   for line in lines {
@@ -204,7 +204,7 @@ fn read_pixels(file: [u8]) -> Grid<Rgb> {
   pixels
 }
 
-pub fn parse(file: [u8], title: Str) -> Drawing {
+pub fn parse(file: [u8], title: Str) -> Image {
   pixels = read_pixels(file) catch e {
     match e {
       cursor.Error(_) | gzip.Error(_) => fail Error.damaged
@@ -213,5 +213,5 @@ pub fn parse(file: [u8], title: Str) -> Drawing {
     }
   }
 
-  Drawing.of_pixels(title, pixels)
+  Image { title, pixels }
 }

@@ -1,4 +1,7 @@
+import ./drawing { Drawing }
 import ./samples { sketch }
+
+fn read_drawing(file: [u8], title: Str) -> Drawing { samples.as_drawn(parse(file, title)) }
 
 // These were written by another encoder, which takes each of PNG's five filters in turn.
 const files: [(Str, [u8])] = embed "../test/png/"
@@ -13,32 +16,32 @@ test "every kind of PNG gives the same drawing" {
   in_color = files.filter(file => file.0.starts_with("color-"))
   in_black = files.filter(file => file.0.starts_with("black-"))
   expect (in_color.size, in_black.size) == (6, 3)
-  for (_, file) in in_color { expect parse(file, "Sketch") == sketch(art) }
+  for (_, file) in in_color { expect read_drawing(file, "Sketch") == sketch(art) }
 
   silhouette = art.replace("a", "#").replace("b", "#").replace("c", "#")
-  for (_, file) in in_black { expect parse(file, "Sketch") == sketch(silhouette) }
+  for (_, file) in in_black { expect read_drawing(file, "Sketch") == sketch(silhouette) }
 }
 
 test "an interlaced picture may be too narrow for some passes" {
-  expect parse(file_named("narrow-interlaced.png"), "Sketch") == sketch("a/./b")
+  expect read_drawing(file_named("narrow-interlaced.png"), "Sketch") == sketch("a/./b")
 }
 
 test "a soft edge or a large picture is refused" {
-  expect parse(file_named("soft-edge.png"), "") fails Error.partly_clear(Square {
+  expect read_drawing(file_named("soft-edge.png"), "") fails Error.partly_clear(Square {
     row: 1,
     column: 2,
   })
 
-  expect parse(file_named("wide.png"), "") fails drawing.Problem.too_large(101, 1)
+  expect read_drawing(file_named("wide.png"), "") fails drawing.Problem.too_large(101, 1)
 }
 
 test "a file that's cut short, or has any byte changed, is refused" {
   whole = file_named("color-indexed8.png")
   for at in signature.size..whole.size {
-    expect parse(whole[..at], "") fails Error.damaged
+    expect read_drawing(whole[..at], "") fails Error.damaged
     var changed = copy whole
     changed[at] ^= 1
-    expect parse(changed, "") fails Error.damaged
+    expect read_drawing(changed, "") fails Error.damaged
   }
 }
 
@@ -58,6 +61,15 @@ fn one_row(kind: Kind, depth: u8, width: u8, row: [u8], other_chunks: [u8] = [])
   ])
 }
 
+test "a file that says it has over 4,096 pixels a side is refused before they're read" {
+  (width, height): (u32, u32) = each((4097, 1), (1, 4097), (0xffff_ffff, 0xffff_ffff))
+  header = chunk("IHDR", concat([width.be_bytes(), height.be_bytes(), [8, 0, 0, 0, 0]]))
+  expect parse(
+    concat([signature, header, chunk("IEND", [])]),
+    "",
+  ) fails drawing.Problem.too_many_pixels(width, height)
+}
+
 test "grays of any depth keep their shades" {
   file = each(
     one_row(:gray, 2, 4, [0b00_01_10_11]),
@@ -66,8 +78,8 @@ test "grays of any depth keep their shades" {
     one_row(:gray, 16, 4, [0, 1, 85, 0, 170, 200, 255, 200]),
   )
 
-  expect parse(file, "").inks == [colors.gray(0), colors.gray(85), colors.gray(170)]
-  expect samples.rows_of(parse(file, "").picture) == [[1, 2, 3, 0]]
+  expect read_drawing(file, "").inks == [colors.gray(0), colors.gray(85), colors.gray(170)]
+  expect samples.rows_of(read_drawing(file, "").picture) == [[1, 2, 3, 0]]
 }
 
 test "a pixel that's nearly solid, or nearly clear, is refused too" {
@@ -79,18 +91,19 @@ test "a pixel that's nearly solid, or nearly clear, is refused too" {
     one_row(:indexed, 8, 2, [0, 1], palette),
   )
 
-  expect parse(file, "") fails Error.partly_clear(Square { row: 0, column: 1 })
+  expect read_drawing(file, "") fails Error.partly_clear(Square { row: 0, column: 1 })
 }
 
 test "a clear background stays blank, whatever is in the bits that its depth doesn't use" {
   magenta = chunk("tRNS", [0xff, 0xff, 0, 0, 0xff, 0xff])
-  expect parse(one_row(:rgb, 8, 2, [255, 0, 255, 0, 0, 0], magenta), "Sketch") == sketch(".#")
+  expect read_drawing(one_row(:rgb, 8, 2, [255, 0, 255, 0, 0, 0], magenta), "Sketch")
+    == sketch(".#")
 }
 
 test "a file that says twice what's clear is refused" {
   (first_is_clear, palette) = (chunk("tRNS", [0]), chunk("PLTE", [9, 9, 9, 200, 16, 46, 0, 0, 0]))
   file = one_row(:indexed, 8, 3, [0, 1, 2], concat([palette, first_is_clear, first_is_clear]))
-  expect parse(file, "") fails Error.damaged
+  expect read_drawing(file, "") fails Error.damaged
 }
 
 // Stores samples as a row does, from the high bits down.
@@ -102,7 +115,7 @@ fn packed(samples: [u16], depth: u8) -> List<u8> {
   bits.chunks(8).map(byte => u8(List.filled_by(byte.size, at => byte[at] << (7 - at)).sum()))
 }
 
-test "just the pixels that have the clear color are blank" (clear: [u16; 3], other: [u16; 3]) {
+test "just the pixels that have the clear color are clear" (clear: [u16; 3], other: [u16; 3]) {
   (kind, depth): (Kind, u8) =
     each((:gray, 1), (:gray, 2), (:gray, 4), (:gray, 8), (:gray, 16), (:rgb, 8), (:rgb, 16))
   (first, second) = (packed(clear[..kind.channels], depth), packed(other[..kind.channels], depth))
@@ -110,7 +123,7 @@ test "just the pixels that have the clear color are blank" (clear: [u16; 3], oth
   solid = read_pixels(one_row(kind, depth, 2, row)).along(:row(0))
   named = chunk("tRNS", packed(clear[..kind.channels], 16))
   expect read_pixels(one_row(kind, depth, 2, row, named)).along(:row(0))
-    == [white, if first == second { white } else { solid[1] }]
+    == [none, if first == second { none } else { solid[1] }]
 }
 
 test "a file that says what's clear is refused, unless it says so once and at the right length" {
@@ -121,15 +134,15 @@ test "a file that says what's clear is refused, unless it says so once and at th
   palette = if kind is :indexed { chunk("PLTE", List.filled(9, u8(0))) } else { [] }
   file = one_row(kind, 8, 1, List.filled(kind.channels, u8(0)), palette + named)
   if times == 1 and least <= size <= most {
-    expect read_pixels(file).along(:row(0)) == [white]
+    expect read_pixels(file).along(:row(0)) == [none]
   } else {
     expect read_pixels(file) fails Error.damaged
   }
 }
 
 test "an unknown chunk is passed over, unless it says that it's needed" {
-  expect parse(one_row(:gray, 8, 1, [0], chunk("abCD", [1])), "Sketch") == sketch("#")
-  expect parse(one_row(:gray, 8, 1, [0], chunk("AbCD", [1])), "") fails Error.damaged
+  expect read_drawing(one_row(:gray, 8, 1, [0], chunk("abCD", [1])), "Sketch") == sketch("#")
+  expect read_drawing(one_row(:gray, 8, 1, [0], chunk("AbCD", [1])), "") fails Error.damaged
 }
 
 test "too few pixels, too many, or one that's not in the palette are refused" {
@@ -139,7 +152,7 @@ test "too few pixels, too many, or one that's not in the palette are refused" {
     one_row(:indexed, 8, 2, [0, 1], chunk("PLTE", [0, 0, 0])),
   )
 
-  expect parse(file, "") fails Error.damaged
+  expect read_drawing(file, "") fails Error.damaged
 }
 
 type Tiny = u8 where it <= 4
@@ -182,5 +195,5 @@ test "nonsense with the right checksums is either read or refused" (
     chunk("IEND", []),
   ])
 
-  _ = parse(file, "") catch _ { return }
+  _ = read_drawing(file, "") catch _ { return }
 }

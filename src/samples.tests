@@ -1,13 +1,20 @@
 // Drawings for the tests of every module.
 import random
+import ./cleanup
 import ./drawing { Drawing, Picture }
-import ./grid { Grid, Side }
+import ./image { Image }
 import ./text_drawing
+
+// The sides that a drawing can have.
+pub type Side = Int where 1 <= it <= 100
+
+// Makes a drawing as a run with no options does.
+pub fn as_drawn(image: Image) -> Drawing { cleanup.clean(image) }
 
 // Reads rows such as "a.b/.#.", where a, b and c are three colors besides black.
 pub fn sketch(rows: Str) -> Drawing {
   text = "a = #c8102e\nb = #1d4e9e\nc = #f2c94c\n{rows.replace("/", "\n")}"
-  text_drawing.parse(text, "Sketch") catch _ { panic("the sketch isn't a drawing") }
+  as_drawn(text_drawing.parse(text, "Sketch")) catch _ { panic("the sketch isn't a drawing") }
 }
 
 // Scatters squares at random. Sparse noise is where line reasoning gets stuck most often.

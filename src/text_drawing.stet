@@ -1,4 +1,4 @@
-// Reads a drawing that's typed as text, with one character for each square:
+// Reads a drawing that's typed as text, with one character for each pixel:
 //
 //     title: Flag
 //     r = #c8102e
@@ -6,11 +6,12 @@
 //     rrrr#
 //     ....#
 //
-// A dot is blank, and # is black unless it's given another color.
+// A dot is clear, and # is black unless it's given another color.
 import unicode
-import ./colors { Rgb, black, white }
-import ./drawing { Drawing }
+import ./colors { Rgb, black }
+import ./drawing
 import ./grid { Grid }
+import ./image { Image }
 
 pub data Error { line_number: Int, mistake: Mistake }
 
@@ -43,7 +44,7 @@ pub fn Error.message(self) -> Text {
 type Reader {
   title: Text? = none,
   palette: Map<Char, Rgb> = Map(),
-  rows: List<List<Rgb>> = [],
+  rows: List<List<Rgb?>> = [],
   has_ended: Bool = false,
 }
 
@@ -80,16 +81,16 @@ fn Reader.read_row(edit self, line: Str) {
   @rows.push(row)
 }
 
-fn Reader.color_of(self, symbol: Char) -> Rgb {
+fn Reader.color_of(self, symbol: Char) -> Rgb? {
   if @palette.get(symbol) is some(color) { return color }
   match symbol {
-    '.' => white
+    '.' => none
     '#' => black
     else => fail Mistake.no_color(symbol)
   }
 }
 
-pub fn parse(text: Str, default_title: Str) -> Drawing {
+pub fn parse(text: Str, default_title: Str) -> Image {
   var reader = Reader {}
   for index, line in text.lines() {
     reader.read_line(line.trim_end()) catch mistake {
@@ -98,7 +99,7 @@ pub fn parse(text: Str, default_title: Str) -> Drawing {
   }
 
   first_row = reader.rows.first() else fail drawing.Problem.nothing_drawn
-  (width, height) = drawing.check_size(first_row.size, reader.rows.size)
+  (width, height) = image.check_size(first_row.size, reader.rows.size)
   pixels = Grid.filled_by(width, height, square => reader.rows[square.row][square.column])
-  Drawing.of_pixels(reader.title else default_title, pixels)
+  Image { title: reader.title else default_title, pixels }
 }
