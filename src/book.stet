@@ -1,5 +1,5 @@
 // What goes in the book, and in which order.
-import ./drawing { Drawing }
+import ./cleanup { Cleaned, Report }
 import ./grade { Grade }
 import ./hints { Hint, are_staged, hints_for }
 import ./puzzle { Puzzle }
@@ -9,6 +9,7 @@ pub type Entry {
   pub readonly puzzle: Puzzle,
   pub readonly effort: Size,
   pub readonly hints: List<Hint>,
+  pub readonly report: Report,
 }
   // Each hint follows from what's printed with it, and is true to the drawing.
   claim every hint in @hints { hint.is_fair_for(@puzzle) }
@@ -19,23 +20,26 @@ pub type Entry {
   // The effort is that of the steps that solve the puzzle.
   claim @effort == grade.effort_of(@puzzle, @puzzle.steps)
 
-fn Entry.of(drawing: Drawing) -> Entry {
-  claim result.puzzle.drawing == drawing
+// What an entry was made from.
+pub spec fn Entry.source(self) -> Cleaned { Cleaned { drawing: @puzzle.drawing, report: @report } }
 
-  puzzle = Puzzle.of(drawing)
-  Entry { effort: grade.effort(puzzle), hints: hints_for(puzzle), puzzle }
+fn Entry.of(cleaned: Cleaned) -> Entry {
+  claim result.source() == cleaned
+
+  puzzle = Puzzle.of(cleaned.drawing)
+  Entry { effort: grade.effort(puzzle), hints: hints_for(puzzle), puzzle, report: cleaned.report }
 }
 
 pub fn Entry.grade(self) -> Grade { grade.grade_for(@effort) }
 
 // Makes the puzzles on all cores. The prover follows `parallel_each` here, but not `parallel.map`.
-fn entries_in_given_order(drawings: [Drawing]) -> List<Entry> {
-  claim result.map(entry => entry.puzzle.drawing) == drawings
+fn entries_in_given_order(drawings: [Cleaned]) -> List<Entry> {
+  claim result.map(entry => entry.source()) == drawings
 
   var slots = List.filled_by<Entry?>(drawings.size, _ => none)
   slots.parallel_each((at, edit slot) => {
     invariant every done in 0..at {
-      slots[done] is some(entry) and entry.puzzle.drawing == drawings[done]
+      slots[done] is some(entry) and entry.source() == drawings[done]
     }
 
     slot = Entry.of(drawings[at])
@@ -44,7 +48,7 @@ fn entries_in_given_order(drawings: [Drawing]) -> List<Entry> {
   var entries = List<Entry>()
   for at, slot in take slots {
     invariant entries.size == at
-      and every done in 0..at { entries[done].puzzle.drawing == drawings[done] }
+      and every done in 0..at { entries[done].source() == drawings[done] }
 
     entries.push(slot else panic("every drawing has been made into a puzzle"))
   }
@@ -53,9 +57,9 @@ fn entries_in_given_order(drawings: [Drawing]) -> List<Entry> {
 }
 
 // Returns the puzzles from the easiest to the hardest. Ties stay in the order that they were given.
-pub fn entries_for(drawings: [Drawing]) -> List<Entry> {
+pub fn entries_for(drawings: [Cleaned]) -> List<Entry> {
   // Each drawing is in the book as often as it was given.
-  claim is_permutation(result.map(entry => entry.puzzle.drawing), drawings)
+  claim is_permutation(result.map(entry => entry.source()), drawings)
 
   // No puzzle comes before one that takes less effort, or one of an easier grade.
   claim every later in 0..result.size {

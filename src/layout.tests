@@ -5,7 +5,7 @@ import ./colors { Color, Rgb }
 import ./grid { Grid, Line, Square }
 import ./line_logic
 import ./moves { Crossing, Exclusion, Move }
-import ./samples { Side, noise, sketch }
+import ./samples { Side, noise, sketch, unchanged }
 
 fn texts_on(sheet: Page) -> List<Text> {
   sheet.shapes.filter_map(shape => if shape is :label(label) { label.text } else { none })
@@ -18,7 +18,7 @@ fn words_on(sheet: Page, is_upside_down: Bool) -> Text {
 }
 
 fn pages_for(drawings: [Drawing], language: Language = :en) -> List<Page> {
-  pages(book.entries_for(drawings), Credits { title: "Book", author: none }, language)
+  pages(book.entries_for(unchanged(drawings)), Credits { title: "Book", author: none }, language)
 }
 
 test "the puzzles come first, then each stage of hints, and then the solutions" {
@@ -65,7 +65,7 @@ fn mixed_drawings() -> List<Drawing> {
 
 test "each puzzle points to the pages with its hints and its solution" {
   (language, page_word) = each((Language.en, ": p. "), (Language.id, ": hlm. "))
-  entries = book.entries_for(mixed_drawings())
+  entries = book.entries_for(unchanged(mixed_drawings()))
   sheets = pages_for(mixed_drawings(), language)
   for index, entry in entries {
     footer = texts_on(sheets[index + 2]).first_where(text => text.contains(page_word)) else ""
@@ -176,7 +176,7 @@ test "the hints for a drawing of 35 a side have 3 mm squares" {
 
 // Lays out three copies of a drawing, so that their hints can share a page if there's room.
 fn expect_room_for_hints(width: Side, height: Side) {
-  entries = book.entries_for([numbered(width, height, _ => 1)]).repeat(3)
+  entries = book.entries_for(unchanged([numbered(width, height, _ => 1)])).repeat(3)
   sheets = pages(entries, Credits { title: "Book", author: none }, :en)
   hint_pages = sheets.map(highlighted_squares).filter(sides => not sides.is_empty())
   expect hint_pages.sum(sides => sides.size) == 3 * entries[0].hints.size
@@ -227,7 +227,7 @@ test "a hint about a crossing gives both clues, and upside down what each line a
 // Every square here is a run of its own, which gives the longest clues.
 fn expect_readable_move(width: Side, height: Side, move: Move) {
   drawing = numbered(width, height, square => (square.row * 7 + square.column) % 26 + 1)
-  entry = book.entries_for([drawing])[0]
+  entry = book.entries_for(unchanged([drawing]))[0]
   hint = Hint { known: entry.puzzle.start, move, steps_done: 0 }
   frame = Frame.of(drawing)
   for language in Language.all {

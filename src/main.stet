@@ -3,8 +3,8 @@ import cli
 import io
 import system
 import ./book
-import ./cleanup
-import ./drawing { Drawing }
+import ./cleanup { Cleaned, Settings }
+import ./drawing
 import ./front_pages { Credits }
 import ./image { Image }
 import ./layout
@@ -22,6 +22,7 @@ data Options {
   title: Text?,              // the book's title
   author: Text?,             // the name on the cover
   language: Language = :en,  // English or Indonesian
+  trim: Bool,                // remove the blank rows and columns around each drawing
 }
 
 type Files = List<cli.File> where it.size > 0
@@ -29,6 +30,8 @@ type Files = List<cli.File> where it.size > 0
 Options is cli.Cli {
   drawings as "DRAWING", out as "-o --out", language as "--language"
 }
+
+fn Options.settings(self) -> Settings { Settings { trim: @trim } }
 
 const bad_drawing: u8 = 1
 const not_saved: u8 = 3
@@ -52,8 +55,8 @@ fn parse_image(contents: [u8], name: Str) -> Image {
   text_drawing.parse(contents.utf8() else fail UnknownFormat {}, name)
 }
 
-fn read_drawing(file: cli.File) -> Drawing {
-  cleanup.clean(parse_image(io.read(file.path()), file_stem(file.text()))) catch e {
+fn read_drawing(file: cli.File, settings: Settings) -> Cleaned {
+  cleanup.clean(parse_image(io.read(file.path()), file_stem(file.text())), settings) catch e {
     reason = match e {
       io.Error(error) => "{error.unquoted()}"
       text_drawing.Error(error) => "{file.text()}: {error.message()}"
@@ -75,16 +78,18 @@ fn report_not_saved(error: io.Error) -> u8 {
 }
 
 // Reports every unusable drawing, so that they can all be mended before the next run.
-fn read_drawings(files: [cli.File]) -> List<Drawing>? {
+fn read_drawings(files: [cli.File], settings: Settings) -> List<Cleaned>? {
   claim if result is some(drawings) {
     drawings.size == files.size and every at in 0..files.size {
-      any read_drawing(file) returned drawing { file == files[at] and drawing == drawings[at] }
+      any read_drawing(file, used) returned drawing {
+        file == files[at] and used == settings and drawing == drawings[at]
+      }
     }
   }
 
-  var drawings = List<Drawing>()
+  var drawings = List<Cleaned>()
   for file in files {
-    drawings.push(read_drawing(file)) catch e { complain(e.reason) }
+    drawings.push(read_drawing(file, settings)) catch e { complain(e.reason) }
   }
 
   if drawings.size == files.size { drawings } else { none }
@@ -123,14 +128,15 @@ fn main() -> u8 {
     any cli.read<Options> returned given { checked == given }
   }
 
-  claim before read_drawings(named) {
-    any cli.read<Options> returned given { named == given.drawings }
+  claim before read_drawings(named, settings) {
+    any cli.read<Options> returned given {
+      named == given.drawings and settings == given.settings()
+    }
   }
 
   claim before layout.pages(entries, _, _) {
-    any read_drawings(_) returned found {
-      found is some(drawings)
-        and is_permutation(entries.map(entry => entry.puzzle.drawing), drawings)
+    any read_drawings(_, _) returned found {
+      found is some(drawings) and is_permutation(entries.map(entry => entry.source()), drawings)
     }
   }
 
@@ -142,7 +148,7 @@ fn main() -> u8 {
   claim never uses Console except [cli.read, cli.report, io.write_stdout]
 
   options = cli.read<Options>("nonogram-book") catch e { return cli.report(e) }
-  drawings = read_drawings(options.drawings) else return bad_drawing
+  drawings = read_drawings(options.drawings, options.settings()) else return bad_drawing
   refusal = refusal_to_save(options) catch e { return report_not_saved(e) }
   if refusal is some(reason) { return cli.report(cli.invalid("nonogram-book", reason)) }
 

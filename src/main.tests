@@ -276,3 +276,31 @@ test "drawings whose first move needs notes get a first hint of their own kind" 
     expect html.contains(">Look at row 1 and column 2.<") and html.contains(">Which colors does it")
   })
 }
+
+// Puts a text drawing's rows on a larger sheet.
+fn on_sheet(rows: Str, beside: Int, above: Int, below: Int) -> Text {
+  side = ".".repeat(beside)
+  middle = rows.words().map(row => "{side}{row}{side}\n")
+  empty = "{".".repeat(middle[0].size - 1)}\n"
+  empty.repeat(above) + middle.join("") + empty.repeat(below)
+}
+
+test "--trim takes each drawing off its sheet, even one that's too wide" with scenarios {
+  with_tool(() => {
+    write_file("kopi.txt", on_sheet(untitled(kopi), 11, 11, 11))
+    write_file("far.txt", on_sheet(hati, 60, 0, 1))
+    stdout = """
+      No.  Title   Size  Colors  Starters  Effort  Grade
+        1  far      5x5       1         0      21  easy
+        2  kopi   10x10       1         0      42  easy
+
+      """
+    stderr = """
+      nonogram-book: puzzle 1: trimmed to 5x5
+      nonogram-book: puzzle 2: trimmed to 10x10
+
+      """
+    expect run_command("kopi.txt far.txt --out book.html --trim")
+      == CommandResult { stdout, stderr }
+  })
+}

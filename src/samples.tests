@@ -1,6 +1,6 @@
 // Drawings for the tests of every module.
 import random
-import ./cleanup
+import ./cleanup { Cleaned, Report, Settings }
 import ./drawing { Drawing, Picture }
 import ./image { Image }
 import ./text_drawing
@@ -9,12 +9,21 @@ import ./text_drawing
 pub type Side = Int where 1 <= it <= 100
 
 // Makes a drawing as a run with no options does.
-pub fn as_drawn(image: Image) -> Drawing { cleanup.clean(image) }
+pub fn as_drawn(image: Image) -> Drawing { cleanup.clean(image, Settings {}).drawing }
 
-// Reads rows such as "a.b/.#.", where a, b and c are three colors besides black.
+// Takes drawings as they are, for a book.
+pub fn unchanged(drawings: [Drawing]) -> List<Cleaned> {
+  drawings.map(drawing => Cleaned { drawing, report: Report {} })
+}
+
+// Reads rows such as "a.b/.#.", where a, b and c are three colors besides black, and w is white.
+pub fn sketch_image(rows: Str) -> Image {
+  text = "a = #c8102e\nb = #1d4e9e\nc = #f2c94c\nw = #ffffff\n{rows.replace("/", "\n")}"
+  text_drawing.parse(text, "Sketch") catch _ { panic("the sketch isn't an image") }
+}
+
 pub fn sketch(rows: Str) -> Drawing {
-  text = "a = #c8102e\nb = #1d4e9e\nc = #f2c94c\n{rows.replace("/", "\n")}"
-  as_drawn(text_drawing.parse(text, "Sketch")) catch _ { panic("the sketch isn't a drawing") }
+  as_drawn(sketch_image(rows)) catch _ { panic("the sketch isn't a drawing") }
 }
 
 // Scatters squares at random. Sparse noise is where line reasoning gets stuck most often.

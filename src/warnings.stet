@@ -9,6 +9,9 @@ pub fn about(entries: [Entry]) -> List<Text> {
   pixels = entries.map(entry => entry.puzzle.drawing.pixels())
   for index, entry in entries {
     puzzle = "puzzle {index + 1}"
+    changes = entry.report.changes.map(change => change.message())
+    if not changes.is_empty() { warnings.push("{puzzle}: {changes.join(", ")}") }
+
     if layout.is_cramped(entry) {
       warnings.push("{puzzle} has squares under 3 mm on A4, so print it on larger paper")
     }

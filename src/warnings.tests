@@ -1,8 +1,8 @@
 import ./book
-import ./samples { sketch }
+import ./samples { sketch, unchanged }
 
 fn warnings_for(sketches: [Str]) -> List<Text> {
-  about(book.entries_for(sketches.map(rows => sketch(rows))))
+  about(book.entries_for(unchanged(sketches.map(rows => sketch(rows)))))
 }
 
 test "each later copy names the first in the book, whatever comes between them" {
