@@ -1,4 +1,5 @@
 import ./drawing { Problem }
+import ./grid { Square }
 import ./samples { sketch, sketch_image }
 
 fn cleaned(rows: Str, settings: Settings) -> Cleaned { clean(sketch_image(rows), settings) }
@@ -22,4 +23,40 @@ test "trimming isn't a change if there's no margin, and leaves nothing of a blan
 test "the limit of 100 squares is on what's left after trimming" {
   expect cleaned(".{"#".repeat(100)}.", Settings { trim: true }).drawing.picture.width == 100
   expect cleaned(".{"#".repeat(101)}.", Settings { trim: true }) fails Problem.too_large(101, 1)
+}
+
+fn scaled(scale: Scale) -> Settings { Settings { scale: :given(scale) } }
+
+test "a scale makes each block one square, and clear and white may share a block" {
+  result = cleaned("aa.wbb/aaw.bb/..####/..####", scaled(2))
+  expect result.drawing == sketch("a.b/.##") and result.report.changes == [:scaled(2)]
+  expect cleaned("aa/aa", scaled(1)) == Cleaned { drawing: sketch("aa/aa"), report: Report {} }
+}
+
+test "both sides have to be multiples of the scale" {
+  expect cleaned("aaa/aaa", scaled(2)) fails Problem.uneven_sides(3, 2, 2)
+  expect cleaned("aaa/aaa", scaled(3)) fails Problem.uneven_sides(3, 2, 3)
+  expect cleaned("a", scaled(Int.max_value())) fails Problem.uneven_sides(1, 1, Int.max_value())
+}
+
+test "the first mixed block is named, even if a later one has an earlier odd pixel" {
+  expect cleaned("aaaaab/aaa.aa/a.aaaa/aaaaaa", scaled(2)) fails Problem.mixed_block(Square {
+    row: 0,
+    column: 2,
+  })
+}
+
+test "auto takes the largest scale that works, after any trimming" {
+  auto = Settings { scale: :auto }
+  expect cleaned(List.filled(4, "aaaabbbb").join("/"), auto).drawing == sketch("ab")
+  expect cleaned(List.filled(4, "aaaaaabb").join("/"), auto).drawing == sketch("aaab/aaab")
+  expect cleaned(".aa./.aa.", auto).report.changes == []
+  expect cleaned(".aa./.aa.", Settings { ..auto, trim: true }).report.changes
+    == [:trimmed(2, 2), :scaled(2)]
+}
+
+test "a scale is suggested only if none was asked for, and goes by the trimmed drawing" {
+  expect cleaned(".aa./.aa.", Settings { trim: true }).report.suggested_scale == 2
+  expect cleaned(".aa./.aa.", Settings {}).report.suggested_scale == 1
+  expect cleaned("aaaa/aaaa/aaaa/aaaa", scaled(each(1, 2))).report.suggested_scale == 1
 }

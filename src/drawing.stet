@@ -46,6 +46,8 @@ spec fn is_drawn_in(pixels: Grid<Rgb?>, inks: [Rgb]) -> Bool {
 pub type Problem =
   | nothing_drawn
   | too_many_pixels(width: Int, height: Int)
+  | uneven_sides(width: Int, height: Int, scale: Int)
+  | mixed_block(corner: Square)
   | too_large(width: Int, height: Int)
   | too_many_colors(Int)
 
@@ -54,6 +56,10 @@ pub fn Problem.message(self) -> Text {
     :nothing_drawn => "nothing is drawn"
     :too_many_pixels(width, height) =>
       "it's {width} by {height} pixels, and a file can have at most {max_extent} a side"
+    :uneven_sides(width, height, scale) =>
+      "it comes to {width} by {height} pixels, and both sides have to be multiples of {scale}"
+    :mixed_block(Square { row, column }) =>
+      "the block at row {row + 1}, column {column + 1} has more than one color"
     :too_large(width, height) =>
       "it's {width} by {height} squares, and a puzzle can have at most {max_side} a side"
     :too_many_colors(count) => "it has {count} colors, and a puzzle can have at most {max_inks}"

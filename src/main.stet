@@ -3,7 +3,7 @@ import cli
 import io
 import system
 import ./book
-import ./cleanup { Cleaned, Settings }
+import ./cleanup { Cleaned, ScaleChoice, Settings }
 import ./drawing
 import ./front_pages { Credits }
 import ./image { Image }
@@ -23,15 +23,16 @@ data Options {
   author: Text?,             // the name on the cover
   language: Language = :en,  // English or Indonesian
   trim: Bool,                // remove the blank rows and columns around each drawing
+  scale: ScaleChoice?,       // make each N by N block one square, or auto for the largest N
 }
 
 type Files = List<cli.File> where it.size > 0
 
 Options is cli.Cli {
-  drawings as "DRAWING", out as "-o --out", language as "--language"
+  drawings as "DRAWING", out as "-o --out", language as "--language", scale as "--scale N"
 }
 
-fn Options.settings(self) -> Settings { Settings { trim: @trim } }
+fn Options.settings(self) -> Settings { Settings { trim: @trim, scale: @scale } }
 
 const bad_drawing: u8 = 1
 const not_saved: u8 = 3

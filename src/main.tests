@@ -304,3 +304,86 @@ test "--trim takes each drawing off its sheet, even one that's too wide" with sc
       == CommandResult { stdout, stderr }
   })
 }
+
+const kucing: Str = embed "../examples/kucing.txt"
+
+fn enlarged(rows: Str, times: Int) -> Text {
+  wide = rows.words().map(row => row.char_list().map(pixel => "{pixel}".repeat(times)).join(""))
+  wide.map(row => "{row}\n".repeat(times)).join("")
+}
+
+test "--scale auto finds each drawing's own scale" with scenarios {
+  with_tool(() => {
+    write_file("kucing.txt", enlarged(untitled(kucing), 8))
+    write_file("hati.txt", hati)
+    write_file("hati3.txt", enlarged(hati, 3))
+    stdout = """
+      No.  Title    Size  Colors  Starters  Effort  Grade
+        1  hati      5x5       1         0      21  easy
+        2  hati3     5x5       1         0      21  easy
+        3  kucing  15x15       1         3     280  medium
+
+      """
+    stderr = """
+      nonogram-book: puzzle 2: scale 3
+      nonogram-book: puzzle 2 is the same drawing as puzzle 1
+      nonogram-book: puzzle 3: scale 8
+
+      """
+    expect run_command("kucing.txt hati.txt hati3.txt --out book.html --scale auto")
+      == CommandResult { stdout, stderr }
+  })
+}
+
+test "a mixed block is named by its place in the file, before trimming" with scenarios {
+  with_tool(() => {
+    write_file(
+      "hati.txt",
+      """
+        ..............
+        ..............
+        .....##..##...
+        .....##..##...
+        ...##########.
+        ...#####.####.
+        ...##########.
+        ....#########.
+        .....######...
+        .....######...
+        .......##.....
+        .......##.....
+        """,
+    )
+    stderr = """
+      nonogram-book: hati.txt: the block at row 5, column 8 has more than one color
+      nonogram-book: art/plus.txt: it comes to 3 by 3 pixels, and both sides have to be multiples of 2
+
+      """
+    expect run_command("hati.txt art/plus.txt --out book.html --scale 2 --trim")
+      == CommandResult { exit_code: 1, stderr }
+    expect read_file("book.html") == "the last book"
+  })
+}
+
+test "an enlarged drawing gets a warning without --scale" with scenarios {
+  with_tool(() => {
+    write_file("hati.txt", enlarged(hati, 4))
+    stdout = """
+      No.  Title   Size  Colors  Starters  Effort  Grade
+        1  hati   20x20       1         0     132  medium
+
+      """
+    stderr = "nonogram-book: puzzle 1 looks enlarged 4 times, so try --scale auto\n"
+    expect run_command("hati.txt --out book.html") == CommandResult { stdout, stderr }
+    expect run_command("hati.txt --out book.html --scale 1") == CommandResult { stdout }
+  })
+}
+
+test "a bad scale is a wrong command line" with scenarios {
+  with_tool(() => {
+    for value in ["0", "-2", "1.5", "2x", "AUTO", ""] {
+      result = run_command("slash.txt -o book.html --scale={value}")
+      expect result.exit_code == 2 and result.stderr.contains("--scale")
+    }
+  })
+}

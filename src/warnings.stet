@@ -24,6 +24,11 @@ pub fn about(entries: [Entry]) -> List<Text> {
     if starters > few_starters {
       warnings.push("{puzzle} needs {starters} starter squares, so its drawing may need retouching")
     }
+
+    scale = entry.report.suggested_scale
+    if scale > 1 {
+      warnings.push("{puzzle} looks enlarged {scale} times, so try --scale auto")
+    }
   }
 
   warnings
