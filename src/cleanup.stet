@@ -1,8 +1,8 @@
 // Turns an image, as a paint program exports it, into a drawing.
+import ./background { BackgroundChoice, alters_blanks }
 import ./blocks { Scale }
 import ./colors { Rgb, white }
 import ./drawing { Drawing, Problem }
-import ./grid { Grid }
 import ./image { Image }
 import ./margins { Window }
 
@@ -23,13 +23,19 @@ pub ScaleChoice is FromText {
 }
 
 // What the artist asked for. The defaults take an image as it's drawn.
-pub data Settings { trim: Bool = false, scale: ScaleChoice? = none }
+pub data Settings {
+  background: BackgroundChoice = :given(white),
+  trim: Bool = false,
+  scale: ScaleChoice? = none,
+}
 
 // A step that changed an image.
-pub type Change = trimmed(width: Int, height: Int) | scaled(Scale)
+pub type Change = background(Rgb?) | trimmed(width: Int, height: Int) | scaled(Scale)
 
 pub fn Change.message(self) -> Text {
   match self {
+    :background(none) => "background clear"
+    :background(some(color)) => "background #{color.hex()}"
     :trimmed(width, height) => "trimmed to {width}x{height}"
     :scaled(scale) => "scale {scale}"
   }
@@ -38,21 +44,17 @@ pub fn Change.message(self) -> Text {
 // What cleaning up did. It's kept apart from the drawing, so that no puzzle can depend on it.
 pub data Report {
   changes: List<Change> = [],
+  background: Rgb? = white,    // none if only clear pixels were blank
   suggested_scale: Scale = 1,  // what `auto` would take, if no scale was asked for
 }
 
 pub data Cleaned { drawing: Drawing, report: Report }
 
-// From here on, a pixel that's none is blank.
-fn without_background(pixels: Grid<Rgb?>, background: Rgb?) -> Grid<Rgb?> {
-  Grid.filled_by(pixels.width, pixels.height, square => {
-    if pixels.at(square) == background { none } else { pixels.at(square) }
-  })
-}
-
 pub fn clean(image: Image, settings: Settings) -> Cleaned {
   var changes = List<Change>()
-  inked = without_background(image.pixels, white)
+  paper = settings.background.color_in(image.pixels)
+  if alters_blanks(paper, image.pixels) { changes.push(:background(paper)) }
+  inked = background.remove(paper, image.pixels)
 
   whole = Window.whole(inked)
   window = if settings.trim {
@@ -81,5 +83,5 @@ pub fn clean(image: Image, settings: Settings) -> Cleaned {
 
   drawing = Drawing.of_pixels(image.title, squares)
   suggested_scale = if settings.scale is none { blocks.largest_scale(squares) } else { 1 }
-  Cleaned { drawing, report: Report { changes, suggested_scale } }
+  Cleaned { drawing, report: Report { changes, background: paper, suggested_scale } }
 }

@@ -60,3 +60,28 @@ test "a scale is suggested only if none was asked for, and goes by the trimmed d
   expect cleaned(".aa./.aa.", Settings {}).report.suggested_scale == 1
   expect cleaned("aaaa/aaaa/aaaa/aaaa", scaled(each(1, 2))).report.suggested_scale == 1
 }
+
+const red = Rgb { red: 200, green: 16, blue: 46 }
+
+fn squares_of(result: Cleaned) -> List<Rgb?> { result.drawing.pixels().along(:row(0)) }
+
+test "a background is blank in place of white, and clear stays blank" {
+  result = cleaned("aw.#", Settings { background: :given(red) })
+  expect squares_of(result) == [none, white, none, colors.black]
+  expect result.report == Report { changes: [:background(red)], background: red }
+  expect cleaned("a.", Settings { background: :given(red) }) fails Problem.nothing_drawn
+}
+
+test "auto takes clear if any pixel is clear, and otherwise the top left pixel" {
+  auto = Settings { background: :auto }
+  expect squares_of(cleaned("aw/a.", auto)) == [red, white]
+  expect cleaned("aw/a.", auto).report.changes == [:background(none)]
+  expect squares_of(cleaned("aw/ww", auto)) == [none, white]
+}
+
+test "a background is a change only if it alters which pixels are blank" {
+  on_red = Settings { background: :given(red) }
+  expect cleaned(each("a#", "w#"), on_red).report.changes == [:background(red)]
+  expect cleaned(".#", on_red).report == Report { background: red }
+  expect cleaned(each("w#", ".#"), Settings { background: :auto }).report.changes == []
+}

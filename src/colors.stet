@@ -35,6 +35,14 @@ pub fn Rgb.contrast(self) -> Rgb {
   if light >= 135 * 135 { black } else { white }
 }
 
+// The largest difference in red, green or blue.
+pub fn Rgb.distance(self, other: Rgb) -> Int {
+  red = (Int(@red) - other.red).abs()
+  green = (Int(@green) - other.green).abs()
+  blue = (Int(@blue) - other.blue).abs()
+  max(red, max(green, blue))
+}
+
 expect white.contrast() == black and black.contrast() == white
 expect Rgb.parse("#C8102e") == Rgb { red: 200, green: 16, blue: 46 }
 expect Rgb.parse(each("c8102e", "#c8102", "#c8102e0", "#c8102g", "#+8102e", "#aé102")) is none

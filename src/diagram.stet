@@ -1,6 +1,6 @@
 // Draws a grid on a page, with its clues and the squares that are known.
 import ./clues { Clues, Run }
-import ./colors { Color, Rgb, black, blank, gray }
+import ./colors { Color, Rgb, black, blank, gray, white }
 import ./drawing { Drawing }
 import ./grid { Line, Square }
 import ./hints { Hint }
@@ -146,11 +146,34 @@ pub fn Diagram.draw_puzzle(self, edit page: Page, drawing: Drawing, clues: Clues
   @draw_line_numbers(edit page)
 }
 
+// Colors that are this far apart are easy to tell apart in print.
+const distinct_distance = 48
+
+// Returns the lightest gray that stands out from every ink, or else the one that does so best.
+fn gray_apart_from(inks: [Rgb]) -> Rgb {
+  grays = List.filled_by(160, darker => gray(u8(255 - darker))).filter(each => not inks.has(each))
+  grays.max_by(each => {
+    nearest = inks.map(ink => ink.distance(each)).min() else distinct_distance
+    (min(nearest, distinct_distance), each.red)
+  }) else panic("there are more grays than inks")
+}
+
+// The color of a solution's blank squares. A background that's none is clear.
+fn blank_color(drawing: Drawing, background: Rgb?) -> Rgb {
+  if background is some(color) { return color }
+  if drawing.inks.has(white) { gray_apart_from(drawing.inks) } else { white }
+}
+
 // Draws the picture in the artist's own colors, with nothing written on it.
-pub fn Diagram.draw_solution(self, edit page: Page, drawing: Drawing) {
+pub fn Diagram.draw_solution(self, edit page: Page, drawing: Drawing, background: Rgb?) {
+  paper = blank_color(drawing, background)
   for square in drawing.picture.squares() {
     color = drawing.picture.at(square)
-    if color != blank { page.fill(@area_of(square), drawing.inks[color - 1]) }
+    if color != blank {
+      page.fill(@area_of(square), drawing.inks[color - 1])
+    } else if paper != white {
+      page.fill(@area_of(square), paper)
+    }
   }
 
   @draw_lines(edit page)

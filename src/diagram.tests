@@ -1,3 +1,4 @@
+import ./grid { Grid }
 import ./puzzle { Puzzle }
 import ./samples { sketch }
 import ./starters
@@ -49,12 +50,40 @@ test "a solution is the drawing, in its own colors" {
   drawing = sketch(each("c../.cc", "a../.bc"))
   diagram = Diagram.fit(drawing, room)
   var page = Page {}
-  diagram.draw_solution(edit page, drawing)
+  diagram.draw_solution(edit page, drawing, each<Rgb?>(white, none))
   expect page.shapes.filter(shape => shape is not :stroke(_, _, _, _)) == [
     :block(diagram.area_of(Square { row: 0, column: 0 }), drawing.inks[0]),
     :block(diagram.area_of(Square { row: 1, column: 1 }), drawing.inks[drawing.inks.size / 2]),
     :block(diagram.area_of(Square { row: 1, column: 2 }), Rgb { red: 242, green: 201, blue: 76 }),
   ]
+}
+
+// A drawing of one row, where none is blank.
+fn row_of(squares: [Rgb?]) -> Drawing {
+  pixels = Grid.filled_by(squares.size, 1, square => squares[square.column])
+  Drawing.of_pixels("Row", pixels) catch _ { panic("the row isn't a drawing") }
+}
+
+fn solution_colors(squares: [Rgb?], background: Rgb?) -> List<Rgb> {
+  drawing = row_of(squares)
+  var page = Page {}
+  Diagram.fit(drawing, room).draw_solution(edit page, drawing, background)
+  page.shapes.filter_map(shape => if shape is :block(_, color) { color } else { none })
+}
+
+test "a solution's blanks take the background's color" {
+  cream = Rgb { red: 245, green: 236, blue: 215 }
+  expect solution_colors([white, none, black], cream) == [white, cream, black]
+}
+
+test "behind a white ink, clear is a gray that's apart from every ink" {
+  expect solution_colors([white, none], none) == [white, gray(207)]
+  expect solution_colors([white, none, gray(207)], none) == [white, gray(159), gray(207)]
+
+  step = each(1..=10)
+  inks = List.filled_by<Rgb?>(26, at => gray(u8(255 - step * at)))
+  shown = solution_colors(inks + [none], none)
+  expect shown[26] == gray(shown[26].red) and not inks.has(shown[26])
 }
 
 test "a hint marks just its own line, under the squares that are known" {

@@ -1,7 +1,6 @@
 // Lays the book out in pages.
 import ./book { Entry }
 import ./diagram { Diagram }
-import ./drawing { Drawing }
 import ./front_pages { Credits }
 import ./grade { Grade }
 import ./hint_frame { Frame, Parts }
@@ -60,10 +59,11 @@ fn draw_hint(
   sheet.fill(Area { ..slot, top: slot.bottom() - 4 * mm, height: mm / 6 }, faint)
 }
 
-fn draw_solution(edit sheet: Page, slot: Area, number: Int, drawing: Drawing) {
+fn draw_solution(edit sheet: Page, slot: Area, number: Int, entry: Entry) {
+  drawing = entry.puzzle.drawing
   picture = Area { ..slot, top: slot.top + 6 * mm, height: slot.height - 6 * mm }.inset(3 * mm)
   diagram = Diagram.fit(drawing, picture)
-  diagram.draw_solution(edit sheet, drawing)
+  diagram.draw_solution(edit sheet, drawing, entry.report.background)
 
   caption = "{number}. {drawing.title}"
   size = page.size_to_fit(caption, 9 * mm / 2, slot.width - 14 * mm, is_bold: true)
@@ -112,7 +112,7 @@ fn solution_section(entries: [Entry], language: Language) -> Section {
   var section = Section { heading: language.solutions(), columns: 2 }
   for index, entry in entries {
     section.add(index + 1, body.height / 3, (edit sheet, slot) => {
-      draw_solution(edit sheet, slot, index + 1, entry.puzzle.drawing)
+      draw_solution(edit sheet, slot, index + 1, entry)
     })
   }
 

@@ -6,6 +6,7 @@ import ./grid { Grid, Line, Square }
 import ./line_logic
 import ./moves { Crossing, Exclusion, Move }
 import ./samples { Side, noise, sketch, unchanged }
+import ./drawing { Drawing }
 
 fn texts_on(sheet: Page) -> List<Text> {
   sheet.shapes.filter_map(shape => if shape is :label(label) { label.text } else { none })

@@ -2,8 +2,10 @@
 import cli
 import io
 import system
+import ./background { BackgroundChoice }
 import ./book
 import ./cleanup { Cleaned, ScaleChoice, Settings }
+import ./colors { white }
 import ./drawing
 import ./front_pages { Credits }
 import ./image { Image }
@@ -17,22 +19,29 @@ import ./words { Language }
 
 // Turns pixel drawings into a book of nonograms, ordered by difficulty.
 data Options {
-  drawings: Files,           // the drawings, as PNG or text
-  out: cli.File,             // the book to write, which ends in .html
-  title: Text?,              // the book's title
-  author: Text?,             // the name on the cover
+  drawings: Files,  // the drawings, as PNG or text
+  out: cli.File,  // the book to write, which ends in .html
+  title: Text?,  // the book's title
+  author: Text?,  // the name on the cover
   language: Language = :en,  // English or Indonesian
-  trim: Bool,                // remove the blank rows and columns around each drawing
-  scale: ScaleChoice?,       // make each N by N block one square, or auto for the largest N
+  background: BackgroundChoice = :given(white),  // the blank color, or auto for each file's own
+  trim: Bool,  // remove the blank rows and columns around each drawing
+  scale: ScaleChoice?,  // make each N by N block one square, or auto for the largest N
 }
 
 type Files = List<cli.File> where it.size > 0
 
 Options is cli.Cli {
-  drawings as "DRAWING", out as "-o --out", language as "--language", scale as "--scale N"
+  drawings as "DRAWING",
+  out as "-o --out",
+  language as "--language",
+  background as "--background COLOR",
+  scale as "--scale N"
 }
 
-fn Options.settings(self) -> Settings { Settings { trim: @trim, scale: @scale } }
+fn Options.settings(self) -> Settings {
+  Settings { background: @background, trim: @trim, scale: @scale }
+}
 
 const bad_drawing: u8 = 1
 const not_saved: u8 = 3

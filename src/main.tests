@@ -387,3 +387,35 @@ test "a bad scale is a wrong command line" with scenarios {
     }
   })
 }
+
+test "--background auto keeps a flag's white half, on a clear sheet" with scenarios {
+  with_tool(() => {
+    write_file(
+      "bendera.txt",
+      "r = #c8102e\nw = #ffffff\n#rrrr\n#rrrr\n#wwww\n#wwww\n#....\n#....\n",
+    )
+    stdout = """
+      No.  Title    Size  Colors  Starters  Effort  Grade
+        1  bendera   5x6       3         0      19  easy
+
+      """
+    stderr = "nonogram-book: puzzle 1: background clear\n"
+    expect run_command("bendera.txt --out book.html --background auto")
+      == CommandResult { stdout, stderr }
+    expect read_file("book.html") is some(html) and html.count(`fill="#cfcfcf"`) == 8
+  })
+}
+
+test "a background is six hex digits, with or without #" with scenarios {
+  with_tool(() => {
+    for value in ["f5ecd7", "#F5ECD7"] {
+      expect run_command("slash.txt -o book.html --background={value}").exit_code == 0
+      expect read_file("book.html") is some(html) and html.count(`fill="#f5ecd7"`) == 2
+    }
+
+    for value in ["fff", "##f5ecd7", "f5ecd7ff", "f5ecdg", "+5ecd7", "#auto", "clear", ""] {
+      result = run_command("slash.txt -o book.html --background={value}")
+      expect result.exit_code == 2 and result.stderr.contains("--background")
+    }
+  })
+}

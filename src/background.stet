@@ -1,0 +1,40 @@
+// The color that's blank, besides clear. A background that's none leaves only clear pixels blank.
+import ./colors { Rgb, white }
+import ./grid { Grid, Square }
+
+pub type BackgroundChoice = auto | given(Rgb)
+
+pub BackgroundChoice is Shown {
+  fn text(self) -> Text {
+    if self is :given(color) { "#{color.hex()}" } else { "auto" }
+  }
+}
+
+pub BackgroundChoice is FromText {
+  misfit = "has to be auto, or six hex digits such as f5ecd7"
+
+  fn read(text: Str) -> BackgroundChoice? {
+    if text == "auto" { :auto } else { :given(try Rgb.parse("#{text.trim_prefix("#")}")) }
+  }
+}
+
+pub fn BackgroundChoice.color_in(self, pixels: Grid<Rgb?>) -> Rgb? {
+  if self is :given(color) { return color }
+  if pixels.all(pixel => pixel is not none) {
+    pixels.at(Square { row: 0, column: 0 })
+  } else {
+    none
+  }
+}
+
+// Whether it makes different pixels blank than white does.
+pub fn alters_blanks(background: Rgb?, pixels: Grid<Rgb?>) -> Bool {
+  not pixels.all(pixel => pixel is none or (pixel == background) == (pixel == white))
+}
+
+// In the result, a pixel that's none is blank.
+pub fn remove(background: Rgb?, pixels: Grid<Rgb?>) -> Grid<Rgb?> {
+  Grid.filled_by(pixels.width, pixels.height, square => {
+    if pixels.at(square) == background { none } else { pixels.at(square) }
+  })
+}
