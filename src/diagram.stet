@@ -56,10 +56,17 @@ fn printed_color(drawing: Drawing, ink: Color) -> Rgb {
   if drawing.inks.size == 1 { black } else { drawing.inks[ink - 1] }
 }
 
-// Paints a square in an ink, with the ink's letter after the text.
+// Paints a square in an ink, with the ink's letter after the text. White gets a frame, or it would
+// look like bare paper.
 pub fn paint(edit page: Page, area: Area, drawing: Drawing, ink: Color, text: Str = "") {
   color = printed_color(drawing, ink)
-  page.fill(area, color)
+  if color == white {
+    page.fill(area, faint)
+    page.fill(area.inset(area.height / 12), white)
+  } else {
+    page.fill(area, color)
+  }
+
   lettered = text + drawing.letter_of(ink)
   if not lettered.is_empty() { write_in(edit page, area, lettered, color.contrast()) }
 }

@@ -86,6 +86,19 @@ test "behind a white ink, clear is a gray that's apart from every ink" {
   expect shown[26] == gray(shown[26].red) and not inks.has(shown[26])
 }
 
+test "a white ink has a frame and a letter, or is black if it's the only ink" {
+  area = Area { left: 0, top: 0, width: 600, height: 600 }
+  var sheet = Page {}
+  paint(edit sheet, area, row_of([black, white]), 2)
+  [frame, inside, :label(label)] = sheet.shapes else panic("expected paint and a label")
+  expect frame == :block(area, faint) and inside == :block(area.inset(50), white)
+  expect label.text == "B" and label.color == black
+
+  var alone = Page {}
+  paint(edit alone, area, row_of([white, none]), 1)
+  expect alone.shapes == [:block(area, black)]
+}
+
 test "a hint marks just its own line, under the squares that are known" {
   drawing = sketch("###/###")
   (line, band) = each(
