@@ -2,11 +2,11 @@ import random
 import ./clues
 import ./color_set { any_color }
 import ./colors { Color, Rgb }
+import ./drawing { Drawing }
 import ./grid { Grid, Line, Square }
 import ./line_logic
 import ./moves { Crossing, Exclusion, Move }
 import ./samples { Side, noise, sketch, unchanged }
-import ./drawing { Drawing }
 
 fn texts_on(sheet: Page) -> List<Text> {
   sheet.shapes.filter_map(shape => if shape is :label(label) { label.text } else { none })

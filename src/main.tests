@@ -419,3 +419,23 @@ test "a background is six hex digits, with or without #" with scenarios {
     }
   })
 }
+
+test "a white heart on navy is the black heart in other colors" with scenarios {
+  with_tool(() => {
+    write_file("black.txt", hati)
+    write_file("white.txt", "w = #ffffff\nn = #1d4e9e\nnwnwn\nwwwww\nwwwww\nnwwwn\nnnwnn\n")
+    stdout = """
+      No.  Title  Size  Colors  Starters  Effort  Grade
+        1  black   5x5       1         0      21  easy
+        2  white   5x5       1         0      21  easy
+
+      """
+    stderr = """
+      nonogram-book: puzzle 2: background #1d4e9e
+      nonogram-book: puzzle 2 is puzzle 1 in other colors
+
+      """
+    expect run_command("black.txt white.txt --out book.html --background 1D4E9E")
+      == CommandResult { stdout, stderr }
+  })
+}

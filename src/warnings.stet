@@ -16,7 +16,8 @@ pub fn about(entries: [Entry]) -> List<Text> {
       warnings.push("{puzzle} has squares under 3 mm on A4, so print it on larger paper")
     }
 
-    if pixels[..index].find(pixels[index]) is some(first) {
+    repeated = pixels[..index].find(pixels[index])
+    if repeated is some(first) {
       warnings.push("{puzzle} is the same drawing as puzzle {first + 1}")
     }
 
@@ -28,6 +29,13 @@ pub fn about(entries: [Entry]) -> List<Text> {
     scale = entry.report.suggested_scale
     if scale > 1 {
       warnings.push("{puzzle} looks enlarged {scale} times, so try --scale auto")
+    }
+
+    // Inks are numbered in reading order, so recoloring a drawing leaves its picture as it was.
+    picture = entry.puzzle.drawing.picture
+    recolored = entries[..index].find_where(earlier => earlier.puzzle.drawing.picture == picture)
+    if repeated is none and recolored is some(first) {
+      warnings.push("{puzzle} is puzzle {first + 1} in other colors")
     }
   }
 

@@ -1,5 +1,6 @@
 import ./book
-import ./samples { sketch, unchanged }
+import ./cleanup { Settings }
+import ./samples { sketch, sketch_image, unchanged }
 
 fn warnings_for(sketches: [Str]) -> List<Text> {
   about(book.entries_for(unchanged(sketches.map(rows => sketch(rows)))))
@@ -7,18 +8,56 @@ fn warnings_for(sketches: [Str]) -> List<Text> {
 
 test "each later copy names the first in the book, whatever comes between them" {
   expect warnings_for(["ab", "ba", "ab", "#", "ba", "ab"]) == [
+    "puzzle 3 is puzzle 2 in other colors",
     "puzzle 4 is the same drawing as puzzle 2",
     "puzzle 5 is the same drawing as puzzle 3",
     "puzzle 6 is the same drawing as puzzle 2",
   ]
 }
 
-test "drawings aren't the same if a color, a square, the shape or a margin differs" {
-  expect warnings_for(["aa/a.", each("bb/b.", "aa/b.", "aa/.a", "aaa.", "aa./a..", "aa/a./..")])
-    == []
+test "drawings aren't the same if a square, the shape or a margin differs" {
+  expect warnings_for(["aa/a.", each("aa/b.", "aa/.a", "aaa.", "aa./a..", "aa/a./..")]) == []
 }
 
-test "a puzzle can get every warning" {
+test "a recolored drawing names the first of its kind, unless it's a copy" {
+  expect warnings_for(["aa/a.", "bb/b.", "##/#.", "bb/b."]) == [
+    "puzzle 2 is puzzle 1 in other colors",
+    "puzzle 3 is puzzle 1 in other colors",
+    "puzzle 4 is the same drawing as puzzle 2",
+  ]
+}
+
+test "recoloring is ink for ink, so it doesn't join two inks or swap one with blank" {
+  expect warnings_for(["abc.", each("aba.", "ab.c", "bbb.")]) == []
+}
+
+test "neither warning about repeats looks at the background, and white isn't blank" {
+  on_blue = Settings { background: :given(sketch("b").inks[0]) }
+  others = ["ab#", "aw#", "cb#"].map(rows => cleanup.clean(sketch_image(rows), on_blue))
+  expect about(book.entries_for(unchanged([sketch("a.#")]) + others)) == [
+    "puzzle 2: background #1d4e9e",
+    "puzzle 2 is the same drawing as puzzle 1",
+    "puzzle 3: background #1d4e9e",
+    "puzzle 3 is puzzle 1 in other colors",
+    "puzzle 4: background #1d4e9e",
+  ]
+}
+
+test "the changes come first, and the warnings about scale and colors last" {
+  drawings = ["a", "b"].map(ink => {
+    rows = List.filled_by(24, row => ink.repeat(60 - row / 2 * 2).pad_end(61, '.'))
+    cleanup.clean(sketch_image(rows.join("/")), Settings { trim: true })
+  })
+
+  expect about(book.entries_for(drawings))[3..] == [
+    "puzzle 2: trimmed to 60x24",
+    "puzzle 2 has squares under 3 mm on A4, so print it on larger paper",
+    "puzzle 2 looks enlarged 2 times, so try --scale auto",
+    "puzzle 2 is puzzle 1 in other colors",
+  ]
+}
+
+test "a puzzle can be cramped, be a copy and need many starters" {
   diagonal = List.filled_by(12, row => "#".pad_start(row + 1, '.').pad_end(59, '.')).join("/")
   expect warnings_for([diagonal, diagonal])[2..] == [
     "puzzle 2 has squares under 3 mm on A4, so print it on larger paper",
