@@ -5,6 +5,7 @@ import ./colors { Rgb, white }
 import ./drawing { Drawing, Problem }
 import ./image { Image }
 import ./margins { Window }
+import ./shades
 
 pub type ScaleChoice = auto | given(Scale)
 
@@ -25,17 +26,23 @@ pub ScaleChoice is FromText {
 // What the artist asked for. The defaults take an image as it's drawn.
 pub data Settings {
   background: BackgroundChoice = :given(white),
+  merge: u8 = 0,
   trim: Bool = false,
   scale: ScaleChoice? = none,
 }
 
 // A step that changed an image.
-pub type Change = background(Rgb?) | trimmed(width: Int, height: Int) | scaled(Scale)
+pub type Change =
+  | background(Rgb?)
+  | merged(colors: Int)
+  | trimmed(width: Int, height: Int)
+  | scaled(Scale)
 
 pub fn Change.message(self) -> Text {
   match self {
     :background(none) => "background clear"
     :background(some(color)) => "background #{color.hex()}"
+    :merged(count) => "merged {count.with_noun("color", "colors")}"
     :trimmed(width, height) => "trimmed to {width}x{height}"
     :scaled(scale) => "scale {scale}"
   }
@@ -54,7 +61,9 @@ pub fn clean(image: Image, settings: Settings) -> Cleaned {
   var changes = List<Change>()
   paper = settings.background.color_in(image.pixels)
   if alters_blanks(paper, image.pixels) { changes.push(:background(paper)) }
-  inked = background.remove(paper, image.pixels)
+
+  (inked, merged) = shades.merge(background.remove(paper, image.pixels), paper, settings.merge)
+  if merged > 0 { changes.push(:merged(merged)) }
 
   whole = Window.whole(inked)
   window = if settings.trim {

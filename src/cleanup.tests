@@ -1,5 +1,5 @@
 import ./drawing { Problem }
-import ./grid { Square }
+import ./grid { Grid, Square }
 import ./samples { sketch, sketch_image }
 
 fn cleaned(rows: Str, settings: Settings) -> Cleaned { clean(sketch_image(rows), settings) }
@@ -84,4 +84,40 @@ test "a background is a change only if it alters which pixels are blank" {
   expect cleaned(each("a#", "w#"), on_red).report.changes == [:background(red)]
   expect cleaned(".#", on_red).report == Report { background: red }
   expect cleaned(each("w#", ".#"), Settings { background: :auto }).report.changes == []
+}
+
+// Merges a row of grays, and returns the levels that are left. Blank is -1.
+fn merged_levels(levels: [u8], merge: u8, background: u8 = 255) -> List<Int> {
+  pixels = Grid.filled_by<Rgb?>(levels.size, 1, square => colors.gray(levels[square.column]))
+  settings = Settings { background: :given(colors.gray(background)), merge }
+  squares_of(clean(Image { title: "", pixels }, settings))
+    .map(ink => ink.map(it => Int(it.red)) else -1)
+}
+
+test "the commonest color is kept, and a tie goes to the one that comes first" {
+  expect merged_levels([10, 11, 11], 1) == [11, 11, 11]
+  expect merged_levels([11, 10, 10, 11], 1) == [11, 11, 11, 11]
+  expect merged_levels([10, 12, 12], 1) == [10, 12, 12]
+}
+
+test "a color becomes the first kept one in reach, not the nearest, and never by way of another" {
+  expect merged_levels([20, 20, 20, 10, 10, 12], 8) == [20, 20, 20, 10, 10, 20]
+  expect merged_levels([10, 10, 10, 18, 18, 26], 8) == [10, 10, 10, 10, 10, 26]
+}
+
+test "the background is kept first, even if no pixel has it" {
+  expect merged_levels([247, 247, 246], 8) == [-1, -1, 246]
+  expect merged_levels([1, 1, 255], 1, background: 0) == [-1, -1, 255]
+  expect merged_levels([0, 100], 255) fails Problem.nothing_drawn
+}
+
+test "nothing becomes a clear background" {
+  result = cleaned("a.bbw", Settings { background: :auto, merge: 255 })
+  expect result.drawing == sketch("b.bbb")
+  expect result.report.changes == [:background(none), :merged(2)]
+}
+
+test "the limit of 26 colors is on those that are kept" {
+  expect merged_levels(List.filled_by(52, at => u8(at)), 1).size == 52
+  expect merged_levels(List.filled_by(53, at => u8(at)), 1) fails Problem.too_many_colors(27)
 }

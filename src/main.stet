@@ -25,6 +25,7 @@ data Options {
   author: Text?,  // the name on the cover
   language: Language = :en,  // English or Indonesian
   background: BackgroundChoice = :given(white),  // the blank color, or auto for each file's own
+  merge: u8 = 0,  // merge colors whose red, green and blue differ by at most N
   trim: Bool,  // remove the blank rows and columns around each drawing
   scale: ScaleChoice?,  // make each N by N block one square, or auto for the largest N
 }
@@ -36,11 +37,12 @@ Options is cli.Cli {
   out as "-o --out",
   language as "--language",
   background as "--background COLOR",
+  merge as "--merge N",
   scale as "--scale N"
 }
 
 fn Options.settings(self) -> Settings {
-  Settings { background: @background, trim: @trim, scale: @scale }
+  Settings { background: @background, merge: @merge, trim: @trim, scale: @scale }
 }
 
 const bad_drawing: u8 = 1

@@ -439,3 +439,109 @@ test "a white heart on navy is the black heart in other colors" with scenarios {
       == CommandResult { stdout, stderr }
   })
 }
+
+test "--merge goes by how many pixels each color has" with scenarios {
+  with_tool(() => {
+    grays = "a = #101010\nb = #181818\nc = #202020\n"
+    write_file("ends.txt", "{grays}n = #f7f7f7\naaab\naacc\n.ccn\n")
+    write_file("middle.txt", "{grays}n = #f6f7f7\nabbb\nbbcc\n.ccn\n")
+    reds = List.filled_by(30, at => {
+      symbol = "abcdefghijklmnopqrstuvwxyzABCD"[at..at + 1]
+      "{symbol} = #{(200 + at % 6).hex(2)}{(at / 6).hex(2)}00\n"
+    })
+
+    write_file("shades.txt", "{reds.join("")}abcdef.\nghijkl.\nmnopqr.\n.stuvwx\n.yzABCD\n")
+    stdout = """
+      No.  Title   Size  Colors  Starters  Effort  Grade
+        1  middle   4x3       2         0       9  easy
+        2  ends     4x3       2         0      11  easy
+        3  shades   7x5       1         1      17  easy
+
+      """
+    stderr = """
+      nonogram-book: puzzle 1: merged 2 colors
+      nonogram-book: puzzle 2: merged 2 colors
+      nonogram-book: puzzle 3: merged 29 colors
+
+      """
+    expect run_command("ends.txt middle.txt shades.txt --out book.html --merge 8")
+      == CommandResult { stdout, stderr }
+  })
+}
+
+test "a merge distance is from 0 to 255" with scenarios {
+  with_tool(() => {
+    write_file("blacks.txt", "k = #010101\n#k.\n")
+    expect run_command("blacks.txt -o book.html --merge 0").stderr == ""
+    expect run_command("blacks.txt -o book.html --merge 255 --background auto").stderr
+      == "nonogram-book: puzzle 1: merged 1 color\n"
+    for value in ["256", "-1", "auto", "1.5", ""] {
+      result = run_command("blacks.txt -o book.html --merge={value}")
+      expect result.exit_code == 2 and result.stderr.contains("--merge")
+    }
+  })
+}
+
+const exported_cat = """
+  c = #f5ecd7
+  d = #f4ebd9
+  w = #ffffff
+  k = #010101
+  ccccccccccccccccccccccccccccccccccc
+  ccccccccccccccccccccdcccccccccccccc
+  ccccccccccccccccccccccccccccccccccc
+  cccwwccccccccccwwcccccccccccccccccc
+  cccwwccccccccccwwcccccccccccccccccc
+  cccwwwwccccccwwwwcccccccccccccccccc
+  cccwwwwccccccwwwwcccccccccccccccccc
+  cccwwwwwwwwwwwwwwcccccccccccccccccc
+  cccwwwwwwwwwwwwwwcccccccccccccccccc
+  cccwwk#wwwwww##wwcccccccccccccccccc
+  cccww##wwwwww##wwcccccccccccccccccc
+  cccwwwwwwwwwwwwwwcccccccc####cccccc
+  cccwwwwwwwwwwwwwwcccccccc####cccccc
+  cccwwwwww##wwwwwwcccccc##cccc##cccc
+  cccwwwwww##wwwwwwcccccc##cccc##cccc
+  cccccwwwwwwwwwwcccccccccccccc##cccc
+  cccccwwwwwwwwwwcccccccccccccc##cccc
+  cccccccwwwwwwwwcccccccccccc##cccccc
+  cccccccwwwwwwwwcccccccccccc##cccccc
+  cccccwwwwwwwwwwwwcccccccccc##cccccc
+  cccccwwwwwwwwwwwwcccccccccc##cccccc
+  cccccwwwwwwwwwwwwwwcccccc##cccccccc
+  cccccwwwwwwwwwwwwwwcccccc##cccccccc
+  cccccwwwwwwwwwwwwwwwwcccc##cccccccc
+  cccccwwwwwwwwwwwwwwwwcccc##cccccccc
+  cccccwwwwccwwwwwwwwwwcccc##cccccccc
+  cccccwwwwccwwwwwwwwwwcccc##cccccccc
+  cccccwwwwccwwwwwwwwwwcccc##cccccccc
+  cccccwwwwccwwwwwwwwwwcccc##cccccccc
+  cccccwwwwccwwwwwwwwwwcc##cccccccccc
+  cccccwwwwccwwwwwwwwwwcc##cccccccccc
+  cccwwwwwwccwwwwwwwwwwwwcccccccccccc
+  cccwwwwwwccwwwwwwwwwwwwcccccccccccc
+  ccccccccccccccccccccccccccccccccccc
+  ccccccccccccccccccccccccccccccccccc
+  """
+
+test "the four options make a white and black cat on cream of an exported one" with scenarios {
+  with_tool(() => {
+    write_file("kucing.txt", exported_cat)
+    stdout = """
+      No.  Title    Size  Colors  Starters  Effort  Grade
+        1  kucing  14x15       2         3     265  medium
+
+      """
+    stderr =
+      "nonogram-book: puzzle 1: background #f5ecd7, merged 2 colors, trimmed to 28x30, scale 2\n"
+    expect run_command("kucing.txt --out book.html --background auto --merge 2 --scale auto --trim")
+      == CommandResult { stdout, stderr }
+    expect read_file("kucing.txt") == exported_cat
+
+    // Only the last page, which has the solution, has any cream.
+    html = read_file("book.html") else panic("no book")
+    solution = html.split_text("<svg").last() else panic("no pages")
+    counts = ["f5ecd7", "ffffff", "000000"].map(color => solution.count("fill=\"#{color}\"/>"))
+    expect counts == [104, 91, 15] and html.count("#f5ecd7") == counts[0]
+  })
+}
