@@ -2,78 +2,70 @@
 import ./colors { Rgb }
 import ./grid { Grid, Square }
 
+// The tables here have a place for every color, since a photograph's millions make a Map too slow.
+const color_count = 256 * 256 * 256
+
+fn index_of(color: Rgb) -> Int { (Int(color.red) * 256 + color.green) * 256 + color.blue }
+
 // Returns the colors from most pixels to fewest, with ties in reading order.
 fn commonest_first(pixels: Grid<Rgb?>) -> List<Rgb> {
-  var counts = Map<Rgb, Int>()
+  var counts = List.filled(color_count, u32(0)), found = List<Rgb>()
   for row in 0..pixels.height {
     for column in 0..pixels.width {
-      if pixels.at(Square { row, column }) is some(color) { counts.increment(color) }
+      color = pixels.at(Square { row, column }) else continue
+      if counts[index_of(color)] == 0 { found.push(color) }
+      counts[index_of(color)] += 1
     }
   }
 
-  var entries = counts.entry_list()
-  entries.sort_by_int(entry => -entry.value)
-  entries.map(entry => entry.key)
+  found.sort_by_int(color => -Int(counts[index_of(color)]))
+  found
 }
 
-// A photograph keeps too many colors to compare each with all the others. So the cube of all colors
-// is cut into cells, and each lists the kept colors that reach into it, in the order they were
-// kept.
-type Kept { distance: u8, cells: List<List<Rgb>> }
-
-const cell_side = 8
-const cells_across = 256 / cell_side
+// For every color, the first kept one that's within the distance, if there's one yet.
+type Kept { distance: u8, first_near: List<Rgb?> }
 
 fn Kept.new(distance: u8) -> Kept {
-  Kept { distance, cells: List.filled(cells_across * cells_across * cells_across, List<Rgb>()) }
+  Kept { distance, first_near: List.filled<Rgb?>(color_count, none) }
 }
 
-fn cell_at(red: Int, green: Int, blue: Int) -> Int {
-  (red * cells_across + green) * cells_across + blue
+fn Kept.near(self, color: Rgb) -> Rgb? { @first_near[index_of(color)] }
+
+// Returns the first level in reach, and the one after the last.
+fn reach(level: Int, distance: Int) -> (Int, Int) {
+  (max(level - distance, 0), min(level + distance + 1, 256))
 }
 
-// Returns the first and the last cell that a level reaches, along one side of the cube.
-fn Kept.reach(self, level: Int) -> (Int, Int) {
-  (max(level - @distance, 0) / cell_side, min(level + @distance, 255) / cell_side)
-}
-
+// Kept colors are out of each other's reach, so at most eight of them ever visit one place.
 fn Kept.add(edit self, color: Rgb) {
-  (reds, greens, blues) = (@reach(color.red), @reach(color.green), @reach(color.blue))
-  for red in reds.0..=reds.1 {
-    for green in greens.0..=greens.1 {
-      for blue in blues.0..=blues.1 { @cells[cell_at(red, green, blue)].push(color) }
+  reds = reach(color.red, @distance)
+  greens = reach(color.green, @distance)
+  blues = reach(color.blue, @distance)
+  for red in reds.0..reds.1 {
+    for green in greens.0..greens.1 {
+      for blue in blues.0..blues.1 {
+        at = index_of(Rgb { red: u8(red), green: u8(green), blue: u8(blue) })
+        if @first_near[at] is none { @first_near[at] = color }
+      }
     }
   }
-}
-
-fn Kept.first_near(self, color: Rgb) -> Rgb? {
-  cell = cell_at(color.red / cell_side, color.green / cell_side, color.blue / cell_side)
-  @cells[cell].first_where(kept => kept.distance(color) <= @distance)
-}
-
-// Returns each color that becomes another, and the one that it becomes.
-fn replacements(pixels: Grid<Rgb?>, background: Rgb?, distance: u8) -> Map<Rgb, Rgb> {
-  var replaced = Map<Rgb, Rgb>()
-  if distance == 0 { return replaced }
-
-  var kept = Kept.new(distance)
-  if background is some(color) { kept.add(color) }
-  for color in commonest_first(pixels) {
-    if kept.first_near(color) is some(near) { replaced[color] = near } else { kept.add(color) }
-  }
-
-  replaced
 }
 
 // Returns the pixels, and how many colors became another. The background has to be blank already,
 // and what becomes it is blank too.
-pub fn merge(pixels: Grid<Rgb?>, background: Rgb?, distance: u8) -> (Grid<Rgb?>, Size) {
-  replaced = replacements(pixels, background, distance)
+pub fn merge(take pixels: Grid<Rgb?>, background: Rgb?, distance: u8) -> (Grid<Rgb?>, Int) {
+  if distance == 0 { return (pixels, 0) }
+
+  var kept = Kept.new(distance), count = 0
+  if background is some(color) { kept.add(color) }
+  for color in commonest_first(pixels) {
+    if kept.near(color) is none { kept.add(color) } else { count += 1 }
+  }
+
   merged = Grid.filled_by<Rgb?>(pixels.width, pixels.height, square => {
-    color = try pixels.at(square)
-    kept = replaced.get(color) else color
-    if kept == background { none } else { kept }
+    near = kept.near(try pixels.at(square)) else panic("every color is kept or near a kept one")
+    if near == background { none } else { near }
   })
 
-  (merged, replaced.size)
+  (merged, count)
 }
