@@ -8,7 +8,7 @@ import string
 import struct
 import zlib
 
-WHITE = "#ffffff"
+WHITE, CREAM = "#ffffff", "#f5ecd7"
 
 # Some of these are as close as they can be to each other, or to the paper.
 PALETTE = ["#c8102e", "#c9102e", "#c8112e", "#c8102f", "#fffffe", "#feffff", "#000000", "#1d4e9e"]
@@ -35,6 +35,17 @@ def scatter(rng, width, height, ink_count, share):
     return [squares[at:at + width] for at in range(0, len(squares), width)]
 
 
+def exported(rng, rows, times, sheet):
+    """Enlarges a drawing, puts it on a sheet, and makes some of its black pixels a little lighter."""
+    def pixel(color):
+        return "#010102" if color == "#000000" and rng.random() < 0.1 else color
+
+    lines = [[sheet] * 7 + [pixel(color) for color in row for _ in range(times)] + [sheet] * 2
+             for row in rows for _ in range(times)]
+    margin = [[sheet] * len(lines[0])]
+    return margin * 3 + lines + margin * 11
+
+
 def as_text(rows):
     symbols = dict(zip(PALETTE, string.ascii_lowercase))
     lines = [f"{symbol} = {color}" for color, symbol in symbols.items()]
@@ -48,6 +59,13 @@ def filtered(kind, row, above, pixel_size):
         nearest = min((left, up, corner), key=lambda each: abs(left + up - corner - each))
         stored.append((byte - [0, left, up, (left + up) // 2, nearest][kind]) % 256)
     return bytes(stored)
+
+
+def png_file(chunks):
+    return b"\x89PNG\r\n\x1a\n" + b"".join(
+        struct.pack(">I", len(body)) + name + body + struct.pack(">I", zlib.crc32(name + body))
+        for name, body in chunks
+    )
 
 
 def as_png(rng, rows, style, is_interlaced):
@@ -74,10 +92,7 @@ def as_png(rng, rows, style, is_interlaced):
     packed = zlib.compress(stored)
     chunks = [(b"IHDR", struct.pack(">IIBBBBB", len(rows[0]), len(rows), depth, code, 0, 0, is_interlaced)),
               *extra_chunks, (b"tEXt", b"Author\0Sari"), (b"IDAT", packed[:7]), (b"IDAT", packed[7:]), (b"IEND", b"")]
-    return b"\x89PNG\r\n\x1a\n" + b"".join(
-        struct.pack(">I", len(body)) + name + body + struct.pack(">I", zlib.crc32(name + body))
-        for name, body in chunks
-    )
+    return png_file(chunks)
 
 
 def save_drawings():

@@ -13,7 +13,7 @@ import re
 import string
 import subprocess
 
-from artwork import PALETTE, WHITE, as_png, as_text, save_drawings, scatter
+from artwork import CREAM, PALETTE, WHITE, as_png, as_text, exported, save_drawings, scatter
 from font import CHARACTERS, width_of
 from legibility import box_around, box_of, check_apart, check_page
 from reasoning import BLANK, effort, narrow, options_for, solve
@@ -426,8 +426,36 @@ def check_copies():
     assert printed.startswith("".join(warnings) + "No."), printed
 
 
+def check_exports():
+    """An exported drawing prints as it does when it's drawn square by square, but for its solution's blanks."""
+    rng = random.Random(1)
+    pale = "#fffffe"
+    drawn = [[rng.choice([WHITE, WHITE, pale, "#000000", "#c8102e"]) for _ in range(13)] for _ in range(11)]
+    with open("art.txt", "wb") as file:
+        file.write(as_text(drawn))
+    summary, (_, _, *pages, _) = build("art.txt")
+
+    def unpainted(page):
+        return [shape for shape in page if shape["tag"] != "rect"]
+
+    # The pale ink is exported as white. In the alpha style, what's given as white is clear.
+    for style, sheet, ink in [("rgb", CREAM, WHITE), ("deep", CREAM, WHITE), ("alpha", WHITE, pale)]:
+        squares = [[{WHITE: sheet, pale: ink}.get(color, color) for color in row] for row in drawn]
+        with open("art.png", "wb") as file:
+            file.write(as_png(rng, exported(rng, squares, 10, sheet), style, style == "deep"))
+        new_summary, (_, _, *new_pages, solution) = build("art.png", "--background=auto", "--merge=2", "--trim", "--scale=auto")
+        assert new_summary == summary
+        assert list(map(unpainted, new_pages)) == list(map(unpainted, pages))
+        assert Grid(new_pages[0]).paint == {s: color.replace(pale, ink) for s, color in Grid(pages[0]).paint.items()}
+        assert not any(shape.get("fill") == CREAM for page in new_pages for shape in page)
+
+        grid = Grid(solution[2:-1])
+        assert {s: grid.paint.get(s, WHITE) for s in grid.squares} == by_square(squares)
+
+
 def main():
     check_copies()
+    check_exports()
     for title in ["NONOGRAM NUSANTARA", *(character * 40 for character in CHARACTERS.strip())]:
         check_title(title)
     for length in (10, 100):
