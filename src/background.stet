@@ -18,7 +18,21 @@ pub BackgroundChoice is FromText {
   }
 }
 
+pub spec fn BackgroundChoice.is_met_by(self, background: Rgb?, pixels: Grid<Rgb?>) -> Bool {
+  has_clear = any pixel: Square { pixels.has(pixel) and pixels.at(pixel) is none }
+  match self {
+    :given(color) => background == color
+    :auto => if has_clear {
+      background is none
+    } else {
+      background == pixels.at(Square { row: 0, column: 0 })
+    }
+  }
+}
+
 pub fn BackgroundChoice.color_in(self, pixels: Grid<Rgb?>) -> Rgb? {
+  claim @is_met_by(result, pixels)
+
   if self is :given(color) { return color }
   if pixels.all(pixel => pixel is not none) {
     pixels.at(Square { row: 0, column: 0 })

@@ -26,6 +26,9 @@ pub spec fn Entry.source(self) -> Cleaned { Cleaned { drawing: @puzzle.drawing, 
 fn Entry.of(cleaned: Cleaned) -> Entry {
   claim result.source() == cleaned
 
+  // All that's printed comes from the drawing alone, and not from how it was cleaned up.
+  claim result.puzzle == Puzzle.of(cleaned.drawing) and result.hints == hints_for(result.puzzle)
+
   puzzle = Puzzle.of(cleaned.drawing)
   Entry { effort: grade.effort(puzzle), hints: hints_for(puzzle), puzzle, report: cleaned.report }
 }

@@ -1,11 +1,12 @@
 // Turns an image, as a paint program exports it, into a drawing.
 import ./background { BackgroundChoice, alters_blanks }
-import ./blocks { Scale }
-import ./colors { Rgb, white }
+import ./blocks { Scale, square_over }
+import ./colors { Rgb, blank, white }
 import ./drawing { Drawing, Problem }
+import ./grid { Square }
 import ./image { Image }
 import ./margins { Window }
-import ./shades
+import ./shades { stands_for }
 
 pub type ScaleChoice = auto | given(Scale)
 
@@ -51,13 +52,55 @@ pub fn Change.message(self) -> Text {
 // What cleaning up did. It's kept apart from the drawing, so that no puzzle can depend on it.
 pub data Report {
   changes: List<Change> = [],
-  background: Rgb? = white,    // none if only clear pixels were blank
+  background: Rgb? = white,                       // none if only clear pixels were blank
+  corner: Square = Square { row: 0, column: 0 },  // where the drawing begins in the file
+  scale: Scale = 1,
   suggested_scale: Scale = 1,  // what `auto` would take, if no scale was asked for
 }
 
 pub data Cleaned { drawing: Drawing, report: Report }
 
+// The ink that's over one of the file's pixels, once the drawing is enlarged and put back in place.
+spec fn Cleaned.ink_over(self, pixel: Square) -> Rgb? {
+  (down, across) = (pixel.row - @report.corner.row, pixel.column - @report.corner.column)
+  if down < 0 or across < 0 { return none }
+  square = square_over(Square { row: down, column: across }, @report.scale)
+  if not @drawing.picture.has(square) or @drawing.picture.at(square) == blank { return none }
+  @drawing.inks[@drawing.picture.at(square) - 1]
+}
+
 pub fn clean(image: Image, settings: Settings) -> Cleaned {
+  // Only blank margins are lost. The drawing gives every pixel within the merge distance.
+  claim if succeeds {
+    every pixel: Square {
+      if image.pixels.has(pixel) {
+        stands_for(
+          result.ink_over(pixel),
+          image.pixels.at(pixel),
+          result.report.background,
+          settings.merge,
+        )
+      }
+    }
+  }
+
+  // Put back in place, it's inside the file, and it's the whole file unless it was trimmed.
+  claim if succeeds {
+    (picture, corner, scale) = (result.drawing.picture, result.report.corner, result.report.scale)
+    (width, height) = (picture.width * scale, picture.height * scale)
+    0 <= corner.column <= image.pixels.width - width
+      and 0 <= corner.row <= image.pixels.height - height
+      and (settings.trim or (width == image.pixels.width and height == image.pixels.height))
+  }
+
+  // The background and the scale are the ones that were asked for.
+  claim if succeeds {
+    settings.background.is_met_by(result.report.background, image.pixels)
+  }
+
+  claim if succeeds and settings.scale is none { result.report.scale == 1 }
+  claim if succeeds and settings.scale is some(:given(scale)) { result.report.scale == scale }
+
   var changes = List<Change>()
   paper = settings.background.color_in(image.pixels)
   if alters_blanks(paper, image.pixels) { changes.push(:background(paper)) }
@@ -92,5 +135,8 @@ pub fn clean(image: Image, settings: Settings) -> Cleaned {
 
   drawing = Drawing.of_pixels(image.title, squares)
   suggested_scale = if settings.scale is none { blocks.largest_scale(squares) } else { 1 }
-  Cleaned { drawing, report: Report { changes, background: paper, suggested_scale } }
+  Cleaned {
+    drawing,
+    report: Report { changes, background: paper, corner: window.corner, scale, suggested_scale },
+  }
 }

@@ -167,6 +167,10 @@ fn gray_apart_from(inks: [Rgb]) -> Rgb {
 
 // The color of a solution's blank squares. A background that's none is clear.
 fn blank_color(drawing: Drawing, background: Rgb?) -> Rgb {
+  claim if background is some(color) { result == color }
+  claim if background is none { not drawing.inks.has(result) and result == gray(result.red) }
+  claim if background is none and not drawing.inks.has(white) { result == white }
+
   if background is some(color) { return color }
   if drawing.inks.has(white) { gray_apart_from(drawing.inks) } else { white }
 }

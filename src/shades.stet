@@ -1,6 +1,6 @@
 // Merges colors that are nearly the same. A pixel that's none is blank.
-import ./colors { Rgb }
-import ./grid { Grid, Square }
+import ./colors { Rgb, is_within }
+import ./grid { Grid, Square, same_size }
 
 // The tables here have a place for every color, since a photograph's millions make a Map too slow.
 const color_count = 256 * 256 * 256
@@ -24,6 +24,9 @@ fn commonest_first(pixels: Grid<Rgb?>) -> List<Rgb> {
 
 // For every color, the first kept one that's within the distance, if there's one yet.
 type Kept { distance: u8, first_near: List<Rgb?> }
+  claim @first_near.size == color_count and every color: Rgb {
+    if @first_near[index_of(color)] is some(near) { is_within(near, color, @distance) }
+  }
 
 fn Kept.new(distance: u8) -> Kept {
   Kept { distance, first_near: List.filled<Rgb?>(color_count, none) }
@@ -38,6 +41,8 @@ fn reach(level: Int, distance: Int) -> (Int, Int) {
 
 // Kept colors are out of each other's reach, so at most eight of them ever visit one place.
 fn Kept.add(edit self, color: Rgb) {
+  claim @distance == old @distance
+
   reds = reach(color.red, @distance)
   greens = reach(color.green, @distance)
   blues = reach(color.blue, @distance)
@@ -51,9 +56,26 @@ fn Kept.add(edit self, color: Rgb) {
   }
 }
 
+// A square stands for a pixel if both are blank, or if the square's color is near the pixel's. A
+// blank square's color is the background, and no ink has that color.
+pub spec fn stands_for(square: Rgb?, pixel: Rgb?, background: Rgb?, distance: Int) -> Bool {
+  color = pixel else return square is none
+  if color == background { return square is none }
+  match square {
+    some(ink) => ink != background and is_within(ink, color, distance)
+    none => background is some(paper) and is_within(paper, color, distance)
+  }
+}
+
 // Returns the pixels, and how many colors became another. The background has to be blank already,
 // and what becomes it is blank too.
-pub fn merge(take pixels: Grid<Rgb?>, background: Rgb?, distance: u8) -> (Grid<Rgb?>, Int) {
+pub fn merge(pixels: Grid<Rgb?>, background: Rgb?, distance: u8) -> (Grid<Rgb?>, Int) {
+  claim same_size(result.0, pixels) and every square: Square {
+    if pixels.has(square) and (pixels.at(square) is none or pixels.at(square) != background) {
+      stands_for(result.0.at(square), pixels.at(square), background, distance)
+    }
+  }
+
   if distance == 0 { return (pixels, 0) }
 
   var kept = Kept.new(distance), count = 0
