@@ -45,10 +45,6 @@ fn is_mixed(pixels: Grid<Rgb?>, corner: Square, scale: Scale) -> Bool {
     }
 
     for column in corner.column..corner.column + scale {
-      invariant every pixel: Square {
-        if (pixel.row, pixel.column) < (row, column) { matches_block(pixels, pixel, corner, scale) }
-      }
-
       if pixels.at(Square { row, column }) != color { return true }
     }
   }
@@ -67,10 +63,6 @@ pub fn misfit(pixels: Grid<Rgb?>, scale: Scale) -> Misfit? {
 
   if pixels.width % scale != 0 or pixels.height % scale != 0 { return :uneven_sides }
   for row in 0..pixels.height / scale {
-    invariant every pixel: Square {
-      if pixel.row < row * scale { is_like_corner(pixels, pixel, scale) }
-    }
-
     for column in 0..pixels.width / scale {
       invariant every pixel: Square {
         is_done = pixel.row < row * scale

@@ -37,12 +37,6 @@ pub fn Window.around_ink(pixels: Grid<Rgb?>) -> Window? {
     }
 
     for column in 0..pixels.width {
-      invariant every pixel: Square {
-        if is_inked(pixels, pixel) and (pixel.row, pixel.column) < (row, column) {
-          top <= pixel.row <= bottom and left <= pixel.column <= right
-        }
-      }
-
       if pixels.at(Square { row, column }) is none { continue }
       (top, bottom) = (min(top, row), max(bottom, row))
       (left, right) = (min(left, column), max(right, column))
