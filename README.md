@@ -14,9 +14,13 @@ can't be used, with 2 for a wrong command line, with 3 if the book can't be save
 book was saved but the list couldn't be printed.
 
 Before the list, it warns of each puzzle that has squares under 3 mm, is the same drawing as an
-earlier one, or needs more than 10 starters. Those puzzles are still in the book.
+earlier one, needs more than 10 starters, looks enlarged, or is an earlier one in other colors. Those
+puzzles are still in the book.
 
 ## Drawings
+
+A file has up to 4,096 pixels a side. Without the options below, each pixel is a square, and white and
+clear pixels are blank.
 
 A drawing has up to 100 squares a side and 26 colors. Up to about 35 a side suits A4. A book of 200
 such drawings takes about two seconds on four cores. Scattered squares and thin stripes at the largest
@@ -24,9 +28,8 @@ size are much slower. At 100 by 100, one or two scattered colors take 40 to 80 s
 that we found, diagonal stripes in two colors, takes twice as long. That's for each such drawing, and
 isn't a proved limit. slow/scattered.sh times all three.
 
-- **PNG,** with one pixel for each square. White and transparent pixels are blank. The file's name is
-  the title.
-- **Text,** with one character for each square. A dot is blank and `#` is black. Any other character
+- **PNG,** whose pixels are solid or clear, and not partly transparent. The file's name is the title.
+- **Text,** with one character for each pixel. A dot is clear and `#` is black. Any other character
   needs a color above the rows. The title is optional.
 
       title: Bendera
@@ -38,13 +41,71 @@ isn't a proved limit. slow/scattered.sh times all three.
       #####
       #....
 
+## Cleaning up
+
+    out/nonogram-book exports/*.png --out out/book.html --background auto --merge 2 --trim --scale auto
+
+Four options take drawings as a paint program exports them. They apply to every drawing, in this order,
+and never change a file. The limits of 100 squares and 26 colors are on what they leave.
+
+1. `--background COLOR` makes that color blank in place of white, which becomes an ink. It takes six hex
+   digits, with or without `#`. Clear pixels are always blank. `auto` takes only clear if a file has a
+   clear pixel, and otherwise the color of its top left pixel.
+2. `--merge N`, from 0 to 255, keeps the background and then goes through the colors from the commonest.
+   Each becomes the first kept color whose red, green and blue are each within N, or else is kept.
+3. `--trim` removes the blank rows and columns around the drawing.
+4. `--scale N` makes each N by N block one square. It refuses a drawing whose sides aren't multiples of N,
+   or that has a block of more than one color. `auto` takes the largest N that works for each drawing.
+
+A line before a puzzle's warnings lists the steps that changed it:
+
+    nonogram-book: puzzle 2: background #f5ecd7, merged 2 colors, trimmed to 30x30, scale 2
+
+A solution's blanks have the background's color. A clear background is white there, or gray if white
+is an ink. Puzzles and hints stay on white paper, where a white ink has a frame and its letter.
+
+A file of the largest size takes one or two seconds. With `--merge`, refusing a photograph of that size
+takes up to about five seconds and 330 MB.
+
+### Where `auto` can guess wrong
+
+`--background auto`:
+- If the drawing reaches the top left corner, that ink becomes blank and the real background an ink.
+  A speck there does the same, unless it's near enough to the background for `--merge` to join them.
+- One clear pixel, or one dot in a text drawing, makes the background clear. Then a white or cream sheet
+  is an ink.
+- Any part of the drawing that has the background's color is blank, such as a white cat on white.
+
+`--scale auto`:
+- It takes too much if the drawing itself is made of even blocks. A drawing whose every stroke is two
+  squares thick may be halved, and a solid square becomes one square.
+- It takes too little, often 1, if there's a stray pixel, a shade that wasn't merged, a smoothed edge, a
+  margin that isn't whole blocks and wasn't trimmed, or an enlargement such as 2.5 times.
+
+Give the color or the number in those cases, or mend the file.
+
 ## What's proved
 
-These hold for every drawing, whenever the program makes a puzzle of it. "Reasoning" means crossing
-out a color for a square because no way of filling in its row, or its column, gives it that color.
+These hold for every drawing, whenever the program makes a puzzle of it. The drawing is what's left
+after cleaning up. "Reasoning" means crossing out a color for a square because no way of filling in its
+row, or its column, gives it that color.
 
-- Numbering a drawing's colors changes no pixel, and gives each color just one number. It refuses only
-  a drawing that's empty or has more than 26 colors. (`Drawing.of_pixels`, in src/drawing.stet)
+- Cleaning up loses only blank margins. Enlarged and put back in place, the drawing is inside the file,
+  and gives each of its pixels within the merge distance. Clear and background pixels are blank, and any
+  other pixel is blank only if it's within that distance of the background. Without `--trim`, the
+  drawing covers the whole file. (`clean`, in src/cleanup.stet)
+- The background is the one that was given, or that `auto`'s rule picks. A scale that's given is the
+  one that's used, and with none it's 1. (`clean`)
+- Shrinking refuses just the pixels whose sides aren't multiples of the scale, or that have a mixed
+  block. The search for the largest scale misses none that works. (`shrink`, `largest_scale`, in
+  src/blocks.stet)
+- A puzzle's clues, starters, hints and effort are made from the cleaned drawing alone, whatever was
+  done to get it. (`Entry.of`, in src/book.stet)
+- The color that's chosen for a solution's blanks is the background's. For a clear one it's white, or
+  if white is an ink, a gray that's none of the inks. (`blank_color`, in src/diagram.stet)
+- Numbering a drawing's colors changes no square, and gives each color just one number. It refuses only
+  a drawing that's empty, or has more than 100 squares a side or 26 colors. (`Drawing.of_pixels`, in
+  src/drawing.stet)
 - Each row and column of the drawing fits its clue. (`Puzzle`, in src/puzzle.stet)
 - Reasoning finishes the puzzle from its starters, and gives exactly the drawing. (`Puzzle`)
 - No other picture fits the clues and the starters. (`has_one_answer`)
@@ -75,14 +136,20 @@ out a color for a square because no way of filling in its row, or its column, gi
   the command line, as for `--help`. (`main`)
 
 The proofs start from a grid of pixels, and stop at the list of puzzles that's given to the layout.
-Past that, it's only proved that the room that's chosen for a hint fits 3 mm squares for a drawing of
-up to 50 a side, and is a whole page for a larger one. (`Frame.of`, in src/hint_frame.stet)
-None of them rests on a check at run time. They say nothing of a run that panics or never ends.
+Past that, besides the color of blanks, it's only proved that the room that's chosen for a hint fits
+3 mm squares for a drawing of up to 50 a side, and is a whole page for a larger one. (`Frame.of`, in
+src/hint_frame.stet) None of them rests on a check at run time. They say nothing of a run that panics or
+never ends.
 
 ## What's only tested
 
 - Getting the pixels out of PNG and text files, and that `--out` has to end in .html.
 - That a run finishes, and its warnings.
+- Reading the options for cleaning up, which colors are merged into which, that trimming leaves no
+  margin, that `--scale auto` uses the largest scale, which drawings are refused and which block is
+  named, and the list of steps. src/cleanup_model.tests compares all but the first with a plain model.
+- That cleaning up numbers the inks as drawing that way would, so that the two puzzles are the same.
+- Painting a solution's blanks, and the frame around a white ink.
 - That the starters are few. It's only tested that a small puzzle gets one where one is enough.
 - The order in which the solver takes the lines, how it groups them into rounds, and the effort at
   which each grade begins. test/read_back.py works these out again from each printed puzzle. The
