@@ -1,9 +1,9 @@
 # Notes
 
 ## Open questions
-- **What color is a clear pixel in a solution, if the background is a color?** We read "clear is white
-  there" as being about a clear background. So with `--background 1d4e9e` every blank is navy, even in
-  a file whose blanks are all clear.
+- **Should a starter that I ask for be printed even if the puzzle can do without it?** SPEC.md and rule 4
+  say that no such starter remains, and the ticket for `--starter` doesn't lift that. So it's left out,
+  with a warning. Printing it would take an exception to rule 4, and to rule 8 if I asked for every square.
 
 ## Rules that must always hold
 1. The numbers beside each row and column are the runs in my drawing.
@@ -18,8 +18,12 @@
 9. Cleaning up loses only blank margins. Enlarged and put back in place, the finished puzzle gives
    every pixel of my file within the merge distance, with blank for background or clear.
 10. A cleaned drawing gets the same clues, starters, hints and grade as if I had drawn it that way.
+11. My starters come first. The program adds none of its own that the puzzle could do without, given all
+    that I asked for and its others.
+12. A drawing for which I ask no starter gets the same puzzle as it did before there was `--starter`.
 
-In rules 1 to 8, my drawing is the cleaned one. No run changes my files.
+In rules 1 to 8, my drawing is the cleaned one. Rule 4 covers the starters that I ask for too.
+No run changes my files.
 
 ## Other rules
 - A file has at most 4,096 pixels a side, and its cleaned drawing at most 100 squares a side and 26
@@ -34,13 +38,25 @@ In rules 1 to 8, my drawing is the cleaned one. No run changes my files.
   mixed block. It names the first such block in reading order, by its top left pixel in the file.
   Clear and background pixels may share a block. `auto` takes the largest N that isn't refused.
 - A refusal by `--scale` comes before one for the drawing's size, and that before one for its colors.
-- A solution's blanks take the background color. A clear background is white there, or if white is an
-  ink, a gray that's none of the inks and stands out from them as far as it can.
+- A solution's blanks take the background color, even where the file's pixels are clear. A clear
+  background is white there, or if white is an ink, a gray that's none of the inks and stands out from
+  them as far as it can.
 - Puzzles and hints are on white paper. There a white ink has a frame as well as its letter, unless
   it's the only ink, which is printed in black.
 - A reader's notes, such as that a square can't be red, count as reasoning on single lines. No starter
   is added where they're enough.
 - It's enough that no starter can be left out, though another choice of squares might need fewer.
+- `--starter FILE:ROW,COLUMN` counts from 1 on the printed puzzle, in plain digits. FILE is all before the
+  last colon, spelled as it is among the drawings, and the square goes to each drawing of that name.
+  Asking twice is the same as asking once.
+- A `--starter` of another form, under 1 or for no drawing is a wrong command line, before any file is
+  read. One beyond the puzzle's edge refuses that drawing, and the first such that I gave is named.
+- Where my starters aren't enough, the program looks for squares of its own that leave mine needed, even
+  if that takes more of them. It gives up after a fixed amount of work.
+- Each of mine that the puzzle can still do without is left out, with a warning. Where there's a choice,
+  the one that I gave later goes.
+- The count of starters, the warning about more than 10, the effort, the grade, the order and the hints
+  go by the puzzle as it's printed.
 - A puzzle's effort is the count of clue numbers beside unfinished lines, added up over the rounds of
   solving. The 0 of a blank line counts nothing, but a full line counts. Under 100 is easy, under 400
   medium, under 1,000 hard, and the rest expert.
@@ -84,7 +100,8 @@ In rules 1 to 8, my drawing is the cleaned one. No run changes my files.
 - A drawing that repeats no earlier one, but is one recolored ink for ink, gets a warning that names the
   first such. Two inks that trade places count as recolored.
 - Without `--scale`, a puzzle gets a warning if `--scale auto` would take 2 or more. `--scale 1` stops that.
-- A puzzle's warnings are in the order: small squares, same drawing, starters, enlarged, recolored.
+- A puzzle's warnings are in the order: small squares, same drawing, many starters, starters left out,
+  enlarged, recolored.
 - Before them, one line lists the steps of cleaning up that changed it, if any did. The background
   counts if it alters which pixels are blank, before any merging. The merged count is of the colors
   that became another, or the background. The trimmed size is in pixels, before scaling.
