@@ -18,6 +18,7 @@ pub spec fn solves(steps: [Step], clues: Clues, start: Board, picture: Picture) 
 pub type Puzzle {
   pub readonly drawing: Drawing,
   pub readonly clues: Clues,
+  pub readonly asked: List<Square>,  // the starters that the artist asked for, needed or not
   pub readonly starters: List<Square>,
   pub readonly start: Board,       // the board as it's printed
   pub readonly steps: List<Step>,  // one way to solve it
@@ -28,13 +29,17 @@ pub type Puzzle {
   claim solves(@steps, @clues, @start, @drawing.picture)
   // Without any one of the starters, reasoning gets stuck.
   claim every starter in @starters { is_needed(starter, @starters, @drawing.picture, @clues) }
+  // One that she didn't ask for would be needed even if all of hers were printed.
+  claim every starter in @starters {
+    @asked.has(starter) or is_needed(starter, @asked + @starters, @drawing.picture, @clues)
+  }
 
-pub fn Puzzle.of(drawing: Drawing) -> Puzzle {
-  claim result.drawing == drawing
+pub fn Puzzle.of(drawing: Drawing, asked: [Square] = []) -> Puzzle {
+  claim result.drawing == drawing and result.asked == asked
 
   picture = drawing.picture
   clues = Clues.of(picture)
-  chosen = starters.choose(picture, clues)
+  chosen = starters.choose(picture, clues, asked)
   start = starting_board(picture, chosen)
   var board = copy start
   steps = solver.solve(clues, edit board)
@@ -44,7 +49,7 @@ pub fn Puzzle.of(drawing: Drawing) -> Puzzle {
     if board.has(square) { board.at(square) == only(picture.at(square)) }
   }
 
-  Puzzle { drawing, clues, starters: chosen, start, steps }
+  Puzzle { drawing, clues, asked, starters: chosen, start, steps }
 }
 
 // No other picture fits the clues and the starters, however a reader goes about it.

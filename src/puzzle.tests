@@ -1,3 +1,4 @@
+import random
 import ./model
 import ./samples { Doodle, noise, rows_of, sketch }
 
@@ -21,6 +22,14 @@ fn expect_fair_starters(puzzle: Puzzle) {
   for starter in given {
     expect model.solve(answer, given.filter(other => other != starter)) != finished
   }
+
+  // The program's own are needed even with all that were asked for.
+  asked = puzzle.asked.map(square => (square.row, square.column))
+  for added in given.filter(starter => not asked.has(starter)) {
+    expect model.solve(answer, asked + given.filter(other => other != added)) != finished
+  }
+
+  expect Set.of(given).size == given.size
 }
 
 test "the model finishes every puzzle, and needs every starter to do so" (doodle: Doodle) {
@@ -51,4 +60,51 @@ test "a starter that later ones make needless is dropped" {
     _ = solver.solve(puzzle.clues, edit board)
     expect not solver.is_finished(board)
   }
+}
+
+fn at(row: Int, column: Int) -> Square { Square { row, column } }
+
+test "any square that decides between two diagonals can be asked for, filled or blank" {
+  square = at(each(0, 1), each(0, 1))
+  expect Puzzle.of(sketch(".#/#."), [square]).starters == [square]
+}
+
+test "the program adds a starter for the doubt that the asked one leaves" {
+  expect Puzzle.of(sketch("a.../.a../..b./...b"), [at(3, 2)]).starters == [at(3, 2), at(0, 0)]
+}
+
+test "a square that logic can find isn't a starter, even if it's asked for" {
+  expect Puzzle.of(sketch(".#./###/.#."), [at(each(0..3), each(0..3))]).starters.is_empty()
+}
+
+test "of asked squares that would each do, the first is kept" {
+  (drawing, first) = (sketch(".#/#."), at(each(0, 1), each(0, 1)))
+  expect Puzzle.of(drawing, [first] + drawing.picture.squares()).starters == [first]
+}
+
+test "whatever is asked for, the starters are enough and all needed" (doodle: Doodle, picks: [u8]) {
+  drawing = doodle.drawing()
+  squares = drawing.picture.squares()
+  expect_fair_starters(Puzzle.of(drawing, picks.map(pick => squares[pick % squares.size])))
+}
+
+// Picks squares that logic alone leaves open. A square may be picked more than once.
+fn open_squares(drawing: Drawing, count: Int, seed: Int) -> List<Square> {
+  var rng = random.new(seed), board = starting_board(drawing.picture, [])
+  _ = solver.solve(Clues.of(drawing.picture), edit board)
+  open = board.squares().filter(square => not board.at(square).is_settled())
+  if open.is_empty() { [] } else { List.filled_by(count, _ => open[rng.below(open.size)]) }
+}
+
+test "that's so for sparse drawings too, where the asked squares are some help" {
+  seed = each(0..20)
+  drawing = noise(7, 7, 1, 22, seed)
+  expect_fair_starters(Puzzle.of(drawing, open_squares(drawing, each(1, 2, 5), seed)))
+}
+
+// These were taken from the program as it was before starters could be asked for.
+test "a drawing with none asked for keeps the starters that it has always had" {
+  expect Puzzle.of(noise(7, 7, 1, 22, 1)).starters == [at(0, 5), at(5, 0)]
+  expect Puzzle.of(noise(12, 9, 2, 25, 2)).starters
+    == [at(4, 5), at(6, 6), at(7, 3), at(1, 7), at(3, 2)]
 }

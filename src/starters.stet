@@ -121,7 +121,8 @@ fn propose(picture: Picture, clues: Clues, stuck: Board) -> List<Square> {
   revealed
 }
 
-// Given squares that together finish the board, drops all those that it can do without.
+// Given squares that together finish the board, drops all those that it can do without. Where
+// there's a choice, it keeps the later ones.
 //
 // Solving from the start without each square in turn would take minutes on a large, sparse drawing.
 // So this sifts each half with the other half revealed, as Junker's QuickXplain does.
@@ -170,10 +171,15 @@ fn keep_needed(picture: Picture, clues: Clues, stuck: Board, squares: [Square]) 
   from_first + from_second
 }
 
-pub fn choose(picture: Picture, clues: Clues) -> List<Square> {
+// Starts from the squares that the artist asked for, and adds more if they aren't enough. Then it
+// drops the needless ones: first those that it added, and only then hers, from the last back.
+pub fn choose(picture: Picture, clues: Clues, asked: [Square]) -> List<Square> {
   proved require is_answer(clues, picture)
   claim are_enough(result, picture, clues)
   claim every square in result { is_needed(square, result, picture, clues) }
+  claim every square in result {
+    asked.has(square) or is_needed(square, asked + result, picture, clues)
+  }
 
   var stuck = starting_board(picture, [])
   spec start = stuck
@@ -183,5 +189,10 @@ pub fn choose(picture: Picture, clues: Clues) -> List<Square> {
     if is_halt(end, picture, clues) { is_within(end, start) }
   }
 
-  keep_needed(picture, clues, stuck, propose(picture, clues, stuck))
+  with_asked = after_revealing(picture, clues, stuck, asked)
+  added = keep_needed(picture, clues, with_asked, propose(picture, clues, with_asked))
+  if asked.is_empty() { return added }
+
+  with_added = after_revealing(picture, clues, stuck, added)
+  keep_needed(picture, clues, with_added, asked.reversed()) + added
 }
