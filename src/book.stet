@@ -1,6 +1,7 @@
 // What goes in the book, and in which order.
 import ./cleanup { Cleaned, Report }
 import ./grade { Grade }
+import ./grid { Square }
 import ./hints { Hint, are_staged, hints_for }
 import ./puzzle { Puzzle }
 import ./starters { is_start }
@@ -20,23 +21,29 @@ pub type Entry {
   // The effort is that of the steps that solve the puzzle.
   claim @effort == grade.effort_of(@puzzle, @puzzle.steps)
 
-// What an entry was made from.
-pub spec fn Entry.source(self) -> Cleaned { Cleaned { drawing: @puzzle.drawing, report: @report } }
+// What an entry is made from: a drawing, and the starters that the artist asked for in it.
+pub data Source { cleaned: Cleaned, asked: List<Square> = [] }
 
-fn Entry.of(cleaned: Cleaned) -> Entry {
-  claim result.source() == cleaned
+pub spec fn Entry.source(self) -> Source {
+  Source { cleaned: Cleaned { drawing: @puzzle.drawing, report: @report }, asked: @puzzle.asked }
+}
 
-  // All that's printed comes from the drawing alone, and not from how it was cleaned up.
-  claim result.puzzle == Puzzle.of(cleaned.drawing) and result.hints == hints_for(result.puzzle)
+fn Entry.of(source: Source) -> Entry {
+  claim result.source() == source
 
-  puzzle = Puzzle.of(cleaned.drawing)
-  Entry { effort: grade.effort(puzzle), hints: hints_for(puzzle), puzzle, report: cleaned.report }
+  // All that's printed comes from the drawing and the asked squares, and not from the cleaning up.
+  claim result.puzzle == Puzzle.of(source.cleaned.drawing, source.asked)
+    and result.hints == hints_for(result.puzzle)
+
+  Cleaned { drawing, report } = source.cleaned
+  puzzle = Puzzle.of(drawing, source.asked)
+  Entry { effort: grade.effort(puzzle), hints: hints_for(puzzle), puzzle, report }
 }
 
 pub fn Entry.grade(self) -> Grade { grade.grade_for(@effort) }
 
 // Makes the puzzles on all cores. The prover follows `parallel_each` here, but not `parallel.map`.
-fn entries_in_given_order(drawings: [Cleaned]) -> List<Entry> {
+fn entries_in_given_order(drawings: [Source]) -> List<Entry> {
   claim result.map(entry => entry.source()) == drawings
 
   var slots = List.filled_by<Entry?>(drawings.size, _ => none)
@@ -60,7 +67,7 @@ fn entries_in_given_order(drawings: [Cleaned]) -> List<Entry> {
 }
 
 // Returns the puzzles from the easiest to the hardest. Ties stay in the order that they were given.
-pub fn entries_for(drawings: [Cleaned]) -> List<Entry> {
+pub fn entries_for(drawings: [Source]) -> List<Entry> {
   // Each drawing is in the book as often as it was given.
   claim is_permutation(result.map(entry => entry.source()), drawings)
 

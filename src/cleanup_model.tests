@@ -201,10 +201,12 @@ test "a cleaned drawing makes the same puzzle as if it had been drawn that way" 
   cream = Rgb { red: 245, green: 236, blue: 215 }
   var file = exported(edit rng, squares, 3, cream)
   file[0][0] = file[0][0].map(color => Rgb { ..color, blue: color.blue + 1 })
-  [drawn, cleaned] = book.entries_for([
-    cleanup.clean(image_of(squares), Settings {}),
-    cleanup.clean(image_of(file), Settings { ..settings, background: :given(cream), merge: 1 }),
-  ]) else panic("two drawings make two entries")
+  [drawn, cleaned] = book.entries_for(
+    [
+      cleanup.clean(image_of(squares), Settings {}),
+      cleanup.clean(image_of(file), Settings { ..settings, background: :given(cream), merge: 1 }),
+    ].map(each => book.Source { cleaned: each })
+  ) else panic("two drawings make two entries")
 
   expect drawn.puzzle == cleaned.puzzle and drawn.hints == cleaned.hints
   expect drawn.effort == cleaned.effort

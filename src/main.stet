@@ -3,8 +3,8 @@ import cli
 import io
 import system
 import ./background { BackgroundChoice }
-import ./book
-import ./cleanup { Cleaned, ScaleChoice, Settings }
+import ./book { Source }
+import ./cleanup { ScaleChoice, Settings }
 import ./colors { white }
 import ./drawing
 import ./front_pages { Credits }
@@ -12,6 +12,7 @@ import ./image { Image }
 import ./layout
 import ./page
 import ./png_drawing
+import ./requests { Request }
 import ./summary
 import ./text_drawing
 import ./warnings
@@ -28,6 +29,7 @@ data Options {
   merge: u8 = 0,  // merge colors whose red, green and blue differ by at most N
   trim: Bool,  // remove the blank rows and columns around each drawing
   scale: ScaleChoice?,  // make each N by N block one square, or auto for the largest N
+  starters: List<Request>,  // ask for this square as a starter, counting from 1 at the top left
 }
 
 type Files = List<cli.File> where it.size > 0
@@ -38,11 +40,17 @@ Options is cli.Cli {
   language as "--language",
   background as "--background COLOR",
   merge as "--merge N",
-  scale as "--scale N"
+  scale as "--scale N",
+  starters as "--starter FILE:ROW,COLUMN"
 }
 
 fn Options.settings(self) -> Settings {
   Settings { background: @background, merge: @merge, trim: @trim, scale: @scale }
+}
+
+// Returns the first starter whose file isn't spelled just as one of the drawings is.
+fn Options.stray_starter(self) -> Request? {
+  @starters.first_where(request => not @drawings.any(file => file.text() == request.file))
 }
 
 const bad_drawing: u8 = 1
@@ -67,14 +75,18 @@ fn parse_image(contents: [u8], name: Str) -> Image {
   text_drawing.parse(contents.utf8() else fail UnknownFormat {}, name)
 }
 
-fn read_drawing(file: cli.File, settings: Settings) -> Cleaned {
-  cleanup.clean(parse_image(io.read(file.path()), file_stem(file.text())), settings) catch e {
+fn read_drawing(file: cli.File, settings: Settings, starters: [Request]) -> Source {
+  {
+    cleaned = cleanup.clean(parse_image(io.read(file.path()), file_stem(file.text())), settings)
+    Source { cleaned, asked: requests.squares_for(starters, file.text(), cleaned.drawing.picture) }
+  } catch e {
     reason = match e {
       io.Error(error) => "{error.unquoted()}"
       text_drawing.Error(error) => "{file.text()}: {error.message()}"
       png_drawing.Error(error) => "{file.text()}: {error.message()}"
       UnknownFormat(_) => "{file.text()}: it's neither a PNG nor UTF-8 text"
       drawing.Problem(problem) => "{file.text()}: {problem.message()}"
+      requests.Outside(outside) => "{file.text()}: {outside.message()}"
     }
 
     fail Unusable { reason }
@@ -90,18 +102,18 @@ fn report_not_saved(error: io.Error) -> u8 {
 }
 
 // Reports every unusable drawing, so that they can all be mended before the next run.
-fn read_drawings(files: [cli.File], settings: Settings) -> List<Cleaned>? {
+fn read_drawings(files: [cli.File], settings: Settings, starters: [Request]) -> List<Source>? {
   claim if result is some(drawings) {
     drawings.size == files.size and every at in 0..files.size {
-      any read_drawing(file, used) returned drawing {
-        file == files[at] and used == settings and drawing == drawings[at]
+      any read_drawing(file, used, asked) returned drawing {
+        file == files[at] and used == settings and asked == starters and drawing == drawings[at]
       }
     }
   }
 
-  var drawings = List<Cleaned>()
+  var drawings = List<Source>()
   for file in files {
-    drawings.push(read_drawing(file, settings)) catch e { complain(e.reason) }
+    drawings.push(read_drawing(file, settings, starters)) catch e { complain(e.reason) }
   }
 
   if drawings.size == files.size { drawings } else { none }
@@ -140,14 +152,14 @@ fn main() -> u8 {
     any cli.read<Options> returned given { checked == given }
   }
 
-  claim before read_drawings(named, settings) {
+  claim before read_drawings(named, settings, starters) {
     any cli.read<Options> returned given {
-      named == given.drawings and settings == given.settings()
+      named == given.drawings and settings == given.settings() and starters == given.starters
     }
   }
 
   claim before layout.pages(entries, _, _) {
-    any read_drawings(_, _) returned found {
+    any read_drawings(_, _, _) returned found {
       found is some(drawings) and is_permutation(entries.map(entry => entry.source()), drawings)
     }
   }
@@ -160,7 +172,13 @@ fn main() -> u8 {
   claim never uses Console except [cli.read, cli.report, io.write_stdout]
 
   options = cli.read<Options>("nonogram-book") catch e { return cli.report(e) }
-  drawings = read_drawings(options.drawings, options.settings()) else return bad_drawing
+  if options.stray_starter() is some(request) {
+    message: LogLine = "--starter names {request.file}, which isn't among the drawings"
+    return cli.report(cli.invalid("nonogram-book", message))
+  }
+
+  drawings =
+    read_drawings(options.drawings, options.settings(), options.starters) else return bad_drawing
   refusal = refusal_to_save(options) catch e { return report_not_saved(e) }
   if refusal is some(reason) { return cli.report(cli.invalid("nonogram-book", reason)) }
 

@@ -1,5 +1,6 @@
 // Drawings for the tests of every module.
 import random
+import ./book { Source }
 import ./cleanup { Cleaned, Report, Settings }
 import ./drawing { Drawing, Picture }
 import ./image { Image }
@@ -12,8 +13,8 @@ pub type Side = Int where 1 <= it <= 100
 pub fn as_drawn(image: Image) -> Drawing { cleanup.clean(image, Settings {}).drawing }
 
 // Takes drawings as they are, for a book.
-pub fn unchanged(drawings: [Drawing]) -> List<Cleaned> {
-  drawings.map(drawing => Cleaned { drawing, report: Report {} })
+pub fn unchanged(drawings: [Drawing]) -> List<Source> {
+  drawings.map(drawing => Source { cleaned: Cleaned { drawing, report: Report {} } })
 }
 
 // Reads rows such as "a.b/.#.", where a, b and c are three colors besides black, and w is white.

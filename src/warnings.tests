@@ -1,4 +1,4 @@
-import ./book
+import ./book { Source }
 import ./cleanup { Settings }
 import ./samples { sketch, sketch_image, unchanged }
 
@@ -33,7 +33,10 @@ test "recoloring is ink for ink, so it doesn't join two inks or swap one with bl
 
 test "neither warning about repeats looks at the background, and white isn't blank" {
   on_blue = Settings { background: :given(sketch("b").inks[0]) }
-  others = ["ab#", "aw#", "cb#"].map(rows => cleanup.clean(sketch_image(rows), on_blue))
+  others = ["ab#", "aw#", "cb#"].map(rows => {
+    Source { cleaned: cleanup.clean(sketch_image(rows), on_blue) }
+  })
+
   expect about(book.entries_for(unchanged([sketch("a.#")]) + others)) == [
     "puzzle 2: background #1d4e9e",
     "puzzle 2 is the same drawing as puzzle 1",
@@ -46,7 +49,7 @@ test "neither warning about repeats looks at the background, and white isn't bla
 test "the changes come first, and the warnings about scale and colors last" {
   drawings = ["a", "b"].map(ink => {
     rows = List.filled_by(24, row => ink.repeat(60 - row / 2 * 2).pad_end(61, '.'))
-    cleanup.clean(sketch_image(rows.join("/")), Settings { trim: true })
+    Source { cleaned: cleanup.clean(sketch_image(rows.join("/")), Settings { trim: true }) }
   })
 
   expect about(book.entries_for(drawings))[3..] == [
