@@ -685,3 +685,34 @@ test "a bad starter is a wrong command line, even if a drawing is unusable" with
     expect run_command("--help").stdout.contains("--starter FILE:ROW,COLUMN")
   })
 }
+
+test "a starter that the puzzle can do without is left out, with one warning" with scenarios {
+  with_tool(() => {
+    plain = run_command("art/plus.txt -o plain.html")
+    stderr = "nonogram-book: puzzle 1 can be solved without your starter at row 1, column 2,"
+      + " so it's left out\n"
+    starters = "--starter art/plus.txt:1,2 --starter art/plus.txt:01,2"
+    expect run_command("art/plus.txt -o book.html {starters}")
+      == CommandResult { stdout: plain.stdout, stderr }
+    expect read_file("book.html") == read_file("plain.html")
+  })
+}
+
+test "asking for every square still gives a puzzle, and a first hint" with scenarios {
+  with_tool(() => {
+    starters = ["2,2", "1,1", "2,1", "1,2"].map(place => "--starter slash.txt:{place}").join(" ")
+    stdout = """
+      No.  Title  Size  Colors  Starters  Effort  Grade
+        1  Slash   2x2       1         1       4  easy
+
+      """
+    stderr = """
+      nonogram-book: puzzle 1 can be solved without your starter at row 1, column 1, so it's left out
+      nonogram-book: puzzle 1 can be solved without your starter at row 2, column 1, so it's left out
+      nonogram-book: puzzle 1 can be solved without your starter at row 1, column 2, so it's left out
+
+      """
+    expect run_command("slash.txt -o book.html {starters}") == CommandResult { stdout, stderr }
+    expect read_file("book.html") is some(html) and html.contains(">Look at ")
+  })
+}

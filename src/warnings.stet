@@ -26,6 +26,12 @@ pub fn about(entries: [Entry]) -> List<Text> {
       warnings.push("{puzzle} needs {starters} starter squares, so its drawing may need retouching")
     }
 
+    for square in entry.puzzle.asked {
+      if entry.puzzle.starters.has(square) { continue }
+      place = "row {square.row + 1}, column {square.column + 1}"
+      warnings.push("{puzzle} can be solved without your starter at {place}, so it's left out")
+    }
+
     scale = entry.report.suggested_scale
     if scale > 1 {
       warnings.push("{puzzle} looks enlarged {scale} times, so try --scale auto")

@@ -1,5 +1,6 @@
 import ./book { Source }
 import ./cleanup { Settings }
+import ./grid { Square }
 import ./samples { sketch, sketch_image, unchanged }
 
 fn warnings_for(sketches: [Str]) -> List<Text> {
@@ -67,4 +68,18 @@ test "a puzzle can be cramped, be a copy and need many starters" {
     "puzzle 2 is the same drawing as puzzle 1",
     "puzzle 2 needs 11 starter squares, so its drawing may need retouching",
   ]
+}
+
+test "only printed starters count toward many, and those left out are named after that" {
+  side = each(11, 12)
+  rows = List.filled_by(side, row => "#".pad_start(row + 1, '.').pad_end(side, '.'))
+  source = Source {
+    ..unchanged([sketch(rows.join("/"))])[0],
+    asked: List.filled_by(side, at => Square { row: at, column: at }),
+  }
+
+  many = "puzzle 1 needs 11 starter squares, so its drawing may need retouching"
+  left_out =
+    "puzzle 1 can be solved without your starter at row {side}, column {side}, so it's left out"
+  expect about(book.entries_for([source])) == if side == 11 { [left_out] } else { [many, left_out] }
 }
