@@ -1,6 +1,7 @@
 import random
 import ./model
-import ./samples { Doodle, noise, rows_of, sketch }
+import ./samples { Doodle, as_drawn, noise, rows_of, sketch }
+import ./text_drawing
 
 test "a puzzle that logic can finish gets no starter" {
   expect Puzzle.of(sketch(each(".#./###/.#.", "#", "a./.b", "#.#.#"))).starters.is_empty()
@@ -88,11 +89,16 @@ test "whatever is asked for, the starters are enough and all needed" (doodle: Do
   expect_fair_starters(Puzzle.of(drawing, picks.map(pick => squares[pick % squares.size])))
 }
 
-// Picks squares that logic alone leaves open. A square may be picked more than once.
-fn open_squares(drawing: Drawing, count: Int, seed: Int) -> List<Square> {
-  var rng = random.new(seed), board = starting_board(drawing.picture, [])
+fn left_open_by_logic(drawing: Drawing) -> List<Square> {
+  var board = starting_board(drawing.picture, [])
   _ = solver.solve(Clues.of(drawing.picture), edit board)
-  open = board.squares().filter(square => not board.at(square).is_settled())
+  board.squares().filter(square => not board.at(square).is_settled())
+}
+
+// Picks some of those squares. A square may be picked more than once.
+fn open_squares(drawing: Drawing, count: Int, seed: Int) -> List<Square> {
+  var rng = random.new(seed)
+  open = left_open_by_logic(drawing)
   if open.is_empty() { [] } else { List.filled_by(count, _ => open[rng.below(open.size)]) }
 }
 
@@ -107,4 +113,64 @@ test "a drawing with none asked for keeps the starters that it has always had" {
   expect Puzzle.of(noise(7, 7, 1, 22, 1)).starters == [at(0, 5), at(5, 0)]
   expect Puzzle.of(noise(12, 9, 2, 25, 2)).starters
     == [at(4, 5), at(6, 6), at(7, 3), at(1, 7), at(3, 2)]
+}
+
+// Tries every set of further squares, to see whether some fair puzzle has all of the asked ones.
+fn can_keep(answer: [List<Int>], asked: [(Int, Int)], added: [(Int, Int)] = []) -> Bool {
+  for (row, column) in asked {
+    others = (asked + added).filter(other => other != (row, column))
+    if model.solve(answer, others)[row][column].size == 1 { return false }
+  }
+
+  board = model.solve(answer, asked + added)
+  var is_finished = true
+  for row, squares in board {
+    for column, colors in squares {
+      if colors.size == 1 { continue }
+      is_finished = false
+      if added.all(earlier => earlier < (row, column))
+          and can_keep(answer, asked, added + [(row, column)]) {
+        return true
+      }
+    }
+  }
+
+  is_finished
+}
+
+test "a small puzzle keeps all of the asked squares, if any fair puzzle has them" {
+  seed = each(0..60)
+  drawing = noise(5, 5, 1, 25, seed)
+  asked = Set.of(open_squares(drawing, each(1, 2), seed)).keys()
+  puzzle = Puzzle.of(drawing, asked)
+  expect_fair_starters(puzzle)
+  expect asked.all(square => puzzle.starters.has(square))
+    == can_keep(rows_of(drawing.picture), asked.map(square => (square.row, square.column)))
+}
+
+const kucing: Str = embed "../examples/kucing.txt"
+
+// The most helpful squares would push out more than half of these.
+test "all but four of the cat's open squares are kept, if one is asked for alone" {
+  cat = as_drawn(text_drawing.parse(kucing, "kucing"))
+  open = left_open_by_logic(cat)
+  expect open.size == 40
+  expect open.filter(square => not Puzzle.of(cat, [square]).starters.has(square))
+    == [11, 12, 13, 14].map(column => at(10, column))
+}
+
+test "a search that runs out of patience still gives a puzzle whose starters are all needed" {
+  drawing = noise(40, 40, 1, 8, 1)
+  puzzle = Puzzle.of(drawing, open_squares(drawing, 30, 1))
+  for starter in puzzle.starters {
+    given = if puzzle.asked.has(starter) {
+      copy puzzle.starters
+    } else {
+      copy puzzle.starters + copy puzzle.asked
+    }
+
+    var board = starting_board(drawing.picture, given.filter(other => other != starter))
+    _ = solver.solve(puzzle.clues, edit board)
+    expect not solver.is_finished(board)
+  }
 }

@@ -8,6 +8,7 @@ import ./colors { Color, blank }
 import ./drawing { Picture }
 import ./grid { Grid, Line, Square, same_size }
 import ./solver { Board, Step, admits, is_finished, is_stuck, is_within, shows_all }
+import ./sparing
 
 // How many squares are tried each time that the solver is stuck. More may give fewer starters.
 const squares_to_try = 32
@@ -65,7 +66,7 @@ pub fn starting_board(picture: Picture, starters: [Square]) -> Board {
 }
 
 // Shows some squares to a reader who's stuck, and returns how far they get then.
-fn after_revealing(picture: Picture, clues: Clues, stuck: Board, squares: [Square]) -> Board {
+pub fn after_revealing(picture: Picture, clues: Clues, stuck: Board, squares: [Square]) -> Board {
   proved require is_answer(clues, picture) and is_halt(stuck, picture, clues)
   claim is_next_halt(result, picture, clues, stuck, squares)
 
@@ -84,19 +85,23 @@ fn after_revealing(picture: Picture, clues: Clues, stuck: Board, squares: [Squar
   board
 }
 
-// Tries open squares from all over the board, and returns the one that settles the most. In a tie,
-// a filled square wins, since it looks better on the page.
+// A square is the better starter if it settles more. In a tie, a filled square wins, since it looks
+// better on the page.
+pub fn helpfulness(picture: Picture, clues: Clues, stuck: Board, square: Square) -> (Int, Bool) {
+  proved require is_answer(clues, picture) and is_halt(stuck, picture, clues)
+
+  board = after_revealing(picture, clues, stuck, [square])
+  (solver.count_settled(board), picture.at(square) != blank)
+}
+
+// Tries open squares from all over the board, and returns the best of them.
 fn most_helpful(picture: Picture, clues: Clues, stuck: Board) -> Square {
   proved require is_answer(clues, picture) and is_halt(stuck, picture, clues)
 
   open = stuck.squares().filter(square => not stuck.at(square).is_settled())
   count = min(open.size, squares_to_try)
   tried = List.filled_by(count, at => open[at * open.size / count])
-  scores = parallel.map(tried, square => {
-    board = after_revealing(picture, clues, stuck, [square])
-    (solver.count_settled(board), picture.at(square) != blank)
-  })
-
+  scores = parallel.map(tried, square => helpfulness(picture, clues, stuck, square))
   tried[scores.find_max_by(score => score) else panic("a stuck board has an open square")]
 }
 
@@ -190,9 +195,11 @@ pub fn choose(picture: Picture, clues: Clues, asked: [Square]) -> List<Square> {
   }
 
   with_asked = after_revealing(picture, clues, stuck, asked)
-  added = keep_needed(picture, clues, with_asked, propose(picture, clues, with_asked))
-  if asked.is_empty() { return added }
+  plain = keep_needed(picture, clues, with_asked, propose(picture, clues, with_asked))
+  if asked.is_empty() { return plain }
 
+  proposed = sparing.improve(picture, clues, stuck, asked, plain)
+  added = keep_needed(picture, clues, with_asked, proposed)
   with_added = after_revealing(picture, clues, stuck, added)
   keep_needed(picture, clues, with_added, asked.reversed()) + added
 }

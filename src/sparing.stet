@@ -1,0 +1,113 @@
+// Looks for starters to add that leave the artist's needed. The most helpful square often settles
+// one of hers too, which would then have to be left out.
+import parallel
+import ./clues { Clues, is_answer }
+import ./drawing { Picture }
+import ./grid { Square }
+import ./solver { Board, is_finished }
+import ./starters { after_revealing, helpfulness, is_halt }
+
+// The search could take exponential time. So it reveals at most this many squares, divided by the
+// puzzle's area. It doesn't go by the clock, so that a command always gives the same book.
+const patience = 20_000_000
+
+data OutOfPatience {}
+
+fn spend(edit reveals_left: Int, count: Int) {
+  if count > reveals_left { fail OutOfPatience {} }
+  reveals_left -= count
+}
+
+// Returns how far a reader gets with all of these squares but one.
+fn board_without(
+  picture: Picture,
+  clues: Clues,
+  stuck: Board,
+  squares: [Square],
+  left_out: Square,
+  edit reveals_left: Int,
+) -> Board {
+  proved require is_answer(clues, picture) and is_halt(stuck, picture, clues)
+  claim if succeeds { is_halt(result, picture, clues) }
+
+  spend(edit reveals_left, squares.size)
+  after_revealing(picture, clues, stuck, squares.filter(square => square != left_out))
+}
+
+// Adds some of the candidates to `revealed`, so that the puzzle is finished and yet none of the
+// spared squares follows from the rest. Returns none if that can't be done.
+fn complete(
+  picture: Picture,
+  clues: Clues,
+  stuck: Board,
+  revealed: [Square],
+  spared: [Square],
+  candidates: [Square],
+  edit reveals_left: Int,
+) -> List<Square>? {
+  proved require is_answer(clues, picture) and is_halt(stuck, picture, clues)
+
+  board = after_revealing(picture, clues, stuck, revealed)
+  if is_finished(board) { return copy revealed }
+
+  var harmless = candidates.filter(square => not board.at(square).is_settled())
+  for hers in spared {
+    others = board_without(picture, clues, stuck, revealed, hers, edit reveals_left)
+    spend(edit reveals_left, harmless.size)
+    harmless = parallel
+      .map(harmless, square => {
+        (square, after_revealing(picture, clues, others, [square]).at(hers).is_settled())
+      })
+      .filter_map(((square, settles_hers)) => if settles_hers { none } else { square })
+  }
+
+  spend(edit reveals_left, harmless.size)
+  scored = parallel.map(harmless, square => (square, helpfulness(picture, clues, board, square)))
+  var untried = scored.sorted_by(((_, score)) => score).map(((square, _)) => square)
+
+  // It's hopeless once all the untried squares together wouldn't finish the puzzle.
+  while is_finished(after_revealing(picture, clues, board, untried)) {
+    spend(edit reveals_left, untried.size)
+    best = untried.pop() else panic("an unfinished board needs another square")
+    found = complete(picture, clues, stuck, revealed + [best], spared, untried, edit reveals_left)
+    if found is not none { return found }
+  }
+
+  none
+}
+
+// Given squares that finish the puzzle along with the asked ones, looks for others that do so and
+// leave the asked ones needed. If it can't spare them all, it spares those that were given first.
+pub fn improve(
+  picture: Picture,
+  clues: Clues,
+  stuck: Board,
+  asked: [Square],
+  proposed: [Square],
+) -> List<Square> {
+  proved require is_answer(clues, picture) and is_halt(stuck, picture, clues)
+
+  var best = copy proposed, reveals_left = patience / (picture.width * picture.height)
+  {
+    // No choice can save a square that follows from her others.
+    var useful = copy asked
+    for hers in reverse asked {
+      others = board_without(picture, clues, stuck, useful, hers, edit reveals_left)
+      if others.at(hers).is_settled() { useful.retain(square => square != hers) }
+    }
+
+    var spared = List<Square>()
+    for hers in useful {
+      revealed = copy useful + copy best
+      others = board_without(picture, clues, stuck, revealed, hers, edit reveals_left)
+      if others.at(hers).is_settled() {
+        (wanted, all) = (copy spared + [hers], picture.squares())
+        best = complete(picture, clues, stuck, useful, wanted, all, edit reveals_left) else continue
+      }
+
+      spared.push(hers)
+    }
+  } catch OutOfPatience(_) {}  // The best so far will do.
+
+  best
+}
