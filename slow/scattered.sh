@@ -28,3 +28,9 @@ for kind in 'noise 1 30' 'noise 2 40' stripes; do
   [ "$(tail -n 1 book.html)" = '</html>' ]
   echo "$kind: $(($(date +%s) - started)) s"
 done
+
+noise 1 30 > scattered.txt
+started=$(date +%s)
+timeout 300 "$program" scattered.txt $(every_starter scattered.txt) --out book.html > out 2> err
+grep -q 100x100 out
+echo "noise 1 30, with every square asked for: $(($(date +%s) - started)) s"

@@ -10,3 +10,13 @@ noise() {
     }
   }'
 }
+
+# Asks for each square of such a drawing as a starter, in a scattered order.
+every_starter() {
+  awk -v file="$1" 'BEGIN {
+    for (turn = 0; turn < 10000; turn++) {
+      square = turn * 7919 % 10000
+      printf "--starter=%s:%d,%d\n", file, int(square / 100) + 1, square % 100 + 1
+    }
+  }'
+}

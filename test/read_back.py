@@ -453,7 +453,51 @@ def check_exports():
         assert {s: grid.paint.get(s, WHITE) for s in grid.squares} == by_square(squares)
 
 
+def build_with_starters(rows, asked):
+    """Returns the table's row, the squares that are said to be left out, and the pages after the instructions."""
+    with open("art.txt", "wb") as file:
+        file.write(as_text(rows))
+    starters = [f"--starter=art.txt:{y + 1},{x + 1}" for y, x in asked]
+    command = [os.environ["PROGRAM"], "art.txt", *starters, "--out", "book.html"]
+    printed = subprocess.run(command, check=True, capture_output=True, encoding="utf-8")
+    left_out = [(int(y) - 1, int(x) - 1) for y, x in re.findall(r"at row (\d+), column (\d+), so it's left out", printed.stderr)]
+    with open("book.html", encoding="utf-8") as file:
+        return printed.stdout.splitlines()[1].split(), left_out, [shapes_on(page) for page in file.read().split("<svg")[3:]]
+
+
+def check_cat():
+    """The three blank squares that are asked for have a × each, and nothing else is shown."""
+    with open(os.path.join(os.path.dirname(__file__), "../examples/kucing.txt"), encoding="utf-8") as file:
+        rows = [["#000000" if symbol == "#" else WHITE for symbol in row] for row in file.read().split()[2:]]
+    asked = [(4, 14), (12, 13), (13, 12)]
+    grid = Grid(build_with_starters(rows, asked)[2][0])
+    assert set(grid.known()) == set(asked) and all(grid.text[square] == "×" for square in asked)
+
+
+def check_asked_starters(seed):
+    """Each square that's asked for is printed or warned of, and all else goes by the printed puzzle."""
+    rng = random.Random(seed)
+    rows = scatter(rng, rng.randint(4, 12), rng.randint(4, 12), rng.randint(1, 3), rng.choice([0.15, 0.3]))
+    drawing = by_square(rows)
+    asked = rng.sample(list(drawing), rng.choice([1, 3, 10, len(drawing)]))
+    row, left_out, (puzzle, *hints, _) = build_with_starters(rows, asked)
+    grid = Grid(puzzle)
+    answer, starters = check_puzzle(grid, drawing), grid.known()
+    assert left_out == [square for square in asked if square not in starters]
+    for added in starters.keys() - asked:
+        others = {square: answer[square] for square in [*asked, *starters] if square != added}
+        assert len(solve(grid, others)) < len(drawing), f"{added} isn't needed, given those that were asked for"
+
+    assert row[4:6] == [str(len(starters)), str(effort(grid, starters))], row
+    assert hints
+    for stage, page in enumerate(hints):
+        check_hint(page[2:-1], grid, drawing, answer, starters, stage == 0, ENGLISH)
+
+
 def main():
+    check_cat()
+    for seed in range(60):
+        check_asked_starters(seed)
     check_copies()
     check_exports()
     for title in ["NONOGRAM NUSANTARA", *(character * 40 for character in CHARACTERS.strip())]:
