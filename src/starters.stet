@@ -195,11 +195,12 @@ pub fn choose(picture: Picture, clues: Clues, asked: [Square]) -> List<Square> {
   }
 
   with_asked = after_revealing(picture, clues, stuck, asked)
-  plain = keep_needed(picture, clues, with_asked, propose(picture, clues, with_asked))
-  if asked.is_empty() { return plain }
+  var added = keep_needed(picture, clues, with_asked, propose(picture, clues, with_asked))
+  if asked.is_empty() { return added }
 
-  proposed = sparing.improve(picture, clues, stuck, asked, plain)
-  added = keep_needed(picture, clues, with_asked, proposed)
+  proposed = sparing.improve(picture, clues, stuck, asked, added)
+  if proposed != added { added = keep_needed(picture, clues, with_asked, proposed) }
+
   with_added = after_revealing(picture, clues, stuck, added)
   keep_needed(picture, clues, with_added, asked.reversed()) + added
 }
