@@ -76,6 +76,15 @@ fn parse_image(contents: [u8], name: Str) -> Image {
 }
 
 fn read_drawing(file: cli.File, settings: Settings, starters: [Request]) -> Source {
+  claim if succeeds {
+    any requests.squares_for(given, name, picture) returned squares {
+      given == starters
+        and name == file.text()
+        and picture == result.cleaned.drawing.picture
+        and squares == result.asked
+    }
+  }
+
   {
     cleaned = cleanup.clean(parse_image(io.read(file.path()), file_stem(file.text())), settings)
     Source { cleaned, asked: requests.squares_for(starters, file.text(), cleaned.drawing.picture) }

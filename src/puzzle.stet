@@ -85,3 +85,32 @@ pub proof fn needs_every_starter(
     solver.cannot_pass(puzzle.clues, start, steps, end)
   }
 }
+
+// If a starter that the artist didn't ask for is left out, no reasoning on single lines solves the
+// puzzle, even with all of the squares that she did ask for.
+pub proof fn asked_come_first(
+  puzzle: Puzzle,
+  left_out: Square,
+  others: [Square],
+  start: Board,
+  steps: [Step],
+) {
+  require puzzle.starters.has(left_out), not puzzle.asked.has(left_out)
+  require is_start(start, puzzle.drawing.picture, others)
+  require every square in others {
+    square != left_out and (puzzle.asked.has(square) or puzzle.starters.has(square))
+  }
+
+  claim not solves(steps, puzzle.clues, start, puzzle.drawing.picture)
+
+  picture = puzzle.drawing.picture
+  if not solves(steps, puzzle.clues, start, picture) { return }
+  prove every end: Board {
+    if starters.is_halt(end, picture, puzzle.clues)
+        and starters.shows(end, picture, puzzle.asked + puzzle.starters, left_out) {
+      solver.shows_all(end, picture)
+    }
+  } by {
+    solver.cannot_pass(puzzle.clues, start, steps, end)
+  }
+}

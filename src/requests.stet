@@ -27,6 +27,11 @@ fn parse_ordinal(digits: Str) -> Nat? {
 
 // Returns a position that counts from 0, or none if it's beyond the edge.
 fn position_within(ordinal: Nat, length: Int) -> Int? {
+  claim every position: Int {
+    (result == position)
+      == (0 <= position < length and ordinal.to_u64() is some(number) and number == position + 1)
+  }
+
   number = try Int.of(try ordinal.to_u64())
   if 1 <= number <= length { number - 1 } else { none }
 }
@@ -48,6 +53,18 @@ pub fn Outside.message(self) -> Text {
 
 // Returns the squares that are asked for in one file's picture, each once, in the order given.
 pub fn squares_for(requests: [Request], file: Str, picture: Picture) -> List<Square> {
+  // They're just the squares that were asked for under this name.
+  claim if succeeds {
+    every square: Square {
+      result.has(square) == any request in requests {
+        request.file == file and request.square_in(picture) == square
+      }
+    }
+  }
+
+  claim fails
+    == any request in requests { request.file == file and request.square_in(picture) is none }
+
   var squares = List<Square>()
   for request in requests {
     if request.file != file { continue }

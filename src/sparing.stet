@@ -5,7 +5,7 @@ import ./clues { Clues, is_answer }
 import ./drawing { Picture }
 import ./grid { Square }
 import ./solver { Board, is_finished }
-import ./starters { after_revealing, helpfulness, is_halt }
+import ./starters { after_revealing, finish_from, helpfulness, is_halt }
 
 // The search could take exponential time. So it reveals at most this many squares, divided by the
 // puzzle's area. It doesn't go by the clock, so that a command always gives the same book.
@@ -46,6 +46,7 @@ fn complete(
   edit reveals_left: Int,
 ) -> List<Square>? {
   proved require is_answer(clues, picture) and is_halt(stuck, picture, clues)
+  claim if succeeds and result is some(squares) { finish_from(stuck, squares, picture, clues) }
 
   board = after_revealing(picture, clues, stuck, revealed)
   if is_finished(board) { return copy revealed }
@@ -86,6 +87,8 @@ pub fn improve(
   proposed: [Square],
 ) -> List<Square> {
   proved require is_answer(clues, picture) and is_halt(stuck, picture, clues)
+  proved require finish_from(stuck, asked + proposed, picture, clues)
+  claim finish_from(stuck, asked + result, picture, clues)
 
   var best = copy proposed, reveals_left = patience / (picture.width * picture.height)
   {
@@ -98,11 +101,14 @@ pub fn improve(
 
     var spared = List<Square>()
     for hers in useful {
+      invariant finish_from(stuck, asked + best, picture, clues)
+
       revealed = copy useful + copy best
       others = board_without(picture, clues, stuck, revealed, hers, edit reveals_left)
       if others.at(hers).is_settled() {
         (wanted, all) = (copy spared + [hers], picture.squares())
         best = complete(picture, clues, stuck, useful, wanted, all, edit reveals_left) else continue
+        proof starters.finish_with_more(picture, clues, stuck, best, asked + best)
       }
 
       spared.push(hers)

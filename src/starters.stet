@@ -196,11 +196,23 @@ pub fn choose(picture: Picture, clues: Clues, asked: [Square]) -> List<Square> {
 
   with_asked = after_revealing(picture, clues, stuck, asked)
   var added = keep_needed(picture, clues, with_asked, propose(picture, clues, with_asked))
+  proof finish_in_two_parts(picture, clues, stuck, asked, with_asked, added, asked + added)
   if asked.is_empty() { return added }
 
   proposed = sparing.improve(picture, clues, stuck, asked, added)
+  proof finish_in_two_parts(picture, clues, stuck, asked, with_asked, proposed, asked + proposed)
   if proposed != added { added = keep_needed(picture, clues, with_asked, proposed) }
 
   with_added = after_revealing(picture, clues, stuck, added)
-  keep_needed(picture, clues, with_added, asked.reversed()) + added
+  last_first = asked.reversed()
+  proof finish_in_two_parts(picture, clues, stuck, asked, with_asked, added, asked + added)
+  proof finish_in_two_parts(picture, clues, stuck, added, with_added, last_first, asked + added)
+  hers = keep_needed(picture, clues, with_added, last_first)
+
+  spec kept = hers + added
+  proof finish_in_two_parts(picture, clues, stuck, added, with_added, hers, kept)
+  proof needed_in_whole(picture, clues, stuck, added, with_added, hers, kept)
+  proof needed_in_whole(picture, clues, stuck, asked, with_asked, added, kept)
+  proof needed_in_whole(picture, clues, stuck, asked, with_asked, added, asked + kept)
+  hers + added
 }

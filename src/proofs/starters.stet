@@ -36,7 +36,7 @@ spec fn is_next_halt(
 }
 
 // `are_enough`, for a reader who already knows `base`.
-spec fn finish_from(base: Board, squares: [Square], picture: Picture, clues: Clues) -> Bool {
+pub spec fn finish_from(base: Board, squares: [Square], picture: Picture, clues: Clues) -> Bool {
   every end: Board {
     if is_halt_beyond(end, picture, clues, base, squares) { shows_all(end, picture) }
   }
@@ -160,6 +160,17 @@ proof fn finished_stays_finished(
 ) {
   require comes_first(board, picture, clues, base, squares), shows_all(board, picture)
   claim finish_from(base, squares, picture, clues)
+}
+
+pub proof fn finish_with_more(
+  picture: Picture,
+  clues: Clues,
+  base: Board,
+  squares: [Square],
+  more: [Square],
+) {
+  require finish_from(base, squares, picture, clues), every square in squares { more.has(square) }
+  claim finish_from(base, more, picture, clues)
 }
 
 // Revealing some squares and reasoning before the rest comes to the same as revealing all at once.
