@@ -101,6 +101,7 @@ pub fn improve(
 
     var spared = List<Square>()
     for hers in useful {
+      // Whenever the search stops, it has squares that finish the puzzle.
       invariant finish_from(stuck, asked + best, picture, clues)
 
       revealed = copy useful + copy best
