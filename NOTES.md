@@ -52,7 +52,7 @@ No run changes my files.
 - A `--starter` of another form, under 1 or for no drawing is a wrong command line, before any file is
   read. One beyond the puzzle's edge refuses that drawing, and the first such that I gave is named.
 - Where my starters aren't enough, the program looks for squares of its own that leave mine needed, even
-  if that takes more of them. It gives up after a fixed amount of work.
+  if that takes more of them. It gives up after an amount of work that goes by the puzzle's size.
 - Each of mine that the puzzle can still do without is left out, with a warning. Where there's a choice,
   the one that I gave later goes.
 - The count of starters, the warning about more than 10, the effort, the grade, the order and the hints

@@ -14,8 +14,8 @@ can't be used, with 2 for a wrong command line, with 3 if the book can't be save
 book was saved but the list couldn't be printed.
 
 Before the list, it warns of each puzzle that has squares under 3 mm, is the same drawing as an
-earlier one, needs more than 10 starters, looks enlarged, or is an earlier one in other colors. Those
-puzzles are still in the book.
+earlier one, needs more than 10 starters, can do without a starter that you asked for, looks enlarged, or
+is an earlier one in other colors. Those puzzles are still in the book.
 
 ## Drawings
 
@@ -84,6 +84,28 @@ takes up to about five seconds and 330 MB.
 
 Give the color or the number in those cases, or mend the file.
 
+## Choosing starters
+
+    out/nonogram-book kucing.png --out out/book.html --starter kucing.png:5,15 --starter kucing.png:13,14
+
+`--starter FILE:ROW,COLUMN` asks for a square as a starter, and can be given many times. Rows and columns
+count from 1 at the top left of the puzzle as it's printed, after any cleaning up. FILE is written just as
+it is among the drawings. The square may be filled, or blank, which is printed as ×. A square beyond the
+edge makes its drawing unusable.
+
+Where your starters aren't enough, the program adds its own, but none that the puzzle could do without,
+given yours. The table, the warnings, the grade, the order and the hints go by the puzzle as it's printed.
+
+No puzzle has a needless starter, even one of yours. So a square that logic finds from the clues and the
+other starters is left out, with a warning:
+
+    nonogram-book: puzzle 1 can be solved without your starter at row 1, column 2, so it's left out
+
+If either of two of yours could go, the later one does. The program looks for starters of its own that
+leave yours needed, and so it may add more than it would have alone. For some squares there are none, and
+on a large or scattered drawing it may give up first. That search adds up to a few seconds to a puzzle.
+Asking for all 10,000 squares of a scattered drawing takes over a minute, which slow/scattered.sh times too.
+
 ## What's proved
 
 These hold for every drawing, whenever the program makes a puzzle of it. The drawing is what's left
@@ -99,8 +121,8 @@ row, or its column, gives it that color.
 - Shrinking refuses just the pixels whose sides aren't multiples of the scale, or that have a mixed
   block. The search for the largest scale misses none that works. (`shrink`, `largest_scale`, in
   src/blocks.stet)
-- A puzzle's clues, starters, hints and effort are made from the cleaned drawing alone, whatever was
-  done to get it. (`Entry.of`, in src/book.stet)
+- A puzzle's clues, starters, hints and effort are made from the cleaned drawing and the squares that
+  you asked for alone, whatever was done to clean it. (`Entry.of`, in src/book.stet)
 - The color that's chosen for a solution's blanks is the background's. For a clear one it's white, or
   if white is an ink, a gray that's none of the inks. (`blank_color`, in src/diagram.stet)
 - Numbering a drawing's colors changes no square, and gives each color just one number. It refuses only
@@ -110,6 +132,12 @@ row, or its column, gives it that color.
 - Reasoning finishes the puzzle from its starters, and gives exactly the drawing. (`Puzzle`)
 - No other picture fits the clues and the starters. (`has_one_answer`)
 - If any starter is left out, no reasoning finishes the puzzle, in any order. (`needs_every_starter`)
+  That goes for the ones that you asked for too.
+- If a starter that the program added is left out, no reasoning finishes the puzzle, even with every
+  square that you asked for. (`asked_come_first`)
+- The squares that count as asked for in a drawing are just those given under its file's name, so it has
+  none if you gave none. One that's beyond its edge stops it from being read. (`squares_for`, in
+  src/requests.stet, and `read_drawing`, in src/main.stet)
 - Every puzzle has one to three hints. The first one's board shows the starters and nothing else.
   (`Entry`, in src/book.stet)
 - What a hint says is new, is true, and follows from its board and the clues of the one or two lines
@@ -150,6 +178,11 @@ never ends.
   named, and the list of steps. src/cleanup_model.tests compares all but the first with a plain model.
 - That cleaning up numbers the inks as drawing that way would, so that the two puzzles are the same.
 - Painting a solution's blanks, and the frame around a white ink.
+- Reading `--starter`, refusing one for a file that isn't among the drawings, that its row and column
+  are those of the printed page, and which square is named as outside.
+- Which of your starters are kept, when some have to go, and that each of the others gets a warning. On
+  drawings of 5 by 5, all are kept whenever a plain search finds a puzzle that needs them all.
+- That a drawing with none asked for gets the same puzzle as before there was `--starter`.
 - That the starters are few. It's only tested that a small puzzle gets one where one is enough.
 - The order in which the solver takes the lines, how it groups them into rounds, and the effort at
   which each grade begins. test/read_back.py works these out again from each printed puzzle. The
