@@ -108,66 +108,76 @@ Asking for all 10,000 squares of a scattered drawing takes over a minute, which 
 
 ## What's proved
 
-These hold for every drawing, whenever the program makes a puzzle of it. The drawing is what's left
-after cleaning up. "Reasoning" means crossing out a color for a square because no way of filling in its
-row, or its column, gives it that color.
+These hold for every drawing that the program makes a puzzle of. "The drawing" is what's left after
+cleaning up. "Reasoning" means crossing out a color for a square because no way of filling in its row, or
+its column, gives it that color. A square is "settled" once one color is left, and "open" until then.
 
-- Cleaning up loses only blank margins. Enlarged and put back in place, the drawing is inside the file,
-  and gives each of its pixels within the merge distance. Clear and background pixels are blank, and any
-  other pixel is blank only if it's within that distance of the background. Without `--trim`, the
-  drawing covers the whole file. (`clean`, in src/cleanup.stet)
-- The background is the one that was given, or that `auto`'s rule picks. A scale that's given is the
-  one that's used, and with none it's 1. (`clean`)
-- Shrinking refuses just the pixels whose sides aren't multiples of the scale, or that have a mixed
-  block. The search for the largest scale misses none that works. (`shrink`, `largest_scale`, in
-  src/blocks.stet)
-- A puzzle's clues, starters, hints and effort are made from the cleaned drawing and the squares that
-  you asked for alone, whatever was done to clean it. (`Entry.of`, in src/book.stet)
-- The color that's chosen for a solution's blanks is the background's. For a clear one it's white, or
-  if white is an ink, a gray that's none of the inks. (`blank_color`, in src/diagram.stet)
-- Numbering a drawing's colors changes no square, and gives each color just one number. It refuses only
-  a drawing that's empty, or has more than 100 squares a side or 26 colors. (`Drawing.of_pixels`, in
-  src/drawing.stet)
+The proofs start from a grid of pixels and the options, once those have been read. They stop at the list
+of puzzles, except where a rule below is about the pages or the run. So reading your files and drawing the
+pages are only tested. No rule rests on a check at run time, and none covers a run that crashes or never
+ends. The names in brackets say where each claim is.
+
+Puzzles:
 - Each row and column of the drawing fits its clue. (`Puzzle`, in src/puzzle.stet)
 - Reasoning finishes the puzzle from its starters, and gives exactly the drawing. (`Puzzle`)
 - No other picture fits the clues and the starters. (`has_one_answer`)
-- If any starter is left out, no reasoning finishes the puzzle, in any order. (`needs_every_starter`)
-  That goes for the ones that you asked for too.
-- If a starter that the program added is left out, no reasoning finishes the puzzle, even with every
-  square that you asked for. (`asked_come_first`)
-- The squares that count as asked for in a drawing are just those given under its file's name, so it has
-  none if you gave none. One that's beyond its edge stops it from being read. (`squares_for`, in
-  src/requests.stet, and `read_drawing`, in src/main.stet)
+- Every starter is needed, including yours: without it, no reasoning finishes the puzzle.
+  (`needs_every_starter`)
+- A starter that the program added would be needed even if every square that you asked for were shown.
+  (`asked_come_first`) It isn't proved that yours are printed wherever they could be, and sometimes they
+  aren't. REVIEWS.md has examples.
+- A drawing gets just the `--starter` requests that name its file. (`squares_for`, in src/requests.stet,
+  and `read_drawing`, in src/main.stet) Which square a request means, and whether that's beyond the edge,
+  is only tested.
+
+Hints:
 - Every puzzle has one to three hints. The first one's board shows the starters and nothing else.
   (`Entry`, in src/book.stet)
-- What a hint says is new, is true, and follows from its board and the clues of the one or two lines
-  that it names. (`Entry`) "New" means that it's about squares that are open on that board, and rules
-  out only colors that the drawing has, or blank.
+- What a hint says is true, and follows from its board and the clues of the one or two lines that it
+  names. It's also new: it's about open squares, and never rules out a color that the drawing doesn't
+  use, other than blank. (`Entry`)
 - If one line settles a square on the printed puzzle, the first hint is about such a line. Failing
   that, if a row and a column settle a square between them, it's about the first such square: filled
   before blank, then topmost, then leftmost. Only otherwise does it just rule colors out.
   (`is_first_choice`, in src/moves.stet)
-- A later hint's board shows the starters, the squares that the solver has settled so far and those
-  that the earlier hints settled, all as they are in the drawing, and nothing else. (`are_staged`, in
-  src/hints.stet)
-- The later stages are due after a third of the open squares and after two thirds. Each of those hints
-  comes at the solver's first step, after the last hint's, where its stage is due and a line gives a
-  square without notes. (`are_staged`)
-- A puzzle's effort is the count of clue numbers beside unfinished lines, added up over the rounds of
-  the steps that solve it. The 0 of a blank line counts nothing. (`Entry`)
-- The book's list of puzzles has each drawing as often as it was given, and no puzzle comes before
-  one with a lower effort or an easier grade. (`entries_for`)
-- Pages are laid out only if every file was read, and from all of the drawings. (`main`)
-- A run changes files only by saving one whole file, after the system has said that it's none of the
-  drawings. (`main`, `refusal_to_save`)
-- A run exits with 0 or 4 if that save has succeeded. Otherwise it does so only after a message about
-  the command line, as for `--help`. (`main`)
+- The second hint is due once the program, solving the puzzle, has settled a third of the open squares,
+  and the third at two thirds. Each comes at the first step after the last hint where it's due and one
+  line settles another square, going by the settled squares alone. (`are_staged`, in src/hints.stet)
+- A later hint's board shows just the starters and the squares that the program or an earlier hint has
+  settled by then, all as they are in the drawing. (`are_staged`)
+- The room that's chosen for a hint fits 3 mm squares for a drawing of up to 50 a side, and is a whole
+  page for a larger one. (`Frame.of`, in src/hint_frame.stet)
 
-The proofs start from a grid of pixels, and stop at the list of puzzles that's given to the layout.
-Past that, besides the color of blanks, it's only proved that the room that's chosen for a hint fits
-3 mm squares for a drawing of up to 50 a side, and is a whole page for a larger one. (`Frame.of`, in
-src/hint_frame.stet) None of them rests on a check at run time. They say nothing of a run that panics or
-never ends.
+The book:
+- A puzzle's effort is the count of clue numbers beside unfinished lines, added up over the rounds of
+  solving it. The 0 of a blank line counts nothing. (`Entry`)
+- The list of puzzles has each drawing as often as it was given, and no puzzle comes before one with a
+  lower effort or an easier grade. (`entries_for`)
+- Pages are laid out only if every file was read, and from all of the drawings. (`main`)
+- The color that's chosen for a solution's blanks is the background's. For a clear one it's white, or
+  if white is an ink, a gray that's none of the inks. (`blank_color`, in src/diagram.stet)
+
+Cleaning up:
+- It loses only blank margins, and without `--trim` not even those. Enlarged and put back in place, the
+  drawing fits inside the file, and matches each pixel to within the `--merge` distance.
+  (`clean`, in src/cleanup.stet)
+- Clear and background pixels are blank. Any other pixel is blank only if it's within that distance of
+  the background. (`clean`)
+- The background is the one that you gave, or that `auto`'s rule picks. A scale that you give as a
+  number is the one that's used, and without `--scale` it's 1. (`clean`)
+- Shrinking is refused just when a side isn't a multiple of the scale, or a block has more than one color.
+  The search for the largest scale misses none that works. (`shrink`, `largest_scale`, in src/blocks.stet)
+- Giving the colors their numbers changes no square, and gives each color just one. That step refuses
+  only a drawing that's empty, or has more than 100 squares a side or 26 colors. (`Drawing.of_pixels`,
+  in src/drawing.stet)
+- A puzzle's clues, starters, hints and effort depend only on the drawing and the squares that you asked
+  for, and not on how it was cleaned. (`Entry.of`, in src/book.stet)
+
+Your files:
+- A run saves at most one file, whole, and changes no other. It does so only after the system has said
+  that this file is none of the drawings that you named. (`main`, `refusal_to_save`)
+- If the book was saved, the run exits with 0 or 4. If it wasn't, the run exits with neither, unless it
+  stopped with a message about the command line, as `--help` does. (`main`)
 
 ## What's only tested
 
@@ -179,9 +189,9 @@ never ends.
 - That cleaning up numbers the inks as drawing that way would, so that the two puzzles are the same.
 - Painting a solution's blanks, and the frame around a white ink.
 - Reading `--starter`, refusing one for a file that isn't among the drawings, that its row and column
-  are those of the printed page, and which square is named as outside.
-- Which of your starters are kept, when some have to go, and that each of the others gets a warning. On
-  drawings of 5 by 5, all are kept whenever a plain search finds a puzzle that needs them all.
+  are those of the printed page, and refusing and naming a square beyond the edge.
+- Which of your starters are printed, and that each of the others gets a warning. On 60 drawings of 5 by 5,
+  with one or two asked for, all are printed whenever a plain search finds a puzzle that needs them all.
 - That a drawing with none asked for gets the same puzzle as before there was `--starter`.
 - That the starters are few. It's only tested that a small puzzle gets one where one is enough.
 - The order in which the solver takes the lines, how it groups them into rounds, and the effort at
