@@ -59,3 +59,50 @@ Squares are ROW,COLUMN, and the commands are run in examples/.
 5. **A drawing of 100 by 100 can take minutes, in silence.** Diagonal stripes in two colors took 118 s.
 6. **`--out` follows a link, and only this run's drawings are protected.** With book.html a link to
    kucing.txt, a book of hati.txt alone replaced the cat. NOTES.md says "No run changes my files".
+
+## 2027-01-09, a second look
+
+No new bug turned up. The two above are still there.
+
+### What was tried
+- Pages as pictures, drawn by librsvg in both languages: the cover, instructions, puzzles, all three kinds
+  of hint, and solutions, with white and pale inks. There was no browser, so printing is still untried.
+- 4,000 small PNGs under mixed `--background`, `--merge`, `--trim` and `--scale`, against a separate model.
+  The solutions, refusals, lists of steps and warnings of enlargement all agreed.
+- PNG reading against libpng: 144 files from other programs, and 1,500 made in every color type and depth,
+  interlaced or not, and compressed and split in many ways.
+- The contents, page numbers and page references of 40 books of up to 150 drawings of mixed sizes.
+- 1,200 hints for drawings of up to 26 colors, some with asked starters, read back off their pages. All
+  were right, and the smallest type was 2 mm.
+- Every open square of six examples as a lone `--starter`. For 17 of those that were left out, a separate
+  random search found no puzzle that needs them either. Also `--starter` after trimming and scaling.
+- The examples mirrored, turned and on blank canvases, and every Unicode character in a title.
+- Odd option values, closed outputs, a slow reader of 3,000 warnings, a save that fails partway, `--out`
+  as a hard link, and the book as a drawing. One, two and four cores gave the same book.
+- For time, the search for starters at 12 to 50 a side, which added at most 2 s, 96 striped patterns at 45,
+  200 drawings with `--merge`, and 20 files of 4,095 pixels a side.
+
+### Gaps, for the owner to decide
+Each of these keeps to NOTES.md, or isn't covered by it. The commands are run in examples/.
+
+1. **Blank margins can use up all three hints.** They count among the squares that make a hint due. With
+   the heart on 32 by 32, the hints name rows 1, 12 and 28, and each says "Its clue is 0". With the cat on
+   64 by 64, the third hint's board has nothing filled but the starters. There's no warning, and `--trim`
+   avoids it. Should blank lines count toward the stages, or be named by a hint?
+
+       python3 -c 'for r in [""]*13 + open("hati.txt").read().split()[2:] + [""]*14: print(r.center(32, "."))' > canvas.txt
+       nonogram-book canvas.txt --out book.html
+
+2. **Even one square of margin can raise the grade.** With a blank border, the kite goes from 76, easy, to
+   108, medium, and Borobudur from 163 to 301. Again `--trim` avoids it, but README.md doesn't say that
+   margins affect the grade.
+3. **A large drawing's hints can have squares under 3 mm, with no warning.** The warning goes by the puzzle
+   page alone. This puzzle has 3.03 mm squares, and its hints 2.2 mm.
+
+       python3 -c 'for y in range(77): print("#"*57 if y else "#" + "."*56)' > tall.txt
+       nonogram-book tall.txt --out book.html
+
+4. **A long title shrinks without limit over its solution.** "Kucing putih di atas atap rumah nenek pada
+   malam bulan purnama" is set at 1.6 mm, which is under 5 points, with no warning.
+5. **A missing folder in `--out` is reported only after all the solving.** For stripes at 70 by 70, that
+   lost 20 s of work.
