@@ -1,5 +1,8 @@
 // These tests run the real main on a simulated machine.
-import server/scenarios { CommandResult, check_all_or_nothing, read_file, run_command, write_file }
+import file_details
+import server/scenarios {
+  CommandResult, check_all_or_nothing, main_host, read_file, run_command, write_file,
+}
 
 fn with_tool(scene: fn()) {
   files: List<(Str, [u8])> = [
@@ -70,6 +73,26 @@ test "the book never replaces a drawing" with scenarios {
     expect run_command("odd.html --out ./odd.html").exit_code == 2
     expect run_command("slash.txt odd.html art/plus.txt --out odd.html").exit_code == 2
     expect read_file("odd.html") == "#"
+  })
+}
+
+// Makes a symbolic link on the simulated machine.
+fn link(at: Path, to: Path) {
+  main_host().run_function(() => {
+    file_details.make_symlink(to, at) catch e { panic("couldn't make a link: {e}") }
+  })
+}
+
+const bad_link = "--out is a link to a file that doesn't end in .html"
+
+test "the book doesn't replace the cat through a link" with scenarios {
+  with_tool(() => {
+    write_file("hati.txt", hati)
+    write_file("kucing.txt", kucing)
+    link("buku.html", "kucing.txt")
+    result = run_command("hati.txt --out buku.html")
+    expect read_file("kucing.txt") == kucing
+    expect result.exit_code == 2 and result.stdout == "" and result.stderr.contains(bad_link)
   })
 }
 
