@@ -1,5 +1,6 @@
 // The command line, and all reading and writing of files.
 import cli
+import file_details
 import io
 import system
 import ./background { BackgroundChoice }
@@ -128,6 +129,8 @@ fn read_drawings(files: [cli.File], settings: Settings, starters: [Request]) -> 
   if drawings.size == files.size { drawings } else { none }
 }
 
+fn is_book_name(name: Str) -> Bool { name.lower_ascii().ends_with(".html") }
+
 // Returns why the book mustn't be saved under that name. Insisting on .html also catches a slip
 // such as `--out *.txt`, where the shell would make the first drawing the book.
 fn refusal_to_save(options: Options) -> LogLine? {
@@ -140,7 +143,7 @@ fn refusal_to_save(options: Options) -> LogLine? {
     }
   }
 
-  if not options.out.text().lower_ascii().ends_with(".html") { return "--out has to end in .html" }
+  if not is_book_name(options.out.text()) { return "--out has to end in .html" }
   if options.drawings.any(file => io.is_same_file(file.path(), options.out.path())) {
     return "--out is one of the drawings"
   }
@@ -154,6 +157,16 @@ fn main() -> u8 {
   claim io.save.calls.size <= 1
   claim before io.save(path, _, _) {
     any refusal_to_save(checked) returned refusal { refusal is none and path == checked.out.path() }
+  }
+
+  // The system has said that there's no file to replace, or that its own name ends in .html.
+  claim before io.save(path, _, _) {
+    (any io.stat(name) returned found {
+      name == path and (found is none or found?.kind == :folder)
+    })
+      or any file_details.resolve_link(name) returned target {
+        name == path and is_book_name(target.display())
+      }
   }
 
   // No drawing is dropped on the way from the command line to the check, or to the pages.

@@ -1,5 +1,6 @@
 // These tests run the real main on a simulated machine.
 import file_details
+import system { any_path }
 import server/scenarios {
   CommandResult, check_all_or_nothing, main_host, read_file, run_command, write_file,
 }
@@ -93,6 +94,42 @@ test "the book doesn't replace the cat through a link" with scenarios {
     result = run_command("hati.txt --out buku.html")
     expect read_file("kucing.txt") == kucing
     expect result.exit_code == 2 and result.stdout == "" and result.stderr.contains(bad_link)
+  })
+}
+
+test "through any links, a book replaces a file just if its own name ends in .html" with scenarios {
+  name = each("cat.txt", "cat", "cat.html.png", "cat.htm", "site.html/cat", "a.html", "art/B.HTML")
+  (links, exists) = (each(1..=3), each(true, false))
+  with_tool(() => {
+    write_file("site.html/other", "")
+    if exists { write_file(name, "mine") }
+
+    // The links in between have both kinds of name, and one goes through a link to a folder.
+    link("same", ".")
+    link("1.html", any_path(name))
+    link("art/2.txt", "../1.html")
+    link("2.html", "art/2.txt")
+    link("3.html", "same/2.html")
+
+    result = run_command("slash.txt --out {links}.html")
+    if exists and not ["a.html", "art/B.HTML"].has(name) {
+      expect read_file(name) == "mine"
+      expect result.exit_code == 2 and result.stdout == "" and result.stderr.contains(bad_link)
+    } else {
+      expect result.exit_code == 0 and read_file(name) is some(html) and html.contains(">Puzzle 1<")
+    }
+  })
+}
+
+test "other refusals come before that of a link" with scenarios {
+  with_tool(() => {
+    link("buku.html", "slash.txt")
+    link("buku.txt", "slash.txt")
+    link("folder.html", "art")
+    expect run_command("ragged.txt --out buku.html").exit_code == 1
+    expect run_command("slash.txt --out buku.html").stderr.contains("--out is one of the drawings")
+    expect run_command("art/plus.txt --out buku.txt").stderr.contains("--out has to end in .html")
+    expect run_command("slash.txt --out folder.html").exit_code == 3
   })
 }
 
