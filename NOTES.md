@@ -21,6 +21,7 @@
 11. My starters come first. The program adds none of its own that the puzzle could do without, given all
     that I asked for and its others.
 12. A drawing for which I ask no starter gets the same puzzle as it did before there was `--starter`.
+13. A run never replaces a file whose own name doesn't end in .html.
 
 In rules 1 to 8, my drawing is the cleaned one. Rule 4 covers the starters that I ask for too.
 No run changes my files.
@@ -92,6 +93,9 @@ No run changes my files.
   has the wrong length.
 - If any drawing is refused, each such drawing is reported and no book is written.
 - `--out` has to end in .html, and replaces a book that's already there.
+- It's a wrong command line if `--out` leads through links to a file or a device whose own name doesn't
+  end in .html. That comes after unusable drawings and the other refusals of `--out`, and before any
+  solving. It's checked again just before the save. A link to a name that's free makes that file.
 - A puzzle whose squares come out under 3 mm on A4 is still published, with a warning.
 - So is a puzzle with more than 10 starters. Exactly 10 gets no warning.
 - Two drawings are the same if they have the same size and the same color in every square, whatever

@@ -11,7 +11,8 @@ cover, instructions, the puzzles from easiest to hardest, up to three stages of 
 The book is one HTML file of A4 pages, in English or Indonesian. Open it in a browser to print it or
 save it as a PDF. The command lists each puzzle's starters and grade. It exits with 1 if a drawing
 can't be used, with 2 for a wrong command line, with 3 if the book can't be saved, and with 4 if the
-book was saved but the list couldn't be printed.
+book was saved but the list couldn't be printed. `--out` has to end in .html, and so does any file that
+it leads to through links.
 
 Before the list, it warns of each puzzle that has squares under 3 mm, is the same drawing as an
 earlier one, needs more than 10 starters, can do without a starter that you asked for, looks enlarged, or
@@ -176,12 +177,17 @@ Cleaning up:
 Your files:
 - A run saves at most one file, whole, and changes no other. It does so only after the system has said
   that this file is none of the drawings that you named. (`main`, `refusal_to_save`)
+- Before that save, the system has also said that there's no file to replace, or that the one at the end
+  of any links has a name that ends in .html. Another program could still change a link in the instant
+  between the last check and the save. (`main`)
 - If the book was saved, the run exits with 0 or 4. If it wasn't, the run exits with neither, unless it
   stopped with a message about the command line, as `--help` does. (`main`)
 
 ## What's only tested
 
-- Getting the pixels out of PNG and text files, and that `--out` has to end in .html.
+- Getting the pixels out of PNG and text files.
+- That `--out` itself has to end in .html, telling whether a name does, that a link to a book works, and
+  that a link is checked both before and after the solving.
 - That a run finishes, and its warnings.
 - Reading the options for cleaning up, which colors are merged into which, that trimming leaves no
   margin, that `--scale auto` uses the largest scale, which drawings are refused and which block is

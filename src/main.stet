@@ -131,6 +131,12 @@ fn read_drawings(files: [cli.File], settings: Settings, starters: [Request]) -> 
 
 fn is_book_name(name: Str) -> Bool { name.lower_ascii().ends_with(".html") }
 
+// A save follows links. It can't replace a folder, and fails by itself if it meets one.
+fn would_replace_other_file(path: Path) -> Bool {
+  found = io.stat(path) else return false
+  found.kind != :folder and not is_book_name(file_details.resolve_link(path).display())
+}
+
 // Returns why the book mustn't be saved under that name. Insisting on .html also catches a slip
 // such as `--out *.txt`, where the shell would make the first drawing the book.
 fn refusal_to_save(options: Options) -> LogLine? {
@@ -146,6 +152,10 @@ fn refusal_to_save(options: Options) -> LogLine? {
   if not is_book_name(options.out.text()) { return "--out has to end in .html" }
   if options.drawings.any(file => io.is_same_file(file.path(), options.out.path())) {
     return "--out is one of the drawings"
+  }
+
+  if would_replace_other_file(options.out.path()) {
+    return "--out is a link to a file that doesn't end in .html"
   }
 
   none
@@ -208,6 +218,11 @@ fn main() -> u8 {
   language = options.language
   credits = Credits { title: options.title else language.default_title(), author: options.author }
   html = page.document(credits.title, language.name, layout.pages(entries, credits, language))
+
+  // Solving can take minutes, and by now a link may lead somewhere else.
+  late_refusal = refusal_to_save(options) catch e { return report_not_saved(e) }
+  if late_refusal is some(reason) { return cli.report(cli.invalid("nonogram-book", reason)) }
+
   io.save(options.out.path(), html) catch e { return report_not_saved(e) }
 
   for warning in warnings.about(entries) { complain(warning) }

@@ -32,6 +32,32 @@ expect_exit 2 "$PROGRAM" slash.txt --out link.html
 expect_text err 'one of the drawings'
 [ "$(cat slash.txt)" = "$(printf '.#\n#.')" ]
 
+# Nor does it replace a file that this run doesn't read, or write to a device.
+cp slash.txt other.txt
+ln -s /dev/null device.html
+for name in link.html device.html; do
+  expect_exit 2 "$PROGRAM" other.txt --out "$name"
+  expect_text err "--out is a link to a file that doesn't end in .html"
+done
+
+# A link to a book works. A hard link is a name of the file's own, and its other name is left alone.
+ln -s book.html latest.html
+ln slash.txt hard.html
+for name in latest.html hard.html; do expect_exit 0 "$PROGRAM" other.txt --out "$name"; done
+expect_text book.html 'other'
+expect_text hard.html 'other'
+cmp slash.txt other.txt
+
+# A link is turned to a drawing while the program is busy. The pipe says when it has begun.
+. "$(dirname "$0")/noise.sh"
+mkfifo slow.txt
+"$PROGRAM" slow.txt --out latest.html > out 2> err &
+noise 1 12 | head -n 60 > slow.txt
+sleep 0.2
+ln -sf slash.txt latest.html
+wait
+cmp slash.txt other.txt
+
 # If nobody reads the table, as after `| head`, the run still succeeds and gives its warnings.
 printf '%059d\n' 0 | tr 0 '#' > wide.txt
 mkfifo unread
