@@ -64,3 +64,18 @@ test "each hint is new, true and follows from its own picture" (doodle: Doodle) 
     told += findings.map(finding => line.square(finding.at))
   }
 }
+
+fn filled_on(board: Board) -> Int {
+  board.count(square => square.settled() is some(color) and color != 0)
+}
+
+test "blank margins don't use up the heart's hints" {
+  heart = [".#.#.", "#####", "#####", ".###.", "..#.."]
+  rows = List.filled_by(32, row => {
+    (heart.get(row - 13) else "").pad_start(18, '.').pad_end(32, '.')
+  })
+
+  hints = hints_for(Puzzle.of(sketch(rows.join("/"))))
+  expect hints.map(hint => (hint.move.lines(), filled_on(hint.known)))
+    == [([:row(0)], 0), ([:row(14)], 9), ([:column(17)], 13)]
+}
