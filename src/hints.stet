@@ -2,12 +2,13 @@
 part proofs/hints
 
 import ./color_set { any_color, only }
+import ./colors { blank }
 import ./drawing { Picture }
 import ./grid { Line, Square, same_size }
 import ./line_logic { is_way }
-import ./moves { Move, best_line_move, first_move, has_line_move }
+import ./moves { Move, best_line_move, first_move, settles_a_square }
 import ./puzzle { Puzzle }
-import ./solver { Board, Step, count_settled, settled_squares }
+import ./solver { Board, Step, count_settled }
 
 pub const stage_count = 3
 
@@ -51,17 +52,38 @@ spec fn is_board_after(board: Board, puzzle: Puzzle, steps_done: Int, told: [Hin
   }
 }
 
-// Stage n is due when n thirds of the puzzle's open squares are settled.
+spec fn is_drawn_on(picture: Picture, line: Line) -> Bool {
+  picture.has_line(line) and any color in picture.along(line) { color != blank }
+}
+
+// The square is open on the printed puzzle, and its row and its column both have something drawn.
+spec fn is_to_find(square: Square, puzzle: Puzzle) -> Bool {
+  picture = puzzle.drawing.picture
+  picture.has(square)
+    and not puzzle.start.at(square).is_settled()
+    and is_drawn_on(picture, :row(square.row))
+    and is_drawn_on(picture, :column(square.column))
+}
+
+// Stage n is due when n thirds of those squares are settled.
 spec fn is_due(stage: Int, board: Board, puzzle: Puzzle) -> Bool {
-  given = settled_squares(puzzle.start)
-  3 * (settled_squares(board) - given) >= stage * (board.width * board.height - given)
+  to_find = puzzle.start.squares().filter(square => is_to_find(square, puzzle))
+  found = to_find.count(square => board.has(square) and board.at(square).is_settled())
+  3 * found >= stage * to_find.size
+}
+
+// Some line that has something drawn in it settles a square.
+spec fn has_later_move(board: Board, puzzle: Puzzle) -> Bool {
+  any line: Line {
+    is_drawn_on(puzzle.drawing.picture, line) and settles_a_square(puzzle.clues, board, line)
+  }
 }
 
 // At this point in the solve, the next hint isn't due, or there's none to give.
 spec fn is_too_soon(puzzle: Puzzle, steps_done: Int, told: [Hint]) -> Bool {
   any board: Board {
     is_board_after(board, puzzle, steps_done, told)
-      and not (is_due(told.size, board, puzzle) and has_line_move(puzzle.clues, board))
+      and not (is_due(told.size, board, puzzle) and has_later_move(board, puzzle))
   }
 }
 
@@ -71,14 +93,15 @@ spec fn has_to_wait(puzzle: Puzzle, told: [Hint], until: Int) -> Bool {
   first <= until and every steps_done in first..until { is_too_soon(puzzle, steps_done, told) }
 }
 
-// The first hint comes before any step. A later one is about one line, at the first chance in its
-// stage.
+// The first hint comes before any step. A later one is about one line that isn't blank, at the
+// first chance in its stage.
 spec fn Hint.is_on_time(self, earlier: [Hint], puzzle: Puzzle) -> Bool {
   if earlier.size == 0 {
     return @steps_done == 0 and @move.is_first_choice(puzzle.clues, @known)
   }
 
-  @move is :settle(_, _)
+  @move is :settle(line, _)
+    and is_drawn_on(puzzle.drawing.picture, line)
     and is_due(earlier.size, @known, puzzle)
     and has_to_wait(puzzle, earlier, @steps_done)
 }

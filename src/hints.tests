@@ -1,7 +1,7 @@
 import ./color_set { any_color }
 import ./model
 import ./moves { Finding }
-import ./samples { Doodle, noise, sketch }
+import ./samples { Doodle, noise, rows_of, sketch }
 
 fn pairs_of(findings: [Finding]) -> List<(Int, Int)> {
   findings.map(finding => (finding.at, Int(finding.color)))
@@ -78,4 +78,22 @@ test "blank margins don't use up the heart's hints" {
   hints = hints_for(Puzzle.of(sketch(rows.join("/"))))
   expect hints.map(hint => (hint.move.lines(), filled_on(hint.known)))
     == [([:row(0)], 0), ([:row(14)], 9), ([:column(17)], 13)]
+}
+
+// The rule for stages could be met by hints that are no help, so this looks only at what they give.
+test "on any canvas, the later hints come once the drawing itself is under way" {
+  (margin, seed) = (each(0, 1, 4, 20), each(0..10))
+  drawn = rows_of(noise(8, 8, 1, 70, seed).picture)
+  rows = List.filled_by(8 + 2 * margin, row => {
+    symbols = (drawn.get(row - margin) else []).map(color => [".", "#"][color])
+    symbols.join("").pad_start(8 + margin, '.').pad_end(8 + 3 * margin, '.')
+  })
+
+  puzzle = Puzzle.of(sketch(rows.join("/")))
+  hints = hints_for(puzzle)
+  expect hints.size == 3
+  expect puzzle.starters.size < filled_on(hints[1].known) < filled_on(hints[2].known)
+  for hint in hints[1..] {
+    expect not puzzle.clues.beside(hint.move.lines()[0]).is_empty()
+  }
 }

@@ -102,12 +102,15 @@ pub spec fn Move.tells(self, square: Square) -> Bool {
   }
 }
 
-// Some line settles a square, without any notes.
-pub spec fn has_line_move(clues: Clues, board: Board) -> Bool {
-  clues.are_for(board) and any line: Line {
-    board.has_line(line)
-      and any finding: Finding { is_forced(finding, clues.beside(line), board.along(line)) }
-  }
+// The line settles a square, without any notes.
+pub spec fn settles_a_square(clues: Clues, board: Board, line: Line) -> Bool {
+  clues.are_for(board)
+    and board.has_line(line)
+    and any finding: Finding { is_forced(finding, clues.beside(line), board.along(line)) }
+}
+
+spec fn has_line_move(clues: Clues, board: Board) -> Bool {
+  any line: Line { settles_a_square(clues, board, line) }
 }
 
 // Some line rules out a color for an open square.
