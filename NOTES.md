@@ -20,7 +20,8 @@
 10. A cleaned drawing gets the same clues, starters, hints and grade as if I had drawn it that way.
 11. My starters come first. The program adds none of its own that the puzzle could do without, given all
     that I asked for and its others.
-12. A drawing for which I ask no starter gets the same puzzle as it did before there was `--starter`.
+12. A drawing for which I ask no starter gets the same puzzle, effort and grade as it did before there was
+    `--starter`, and the same hints too if it has no blank line.
 13. A run never replaces a file whose own name doesn't end in .html.
 
 In rules 1 to 8, my drawing is the cleaned one. Rule 4 covers the starters that I ask for too.
@@ -68,6 +69,9 @@ No run changes my files.
 - A starter may be a blank square, which is printed as ×.
 - The hints come at the start, after a third of the squares, and after two thirds. Each shows the
   squares that reasoning has settled by then, says where to look, and prints what follows upside down.
+- The thirds count only the open squares whose row and column both have something drawn in them.
+- The second and third hints never name a line whose clue is 0, though the first may. If no other line
+  settles a square, the hint waits for the first step where one does, and is left out if there's none.
 - A hint names the line that gives the most filled squares, and then the most blank ones.
 - If no line settles a square on the printed puzzle, the first hint names a row and a column that
   settle one between them, and says what each allows there. It prefers a filled square, then the

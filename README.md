@@ -142,8 +142,9 @@ Hints:
   before blank, then topmost, then leftmost. Only otherwise does it just rule colors out.
   (`is_first_choice`, in src/moves.stet)
 - The second hint is due once the program, solving the puzzle, has settled a third of the open squares,
-  and the third at two thirds. Each comes at the first step after the last hint where it's due and one
-  line settles another square, going by the settled squares alone. (`are_staged`, in src/hints.stet)
+  and the third at two thirds. Squares in a blank row or column don't count. Each is about a line with
+  something drawn in it. It comes at the first step after the last hint where it's due and such a line
+  settles another square, going by the settled squares alone. (`are_staged`, in src/hints.stet)
 - A later hint's board shows just the starters and the squares that the program or an earlier hint has
   settled by then, all as they are in the drawing. (`are_staged`)
 - The room that's chosen for a hint fits 3 mm squares for a drawing of up to 50 a side, and is a whole

@@ -8,7 +8,7 @@ import ./grid { Line, Square, same_size }
 import ./line_logic { is_way }
 import ./moves { Move, best_line_move, first_move, settles_a_square }
 import ./puzzle { Puzzle }
-import ./solver { Board, Step, count_settled }
+import ./solver { Board, Step }
 
 pub const stage_count = 3
 
@@ -56,20 +56,21 @@ spec fn is_drawn_on(picture: Picture, line: Line) -> Bool {
   picture.has_line(line) and any color in picture.along(line) { color != blank }
 }
 
-// The square is open on the printed puzzle, and its row and its column both have something drawn.
-spec fn is_to_find(square: Square, puzzle: Puzzle) -> Bool {
-  picture = puzzle.drawing.picture
-  picture.has(square)
-    and not puzzle.start.at(square).is_settled()
-    and is_drawn_on(picture, :row(square.row))
-    and is_drawn_on(picture, :column(square.column))
+// The squares that are open on the printed puzzle, and whose row and column both have something
+// drawn in them.
+spec fn counted_squares(puzzle: Puzzle) -> [Square] {
+  puzzle.start.squares().filter(square => {
+    not puzzle.start.at(square).is_settled()
+      and is_drawn_on(puzzle.drawing.picture, :row(square.row))
+      and is_drawn_on(puzzle.drawing.picture, :column(square.column))
+  })
 }
 
 // Stage n is due when n thirds of those squares are settled.
 spec fn is_due(stage: Int, board: Board, puzzle: Puzzle) -> Bool {
-  to_find = puzzle.start.squares().filter(square => is_to_find(square, puzzle))
-  found = to_find.count(square => board.has(square) and board.at(square).is_settled())
-  3 * found >= stage * to_find.size
+  counted = counted_squares(puzzle)
+  3 * counted.count(square => board.has(square) and board.at(square).is_settled())
+    >= stage * counted.size
 }
 
 // Some line that has something drawn in it settles a square.
@@ -153,6 +154,32 @@ fn add_settled(edit known: Board, step: Step) {
   }
 }
 
+// Blank lines are no progress to a reader, and a hint about one is no help.
+fn drawn_lines(picture: Picture) -> List<Line> {
+  claim every line: Line { result.has(line) == is_drawn_on(picture, line) }
+
+  picture.lines().filter(line => picture.along(line).any(color => color != blank))
+}
+
+fn squares_to_find(puzzle: Puzzle) -> List<Square> {
+  claim result == counted_squares(puzzle)
+
+  lines = drawn_lines(puzzle.drawing.picture)
+  puzzle.start.squares().filter(square => {
+    not puzzle.start.at(square).is_settled()
+      and lines.has(:row(square.row))
+      and lines.has(:column(square.column))
+  })
+}
+
+fn has_reached(stage: Int, known: Board, to_find: [Square]) -> Bool {
+  claim every puzzle: Puzzle {
+    if to_find == counted_squares(puzzle) { result == is_due(stage, known, puzzle) }
+  }
+
+  to_find.count(square => known.at(square).is_settled()) * stage_count >= to_find.size * stage
+}
+
 // Gives a hint on the puzzle as it's printed. Then it follows the solver's steps, and gives one as
 // soon as it can in each later stage. A small puzzle may be over before the last stage.
 pub fn hints_for(puzzle: Puzzle) -> List<Hint> {
@@ -161,8 +188,8 @@ pub fn hints_for(puzzle: Puzzle) -> List<Hint> {
   claim result.size > 0 and result[0].known == puzzle.start
 
   var known = copy puzzle.start, hints = List<Hint>()
-  given = count_settled(known)
-  to_find = known.width * known.height - given
+  lines = drawn_lines(puzzle.drawing.picture)
+  to_find = squares_to_find(puzzle)
   prove puzzle.steps.size > 0 by { moves.starts_open(puzzle) }
   for index, step in puzzle.steps {
     invariant if index == 0 {
@@ -180,8 +207,8 @@ pub fn hints_for(puzzle: Puzzle) -> List<Hint> {
 
     next: Move? = if index == 0 {
       first_move(puzzle)
-    } else if (count_settled(known) - given) * stage_count >= to_find * hints.size {
-      best_line_move(puzzle.clues, known)
+    } else if has_reached(hints.size, known, to_find) {
+      best_line_move(puzzle.clues, known, lines)
     } else {
       none
     }

@@ -2,6 +2,7 @@ import ./color_set { any_color }
 import ./model
 import ./moves { Finding }
 import ./samples { Doodle, noise, rows_of, sketch }
+import ./solver { count_settled }
 
 fn pairs_of(findings: [Finding]) -> List<(Int, Int)> {
   findings.map(finding => (finding.at, Int(finding.color)))

@@ -179,16 +179,18 @@ fn findings_in(clues: Clues, known: Board, line: Line) -> List<Finding> {
   findings
 }
 
-// Picks the line that gives the most filled squares, and then the most blank ones.
-pub fn best_line_move(clues: Clues, known: Board) -> Move? {
-  proved require clues.are_for(known)
+// Of these lines, picks the one that gives the most filled squares, and then the most blank ones.
+pub fn best_line_move(clues: Clues, known: Board, lines: [Line]) -> Move? {
+  proved require clues.are_for(known) and every line in lines { known.has_line(line) }
   claim if result is some(move) {
-    move is :settle(_, _) and every ink_count: Int { move.follows(clues, known, ink_count) }
+    move is :settle(line, _)
+      and lines.has(line)
+      and every ink_count: Int { move.follows(clues, known, ink_count) }
   } else {
-    not has_line_move(clues, known)
+    every line in lines { not settles_a_square(clues, known, line) }
   }
 
-  line = try known.lines().max_by(each => {
+  line = try lines.max_by(each => {
     found = findings_in(clues, known, each)
     (found.count(finding => finding.color != blank), found.size)
   })
@@ -319,7 +321,7 @@ pub fn first_move(puzzle: Puzzle) -> Move {
   claim result.follows(puzzle.clues, puzzle.start, puzzle.drawing.inks.size)
   claim result.is_first_choice(puzzle.clues, puzzle.start)
 
-  if best_line_move(puzzle.clues, puzzle.start) is some(move) { return move }
+  if best_line_move(puzzle.clues, puzzle.start, puzzle.start.lines()) is some(move) { return move }
   if best_crossing(puzzle.clues, puzzle.start) is some(crossing) { return :cross(crossing) }
   proof some_line_rules_out(puzzle)
   best_notes(puzzle.clues, puzzle.start, puzzle.drawing.inks.size)
