@@ -466,6 +466,55 @@ test "--background auto keeps a flag's white half, on a clear sheet" with scenar
   })
 }
 
+test "a nearly white cat on clear has gray blanks in its solution, and no warning" with scenarios {
+  with_tool(() => {
+    write_file("putih.txt", "title: Kucing\nw = #fdfdf8\n{untitled(kucing).replace("#", "w")}")
+    stdout = """
+      No.  Title    Size  Colors  Starters  Effort  Grade
+        1  Kucing  15x15       1         3     280  medium
+
+      """
+    expect run_command("putih.txt --out book.html --background auto") == CommandResult { stdout }
+    html = read_file("book.html") else panic("no book")
+    expect html.count(`fill="#fdfdf8"`) == 103 and html.count(`fill="#cdcdcd"`) == 122
+  })
+}
+
+test "an ink that's 15 from the white background gets a warning, and 16 doesn't" with scenarios {
+  with_tool(() => {
+    write_file("es.txt", "w = #efffff\n{hati.replace("#", "w")}")
+    write_file("awan.txt", "w = #f0f0f0\n..ww..\n.wwww.\nwwwwww\n.w..w.\nw..w..\n.w..w.\n")
+    stdout = """
+      No.  Title  Size  Colors  Starters  Effort  Grade
+        1  es      5x5       1         0      21  easy
+        2  awan    6x6       1         1      50  easy
+
+      """
+    stderr =
+      "nonogram-book: puzzle 2 has the ink #f0f0f0, which is hard to see against its background\n"
+    expect run_command("es.txt awan.txt --out book.html") == CommandResult { stdout, stderr }
+  })
+}
+
+test "of the inks that are close to a cream background, the first is named, last" with scenarios {
+  with_tool(() => {
+    inks = "c = #f5ecd7\nk = #5b3420\nu = #E6ECD7\nv = #f5ecd8\n"
+    write_file("kopi.txt", "{inks}cucvcc\ncucvcc\nkkkkkk\nkvvkck\nkkkkkk\nckkccc\n")
+    stdout = """
+      No.  Title  Size  Colors  Starters  Effort  Grade
+        1  kopi    6x6       3         0      24  easy
+
+      """
+    stderr = """
+      nonogram-book: puzzle 1: background #f5ecd7
+      nonogram-book: puzzle 1 has the ink #e6ecd7, which is hard to see against its background
+
+      """
+    expect run_command("kopi.txt --out book.html --background f5ecd7")
+      == CommandResult { stdout, stderr }
+  })
+}
+
 test "a background is six hex digits, with or without #" with scenarios {
   with_tool(() => {
     for value in ["f5ecd7", "#F5ECD7"] {
