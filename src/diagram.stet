@@ -1,6 +1,6 @@
 // Draws a grid on a page, with its clues and the squares that are known.
 import ./clues { Clues, Run }
-import ./colors { Color, Rgb, black, blank, gray, white }
+import ./colors { Color, Rgb, black, blank, gray, is_within, white }
 import ./drawing { Drawing }
 import ./grid { Line, Square }
 import ./hints { Hint }
@@ -169,7 +169,9 @@ fn gray_apart_from(inks: [Rgb]) -> Rgb {
 fn blank_color(drawing: Drawing, background: Rgb?) -> Rgb {
   claim if background is some(color) { result == color }
   claim if background is none { not drawing.inks.has(result) and result == gray(result.red) }
-  claim if background is none and not drawing.inks.has(white) { result == white }
+  claim if background is none {
+    (result == white) == every ink in drawing.inks { not is_within(ink, white, 15) }
+  }
 
   if background is some(color) { return color }
   if drawing.inks.has(white) { gray_apart_from(drawing.inks) } else { white }

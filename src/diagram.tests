@@ -99,6 +99,20 @@ test "a white ink has a frame and a letter, or is black if it's the only ink" {
   expect alone.shapes == [:block(area, black)]
 }
 
+test "an ink keeps its color, and has a frame just if it's close to white" {
+  levels = [239, 240, 255]
+  ink = Rgb { red: u8(each(levels)), green: u8(each(levels)), blue: u8(each(levels)) }
+  area = Area { left: 0, top: 0, width: 600, height: 600 }
+  var sheet = Page {}
+  paint(edit sheet, area, row_of([black, ink]), 2)
+  expect sheet.shapes.filter(shape => shape is :block(_, _))
+    == if [ink.red, ink.green, ink.blue].has(239) {
+      [:block(area, ink)]
+    } else {
+      [:block(area, faint), :block(area.inset(50), ink)]
+    }
+}
+
 test "a hint marks just its own line, under the squares that are known" {
   drawing = sketch("###/###")
   (line, band) = each(

@@ -1,6 +1,11 @@
+import random
 import ./book { Source }
-import ./cleanup { Settings }
-import ./grid { Square }
+import ./cleanup { Cleaned, Report, Settings }
+import ./colors { Rgb, gray, white }
+import ./diagram { Diagram }
+import ./drawing { Drawing }
+import ./grid { Grid, Square }
+import ./page { Area, Page }
 import ./samples { sketch, sketch_image, unchanged }
 
 fn warnings_for(sketches: [Str]) -> List<Text> {
@@ -82,4 +87,48 @@ test "only printed starters count toward many, and those left out are named afte
   left_out =
     "puzzle 1 can be solved without your starter at row {side}, column {side}, so it's left out"
   expect about(book.entries_for([source])) == if side == 11 { [left_out] } else { [many, left_out] }
+}
+
+// Makes a row of these inks and then a blank. Returns the color that its solution gives that blank,
+// and its warnings.
+fn blank_and_warnings(inks: [Rgb], background: Rgb?) -> (Rgb, List<Text>) {
+  pixels = Grid.filled_by<Rgb?>(inks.size + 1, 1, square => inks.get(square.column))
+  row = Drawing.of_pixels("Row", pixels) catch _ { panic("the row isn't a drawing") }
+  var sheet = Page {}
+  room = Area { left: 0, top: 0, width: 9000, height: 9000 }
+  Diagram.fit(row, room).draw_solution(edit sheet, row, background)
+  painted = sheet.shapes.filter_map(shape => if shape is :block(_, color) { color } else { none })
+  expect painted[..inks.size] == inks
+
+  source = Source { cleaned: Cleaned { drawing: row, report: Report { background } } }
+  (painted.get(inks.size) else white, about(book.entries_for([source])))
+}
+
+fn look_alike(a: Rgb, b: Rgb) -> Bool {
+  [(a.red, b.red), (a.green, b.green), (a.blue, b.blue)].all(((x, y)) => (Int(x) - y).abs() <= 15)
+}
+
+fn hard_to_see(ink: Rgb) -> Text {
+  "puzzle 1 has the ink #{ink.hex()}, which is hard to see against its background"
+}
+
+test "every ink stands out from its solution's blanks, or the first that doesn't is named" {
+  background = each<Rgb?>(none, white, gray(20), Rgb { red: 235, green: 226, blue: 205 })
+  var rng = random.new(each(0..100))
+  near = background else white
+  inks = List.filled_by(1 + rng.below(4), _ => {
+    levels = [near.red, near.green, near.blue].map(level => u8(level - rng.below(20)))
+    Rgb { red: levels[0], green: levels[1], blue: levels[2] }
+  })
+
+  (blank, warnings) = blank_and_warnings(inks, background)
+  expect warnings == inks.filter(ink => look_alike(ink, blank)).first_items(1).map(hard_to_see)
+
+  // On clear, a few inks can't use up the grays.
+  if background is none { expect warnings.is_empty() }
+}
+
+test "clear is still gray if every gray is close to an ink, and then there's a warning" {
+  inks = List.filled_by(6, at => gray(u8(240 - 30 * at)))
+  expect blank_and_warnings(inks, none) == (gray(225), [hard_to_see(gray(240))])
 }
