@@ -40,11 +40,14 @@ No run changes my files.
   mixed block. It names the first such block in reading order, by its top left pixel in the file.
   Clear and background pixels may share a block. `auto` takes the largest N that isn't refused.
 - A refusal by `--scale` comes before one for the drawing's size, and that before one for its colors.
+- Two colors are close if their red, green and blue each differ by at most 15.
 - A solution's blanks take the background color, even where the file's pixels are clear. A clear
-  background is white there, or if white is an ink, a gray that's none of the inks and stands out from
-  them as far as it can.
-- Puzzles and hints are on white paper. There a white ink has a frame as well as its letter, unless
-  it's the only ink, which is printed in black.
+  background is white there, or if an ink is close to white, a gray that's none of the inks and stands
+  out from them as far as it can.
+- Puzzles and hints are on white paper. There an ink that's close to white keeps its color, and has a
+  frame as well as its letter, unless it's the only ink, which is printed in black.
+- A puzzle gets one warning if any ink is close to the color of its solution's blanks, which names the
+  first such by letter. That's so even if it has no blank square, which a mistyped `--background` can cause.
 - A reader's notes, such as that a square can't be red, count as reasoning on single lines. No starter
   is added where they're enough.
 - It's enough that no starter can be left out, though another choice of squares might need fewer.
@@ -109,7 +112,7 @@ No run changes my files.
   first such. Two inks that trade places count as recolored.
 - Without `--scale`, a puzzle gets a warning if `--scale auto` would take 2 or more. `--scale 1` stops that.
 - A puzzle's warnings are in the order: small squares, same drawing, many starters, starters left out,
-  enlarged, recolored.
+  enlarged, recolored, an ink that's hard to see.
 - Before them, one line lists the steps of cleaning up that changed it, if any did. The background
   counts if it alters which pixels are blank, before any merging. The merged count is of the colors
   that became another, or the background. The trimmed size is in pixels, before scaling.

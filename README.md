@@ -15,8 +15,9 @@ book was saved but the list couldn't be printed. `--out` has to end in .html, an
 it leads to through links.
 
 Before the list, it warns of each puzzle that has squares under 3 mm, is the same drawing as an
-earlier one, needs more than 10 starters, can do without a starter that you asked for, looks enlarged, or
-is an earlier one in other colors. Those puzzles are still in the book.
+earlier one, needs more than 10 starters, can do without a starter that you asked for, looks enlarged, is
+an earlier one in other colors, or has an ink that's hard to see against its background. Those puzzles are
+still in the book.
 
 ## Drawings
 
@@ -62,8 +63,10 @@ A line before a puzzle's warnings lists the steps that changed it:
 
     nonogram-book: puzzle 2: background #f5ecd7, merged 2 colors, trimmed to 30x30, scale 2
 
-A solution's blanks have the background's color. A clear background is white there, or gray if white
-is an ink. Puzzles and hints stay on white paper, where a white ink has a frame and its letter.
+A solution's blanks have the background's color. A clear background is white there, or gray if an ink
+is close to white, which means within 15 in each of red, green and blue. An ink that's still that close to
+the blanks gets a warning. Puzzles and hints stay on white paper, where an ink that's close to white has a
+frame and its letter.
 
 A file of the largest size takes one or two seconds. With `--merge`, refusing a photograph of that size
 takes up to about five seconds and 330 MB.
@@ -157,7 +160,8 @@ The book:
   lower effort or an easier grade. (`entries_for`)
 - Pages are laid out only if every file was read, and from all of the drawings. (`main`)
 - The color that's chosen for a solution's blanks is the background's. For a clear one it's white, or
-  if white is an ink, a gray that's none of the inks. (`blank_color`, in src/diagram.stet)
+  if an ink is close to white, a gray that isn't white and is none of the inks. (`blank_color`, in
+  src/diagram.stet)
 
 Cleaning up:
 - It loses only blank margins, and without `--trim` not even those. Enlarged and put back in place, the
@@ -194,7 +198,7 @@ Your files:
   margin, that `--scale auto` uses the largest scale, which drawings are refused and which block is
   named, and the list of steps. src/cleanup_model.tests compares all but the first with a plain model.
 - That cleaning up numbers the inks as drawing that way would, so that the two puzzles are the same.
-- Painting a solution's blanks, and the frame around a white ink.
+- Painting a solution's blanks, that their gray stands out from the inks, and the frame around a pale ink.
 - Reading `--starter`, refusing one for a file that isn't among the drawings, that its row and column
   are those of the printed page, and refusing and naming a square beyond the edge.
 - Which of your starters are printed, and that each of the others gets a warning. On 60 drawings of 5 by 5,

@@ -49,6 +49,9 @@ pub fn Rgb.distance(self, other: Rgb) -> Int {
   max(red, max(green, blue))
 }
 
+// Colors that are this close are hard to tell apart in print.
+pub fn Rgb.is_close_to(self, other: Rgb) -> Bool { @distance(other) <= 15 }
+
 expect white.contrast() == black and black.contrast() == white
 expect Rgb.parse("#C8102e") == Rgb { red: 200, green: 16, blue: 46 }
 expect Rgb.parse(each("c8102e", "#c8102", "#c8102e0", "#c8102g", "#+8102e", "#aé102")) is none

@@ -56,13 +56,13 @@ fn printed_color(drawing: Drawing, ink: Color) -> Rgb {
   if drawing.inks.size == 1 { black } else { drawing.inks[ink - 1] }
 }
 
-// Paints a square in an ink, with the ink's letter after the text. White gets a frame, or it would
-// look like bare paper.
+// Paints a square in an ink, with the ink's letter after the text. One that's close to white gets a
+// frame, or it would look like bare paper.
 pub fn paint(edit page: Page, area: Area, drawing: Drawing, ink: Color, text: Str = "") {
   color = printed_color(drawing, ink)
-  if color == white {
+  if color.is_close_to(white) {
     page.fill(area, faint)
-    page.fill(area.inset(area.height / 12), white)
+    page.fill(area.inset(area.height / 12), color)
   } else {
     page.fill(area, color)
   }
@@ -158,7 +158,7 @@ const distinct_distance = 48
 
 // Returns the lightest gray that stands out from every ink, or else the one that does so best.
 fn gray_apart_from(inks: [Rgb]) -> Rgb {
-  grays = List.filled_by(160, darker => gray(u8(255 - darker))).filter(each => not inks.has(each))
+  grays = List.filled_by(159, darker => gray(u8(254 - darker))).filter(each => not inks.has(each))
   grays.max_by(each => {
     nearest = inks.map(ink => ink.distance(each)).min() else distinct_distance
     (min(nearest, distinct_distance), each.red)
@@ -166,7 +166,7 @@ fn gray_apart_from(inks: [Rgb]) -> Rgb {
 }
 
 // The color of a solution's blank squares. A background that's none is clear.
-fn blank_color(drawing: Drawing, background: Rgb?) -> Rgb {
+pub fn blank_color(drawing: Drawing, background: Rgb?) -> Rgb {
   claim if background is some(color) { result == color }
   claim if background is none { not drawing.inks.has(result) and result == gray(result.red) }
   claim if background is none {
@@ -174,7 +174,11 @@ fn blank_color(drawing: Drawing, background: Rgb?) -> Rgb {
   }
 
   if background is some(color) { return color }
-  if drawing.inks.has(white) { gray_apart_from(drawing.inks) } else { white }
+  if drawing.inks.any(ink => ink.is_close_to(white)) {
+    gray_apart_from(drawing.inks)
+  } else {
+    white
+  }
 }
 
 // Draws the picture in the artist's own colors, with nothing written on it.

@@ -569,6 +569,7 @@ test "--merge goes by how many pixels each color has" with scenarios {
       """
     stderr = """
       nonogram-book: puzzle 1: merged 2 colors
+      nonogram-book: puzzle 1 has the ink #f6f7f7, which is hard to see against its background
       nonogram-book: puzzle 2: merged 2 colors
       nonogram-book: puzzle 3: merged 29 colors
 

@@ -1,5 +1,6 @@
 // What the artist should know about puzzles that are in the book all the same.
 import ./book { Entry }
+import ./diagram
 import ./layout
 
 const few_starters = 10
@@ -42,6 +43,13 @@ pub fn about(entries: [Entry]) -> List<Text> {
     recolored = entries[..index].find_where(earlier => earlier.puzzle.drawing.picture == picture)
     if repeated is none and recolored is some(first) {
       warnings.push("{puzzle} is puzzle {first + 1} in other colors")
+    }
+
+    blanks = diagram.blank_color(entry.puzzle.drawing, entry.report.background)
+    if entry.puzzle.drawing.inks.first_where(ink => ink.is_close_to(blanks)) is some(ink) {
+      warnings.push(
+        "{puzzle} has the ink #{ink.hex()}, which is hard to see against its background"
+      )
     }
   }
 

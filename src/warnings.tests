@@ -6,7 +6,8 @@ import ./diagram { Diagram }
 import ./drawing { Drawing }
 import ./grid { Grid, Square }
 import ./page { Area, Page }
-import ./samples { sketch, sketch_image, unchanged }
+import ./samples { as_drawn, sketch, sketch_image, unchanged }
+import ./text_drawing
 
 fn warnings_for(sketches: [Str]) -> List<Text> {
   about(book.entries_for(unchanged(sketches.map(rows => sketch(rows)))))
@@ -87,6 +88,15 @@ test "only printed starters count toward many, and those left out are named afte
   left_out =
     "puzzle 1 can be solved without your starter at row {side}, column {side}, so it's left out"
   expect about(book.entries_for([source])) == if side == 11 { [left_out] } else { [many, left_out] }
+}
+
+test "an ink that's hard to see is named after all of its puzzle's other warnings" {
+  pale = as_drawn(text_drawing.parse("p = #fafafa\npp\np.", "Pale"))
+  expect about(book.entries_for(unchanged([sketch("aa/a."), pale, sketch("aa/a.")]))) == [
+    "puzzle 2 is puzzle 1 in other colors",
+    "puzzle 2 has the ink #fafafa, which is hard to see against its background",
+    "puzzle 3 is the same drawing as puzzle 1",
+  ]
 }
 
 // Makes a row of these inks and then a blank. Returns the color that its solution gives that blank,

@@ -422,8 +422,9 @@ def check_copies():
             file.write(contents)
     command = [os.environ["PROGRAM"], *copies, "--out", "book.html"]
     printed = subprocess.run(command, check=True, stdout=subprocess.PIPE, stderr=subprocess.STDOUT, text=True).stdout
-    warnings = [f"nonogram-book: puzzle {number} is the same drawing as puzzle 1\n" for number in range(2, 6)]
-    assert printed.startswith("".join(warnings) + "No."), printed
+    copy, pale = "is the same drawing as puzzle 1", "has the ink #fffffe, which is hard to see against its background"
+    warnings = [(1, pale)] + [(number, warning) for number in range(2, 6) for warning in (copy, pale)]
+    assert printed.startswith("".join(f"nonogram-book: puzzle {number} {text}\n" for number, text in warnings) + "No."), printed
 
 
 def check_exports():
@@ -438,7 +439,7 @@ def check_exports():
     def unpainted(page):
         return [shape for shape in page if shape["tag"] != "rect"]
 
-    # The pale ink is exported as white. In the alpha style, what's given as white is clear.
+    # The pale ink is exported as white. In the alpha style, what's given as white is clear, and so gray behind it.
     for style, sheet, ink in [("rgb", CREAM, WHITE), ("deep", CREAM, WHITE), ("alpha", WHITE, pale)]:
         squares = [[{WHITE: sheet, pale: ink}.get(color, color) for color in row] for row in drawn]
         with open("art.png", "wb") as file:
@@ -450,7 +451,8 @@ def check_exports():
         assert not any(shape.get("fill") == CREAM for page in new_pages for shape in page)
 
         grid = Grid(solution[2:-1])
-        assert {s: grid.paint.get(s, WHITE) for s in grid.squares} == by_square(squares)
+        blank = "#cfcfcf" if style == "alpha" else sheet
+        assert grid.paint == {s: color.replace(sheet, blank) for s, color in by_square(squares).items()}
 
 
 def build_with_starters(rows, asked):
