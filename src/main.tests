@@ -826,3 +826,25 @@ test "asking for every square still gives a puzzle, and a first hint" with scena
     expect read_file("book.html") is some(html) and html.contains(">Look at ")
   })
 }
+
+test "of starters that can't all be printed, the earlier ones are" with scenarios {
+  (rows, places, listed, left_out) = each<(Str, Str, Str, Str)>(
+    (".#.#. #.... .#.## ..#.. ...#.", "1,1 4,5", "3      27", "row 4, column 5"),
+    ("...#. ..#.. .#... #...# ##.##", "3,4 3,2", "2      20", "row 3, column 2"),
+    ("..#.. ##..# ....# ##... .###.", "2,1 1,3 1,5", "2      26", "row 1, column 3"),
+    (".#.#. ##### ##### .###. ..#..", "2,3", "0      21", "row 2, column 3"),
+  )
+
+  with_tool(() => {
+    write_file("art.txt", rows.replace(" ", "\n"))
+    stdout = """
+      No.  Title  Size  Colors  Starters  Effort  Grade
+        1  art     5x5       1         {listed}  easy
+
+      """
+    stderr =
+      "nonogram-book: puzzle 1 can be solved without your starter at {left_out}, so it's left out\n"
+    starters = places.words().map(place => "--starter art.txt:{place}").join(" ")
+    expect run_command("art.txt -o book.html {starters}") == CommandResult { stdout, stderr }
+  })
+}

@@ -159,6 +159,26 @@ test "all but four of the cat's open squares are kept, if one is asked for alone
     == [11, 12, 13, 14].map(column => at(10, column))
 }
 
+const layang: Str = embed "../examples/layang-layang.txt"
+
+// Takes squares as they're given on the command line, and returns those of them that are printed.
+fn printed_of(text: Str, places: [(Int, Int)]) -> List<(Int, Int)> {
+  drawing = as_drawn(text_drawing.parse(text, "example"))
+  puzzle = Puzzle.of(drawing, places.map(((row, column)) => at(row - 1, column - 1)))
+  places.filter(((row, column)) => puzzle.starters.has(at(row - 1, column - 1)))
+}
+
+test "of two asked squares that can't both be printed, the earlier one is" {
+  (text, first, second) = each(
+    (kucing, (9, 15), (10, 15)),
+    (kucing, (10, 15), (9, 15)),
+    (kucing, (8, 13), (8, 14)),
+    (layang, (10, 5), (12, 5)),
+  )
+
+  expect printed_of(text, [first, second]) == [first]
+}
+
 test "a search that runs out of patience still gives a puzzle whose starters are all needed" {
   drawing = noise(40, 40, 1, 8, 1)
   puzzle = Puzzle.of(drawing, open_squares(drawing, 30, 1))
