@@ -45,3 +45,30 @@ pub fn solve(answer: [List<Int>], starters: [(Int, Int)]) -> Board {
     board = next
   }
 }
+
+pub fn is_finished(board: Board) -> Bool { board.all(row => row.all(colors => colors.size == 1)) }
+
+// Whether the puzzle can be finished from all of these squares but one.
+pub fn can_do_without(answer: [List<Int>], squares: [(Int, Int)], left_out: (Int, Int)) -> Bool {
+  is_finished(solve(answer, squares.filter(square => square != left_out)))
+}
+
+// Lists every set of starters that finishes the puzzle and has no needless one.
+pub fn fair_sets(answer: [List<Int>], starters: [(Int, Int)] = []) -> List<List<(Int, Int)>> {
+  board = solve(answer, starters)
+  if is_finished(board) {
+    is_fair = not starters.any(starter => can_do_without(answer, starters, starter))
+    return if is_fair { [copy starters] } else { [] }
+  }
+
+  var sets = List<List<(Int, Int)>>()
+  for row, squares in board {
+    for column, colors in squares {
+      if colors.size > 1 and starters.all(earlier => earlier < (row, column)) {
+        sets += fair_sets(answer, starters + [(row, column)])
+      }
+    }
+  }
+
+  sets
+}

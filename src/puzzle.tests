@@ -148,6 +148,27 @@ test "a small puzzle keeps all of the asked squares, if any fair puzzle has them
     == can_keep(rows_of(drawing.picture), asked.map(square => (square.row, square.column)))
 }
 
+test "each asked square is printed just if an allowed puzzle has it and the earlier printed ones" {
+  seed = each(0..60)
+  drawing = noise(5, 5, 1 + seed % 3 / 2, 30, seed)
+  answer = rows_of(drawing.picture)
+  fair = model.fair_sets(answer)
+  for turn, count in [1, 2, 2, 2, 3, 3, 3, 4, 6, 10, 40] {
+    squares = Set.of(open_squares(drawing, count, 100 * seed + turn)).keys()
+    asked = squares.map(square => (square.row, square.column))
+    var allowed = fair.filter(set => {
+      set.all(each => asked.has(each) or not model.can_do_without(answer, asked + set, each))
+    })
+
+    for hers in asked {
+      if allowed.any(set => set.has(hers)) { allowed.retain(set => set.has(hers)) }
+    }
+
+    printed = Puzzle.of(drawing, squares).starters.map(square => (square.row, square.column))
+    expect allowed.has(printed.sorted())
+  }
+}
+
 const kucing: Str = embed "../examples/kucing.txt"
 
 // The most helpful squares would push out more than half of these.
