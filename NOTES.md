@@ -1,9 +1,7 @@
 # Notes
 
 ## Open questions
-- **Should a starter that I ask for be printed even if the puzzle can do without it?** SPEC.md and rule 4
-  say that no such starter remains, and the ticket for `--starter` doesn't lift that. So it's left out,
-  with a warning. Printing it would take an exception to rule 4, and to rule 8 if I asked for every square.
+None.
 
 ## Rules that must always hold
 1. The numbers beside each row and column are the runs in my drawing.
@@ -23,8 +21,11 @@
 12. A drawing for which I ask no starter gets the same puzzle, effort and grade as it did before there was
     `--starter`, and the same hints too if it has no blank line.
 13. A run never replaces a file whose own name doesn't end in .html.
+14. Unless the search gives up, a starter of mine is left out only if no allowed puzzle prints it along with
+    my earlier printed ones.
 
-In rules 1 to 8, my drawing is the cleaned one. Rule 4 covers the starters that I ask for too.
+In rules 1 to 8, my drawing is the cleaned one. Rule 4 covers the starters that I ask for too, so a needless
+one of mine stays out, with a warning. A puzzle is allowed if it meets rules 2, 4 and 11.
 No run changes my files.
 
 ## Other rules
@@ -56,10 +57,10 @@ No run changes my files.
   Asking twice is the same as asking once.
 - A `--starter` of another form, under 1 or for no drawing is a wrong command line, before any file is
   read. One beyond the puzzle's edge refuses that drawing, and the first such that I gave is named.
-- Where my starters aren't enough, the program looks for squares of its own that leave mine needed, even
-  if that takes more of them. It gives up after an amount of work that goes by the puzzle's size.
-- Each of mine that the puzzle can still do without is left out, with a warning. Where there's a choice,
-  the one that I gave later goes.
+- My starters are taken in the order that I gave them. Each is printed if some allowed puzzle prints it
+  along with my earlier printed ones, even if that takes more of the program's own, or loses later ones of mine.
+- The search gives up after an amount of work that goes by the puzzle's size, and the best puzzle so far is
+  printed. Each of mine that's left out gets the same warning, whether or not the search gave up.
 - The count of starters, the warning about more than 10, the effort, the grade, the order and the hints
   go by the puzzle as it's printed.
 - A puzzle's effort is the count of clue numbers beside unfinished lines, added up over the rounds of

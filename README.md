@@ -105,9 +105,11 @@ other starters is left out, with a warning:
 
     nonogram-book: puzzle 1 can be solved without your starter at row 1, column 2, so it's left out
 
-If either of two of yours could go, the later one does. The program looks for starters of its own that
-leave yours needed, and so it may add more than it would have alone. For some squares there are none, and
-on a large or scattered drawing it may give up first. That search adds up to a few seconds to a puzzle.
+Call a puzzle allowed if it has no needless starter, and none of the program's that it could do without,
+given all that you asked for. Your squares are taken in the order that you gave them. Each is printed if some
+allowed puzzle prints it along with your earlier printed ones. So the program may add more starters than it
+would have alone. On a large or scattered drawing, or with dozens of squares asked for, the search may give
+up first. It adds up to a few seconds to a puzzle.
 Asking for all 10,000 squares of a scattered drawing takes over a minute, which slow/scattered.sh times too.
 
 ## What's proved
@@ -128,8 +130,7 @@ Puzzles:
 - Every starter is needed, including yours: without it, no reasoning finishes the puzzle.
   (`needs_every_starter`)
 - A starter that the program added would be needed even if every square that you asked for were shown.
-  (`asked_come_first`) It isn't proved that yours are printed wherever they could be, and sometimes they
-  aren't. REVIEWS.md has examples.
+  (`asked_come_first`)
 - A drawing gets just the `--starter` requests that name its file. (`squares_for`, in src/requests.stet,
   and `read_drawing`, in src/main.stet) Which square a request means, and whether that's beyond the edge,
   is only tested.
@@ -202,7 +203,7 @@ Your files:
 - Reading `--starter`, refusing one for a file that isn't among the drawings, that its row and column
   are those of the printed page, and refusing and naming a square beyond the edge.
 - Which of your starters are printed, and that each of the others gets a warning. On 60 drawings of 5 by 5,
-  with one or two asked for, all are printed whenever a plain search finds a puzzle that needs them all.
+  the choice is checked against a plain list of every allowed puzzle.
 - That a drawing with none asked for gets the same puzzle as before there was `--starter`.
 - That the starters are few. It's only tested that a small puzzle gets one where one is enough.
 - The order in which the solver takes the lines, how it groups them into rounds, and the effort at

@@ -149,6 +149,7 @@ test "a small puzzle keeps all of the asked squares, if any fair puzzle has them
 }
 
 test "each asked square is printed just if an allowed puzzle has it and the earlier printed ones" {
+  set_time_limit(120s)
   seed = each(0..60)
   drawing = noise(5, 5, 1 + seed % 3 / 2, 30, seed)
   answer = rows_of(drawing.picture)

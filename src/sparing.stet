@@ -11,9 +11,11 @@ import ./starters { after_revealing, finish_from, helpfulness, is_halt }
 // puzzle's area. It doesn't go by the clock, so that a command always gives the same book.
 const patience = 20_000_000
 
-data OutOfPatience {}
+pub fn patience_for(picture: Picture) -> Int { patience / (picture.width * picture.height) }
 
-fn spend(edit reveals_left: Int, count: Int) {
+pub data OutOfPatience {}
+
+pub fn spend(edit reveals_left: Int, count: Int) {
   if count > reveals_left { fail OutOfPatience {} }
   reveals_left -= count
 }
@@ -34,6 +36,47 @@ fn board_without(
   after_revealing(picture, clues, stuck, squares.filter(square => square != left_out))
 }
 
+// Returns the candidates that could join `revealed` without settling any of the spared squares.
+pub fn harmless_among(
+  picture: Picture,
+  clues: Clues,
+  stuck: Board,
+  revealed: [Square],
+  spared: [Square],
+  candidates: [Square],
+  edit reveals_left: Int,
+) -> List<Square> {
+  proved require is_answer(clues, picture) and is_halt(stuck, picture, clues)
+
+  var harmless = copy candidates
+  for hers in spared {
+    others = board_without(picture, clues, stuck, revealed, hers, edit reveals_left)
+    spend(edit reveals_left, harmless.size)
+    harmless = parallel
+      .map(harmless, square => {
+        (square, after_revealing(picture, clues, others, [square]).at(hers).is_settled())
+      })
+      .filter_map(((square, settles_hers)) => if settles_hers { none } else { square })
+  }
+
+  harmless
+}
+
+// Puts the most helpful square last.
+pub fn by_helpfulness(
+  picture: Picture,
+  clues: Clues,
+  board: Board,
+  squares: [Square],
+  edit reveals_left: Int,
+) -> List<Square> {
+  proved require is_answer(clues, picture) and is_halt(board, picture, clues)
+
+  spend(edit reveals_left, squares.size)
+  scored = parallel.map(squares, square => (square, helpfulness(picture, clues, board, square)))
+  scored.sorted_by(((_, score)) => score).map(((square, _)) => square)
+}
+
 // Adds some of the candidates to `revealed`, so that the puzzle is finished and yet none of the
 // spared squares follows from the rest. Returns none if that can't be done.
 fn complete(
@@ -51,20 +94,9 @@ fn complete(
   board = after_revealing(picture, clues, stuck, revealed)
   if is_finished(board) { return copy revealed }
 
-  var harmless = candidates.filter(square => not board.at(square).is_settled())
-  for hers in spared {
-    others = board_without(picture, clues, stuck, revealed, hers, edit reveals_left)
-    spend(edit reveals_left, harmless.size)
-    harmless = parallel
-      .map(harmless, square => {
-        (square, after_revealing(picture, clues, others, [square]).at(hers).is_settled())
-      })
-      .filter_map(((square, settles_hers)) => if settles_hers { none } else { square })
-  }
-
-  spend(edit reveals_left, harmless.size)
-  scored = parallel.map(harmless, square => (square, helpfulness(picture, clues, board, square)))
-  var untried = scored.sorted_by(((_, score)) => score).map(((square, _)) => square)
+  open = candidates.filter(square => not board.at(square).is_settled())
+  harmless = harmless_among(picture, clues, stuck, revealed, spared, open, edit reveals_left)
+  var untried = by_helpfulness(picture, clues, board, harmless, edit reveals_left)
 
   // It's hopeless once all the untried squares together wouldn't finish the puzzle.
   while is_finished(after_revealing(picture, clues, board, untried)) {
@@ -90,7 +122,7 @@ pub fn improve(
   proved require finish_from(stuck, asked + proposed, picture, clues)
   claim finish_from(stuck, asked + result, picture, clues)
 
-  var best = copy proposed, reveals_left = patience / (picture.width * picture.height)
+  var best = copy proposed, reveals_left = patience_for(picture)
   {
     // No choice can save a square that follows from her others.
     var useful = copy asked

@@ -7,6 +7,7 @@ import ./color_set { any_color, only }
 import ./colors { Color, blank }
 import ./drawing { Picture }
 import ./grid { Grid, Line, Square, same_size }
+import ./priority
 import ./solver { Board, Step, admits, is_finished, is_stuck, is_within, shows_all }
 import ./sparing
 
@@ -177,7 +178,8 @@ fn keep_needed(picture: Picture, clues: Clues, stuck: Board, squares: [Square]) 
 }
 
 // Starts from the squares that the artist asked for, and adds more if they aren't enough. Then it
-// drops the needless ones: first those that it added, and only then hers, from the last back.
+// drops the needless ones: first those that it added, and only then hers, from the last back. If
+// any of hers went, it looks for a puzzle that does better by her order.
 pub fn choose(picture: Picture, clues: Clues, asked: [Square]) -> List<Square> {
   proved require is_answer(clues, picture)
   claim are_enough(result, picture, clues)
@@ -214,5 +216,5 @@ pub fn choose(picture: Picture, clues: Clues, asked: [Square]) -> List<Square> {
   proof needed_in_whole(picture, clues, stuck, added, with_added, hers, kept)
   proof needed_in_whole(picture, clues, stuck, asked, with_asked, added, kept)
   proof needed_in_whole(picture, clues, stuck, asked, with_asked, added, asked + kept)
-  hers + added
+  priority.improve(picture, clues, stuck, asked, hers + added)
 }
