@@ -2,33 +2,58 @@
 //
 // The search in sparing.stet is quick, but shows all of her squares at once, so it misses a puzzle
 // that needs an earlier one only while a later one is held back. This one misses none.
+part proofs/priority
+
 import ./clues { Clues, is_answer }
 import ./drawing { Picture }
 import ./grid { Square }
 import ./solver { Board, is_finished }
 import ./sparing { OutOfPatience, by_helpfulness, harmless_among, patience_for, spend }
-import ./starters { after_revealing, is_halt }
+import ./starters {
+  after_revealing, are_enough, is_allowed, is_halt, is_next_halt, is_reached, stays_open,
+}
 
 // `stuck` is how far a reader gets with no starters, and `with_asked` with all of hers.
 type Task { picture: Picture, clues: Clues, asked: List<Square>, stuck: Board, with_asked: Board }
+  claim is_answer(@clues, @picture)
+  claim is_reached(@stuck, [], @picture, @clues)
+    and is_reached(@with_asked, @asked, @picture, @clues)
 
 // A dead end is an unfinished board on which the search has got stuck.
 type Search { reveals_left: Int, dead_ends: List<Board> = [] }
 
+// The square is in no allowed puzzle that has all of those among `earlier` that are printed.
+spec fn Task.cannot_join(self, square: Square, earlier: [Square], printed: [Square]) -> Bool {
+  every other: List<Square> {
+    if is_allowed(other, @asked, @picture, @clues) and other.has(square) {
+      any each in earlier { printed.has(each) and not other.has(each) }
+    }
+  }
+}
+
+// Each of the first asked squares is printed, unless it can't be along with the earlier ones.
+spec fn Task.is_in_order(self, printed: [Square], count: Int) -> Bool {
+  count <= @asked.size and every at in 0..count {
+    printed.has(@asked[at]) or @cannot_join(@asked[at], @asked[..at], printed)
+  }
+}
+
 fn Task.reveal_on(self, base: Board, squares: [Square], edit search: Search) -> Board {
+  proved require is_halt(base, @picture, @clues)
+  claim if succeeds { is_next_halt(result, @picture, @clues, base, squares) }
+
   spend(edit search.reveals_left, squares.size)
   after_revealing(@picture, @clues, base, squares)
 }
 
-// Whether one of these follows from the others. For the program's own, all of hers count as well.
-fn Task.has_needless(self, squares: [Square], edit search: Search) -> Bool {
-  for square in reverse squares {
-    others = squares.filter(other => other != square)
-    base = if @asked.has(square) { @stuck } else { @with_asked }
-    if @reveal_on(base, others, edit search).at(square).is_settled() { return true }
-  }
+// Whether the square follows from the others. For one of the program's own, all of hers count too.
+fn Task.is_needless(self, square: Square, squares: [Square], edit search: Search) -> Bool {
+  claim if succeeds { result == not @has_place(square, squares) }
 
-  false
+  base = if @asked.has(square) { @stuck } else { @with_asked }
+  board = @reveal_on(base, squares.filter(other => other != square), edit search)
+  proof place_is_open(self, square, squares, board)
+  board.at(square).is_settled()
 }
 
 // To get past a dead end, some square that's open on it has to be a starter. So this takes the one
@@ -53,9 +78,23 @@ fn Task.complete(
   candidates: [Square],
   edit search: Search,
 ) -> List<Square>? {
-  if @has_needless(revealed, edit search) { return none }
+  proved require every square in spared { revealed.has(square) }
+  claim if succeeds and result is some(squares) {
+    is_allowed(squares, @asked, @picture, @clues)
+      and every square in revealed { squares.has(square) }
+  }
+
+  claim if succeeds and result is none { not @can_complete(revealed, candidates) }
+
+  proof completion_has_places(self, revealed, candidates)
+  for at, square in reverse revealed {
+    invariant every each in revealed[at..] { @has_place(each, revealed) }
+
+    if @is_needless(square, revealed, edit search) { return none }
+  }
 
   board = @reveal_on(@stuck, revealed, edit search)
+  proof finished_is_allowed(self, revealed, board)
   if is_finished(board) { return copy revealed }
 
   with_all = @reveal_on(@with_asked, revealed, edit search)
@@ -70,16 +109,23 @@ fn Task.complete(
   harmless =
     harmless_among(@picture, @clues, @stuck, revealed, spared, open, edit search.reveals_left)
   var untried = by_helpfulness(@picture, @clues, board, harmless, edit search.reveals_left)
+  proof only_useless_are_dropped(self, revealed, spared, candidates, board, with_all, untried)
   loop {
+    // If there's a puzzle to be found, it takes just squares that haven't been tried.
+    invariant if @can_complete(revealed, candidates) { @can_complete(revealed, untried) }
+
     // It's hopeless once all the untried squares together wouldn't finish the puzzle.
     furthest = @reveal_on(board, untried, edit search)
+    proof completion_finishes(self, revealed, board, untried, furthest)
     if not is_finished(furthest) {
       search.dead_ends.push_unique(furthest)
       return none
     }
 
     next = search.next_to_try(revealed, untried)
+    spec before = untried
     untried.retain(square => square != next)
+    proof with_or_without(self, revealed, before, next, untried)
     found = @complete(revealed + [next], spared, untried, edit search)
     if found is not none { return found }
   }
@@ -87,11 +133,25 @@ fn Task.complete(
 
 // Takes her squares in order, and changes `best` to print each that it can along with the earlier.
 fn Task.print_in_order(self, edit best: List<Square>) {
+  proved require is_allowed(best, @asked, @picture, @clues)
+  claim is_allowed(best, @asked, @picture, @clues)
+  claim if succeeds { @is_in_order(best, @asked.size) }
+
   var search = Search { reveals_left: patience_for(@picture) }, printed = List<Square>()
-  for hers in @asked {
+  for done, hers in @asked {
+    invariant is_allowed(best, @asked, @picture, @clues) and @is_in_order(best, done)
+    invariant @lists_printed(printed, best, done)
+
     if not best.has(hers) {
       wanted = copy printed + [hers]
-      best = @complete(wanted, wanted, @picture.squares(), edit search) else continue
+      squares = @picture.squares()
+      if @complete(wanted, wanted, squares, edit search) is some(found) {
+        proof still_in_order(self, printed, best, done, found)
+        best = found
+      } else {
+        proof cannot_be_printed(self, printed, best, done, squares)
+        continue
+      }
     }
 
     printed.push_unique(hers)
@@ -106,7 +166,12 @@ pub fn improve(
   asked: [Square],
   proposed: [Square],
 ) -> List<Square> {
+  proved require is_answer(clues, picture) and is_reached(stuck, [], picture, clues)
+  proved require is_allowed(proposed, asked, picture, clues)
+  claim is_allowed(result, asked, picture, clues)
+
   with_asked = after_revealing(picture, clues, stuck, asked)
+  proof starters.reached_in_turn(picture, clues, [], stuck, asked, with_asked)
   task = Task { picture, clues, asked, stuck, with_asked }
   var best = copy proposed
   task.print_in_order(edit best) catch OutOfPatience(_) {}  // The best so far will do.

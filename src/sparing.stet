@@ -2,10 +2,13 @@
 // one of hers too, which would then have to be left out.
 import parallel
 import ./clues { Clues, is_answer }
+import ./color_set
 import ./drawing { Picture }
 import ./grid { Square }
 import ./solver { Board, is_finished }
-import ./starters { after_revealing, finish_from, helpfulness, is_halt }
+import ./starters {
+  after_revealing, finish_from, helpfulness, is_halt, is_next_halt, is_reached, stays_open,
+}
 
 // The search could take exponential time. So it reveals at most this many squares, divided by the
 // puzzle's area. It doesn't go by the clock, so that a command always gives the same book.
@@ -30,10 +33,40 @@ fn board_without(
   edit reveals_left: Int,
 ) -> Board {
   proved require is_answer(clues, picture) and is_halt(stuck, picture, clues)
-  claim if succeeds { is_halt(result, picture, clues) }
+  claim if succeeds {
+    is_next_halt(result, picture, clues, stuck, squares.filter(square => square != left_out))
+  }
 
   spend(edit reveals_left, squares.size)
   after_revealing(picture, clues, stuck, squares.filter(square => square != left_out))
+}
+
+fn would_settle(
+  picture: Picture,
+  clues: Clues,
+  board: Board,
+  square: Square,
+  hers: Square,
+) -> Bool {
+  proved require is_answer(clues, picture) and is_halt(board, picture, clues)
+  claim if result { starters.settles(board, square, hers, picture, clues) }
+
+  left = after_revealing(picture, clues, board, [square]).at(hers)
+  proof color_set.last_color_settles(left, picture.at(hers))
+  left.is_settled()
+}
+
+// The square is one of the spared ones, or would settle one of them.
+pub spec fn is_harmful(
+  square: Square,
+  revealed: [Square],
+  spared: [Square],
+  picture: Picture,
+  clues: Clues,
+) -> Bool {
+  any hers in spared {
+    hers == square or not stays_open(hers, revealed + [square], picture, clues)
+  }
 }
 
 // Returns the candidates that could join `revealed` without settling any of the spared squares.
@@ -47,16 +80,37 @@ pub fn harmless_among(
   edit reveals_left: Int,
 ) -> List<Square> {
   proved require is_answer(clues, picture) and is_halt(stuck, picture, clues)
+  claim if succeeds and is_reached(stuck, [], picture, clues) {
+    every square in candidates {
+      result.has(square) or is_harmful(square, revealed, spared, picture, clues)
+    }
+  }
 
   var harmless = copy candidates
   for hers in spared {
+    invariant if is_reached(stuck, [], picture, clues) {
+      every square in candidates {
+        harmless.has(square) or is_harmful(square, revealed, spared, picture, clues)
+      }
+    }
+
     others = board_without(picture, clues, stuck, revealed, hers, edit reveals_left)
     spend(edit reveals_left, harmless.size)
+    spec before = harmless
     harmless = parallel
-      .map(harmless, square => {
-        (square, after_revealing(picture, clues, others, [square]).at(hers).is_settled())
-      })
+      .map(harmless, square => (square, would_settle(picture, clues, others, square, hers)))
       .filter_map(((square, settles_hers)) => if settles_hers { none } else { square })
+    prove every square in before {
+      harmless.has(square) or starters.settles(others, square, hers, picture, clues)
+    }
+
+    prove every square in before {
+      if is_reached(stuck, [], picture, clues) and not harmless.has(square) {
+        is_harmful(square, revealed, spared, picture, clues)
+      }
+    } by {
+      starters.settled_isnt_open(picture, clues, stuck, revealed, hers, others, square)
+    }
   }
 
   harmless
@@ -71,6 +125,9 @@ pub fn by_helpfulness(
   edit reveals_left: Int,
 ) -> List<Square> {
   proved require is_answer(clues, picture) and is_halt(board, picture, clues)
+  claim if succeeds {
+    every square in squares { result.has(square) }
+  }
 
   spend(edit reveals_left, squares.size)
   scored = parallel.map(squares, square => (square, helpfulness(picture, clues, board, square)))

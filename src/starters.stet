@@ -56,6 +56,20 @@ pub spec fn is_needed(square: Square, squares: [Square], picture: Picture, clues
   }
 }
 
+// The starters finish the puzzle, and each is needed. One that the artist didn't ask for would be
+// needed even if all of hers were printed.
+pub spec fn is_allowed(
+  starters: [Square],
+  asked: [Square],
+  picture: Picture,
+  clues: Clues,
+) -> Bool {
+  are_enough(starters, picture, clues) and every square in starters {
+    is_needed(square, starters, picture, clues)
+      and (asked.has(square) or is_needed(square, asked + starters, picture, clues))
+  }
+}
+
 // The board as it's printed.
 pub fn starting_board(picture: Picture, starters: [Square]) -> Board {
   claim never panics
@@ -216,5 +230,7 @@ pub fn choose(picture: Picture, clues: Clues, asked: [Square]) -> List<Square> {
   proof needed_in_whole(picture, clues, stuck, added, with_added, hers, kept)
   proof needed_in_whole(picture, clues, stuck, asked, with_asked, added, kept)
   proof needed_in_whole(picture, clues, stuck, asked, with_asked, added, asked + kept)
+  prove is_reached(stuck, [], picture, clues)
+  prove is_allowed(kept, asked, picture, clues)
   priority.improve(picture, clues, stuck, asked, hers + added)
 }

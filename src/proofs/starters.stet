@@ -24,7 +24,7 @@ spec fn comes_first(
   }
 }
 
-spec fn is_next_halt(
+pub spec fn is_next_halt(
   board: Board,
   picture: Picture,
   clues: Clues,
@@ -217,6 +217,114 @@ proof fn needed_in_whole(
       if is_dead_end(end, middle, square, needed, picture, clues) {
         is_dead_end(end, base, square, kept, picture, clues)
       }
+    }
+  }
+}
+
+// The board is just as far as reasoning gets with these squares revealed.
+pub spec fn is_reached(board: Board, squares: [Square], picture: Picture, clues: Clues) -> Bool {
+  is_halt(board, picture, clues) and shows(board, picture, squares, none) and every end: Board {
+    if is_halt(end, picture, clues) and shows(end, picture, squares, none) { is_within(end, board) }
+  }
+}
+
+// With all the other squares revealed, reasoning can come to a halt without settling this one.
+pub spec fn stays_open(square: Square, squares: [Square], picture: Picture, clues: Clues) -> Bool {
+  any end: Board {
+    is_halt(end, picture, clues)
+      and shows(end, picture, squares, square)
+      and end.has(square)
+      and not end.at(square).is_down_to(picture.at(square))
+  }
+}
+
+pub proof fn reached_in_turn(
+  picture: Picture,
+  clues: Clues,
+  earlier: [Square],
+  middle: Board,
+  later: [Square],
+  board: Board,
+) {
+  require is_reached(middle, earlier, picture, clues)
+  require is_next_halt(board, picture, clues, middle, later)
+  claim is_reached(board, earlier + later, picture, clues)
+}
+
+// `shown` is the squares apart from this one.
+pub proof fn stays_open_if_unsettled(
+  picture: Picture,
+  clues: Clues,
+  shown: [Square],
+  board: Board,
+  square: Square,
+  squares: [Square],
+) {
+  require is_reached(board, shown, picture, clues), board.has(square)
+  require every each: Square { shown.has(each) == (squares.has(each) and each != square) }
+  claim stays_open(square, squares, picture, clues) == not board.at(square).is_settled()
+
+  color_set.last_color_settles(board.at(square), picture.at(square))
+  prove every end: Board {
+    if is_halt(end, picture, clues) and shows(end, picture, squares, square) {
+      shows(end, picture, shown, none) and is_within(end, board)
+    }
+  }
+
+  prove shows(board, picture, squares, square)
+}
+
+// Among squares that finish the puzzle, a needed one is one that the others leave open.
+pub proof fn needed_stays_open(picture: Picture, clues: Clues, square: Square, squares: [Square]) {
+  require are_enough(squares, picture, clues)
+  claim is_needed(square, squares, picture, clues) == stays_open(square, squares, picture, clues)
+}
+
+pub proof fn stays_open_with_fewer(
+  picture: Picture,
+  clues: Clues,
+  square: Square,
+  squares: [Square],
+  fewer: [Square],
+) {
+  require every each in fewer { squares.has(each) }
+  claim if stays_open(square, squares, picture, clues) { stays_open(square, fewer, picture, clues) }
+}
+
+// For a reader who knows `base`, revealing the square settles the other one.
+pub spec fn settles(
+  base: Board,
+  square: Square,
+  other: Square,
+  picture: Picture,
+  clues: Clues,
+) -> Bool {
+  every end: Board {
+    if is_halt_beyond(end, picture, clues, base, [square]) and end.has(other) {
+      end.at(other).is_down_to(picture.at(other))
+    }
+  }
+}
+
+pub proof fn settled_isnt_open(
+  picture: Picture,
+  clues: Clues,
+  stuck: Board,
+  revealed: [Square],
+  hers: Square,
+  others: Board,
+  square: Square,
+) {
+  require is_reached(stuck, [], picture, clues), settles(others, square, hers, picture, clues)
+  require is_next_halt(others, picture, clues, stuck, revealed.filter(each => each != hers))
+  claim square == hers or not stays_open(hers, revealed + [square], picture, clues)
+
+  prove every end: Board {
+    if square != hers
+        and is_halt(end, picture, clues)
+        and shows(end, picture, revealed + [square], hers) {
+      is_halt_beyond(end, picture, clues, stuck, revealed.filter(each => each != hers))
+        and is_halt_beyond(end, picture, clues, others, [square])
     }
   }
 }
