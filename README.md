@@ -131,6 +131,8 @@ Puzzles:
   (`needs_every_starter`)
 - A starter that the program added would be needed even if every square that you asked for were shown.
   (`asked_come_first`)
+- Unless the search gives up, a starter of yours is left out only if no allowed puzzle prints it along
+  with your earlier printed ones. (`Puzzle.of`, and `is_in_order` in src/priority.stet)
 - A drawing gets just the `--starter` requests that name its file. (`squares_for`, in src/requests.stet,
   and `read_drawing`, in src/main.stet) Which square a request means, and whether that's beyond the edge,
   is only tested.
@@ -202,8 +204,8 @@ Your files:
 - Painting a solution's blanks, that their gray stands out from the inks, and the frame around a pale ink.
 - Reading `--starter`, refusing one for a file that isn't among the drawings, that its row and column
   are those of the printed page, and refusing and naming a square beyond the edge.
-- Which of your starters are printed, and that each of the others gets a warning. On 60 drawings of 5 by 5,
-  the choice is checked against a plain list of every allowed puzzle.
+- That the search for your starters doesn't give up on 60 drawings of 5 by 5, or on a sample of requests
+  for the cat and the kite, and that each starter that's left out gets a warning.
 - That a drawing with none asked for gets the same puzzle as before there was `--starter`.
 - That the starters are few. It's only tested that a small puzzle gets one where one is enough.
 - The order in which the solver takes the lines, how it groups them into rounds, and the effort at

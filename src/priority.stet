@@ -13,6 +13,35 @@ import ./starters {
   after_revealing, are_enough, is_allowed, is_halt, is_next_halt, is_reached, stays_open,
 }
 
+// No allowed puzzle has the asked square at this position, and all the earlier ones that are
+// printed.
+spec fn cannot_join(
+  at: Int,
+  printed: [Square],
+  asked: [Square],
+  picture: Picture,
+  clues: Clues,
+) -> Bool {
+  0 <= at < asked.size and every other: List<Square> {
+    if is_allowed(other, asked, picture, clues) and other.has(asked[at]) {
+      any earlier in asked[..at] { printed.has(earlier) and not other.has(earlier) }
+    }
+  }
+}
+
+// Each of the first `count` asked squares is printed, unless it can't join the earlier ones.
+pub spec fn is_in_order(
+  count: Int,
+  printed: [Square],
+  asked: [Square],
+  picture: Picture,
+  clues: Clues,
+) -> Bool {
+  count <= asked.size and every at in 0..count {
+    printed.has(asked[at]) or cannot_join(at, printed, asked, picture, clues)
+  }
+}
+
 // `stuck` is how far a reader gets with no starters, and `with_asked` with all of hers.
 type Task { picture: Picture, clues: Clues, asked: List<Square>, stuck: Board, with_asked: Board }
   claim is_answer(@clues, @picture)
@@ -21,22 +50,6 @@ type Task { picture: Picture, clues: Clues, asked: List<Square>, stuck: Board, w
 
 // A dead end is an unfinished board on which the search has got stuck.
 type Search { reveals_left: Int, dead_ends: List<Board> = [] }
-
-// The square is in no allowed puzzle that has all of those among `earlier` that are printed.
-spec fn Task.cannot_join(self, square: Square, earlier: [Square], printed: [Square]) -> Bool {
-  every other: List<Square> {
-    if is_allowed(other, @asked, @picture, @clues) and other.has(square) {
-      any each in earlier { printed.has(each) and not other.has(each) }
-    }
-  }
-}
-
-// Each of the first asked squares is printed, unless it can't be along with the earlier ones.
-spec fn Task.is_in_order(self, printed: [Square], count: Int) -> Bool {
-  count <= @asked.size and every at in 0..count {
-    printed.has(@asked[at]) or @cannot_join(@asked[at], @asked[..at], printed)
-  }
-}
 
 fn Task.reveal_on(self, base: Board, squares: [Square], edit search: Search) -> Board {
   proved require is_halt(base, @picture, @clues)
@@ -135,11 +148,12 @@ fn Task.complete(
 fn Task.print_in_order(self, edit best: List<Square>) {
   proved require is_allowed(best, @asked, @picture, @clues)
   claim is_allowed(best, @asked, @picture, @clues)
-  claim if succeeds { @is_in_order(best, @asked.size) }
+  claim if succeeds { is_in_order(@asked.size, best, @asked, @picture, @clues) }
 
   var search = Search { reveals_left: patience_for(@picture) }, printed = List<Square>()
   for done, hers in @asked {
-    invariant is_allowed(best, @asked, @picture, @clues) and @is_in_order(best, done)
+    invariant is_allowed(best, @asked, @picture, @clues)
+    invariant is_in_order(done, best, @asked, @picture, @clues)
     invariant @lists_printed(printed, best, done)
 
     if not best.has(hers) {
@@ -169,6 +183,9 @@ pub fn improve(
   proved require is_answer(clues, picture) and is_reached(stuck, [], picture, clues)
   proved require is_allowed(proposed, asked, picture, clues)
   claim is_allowed(result, asked, picture, clues)
+  claim if Task.print_in_order never failed {
+    is_in_order(asked.size, result, asked, picture, clues)
+  }
 
   with_asked = after_revealing(picture, clues, stuck, asked)
   proof starters.reached_in_turn(picture, clues, [], stuck, asked, with_asked)

@@ -3,6 +3,7 @@ import ./clues { Clues, is_answer }
 import ./color_set { only }
 import ./drawing { Drawing, Picture }
 import ./grid { Square, same_size }
+import ./priority
 import ./solver { Board, Step, admits, is_reasoning, known_after }
 import ./starters { is_needed, is_start, starting_board }
 
@@ -36,6 +37,12 @@ pub type Puzzle {
 
 pub fn Puzzle.of(drawing: Drawing, asked: [Square] = []) -> Puzzle {
   claim result.drawing == drawing and result.asked == asked
+
+  // Unless the search gives up, an asked square is left out only if no allowed puzzle prints it
+  // along with the earlier ones that are printed.
+  claim if priority.Task.print_in_order never failed {
+    priority.is_in_order(asked.size, result.starters, asked, drawing.picture, result.clues)
+  }
 
   picture = drawing.picture
   clues = Clues.of(picture)

@@ -202,6 +202,10 @@ pub fn choose(picture: Picture, clues: Clues, asked: [Square]) -> List<Square> {
     asked.has(square) or is_needed(square, asked + result, picture, clues)
   }
 
+  claim if priority.Task.print_in_order never failed {
+    priority.is_in_order(asked.size, result, asked, picture, clues)
+  }
+
   var stuck = starting_board(picture, [])
   spec start = stuck
   _steps = solver.solve(clues, edit stuck)

@@ -229,10 +229,12 @@ proof fn still_in_order(
   done: Int,
   found: List<Square>,
 ) {
-  require task.lists_printed(printed, best, done), task.is_in_order(best, done)
+  require task.lists_printed(printed, best, done),
+    is_in_order(done, best, task.asked, task.picture, task.clues)
   require is_allowed(found, task.asked, task.picture, task.clues)
   require every square in printed { found.has(square) }
-  claim task.lists_printed(printed, found, done) and task.is_in_order(found, done)
+  claim task.lists_printed(printed, found, done)
+    and is_in_order(done, found, task.asked, task.picture, task.clues)
 
   prove every at in 0..done { found.has(task.asked[at]) == best.has(task.asked[at]) }
 }
@@ -247,7 +249,7 @@ proof fn cannot_be_printed(
   require task.lists_printed(printed, best, done), done < task.asked.size
   require every square: Square { all.has(square) == task.picture.has(square) }
   require not task.can_complete(printed + [task.asked[done]], all)
-  claim task.cannot_join(task.asked[done], task.asked[..done], best)
+  claim cannot_join(done, best, task.asked, task.picture, task.clues)
 
   prove every other: List<Square> {
     if is_allowed(other, task.asked, task.picture, task.clues) {
