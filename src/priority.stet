@@ -152,6 +152,7 @@ fn Task.print_in_order(self, edit best: List<Square>) {
 
   var search = Search { reveals_left: patience_for(@picture) }, printed = List<Square>()
   for done, hers in @asked {
+    // Whenever the search stops, it has an allowed puzzle, which is right about her squares so far.
     invariant is_allowed(best, @asked, @picture, @clues)
     invariant is_in_order(done, best, @asked, @picture, @clues)
     invariant @lists_printed(printed, best, done)
@@ -188,7 +189,6 @@ pub fn improve(
   }
 
   with_asked = after_revealing(picture, clues, stuck, asked)
-  proof starters.reached_in_turn(picture, clues, [], stuck, asked, with_asked)
   task = Task { picture, clues, asked, stuck, with_asked }
   var best = copy proposed
   task.print_in_order(edit best) catch OutOfPatience(_) {}  // The best so far will do.

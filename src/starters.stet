@@ -234,7 +234,6 @@ pub fn choose(picture: Picture, clues: Clues, asked: [Square]) -> List<Square> {
   proof needed_in_whole(picture, clues, stuck, added, with_added, hers, kept)
   proof needed_in_whole(picture, clues, stuck, asked, with_asked, added, kept)
   proof needed_in_whole(picture, clues, stuck, asked, with_asked, added, asked + kept)
-  prove is_reached(stuck, [], picture, clues)
   prove is_allowed(kept, asked, picture, clues)
   priority.improve(picture, clues, stuck, asked, hers + added)
 }

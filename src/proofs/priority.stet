@@ -44,7 +44,6 @@ proof fn place_is_open(task: Task, square: Square, squares: [Square], board: Boa
 
   if not board.has(square) { return }
   if task.asked.has(square) {
-    starters.reached_in_turn(task.picture, task.clues, [], base, others, board)
     starters.stays_open_if_unsettled(task.picture, task.clues, others, board, square, squares)
   } else {
     starters.reached_in_turn(task.picture, task.clues, task.asked, base, others, board)
@@ -68,8 +67,6 @@ proof fn allowed_has_place(task: Task, squares: [Square], square: Square, fewer:
   (picture, clues, asked) = (task.picture, task.clues, task.asked)
   prove are_enough(asked + squares, picture, clues)
   starters.needed_stays_open(picture, clues, square, squares)
-  starters.needed_stays_open(picture, clues, square, asked + squares)
-  starters.stays_open_with_fewer(picture, clues, square, squares, fewer)
   starters.stays_open_with_fewer(picture, clues, square, asked + squares, asked + fewer)
 }
 
@@ -98,14 +95,12 @@ proof fn finished_is_allowed(task: Task, squares: [Square], board: Board) {
   if not solver.shows_all(board, picture) { return }
   starters.reached_in_turn(picture, clues, [], task.stuck, squares, board)
   prove are_enough(squares, picture, clues)
-  prove are_enough(asked + squares, picture, clues)
   prove every square in squares {
     starters.is_needed(square, squares, picture, clues)
       and (asked.has(square) or starters.is_needed(square, asked + squares, picture, clues))
   } by {
     starters.stays_open_with_fewer(picture, clues, square, asked + squares, squares)
     starters.needed_stays_open(picture, clues, square, squares)
-    starters.needed_stays_open(picture, clues, square, asked + squares)
   }
 }
 
@@ -145,8 +140,6 @@ proof fn allowed_isnt_useless(
   place_is_open(task, square, revealed, if task.asked.has(square) { board } else { with_all })
   prove every hers in spared {
     stays_open(hers, revealed + [square], task.picture, task.clues)
-  } by {
-    allowed_has_place(task, squares, hers, revealed + [square])
   }
 }
 

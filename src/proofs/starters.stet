@@ -270,8 +270,6 @@ pub proof fn stays_open_if_unsettled(
       shows(end, picture, shown, none) and is_within(end, board)
     }
   }
-
-  prove shows(board, picture, squares, square)
 }
 
 // Among squares that finish the puzzle, a needed one is one that the others leave open.
