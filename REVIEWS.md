@@ -1,5 +1,8 @@
 # Reviews
 
+Since these reviews, both bugs have been fixed, and so have gaps 4 and 6 of the first and gap 1 of the
+second. The owner has settled gap 2 of the first: a needless asked starter stays out.
+
 ## 2027-01-09, after `--starter`
 
 ### What was tried
