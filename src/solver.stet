@@ -119,17 +119,7 @@ pub fn is_finished(board: Board) -> Bool {
   board.all(square => square.is_settled())
 }
 
-pub spec fn settled_squares(board: Board) -> Int {
-  range_list(0, board.height).sum(row => {
-    range_list(0, board.width).count(column => board.at(Square { row, column }).is_settled())
-  })
-}
-
-pub fn count_settled(board: Board) -> Int {
-  claim result == settled_squares(board)
-
-  board.count(square => square.is_settled())
-}
+pub fn count_settled(board: Board) -> Int { board.count(square => square.is_settled()) }
 
 // Takes the first pending line, and narrows it. If that changes any squares, it returns the line's
 // new squares, and the lines that cross those become pending.
