@@ -35,7 +35,7 @@ pub fn Rgb.contrast(self) -> Rgb {
   if light >= 135 * 135 { black } else { white }
 }
 
-pub spec fn is_within(a: Rgb, b: Rgb, distance: Int) -> Bool {
+pub spec fn is_near(a: Rgb, b: Rgb, distance: Int) -> Bool {
   -distance <= Int(a.red) - b.red <= distance
     and -distance <= Int(a.green) - b.green <= distance
     and -distance <= Int(a.blue) - b.blue <= distance

@@ -1,6 +1,6 @@
 // Draws a grid on a page, with its clues and the squares that are known.
 import ./clues { Clues, Run }
-import ./colors { Color, Rgb, black, blank, gray, is_within, white }
+import ./colors { Color, Rgb, black, blank, gray, is_near, white }
 import ./drawing { Drawing }
 import ./grid { Line, Square }
 import ./hints { Hint }
@@ -170,7 +170,7 @@ pub fn blank_color(drawing: Drawing, background: Rgb?) -> Rgb {
   claim if background is some(color) { result == color }
   claim if background is none { not drawing.inks.has(result) and result == gray(result.red) }
   claim if background is none {
-    (result == white) == every ink in drawing.inks { not is_within(ink, white, 15) }
+    (result == white) == every ink in drawing.inks { not is_near(ink, white, 15) }
   }
 
   if background is some(color) { return color }

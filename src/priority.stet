@@ -10,7 +10,7 @@ import ./grid { Square }
 import ./solver { Board, is_finished }
 import ./sparing { OutOfPatience, by_helpfulness, harmless_among, patience_for, spend }
 import ./starters {
-  after_revealing, are_enough, is_allowed, is_halt, is_next_halt, is_reached, stays_open,
+  after_revealing, are_enough, is_allowed, is_halt, is_next_halt, is_first_halt, stays_open,
 }
 
 // No allowed puzzle has the asked square at this position, and all the earlier ones that are
@@ -45,8 +45,8 @@ pub spec fn is_in_order(
 // `stuck` is how far a reader gets with no starters, and `with_asked` with all of hers.
 type Task { picture: Picture, clues: Clues, asked: List<Square>, stuck: Board, with_asked: Board }
   claim is_answer(@clues, @picture)
-  claim is_reached(@stuck, [], @picture, @clues)
-    and is_reached(@with_asked, @asked, @picture, @clues)
+  claim is_first_halt(@stuck, [], @picture, @clues)
+    and is_first_halt(@with_asked, @asked, @picture, @clues)
 
 // A dead end is an unfinished board on which the search has got stuck.
 type Search { reveals_left: Int, dead_ends: List<Board> = [] }
@@ -181,7 +181,7 @@ pub fn improve(
   asked: [Square],
   proposed: [Square],
 ) -> List<Square> {
-  proved require is_answer(clues, picture) and is_reached(stuck, [], picture, clues)
+  proved require is_answer(clues, picture) and is_first_halt(stuck, [], picture, clues)
   proved require is_allowed(proposed, asked, picture, clues)
   claim is_allowed(result, asked, picture, clues)
   claim if Task.print_in_order never failed {

@@ -1,5 +1,5 @@
 // Merges colors that are nearly the same. A pixel that's none is blank.
-import ./colors { Rgb, is_within }
+import ./colors { Rgb, is_near }
 import ./grid { Grid, Square, same_size }
 
 // The tables here have a place for every color, since a photograph's millions make a Map too slow.
@@ -25,7 +25,7 @@ fn commonest_first(pixels: Grid<Rgb?>) -> List<Rgb> {
 // For every color, the first kept one that's within the distance, if there's one yet.
 type Kept { distance: u8, first_near: List<Rgb?> }
   claim @first_near.size == color_count and every color: Rgb {
-    if @first_near[index_of(color)] is some(near) { is_within(near, color, @distance) }
+    if @first_near[index_of(color)] is some(near) { is_near(near, color, @distance) }
   }
 
 fn Kept.new(distance: u8) -> Kept {
@@ -62,8 +62,8 @@ pub spec fn stands_for(square: Rgb?, pixel: Rgb?, background: Rgb?, distance: In
   color = pixel else return square is none
   if color == background { return square is none }
   match square {
-    some(ink) => ink != background and is_within(ink, color, distance)
-    none => background is some(paper) and is_within(paper, color, distance)
+    some(ink) => ink != background and is_near(ink, color, distance)
+    none => background is some(paper) and is_near(paper, color, distance)
   }
 }
 

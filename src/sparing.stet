@@ -7,7 +7,7 @@ import ./drawing { Picture }
 import ./grid { Square }
 import ./solver { Board, is_finished }
 import ./starters {
-  after_revealing, finish_from, helpfulness, is_halt, is_next_halt, is_reached, stays_open,
+  after_revealing, finish_from, helpfulness, is_halt, is_next_halt, is_first_halt, stays_open,
 }
 
 // The search could take exponential time. So it reveals at most this many squares, divided by the
@@ -49,7 +49,7 @@ fn would_settle(
   hers: Square,
 ) -> Bool {
   proved require is_answer(clues, picture) and is_halt(board, picture, clues)
-  claim if result { starters.settles(board, square, hers, picture, clues) }
+  claim if result { starters.gives_away(board, square, hers, picture, clues) }
 
   left = after_revealing(picture, clues, board, [square]).at(hers)
   proof color_set.last_color_settles(left, picture.at(hers))
@@ -80,7 +80,7 @@ pub fn harmless_among(
   edit reveals_left: Int,
 ) -> List<Square> {
   proved require is_answer(clues, picture) and is_halt(stuck, picture, clues)
-  claim if succeeds and is_reached(stuck, [], picture, clues) {
+  claim if succeeds and is_first_halt(stuck, [], picture, clues) {
     every square in candidates {
       result.has(square) or is_harmful(square, revealed, spared, picture, clues)
     }
@@ -88,7 +88,7 @@ pub fn harmless_among(
 
   var harmless = copy candidates
   for hers in spared {
-    invariant if is_reached(stuck, [], picture, clues) {
+    invariant if is_first_halt(stuck, [], picture, clues) {
       every square in candidates {
         harmless.has(square) or is_harmful(square, revealed, spared, picture, clues)
       }
@@ -101,11 +101,11 @@ pub fn harmless_among(
       .map(harmless, square => (square, would_settle(picture, clues, others, square, hers)))
       .filter_map(((square, settles_hers)) => if settles_hers { none } else { square })
     prove every square in before {
-      harmless.has(square) or starters.settles(others, square, hers, picture, clues)
+      harmless.has(square) or starters.gives_away(others, square, hers, picture, clues)
     }
 
     prove every square in before {
-      if is_reached(stuck, [], picture, clues) and not harmless.has(square) {
+      if is_first_halt(stuck, [], picture, clues) and not harmless.has(square) {
         is_harmful(square, revealed, spared, picture, clues)
       }
     } by {

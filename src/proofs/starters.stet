@@ -222,7 +222,7 @@ proof fn needed_in_whole(
 }
 
 // The board is just as far as reasoning gets with these squares revealed.
-pub spec fn is_reached(board: Board, squares: [Square], picture: Picture, clues: Clues) -> Bool {
+pub spec fn is_first_halt(board: Board, squares: [Square], picture: Picture, clues: Clues) -> Bool {
   is_halt(board, picture, clues) and shows(board, picture, squares, none) and every end: Board {
     if is_halt(end, picture, clues) and shows(end, picture, squares, none) { is_within(end, board) }
   }
@@ -246,9 +246,9 @@ pub proof fn reached_in_turn(
   later: [Square],
   board: Board,
 ) {
-  require is_reached(middle, earlier, picture, clues)
+  require is_first_halt(middle, earlier, picture, clues)
   require is_next_halt(board, picture, clues, middle, later)
-  claim is_reached(board, earlier + later, picture, clues)
+  claim is_first_halt(board, earlier + later, picture, clues)
 }
 
 // `shown` is the squares apart from this one.
@@ -260,7 +260,7 @@ pub proof fn stays_open_if_unsettled(
   square: Square,
   squares: [Square],
 ) {
-  require is_reached(board, shown, picture, clues), board.has(square)
+  require is_first_halt(board, shown, picture, clues), board.has(square)
   require every each: Square { shown.has(each) == (squares.has(each) and each != square) }
   claim stays_open(square, squares, picture, clues) == not board.at(square).is_settled()
 
@@ -290,7 +290,7 @@ pub proof fn stays_open_with_fewer(
 }
 
 // For a reader who knows `base`, revealing the square settles the other one.
-pub spec fn settles(
+pub spec fn gives_away(
   base: Board,
   square: Square,
   other: Square,
@@ -313,7 +313,7 @@ pub proof fn settled_isnt_open(
   others: Board,
   square: Square,
 ) {
-  require is_reached(stuck, [], picture, clues), settles(others, square, hers, picture, clues)
+  require is_first_halt(stuck, [], picture, clues), gives_away(others, square, hers, picture, clues)
   require is_next_halt(others, picture, clues, stuck, revealed.filter(each => each != hers))
   claim square == hers or not stays_open(hers, revealed + [square], picture, clues)
 
