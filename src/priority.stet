@@ -7,8 +7,8 @@ part proofs/priority
 import ./clues { Clues, is_answer }
 import ./drawing { Picture }
 import ./grid { Square }
+import ./search { Budget, OutOfPatience, by_helpfulness, harmless_among }
 import ./solver { Board, is_finished }
-import ./sparing { OutOfPatience, by_helpfulness, harmless_among, patience_for, spend }
 import ./starters {
   after_revealing, are_enough, is_allowed, is_halt, is_next_halt, is_first_halt, stays_open,
 }
@@ -48,32 +48,30 @@ type Task { picture: Picture, clues: Clues, asked: List<Square>, stuck: Board, w
   claim is_first_halt(@stuck, [], @picture, @clues)
     and is_first_halt(@with_asked, @asked, @picture, @clues)
 
-// A dead end is an unfinished board on which the search has got stuck.
-type Search { reveals_left: Int, dead_ends: List<Board> = [] }
-
-fn Task.reveal_on(self, base: Board, squares: [Square], edit search: Search) -> Board {
+fn Task.reveal_on(self, base: Board, squares: [Square], edit budget: Budget) -> Board {
   proved require is_halt(base, @picture, @clues)
   claim if succeeds { is_next_halt(result, @picture, @clues, base, squares) }
 
-  spend(edit search.reveals_left, squares.size)
+  budget.spend(squares.size)
   after_revealing(@picture, @clues, base, squares)
 }
 
 // Whether the square follows from the others. For one of the program's own, all of hers count too.
-fn Task.is_needless(self, square: Square, squares: [Square], edit search: Search) -> Bool {
+fn Task.is_needless(self, square: Square, squares: [Square], edit budget: Budget) -> Bool {
   claim if succeeds { result == not @has_place(square, squares) }
 
   base = if @asked.has(square) { @stuck } else { @with_asked }
-  board = @reveal_on(base, squares.filter(other => other != square), edit search)
+  board = @reveal_on(base, squares.filter(other => other != square), edit budget)
   proof place_is_open(self, square, squares, board)
   board.at(square).is_settled()
 }
 
-// To get past a dead end, some square that's open on it has to be a starter. So this takes the one
-// with the fewest ways out, where a doomed choice is soonest found out, and returns the last.
-fn Search.next_to_try(self, revealed: [Square], untried: [Square]) -> Square {
+// A dead end is an unfinished board on which the search has got stuck. To get past one, some square
+// that's open on it has to be a starter. So this takes the dead end with the fewest ways out, where
+// a doomed choice is soonest found out, and returns the most helpful of them, which is the last.
+fn next_to_try(dead_ends: [Board], revealed: [Square], untried: [Square]) -> Square {
   var choices = copy untried
-  for end in @dead_ends {
+  for end in dead_ends {
     if revealed.any(square => not end.at(square).is_settled()) { continue }
     ways_out = untried.filter(square => not end.at(square).is_settled())
     if ways_out.size < choices.size { choices = ways_out }
@@ -89,7 +87,8 @@ fn Task.complete(
   revealed: [Square],
   spared: [Square],
   candidates: [Square],
-  edit search: Search,
+  edit dead_ends: List<Board>,
+  edit budget: Budget,
 ) -> List<Square>? {
   proved require every square in spared { revealed.has(square) }
   claim if succeeds and result is some(squares) {
@@ -103,14 +102,14 @@ fn Task.complete(
   for at, square in reverse revealed {
     invariant every each in revealed[at..] { @has_place(each, revealed) }
 
-    if @is_needless(square, revealed, edit search) { return none }
+    if @is_needless(square, revealed, edit budget) { return none }
   }
 
-  board = @reveal_on(@stuck, revealed, edit search)
+  board = @reveal_on(@stuck, revealed, edit budget)
   proof finished_is_allowed(self, revealed, board)
   if is_finished(board) { return copy revealed }
 
-  with_all = @reveal_on(@with_asked, revealed, edit search)
+  with_all = @reveal_on(@with_asked, revealed, edit budget)
   open = candidates.filter(square => {
     not if @asked.has(square) {
       board.at(square).is_settled()
@@ -119,27 +118,26 @@ fn Task.complete(
     }
   })
 
-  harmless =
-    harmless_among(@picture, @clues, @stuck, revealed, spared, open, edit search.reveals_left)
-  var untried = by_helpfulness(@picture, @clues, board, harmless, edit search.reveals_left)
+  harmless = harmless_among(@picture, @clues, @stuck, revealed, spared, open, edit budget)
+  var untried = by_helpfulness(@picture, @clues, board, harmless, edit budget)
   proof only_useless_are_dropped(self, revealed, spared, candidates, board, with_all, untried)
   loop {
     // If there's a puzzle to be found, it takes just squares that haven't been tried.
     invariant if @can_complete(revealed, candidates) { @can_complete(revealed, untried) }
 
     // It's hopeless once all the untried squares together wouldn't finish the puzzle.
-    furthest = @reveal_on(board, untried, edit search)
+    furthest = @reveal_on(board, untried, edit budget)
     proof completion_finishes(self, revealed, board, untried, furthest)
     if not is_finished(furthest) {
-      search.dead_ends.push_unique(furthest)
+      dead_ends.push_unique(furthest)
       return none
     }
 
-    next = search.next_to_try(revealed, untried)
+    next = next_to_try(dead_ends, revealed, untried)
     spec before = untried
     untried.retain(square => square != next)
     proof with_or_without(self, revealed, before, next, untried)
-    found = @complete(revealed + [next], spared, untried, edit search)
+    found = @complete(revealed + [next], spared, untried, edit dead_ends, edit budget)
     if found is not none { return found }
   }
 }
@@ -150,7 +148,7 @@ fn Task.print_in_order(self, edit best: List<Square>) {
   claim is_allowed(best, @asked, @picture, @clues)
   claim if succeeds { is_in_order(@asked.size, best, @asked, @picture, @clues) }
 
-  var search = Search { reveals_left: patience_for(@picture) }, printed = List<Square>()
+  var budget = Budget.of(@picture), dead_ends = List<Board>(), printed = List<Square>()
   for done, hers in @asked {
     // Whenever the search stops, it has an allowed puzzle, which is right about her squares so far.
     invariant is_allowed(best, @asked, @picture, @clues)
@@ -160,7 +158,7 @@ fn Task.print_in_order(self, edit best: List<Square>) {
     if not best.has(hers) {
       wanted = copy printed + [hers]
       squares = @picture.squares()
-      if @complete(wanted, wanted, squares, edit search) is some(found) {
+      if @complete(wanted, wanted, squares, edit dead_ends, edit budget) is some(found) {
         proof still_in_order(self, printed, best, done, found)
         best = found
       } else {

@@ -115,7 +115,7 @@ spec fn Task.is_useless(
 ) -> Bool {
   known = if @asked.has(square) { board } else { with_all }
   (known.has(square) and known.at(square).is_settled())
-    or sparing.is_harmful(square, revealed, spared, @picture, @clues)
+    or search.is_harmful(square, revealed, spared, @picture, @clues)
 }
 
 proof fn allowed_isnt_useless(
