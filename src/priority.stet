@@ -82,7 +82,7 @@ fn next_to_try(dead_ends: [Board], revealed: [Square], untried: [Square]) -> Squ
 
 // Adds some of the candidates to `revealed` to make an allowed puzzle, or returns none if that
 // can't be done.
-fn Task.complete(
+fn Task.find_allowed(
   self,
   revealed: [Square],
   spared: [Square],
@@ -137,7 +137,7 @@ fn Task.complete(
     spec before = untried
     untried.retain(square => square != next)
     proof with_or_without(self, revealed, before, next, untried)
-    found = @complete(revealed + [next], spared, untried, edit dead_ends, edit budget)
+    found = @find_allowed(revealed + [next], spared, untried, edit dead_ends, edit budget)
     if found is not none { return found }
   }
 }
@@ -158,7 +158,7 @@ fn Task.print_in_order(self, edit best: List<Square>) {
     if not best.has(hers) {
       wanted = copy printed + [hers]
       squares = @picture.squares()
-      if @complete(wanted, wanted, squares, edit dead_ends, edit budget) is some(found) {
+      if @find_allowed(wanted, wanted, squares, edit dead_ends, edit budget) is some(found) {
         proof still_in_order(self, printed, best, done, found)
         best = found
       } else {
@@ -172,7 +172,7 @@ fn Task.print_in_order(self, edit best: List<Square>) {
 }
 
 // Given an allowed puzzle's starters, keeps them unless others do better by the artist's order.
-pub fn improve(
+pub fn honor_order(
   picture: Picture,
   clues: Clues,
   stuck: Board,

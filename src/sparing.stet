@@ -9,7 +9,7 @@ import ./starters { after_revealing, finish_from, is_halt }
 
 // Adds some of the candidates to `revealed`, so that the puzzle is finished and yet none of the
 // spared squares follows from the rest. Returns none if that can't be done.
-fn complete(
+fn finish_sparing(
   picture: Picture,
   clues: Clues,
   stuck: Board,
@@ -32,7 +32,7 @@ fn complete(
   while is_finished(after_revealing(picture, clues, board, untried)) {
     budget.spend(untried.size)
     best = untried.pop() else panic("an unfinished board needs another square")
-    found = complete(picture, clues, stuck, revealed + [best], spared, untried, edit budget)
+    found = finish_sparing(picture, clues, stuck, revealed + [best], spared, untried, edit budget)
     if found is not none { return found }
   }
 
@@ -41,7 +41,7 @@ fn complete(
 
 // Given squares that finish the puzzle along with the asked ones, looks for others that do so and
 // leave the asked ones needed. If it can't spare them all, it spares those that were given first.
-pub fn improve(
+pub fn spare_asked(
   picture: Picture,
   clues: Clues,
   stuck: Board,
@@ -70,7 +70,7 @@ pub fn improve(
       others = board_without(picture, clues, stuck, revealed, hers, edit budget)
       if others.at(hers).is_settled() {
         (wanted, all) = (copy spared + [hers], picture.squares())
-        best = complete(picture, clues, stuck, useful, wanted, all, edit budget) else continue
+        best = finish_sparing(picture, clues, stuck, useful, wanted, all, edit budget) else continue
         proof starters.finish_with_more(picture, clues, stuck, best, asked + best)
       }
 

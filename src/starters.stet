@@ -219,7 +219,7 @@ pub fn choose(picture: Picture, clues: Clues, asked: [Square]) -> List<Square> {
   proof finish_in_two_parts(picture, clues, stuck, asked, with_asked, added, asked + added)
   if asked.is_empty() { return added }
 
-  proposed = sparing.improve(picture, clues, stuck, asked, added)
+  proposed = sparing.spare_asked(picture, clues, stuck, asked, added)
   proof finish_in_two_parts(picture, clues, stuck, asked, with_asked, proposed, asked + proposed)
   if proposed != added { added = keep_needed(picture, clues, with_asked, proposed) }
 
@@ -235,5 +235,5 @@ pub fn choose(picture: Picture, clues: Clues, asked: [Square]) -> List<Square> {
   proof needed_in_whole(picture, clues, stuck, asked, with_asked, added, kept)
   proof needed_in_whole(picture, clues, stuck, asked, with_asked, added, asked + kept)
   prove is_allowed(kept, asked, picture, clues)
-  priority.improve(picture, clues, stuck, asked, hers + added)
+  priority.honor_order(picture, clues, stuck, asked, hers + added)
 }
