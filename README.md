@@ -132,7 +132,7 @@ Puzzles:
 - A starter that the program added would be needed even if every square that you asked for were shown.
   (`asked_come_first`)
 - Unless the search gives up, a starter of yours is left out only if no allowed puzzle prints it along
-  with your earlier printed ones. (`Puzzle.of`, and `is_in_order` in src/priority.stet)
+  with your earlier printed ones. (`Puzzle.of`, and `is_in_order` in src/starter_rules.stet)
 - A drawing gets just the `--starter` requests that name its file. (`squares_for`, in src/requests.stet,
   and `read_drawing`, in src/main.stet) Which square a request means, and whether that's beyond the edge,
   is only tested.

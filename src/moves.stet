@@ -9,7 +9,7 @@ import ./grid { Line, Square }
 import ./line_logic { is_possible, is_way, narrow }
 import ./puzzle { Puzzle }
 import ./solver { Board, Step }
-import ./starters
+import ./starter_rules { is_halt, is_needed, shows }
 
 // The square at this position in a line has this color.
 pub data Finding { at: Int, color: Color }

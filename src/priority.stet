@@ -9,38 +9,11 @@ import ./drawing { Picture }
 import ./grid { Square }
 import ./search { Budget, OutOfPatience, by_helpfulness, harmless_among }
 import ./solver { Board, is_finished }
-import ./starters {
-  after_revealing, are_enough, is_allowed, is_halt, is_next_halt, is_first_halt, stays_open,
+import ./starter_rules {
+  are_enough, cannot_join, is_allowed, is_first_halt, is_halt, is_in_order, is_needed, shows,
+  stays_open,
 }
-
-// No allowed puzzle has the asked square at this position, and all the earlier ones that are
-// printed.
-spec fn cannot_join(
-  at: Int,
-  printed: [Square],
-  asked: [Square],
-  picture: Picture,
-  clues: Clues,
-) -> Bool {
-  0 <= at < asked.size and every other: List<Square> {
-    if is_allowed(other, asked, picture, clues) and other.has(asked[at]) {
-      any earlier in asked[..at] { printed.has(earlier) and not other.has(earlier) }
-    }
-  }
-}
-
-// Each of the first `count` asked squares is printed, unless it can't join the earlier ones.
-pub spec fn is_in_order(
-  count: Int,
-  printed: [Square],
-  asked: [Square],
-  picture: Picture,
-  clues: Clues,
-) -> Bool {
-  count <= asked.size and every at in 0..count {
-    printed.has(asked[at]) or cannot_join(at, printed, asked, picture, clues)
-  }
-}
+import ./starters { after_revealing, is_next_halt }
 
 // `stuck` is how far a reader gets with no starters, and `with_asked` with all of hers.
 type Task { picture: Picture, clues: Clues, asked: List<Square>, stuck: Board, with_asked: Board }

@@ -5,7 +5,8 @@ import ./drawing { Drawing, Picture }
 import ./grid { Square, same_size }
 import ./priority
 import ./solver { Board, Step, admits, is_reasoning, known_after }
-import ./starters { is_needed, is_start, starting_board }
+import ./starter_rules { is_halt, is_in_order, is_needed, shows }
+import ./starters { is_start, starting_board }
 
 // These steps reason on single lines, and leave each square with just its color in the picture.
 pub spec fn solves(steps: [Step], clues: Clues, start: Board, picture: Picture) -> Bool {
@@ -41,7 +42,7 @@ pub fn Puzzle.of(drawing: Drawing, asked: [Square] = []) -> Puzzle {
   // Unless the search gives up, an asked square is left out only if no allowed puzzle prints it
   // along with the earlier ones that are printed.
   claim if priority.Task.print_in_order never failed {
-    priority.is_in_order(asked.size, result.starters, asked, drawing.picture, result.clues)
+    is_in_order(asked.size, result.starters, asked, drawing.picture, result.clues)
   }
 
   picture = drawing.picture
@@ -51,7 +52,7 @@ pub fn Puzzle.of(drawing: Drawing, asked: [Square] = []) -> Puzzle {
   var board = copy start
   steps = solver.solve(clues, edit board)
   proof starters.reaches_first_halt(picture, clues, start, steps, board)
-  prove starters.shows(board, picture, chosen, none)
+  prove shows(board, picture, chosen, none)
   prove every square: Square {
     if board.has(square) { board.at(square) == only(picture.at(square)) }
   }
@@ -84,8 +85,7 @@ pub proof fn needs_every_starter(
   picture = puzzle.drawing.picture
   if not solves(steps, puzzle.clues, start, picture) { return }
   prove every end: Board {
-    if starters.is_halt(end, picture, puzzle.clues)
-        and starters.shows(end, picture, puzzle.starters, left_out) {
+    if is_halt(end, picture, puzzle.clues) and shows(end, picture, puzzle.starters, left_out) {
       solver.shows_all(end, picture)
     }
   } by {
@@ -113,8 +113,8 @@ pub proof fn asked_come_first(
   picture = puzzle.drawing.picture
   if not solves(steps, puzzle.clues, start, picture) { return }
   prove every end: Board {
-    if starters.is_halt(end, picture, puzzle.clues)
-        and starters.shows(end, picture, puzzle.asked + puzzle.starters, left_out) {
+    if is_halt(end, picture, puzzle.clues)
+        and shows(end, picture, puzzle.asked + puzzle.starters, left_out) {
       solver.shows_all(end, picture)
     }
   } by {

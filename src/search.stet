@@ -5,7 +5,8 @@ import ./color_set
 import ./drawing { Picture }
 import ./grid { Square }
 import ./solver { Board }
-import ./starters { after_revealing, helpfulness, is_first_halt, is_halt, is_next_halt, stays_open }
+import ./starter_rules { is_first_halt, is_halt, stays_open }
+import ./starters { after_revealing, helpfulness, is_next_halt }
 
 // A search could take exponential time. So each reveals at most this many squares, divided by the
 // puzzle's area. It doesn't go by the clock, so that a command always gives the same book.

@@ -5,7 +5,8 @@ import ./drawing { Picture }
 import ./grid { Square }
 import ./search { Budget, OutOfPatience, board_without, by_helpfulness, harmless_among }
 import ./solver { Board, is_finished }
-import ./starters { after_revealing, finish_from, is_halt }
+import ./starter_rules { is_halt }
+import ./starters { after_revealing, finish_from }
 
 // Adds some of the candidates to `revealed`, so that the puzzle is finished and yet none of the
 // spared squares follows from the rest. Returns none if that can't be done.

@@ -10,6 +10,9 @@ import ./grid { Grid, Line, Square, same_size }
 import ./priority
 import ./solver { Board, Step, admits, is_finished, is_stuck, is_within, shows_all }
 import ./sparing
+import ./starter_rules {
+  are_enough, is_allowed, is_first_halt, is_halt, is_in_order, is_needed, shows, stays_open,
+}
 
 // How many squares are tried each time that the solver is stuck. More may give fewer starters.
 const squares_to_try = 32
@@ -20,53 +23,6 @@ pub spec fn is_start(board: Board, picture: Picture, starters: [Square]) -> Bool
     if board.has(square) {
       board.at(square) == if starters.has(square) { only(picture.at(square)) } else { any_color }
     }
-  }
-}
-
-// A board that agrees with the picture, and on which line reasoning can do no more.
-pub spec fn is_halt(board: Board, picture: Picture, clues: Clues) -> Bool {
-  admits(board, picture) and is_stuck(clues, board, [])
-}
-
-// The board knows the picture's color for each of these squares, apart from the one that's left
-// out.
-pub spec fn shows(board: Board, picture: Picture, squares: [Square], left_out: Square?) -> Bool {
-  same_size(board, picture) and every square: Square {
-    if board.has(square) and squares.has(square) and square != left_out {
-      board.at(square).is_down_to(picture.at(square))
-    }
-  }
-}
-
-// With these squares revealed, reasoning can't come to a halt before it has the whole picture.
-pub spec fn are_enough(squares: [Square], picture: Picture, clues: Clues) -> Bool {
-  every end: Board {
-    if is_halt(end, picture, clues) and shows(end, picture, squares, none) {
-      shows_all(end, picture)
-    }
-  }
-}
-
-// With all the other squares revealed, reasoning can come to a halt on an unfinished board.
-pub spec fn is_needed(square: Square, squares: [Square], picture: Picture, clues: Clues) -> Bool {
-  any end: Board {
-    is_halt(end, picture, clues)
-      and shows(end, picture, squares, square)
-      and not shows_all(end, picture)
-  }
-}
-
-// The starters finish the puzzle, and each is needed. One that the artist didn't ask for would be
-// needed even if all of hers were printed.
-pub spec fn is_allowed(
-  starters: [Square],
-  asked: [Square],
-  picture: Picture,
-  clues: Clues,
-) -> Bool {
-  are_enough(starters, picture, clues) and every square in starters {
-    is_needed(square, starters, picture, clues)
-      and (asked.has(square) or is_needed(square, asked + starters, picture, clues))
   }
 }
 
@@ -203,7 +159,7 @@ pub fn choose(picture: Picture, clues: Clues, asked: [Square]) -> List<Square> {
   }
 
   claim if priority.Task.print_in_order never failed {
-    priority.is_in_order(asked.size, result, asked, picture, clues)
+    is_in_order(asked.size, result, asked, picture, clues)
   }
 
   var stuck = starting_board(picture, [])

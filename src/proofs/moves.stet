@@ -37,10 +37,9 @@ pub proof fn starts_open(puzzle: Puzzle) {
   (picture, corner) = (puzzle.drawing.picture, Square { row: 0, column: 0 })
   prove not any_color.is_settled()
 
-  prove starters.is_needed(corner, puzzle.starters, picture, puzzle.clues)
+  prove is_needed(corner, puzzle.starters, picture, puzzle.clues)
   prove every end: Board {
-    if starters.is_halt(end, picture, puzzle.clues)
-        and starters.shows(end, picture, puzzle.starters, corner) {
+    if is_halt(end, picture, puzzle.clues) and shows(end, picture, puzzle.starters, corner) {
       solver.shows_all(end, picture)
     }
   } by {

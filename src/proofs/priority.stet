@@ -96,8 +96,8 @@ proof fn finished_is_allowed(task: Task, squares: [Square], board: Board) {
   starters.reached_in_turn(picture, clues, [], task.stuck, squares, board)
   prove are_enough(squares, picture, clues)
   prove every square in squares {
-    starters.is_needed(square, squares, picture, clues)
-      and (asked.has(square) or starters.is_needed(square, asked + squares, picture, clues))
+    is_needed(square, squares, picture, clues)
+      and (asked.has(square) or is_needed(square, asked + squares, picture, clues))
   } by {
     starters.stays_open_with_fewer(picture, clues, square, asked + squares, squares)
     starters.needed_stays_open(picture, clues, square, squares)
@@ -189,7 +189,7 @@ proof fn completion_finishes(
 
   prove every squares: List<Square> {
     if task.is_completion(squares, revealed, candidates) {
-      starters.shows(furthest, task.picture, squares, none)
+      shows(furthest, task.picture, squares, none)
     }
   }
 }

@@ -221,23 +221,6 @@ proof fn needed_in_whole(
   }
 }
 
-// The board is just as far as reasoning gets with these squares revealed.
-pub spec fn is_first_halt(board: Board, squares: [Square], picture: Picture, clues: Clues) -> Bool {
-  is_halt(board, picture, clues) and shows(board, picture, squares, none) and every end: Board {
-    if is_halt(end, picture, clues) and shows(end, picture, squares, none) { is_within(end, board) }
-  }
-}
-
-// With all the other squares revealed, reasoning can come to a halt without settling this one.
-pub spec fn stays_open(square: Square, squares: [Square], picture: Picture, clues: Clues) -> Bool {
-  any end: Board {
-    is_halt(end, picture, clues)
-      and shows(end, picture, squares, square)
-      and end.has(square)
-      and not end.at(square).is_down_to(picture.at(square))
-  }
-}
-
 pub proof fn reached_in_turn(
   picture: Picture,
   clues: Clues,
