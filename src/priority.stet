@@ -4,39 +4,24 @@
 // that needs an earlier one only while a later one is held back. This one misses none.
 part proofs/priority
 
-import ./clues { Clues, is_answer }
-import ./drawing { Picture }
 import ./grid { Square }
-import ./search { Budget, OutOfPatience, by_helpfulness, harmless_among }
-import ./solver { Board, is_finished }
-import ./starter_rules {
-  are_enough, cannot_join, is_allowed, is_first_halt, is_halt, is_in_order, is_needed, shows,
-  stays_open,
-}
-import ./starters { after_revealing, is_next_halt }
+import ./reader { Reader }
+import ./search { Budget, OutOfPatience, Task, by_helpfulness }
+import ./solver { Board }
+import ./starter_rules { are_enough, cannot_join, is_allowed, is_in_order, stays_open }
 
-// `stuck` is how far a reader gets with no starters, and `with_asked` with all of hers.
-type Task { picture: Picture, clues: Clues, asked: List<Square>, stuck: Board, with_asked: Board }
-  claim is_answer(@clues, @picture)
-  claim is_first_halt(@stuck, [], @picture, @clues)
-    and is_first_halt(@with_asked, @asked, @picture, @clues)
-
-fn Task.reveal_on(self, base: Board, squares: [Square], edit budget: Budget) -> Board {
-  proved require is_halt(base, @picture, @clues)
-  claim if succeeds { is_next_halt(result, @picture, @clues, base, squares) }
-
+// Unlike the quick search, this one pays for every square that it reveals.
+fn reveal_to(reader: Reader, squares: [Square], edit budget: Budget) -> Reader {
   budget.spend(squares.size)
-  after_revealing(@picture, @clues, base, squares)
+  reader.after_revealing(squares)
 }
 
 // Whether the square follows from the others. For one of the program's own, all of hers count too.
-fn Task.is_needless(self, square: Square, squares: [Square], edit budget: Budget) -> Bool {
-  claim if succeeds { result == not @has_place(square, squares) }
+fn is_needless(task: Task, square: Square, squares: [Square], edit budget: Budget) -> Bool {
+  claim if succeeds { result == not has_place(task, square, squares) }
 
-  base = if @asked.has(square) { @stuck } else { @with_asked }
-  board = @reveal_on(base, squares.filter(other => other != square), edit budget)
-  proof place_is_open(self, square, squares, board)
-  board.at(square).is_settled()
+  reader = if task.asked.has(square) { task.unaided } else { task.with_asked }
+  reveal_to(reader, squares.filter(other => other != square), edit budget).has_settled(square)
 }
 
 // A dead end is an unfinished board on which the search has got stuck. To get past one, some square
@@ -55,8 +40,8 @@ fn next_to_try(dead_ends: [Board], revealed: [Square], untried: [Square]) -> Squ
 
 // Adds some of the candidates to `revealed` to make an allowed puzzle, or returns none if that
 // can't be done.
-fn Task.find_allowed(
-  self,
+fn find_allowed(
+  task: Task,
   revealed: [Square],
   spared: [Square],
   candidates: [Square],
@@ -65,77 +50,78 @@ fn Task.find_allowed(
 ) -> List<Square>? {
   proved require every square in spared { revealed.has(square) }
   claim if succeeds and result is some(squares) {
-    is_allowed(squares, @asked, @picture, @clues)
+    is_allowed(squares, task.asked, task.picture, task.clues)
       and every square in revealed { squares.has(square) }
   }
 
-  claim if succeeds and result is none { not @can_complete(revealed, candidates) }
+  claim if succeeds and result is none { not can_complete(task, revealed, candidates) }
 
-  proof completion_has_places(self, revealed, candidates)
+  proof completion_has_places(task, revealed, candidates)
   for at, square in reverse revealed {
-    invariant every each in revealed[at..] { @has_place(each, revealed) }
+    invariant every each in revealed[at..] { has_place(task, each, revealed) }
 
-    if @is_needless(square, revealed, edit budget) { return none }
+    if is_needless(task, square, revealed, edit budget) { return none }
   }
 
-  board = @reveal_on(@stuck, revealed, edit budget)
-  proof finished_is_allowed(self, revealed, board)
-  if is_finished(board) { return copy revealed }
+  reader = reveal_to(task.unaided, revealed, edit budget)
+  proof finished_is_allowed(task, revealed)
+  if reader.is_finished() { return copy revealed }
 
-  with_all = @reveal_on(@with_asked, revealed, edit budget)
+  with_all = reveal_to(task.with_asked, revealed, edit budget)
   open = candidates.filter(square => {
-    not if @asked.has(square) {
-      board.at(square).is_settled()
+    not if task.asked.has(square) {
+      reader.has_settled(square)
     } else {
-      with_all.at(square).is_settled()
+      with_all.has_settled(square)
     }
   })
 
-  harmless = harmless_among(@picture, @clues, @stuck, revealed, spared, open, edit budget)
-  var untried = by_helpfulness(@picture, @clues, board, harmless, edit budget)
-  proof only_useless_are_dropped(self, revealed, spared, candidates, board, with_all, untried)
+  harmless = task.harmless_among(open, revealed, spared, edit budget)
+  var untried = by_helpfulness(reader, harmless, edit budget)
+  proof only_useless_are_dropped(task, revealed, spared, candidates, untried)
   loop {
     // If there's a puzzle to be found, it takes just squares that haven't been tried.
-    invariant if @can_complete(revealed, candidates) { @can_complete(revealed, untried) }
+    invariant if can_complete(task, revealed, candidates) { can_complete(task, revealed, untried) }
 
     // It's hopeless once all the untried squares together wouldn't finish the puzzle.
-    furthest = @reveal_on(board, untried, edit budget)
-    proof completion_finishes(self, revealed, board, untried, furthest)
-    if not is_finished(furthest) {
-      dead_ends.push_unique(furthest)
+    furthest = reveal_to(reader, untried, edit budget)
+    proof completion_finishes(task, revealed, untried)
+    if not furthest.is_finished() {
+      dead_ends.push_unique(furthest.board)
       return none
     }
 
     next = next_to_try(dead_ends, revealed, untried)
     spec before = untried
     untried.retain(square => square != next)
-    proof with_or_without(self, revealed, before, next, untried)
-    found = @find_allowed(revealed + [next], spared, untried, edit dead_ends, edit budget)
+    proof with_or_without(task, revealed, before, next, untried)
+    found = find_allowed(task, revealed + [next], spared, untried, edit dead_ends, edit budget)
     if found is not none { return found }
   }
 }
 
 // Takes her squares in order, and changes `best` to print each that it can along with the earlier.
-fn Task.print_in_order(self, edit best: List<Square>) {
-  proved require is_allowed(best, @asked, @picture, @clues)
-  claim is_allowed(best, @asked, @picture, @clues)
-  claim if succeeds { is_in_order(@asked.size, best, @asked, @picture, @clues) }
+fn print_in_order(task: Task, edit best: List<Square>) {
+  proved require is_allowed(best, task.asked, task.picture, task.clues)
+  claim is_allowed(best, task.asked, task.picture, task.clues)
+  claim if succeeds {
+    is_in_order(task.asked.size, best, task.asked, task.picture, task.clues)
+  }
 
-  var budget = Budget.of(@picture), dead_ends = List<Board>(), printed = List<Square>()
-  for done, hers in @asked {
+  var budget = Budget.of(task.picture), dead_ends = List<Board>(), printed = List<Square>()
+  for done, hers in task.asked {
     // Whenever the search stops, it has an allowed puzzle, which is right about her squares so far.
-    invariant is_allowed(best, @asked, @picture, @clues)
-    invariant is_in_order(done, best, @asked, @picture, @clues)
-    invariant @lists_printed(printed, best, done)
+    invariant is_allowed(best, task.asked, task.picture, task.clues)
+    invariant is_in_order(done, best, task.asked, task.picture, task.clues)
+    invariant lists_printed(task, printed, best, done)
 
     if not best.has(hers) {
-      wanted = copy printed + [hers]
-      squares = @picture.squares()
-      if @find_allowed(wanted, wanted, squares, edit dead_ends, edit budget) is some(found) {
-        proof still_in_order(self, printed, best, done, found)
+      (wanted, all) = (copy printed + [hers], task.picture.squares())
+      if find_allowed(task, wanted, wanted, all, edit dead_ends, edit budget) is some(found) {
+        proof still_in_order(task, printed, best, done, found)
         best = found
       } else {
-        proof cannot_be_printed(self, printed, best, done, squares)
+        proof cannot_be_printed(task, printed, best, done, all)
         continue
       }
     }
@@ -145,23 +131,14 @@ fn Task.print_in_order(self, edit best: List<Square>) {
 }
 
 // Given an allowed puzzle's starters, keeps them unless others do better by the artist's order.
-pub fn honor_order(
-  picture: Picture,
-  clues: Clues,
-  stuck: Board,
-  asked: [Square],
-  proposed: [Square],
-) -> List<Square> {
-  proved require is_answer(clues, picture) and is_first_halt(stuck, [], picture, clues)
-  proved require is_allowed(proposed, asked, picture, clues)
-  claim is_allowed(result, asked, picture, clues)
-  claim if Task.print_in_order never failed {
-    is_in_order(asked.size, result, asked, picture, clues)
+pub fn honor_order(task: Task, proposed: [Square]) -> List<Square> {
+  proved require is_allowed(proposed, task.asked, task.picture, task.clues)
+  claim is_allowed(result, task.asked, task.picture, task.clues)
+  claim if print_in_order never failed {
+    is_in_order(task.asked.size, result, task.asked, task.picture, task.clues)
   }
 
-  with_asked = after_revealing(picture, clues, stuck, asked)
-  task = Task { picture, clues, asked, stuck, with_asked }
   var best = copy proposed
-  task.print_in_order(edit best) catch OutOfPatience(_) {}  // The best so far will do.
+  print_in_order(task, edit best) catch OutOfPatience(_) {}  // The best so far will do.
   best
 }

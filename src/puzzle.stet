@@ -4,6 +4,7 @@ import ./color_set { only }
 import ./drawing { Drawing, Picture }
 import ./grid { Square, same_size }
 import ./priority
+import ./reader
 import ./solver { Board, Step, admits, is_reasoning, known_after }
 import ./starter_rules { is_halt, is_in_order, is_needed, shows }
 import ./starters { is_start, starting_board }
@@ -41,7 +42,7 @@ pub fn Puzzle.of(drawing: Drawing, asked: [Square] = []) -> Puzzle {
 
   // Unless the search gives up, an asked square is left out only if no allowed puzzle prints it
   // along with the earlier ones that are printed.
-  claim if priority.Task.print_in_order never failed {
+  claim if priority.print_in_order never failed {
     is_in_order(asked.size, result.starters, asked, drawing.picture, result.clues)
   }
 
@@ -51,7 +52,7 @@ pub fn Puzzle.of(drawing: Drawing, asked: [Square] = []) -> Puzzle {
   start = starting_board(picture, chosen)
   var board = copy start
   steps = solver.solve(clues, edit board)
-  proof starters.reaches_first_halt(picture, clues, start, steps, board)
+  proof reader.reaches_first_halt(picture, clues, start, steps, board)
   prove shows(board, picture, chosen, none)
   prove every square: Square {
     if board.has(square) { board.at(square) == only(picture.at(square)) }

@@ -96,3 +96,9 @@ pub spec fn is_in_order(
     printed.has(asked[at]) or cannot_join(at, printed, asked, picture, clues)
   }
 }
+
+// Among squares that finish the puzzle, a needed one is one that the others leave open.
+pub proof fn needed_stays_open(picture: Picture, clues: Clues, square: Square, squares: [Square]) {
+  require are_enough(squares, picture, clues)
+  claim is_needed(square, squares, picture, clues) == stays_open(square, squares, picture, clues)
+}
