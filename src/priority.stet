@@ -8,7 +8,7 @@ import ./grid { Square }
 import ./reader { Reader }
 import ./search { Budget, OutOfPatience, Task, by_helpfulness }
 import ./solver { Board }
-import ./starter_rules { are_enough, cannot_join, is_allowed, is_in_order, stays_open }
+import ./starter_rules { are_enough, cannot_join, is_allowed, is_in_order, is_needed }
 
 // Unlike the quick search, this one pays for every square that it reveals.
 fn reveal_to(reader: Reader, squares: [Square], edit budget: Budget) -> Reader {

@@ -7,7 +7,7 @@ import ./colors { blank }
 import ./drawing { Picture }
 import ./grid { Grid, Line, Square, same_size }
 import ./solver { Board, Step, admits, is_stuck, is_within }
-import ./starter_rules { are_enough, is_first_halt, is_halt, shows, stays_open }
+import ./starter_rules { are_enough, is_first_halt, is_halt, is_needed, shows }
 
 pub type Reader {
   pub readonly picture: Frozen<Picture>,
@@ -61,10 +61,10 @@ pub fn Reader.is_finished(self) -> Bool {
 }
 
 pub fn Reader.has_settled(self, square: Square) -> Bool {
-  claim result == (@shown.has(square) or not stays_open(square, @shown, @picture, @clues))
+  claim result == (@shown.has(square) or not is_needed(square, @shown, @picture, @clues))
 
   left = @board.at(square)
-  proof settled_isnt_open(self, square)
+  proof settled_isnt_needed(self, square)
   left.is_settled()
 }
 

@@ -5,7 +5,7 @@ import ./clues { Clues, is_answer }
 import ./drawing { Picture }
 import ./grid { Square }
 import ./reader { Reader }
-import ./starter_rules { stays_open }
+import ./starter_rules { is_needed }
 
 // A puzzle that has yet to get its starters.
 pub type Task {
@@ -60,7 +60,7 @@ pub fn Task.reader_without(
 // The square is one of the spared ones, or would settle one of them.
 pub spec fn Task.is_harmful(self, square: Square, revealed: [Square], spared: [Square]) -> Bool {
   any hers in spared {
-    hers == square or not stays_open(hers, revealed + [square], @picture, @clues)
+    hers == square or not is_needed(hers, revealed + [square], @picture, @clues)
   }
 }
 

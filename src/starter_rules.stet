@@ -19,6 +19,13 @@ pub spec fn shows(board: Board, picture: Picture, squares: [Square], left_out: S
   }
 }
 
+// The board is just as far as reasoning gets with these squares revealed.
+pub spec fn is_first_halt(board: Board, squares: [Square], picture: Picture, clues: Clues) -> Bool {
+  is_halt(board, picture, clues) and shows(board, picture, squares, none) and every end: Board {
+    if is_halt(end, picture, clues) and shows(end, picture, squares, none) { is_within(end, board) }
+  }
+}
+
 // With these squares revealed, reasoning can't come to a halt before it has the whole picture.
 pub spec fn are_enough(squares: [Square], picture: Picture, clues: Clues) -> Bool {
   every end: Board {
@@ -28,9 +35,22 @@ pub spec fn are_enough(squares: [Square], picture: Picture, clues: Clues) -> Boo
   }
 }
 
-// With all the other squares revealed, reasoning can come to a halt on an unfinished board.
+// With all the other squares revealed, reasoning can come to a halt without settling this one.
+// It makes no difference whether the square itself is in the list, or whether they're enough.
 pub spec fn is_needed(square: Square, squares: [Square], picture: Picture, clues: Clues) -> Bool {
   any end: Board {
+    is_halt(end, picture, clues)
+      and shows(end, picture, squares, square)
+      and end.has(square)
+      and not end.at(square).is_down_to(picture.at(square))
+  }
+}
+
+// Among squares that are enough, a needed one is just one that the puzzle can't be finished
+// without.
+pub proof fn needed_to_finish(square: Square, squares: [Square], picture: Picture, clues: Clues) {
+  require are_enough(squares, picture, clues)
+  claim is_needed(square, squares, picture, clues) == any end: Board {
     is_halt(end, picture, clues)
       and shows(end, picture, squares, square)
       and not shows_all(end, picture)
@@ -48,23 +68,6 @@ pub spec fn is_allowed(
   are_enough(starters, picture, clues) and every square in starters {
     is_needed(square, starters, picture, clues)
       and (asked.has(square) or is_needed(square, asked + starters, picture, clues))
-  }
-}
-
-// The board is just as far as reasoning gets with these squares revealed.
-pub spec fn is_first_halt(board: Board, squares: [Square], picture: Picture, clues: Clues) -> Bool {
-  is_halt(board, picture, clues) and shows(board, picture, squares, none) and every end: Board {
-    if is_halt(end, picture, clues) and shows(end, picture, squares, none) { is_within(end, board) }
-  }
-}
-
-// With all the other squares revealed, reasoning can come to a halt without settling this one.
-pub spec fn stays_open(square: Square, squares: [Square], picture: Picture, clues: Clues) -> Bool {
-  any end: Board {
-    is_halt(end, picture, clues)
-      and shows(end, picture, squares, square)
-      and end.has(square)
-      and not end.at(square).is_down_to(picture.at(square))
   }
 }
 
@@ -95,10 +98,4 @@ pub spec fn is_in_order(
   count <= asked.size and every at in 0..count {
     printed.has(asked[at]) or cannot_join(at, printed, asked, picture, clues)
   }
-}
-
-// Among squares that finish the puzzle, a needed one is one that the others leave open.
-pub proof fn needed_stays_open(picture: Picture, clues: Clues, square: Square, squares: [Square]) {
-  require are_enough(squares, picture, clues)
-  claim is_needed(square, squares, picture, clues) == stays_open(square, squares, picture, clues)
 }

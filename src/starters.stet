@@ -9,7 +9,7 @@ import ./reader { Reader }
 import ./search { Task }
 import ./solver { Board, admits }
 import ./sparing
-import ./starter_rules { are_enough, is_allowed, is_in_order, stays_open }
+import ./starter_rules { are_enough, is_allowed, is_in_order, is_needed }
 
 // How many squares are tried each time that the solver is stuck. More may give fewer starters.
 const squares_to_try = 32
@@ -68,7 +68,7 @@ fn keep_needed(reader: Reader, squares: [Square]) -> List<Square> {
   proved require are_enough(reader.shown + squares, reader.picture, reader.clues)
   claim are_enough(reader.shown + result, reader.picture, reader.clues)
   claim every square in result {
-    squares.has(square) and stays_open(square, reader.shown + result, reader.picture, reader.clues)
+    squares.has(square) and is_needed(square, reader.shown + result, reader.picture, reader.clues)
   }
 
   if reader.is_finished() { return [] }

@@ -1,11 +1,11 @@
 part of priority
 
-// The others leave the square open. For one of the program's own, that's so with all of hers too.
+// The square is needed, and if it's one of the program's own, even with all of hers revealed.
 spec fn has_place(task: Task, square: Square, squares: [Square]) -> Bool {
   if task.asked.has(square) {
-    stays_open(square, squares, task.picture, task.clues)
+    is_needed(square, squares, task.picture, task.clues)
   } else {
-    stays_open(square, task.asked + squares, task.picture, task.clues)
+    is_needed(square, task.asked + squares, task.picture, task.clues)
   }
 }
 
@@ -35,7 +35,7 @@ spec fn lists_printed(task: Task, printed: [Square], best: [Square], count: Int)
 proof fn allowed_has_place(task: Task, squares: [Square], square: Square, fewer: [Square]) {
   require is_allowed(squares, task.asked, task.picture, task.clues), squares.has(square)
   require every each in fewer { squares.has(each) }
-  claim has_place(task, square, fewer) and stays_open(square, fewer, task.picture, task.clues)
+  claim has_place(task, square, fewer) and is_needed(square, fewer, task.picture, task.clues)
 }
 
 proof fn completion_has_places(task: Task, revealed: [Square], candidates: [Square]) {
@@ -90,7 +90,7 @@ proof fn only_useless_are_dropped(
     } by {
       allowed_has_place(task, squares, square, revealed)
       prove every hers in spared {
-        stays_open(hers, revealed + [square], task.picture, task.clues)
+        is_needed(hers, revealed + [square], task.picture, task.clues)
       } by {
         allowed_has_place(task, squares, hers, revealed + [square])
       }

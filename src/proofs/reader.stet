@@ -68,14 +68,14 @@ proof fn halts_after_revealing(reader: Reader, squares: [Square], revealed: Boar
   }
 }
 
-proof fn settled_isnt_open(reader: Reader, square: Square) {
+proof fn settled_isnt_needed(reader: Reader, square: Square) {
   spec picture = reader.picture
   spec clues = reader.clues
 
   require reader.board.has(square)
 
   claim reader.board.at(square).is_settled()
-    == (reader.shown.has(square) or not stays_open(square, reader.shown, picture, clues))
+    == (reader.shown.has(square) or not is_needed(square, reader.shown, picture, clues))
 
   color_set.last_color_settles(reader.board.at(square), picture.at(square))
   if reader.shown.has(square) { return }
