@@ -1,4 +1,8 @@
 // Chooses the squares that are printed in a puzzle, so that line reasoning never gets stuck.
+//
+// `choose`, at the end, runs four passes. The second is a quick search (sparing.stet), and the last
+// an exact one (priority.stet). Neither can replace the other: the quick one misses some puzzles,
+// and the exact one alone would choose other starters, and give up sooner on a large drawing.
 import parallel
 import ./clues { Clues, is_answer }
 import ./color_set { any_color, only }
@@ -80,7 +84,40 @@ fn keep_needed(reader: Reader, squares: [Square]) -> List<Square> {
   from_first + from_second
 }
 
-// Returns a puzzle's starters, with the artist's before the program's own.
+// The squares finish the puzzle along with all of the artist's, and each is needed even then.
+spec fn fill_gaps(added: [Square], task: Task) -> Bool {
+  are_enough(task.asked + added, task.picture, task.clues) and every square in added {
+    is_needed(square, task.asked + added, task.picture, task.clues)
+  }
+}
+
+// The first pass adds the most helpful squares to those that the artist asked for.
+fn add_helpful(task: Task) -> List<Square> {
+  claim fill_gaps(result, task)
+
+  keep_needed(task.with_asked, propose(task.with_asked))
+}
+
+// The second trades those for others, where that leaves more of hers needed.
+fn trade_to_spare_asked(task: Task, added: [Square]) -> List<Square> {
+  proved require fill_gaps(added, task)
+  claim fill_gaps(result, task)
+
+  traded = sparing.spare_asked(task, added)
+  if traded == added { traded } else { keep_needed(task.with_asked, traded) }
+}
+
+// The third puts hers before the added ones, but drops those that are needless, from the last back.
+fn join_needed_asked(task: Task, added: [Square]) -> List<Square> {
+  proved require fill_gaps(added, task)
+  claim is_allowed(result, task.asked, task.picture, task.clues)
+
+  hers = keep_needed(task.unaided.after_revealing(added), task.asked.reversed())
+  hers + copy added
+}
+
+// Returns a puzzle's starters. The last pass looks for a way to print each of hers that was
+// dropped.
 pub fn choose(picture: Picture, clues: Clues, asked: [Square]) -> List<Square> {
   proved require is_answer(clues, picture)
   claim is_allowed(result, asked, picture, clues)
@@ -89,12 +126,10 @@ pub fn choose(picture: Picture, clues: Clues, asked: [Square]) -> List<Square> {
   }
 
   task = Task.of(picture, clues, asked)
-  var added = keep_needed(task.with_asked, propose(task.with_asked))
-  if asked.is_empty() { return added }
+  helpful = add_helpful(task)
+  if asked.is_empty() { return helpful }
 
-  proposed = sparing.spare_asked(task, added)
-  if proposed != added { added = keep_needed(task.with_asked, proposed) }
-
-  hers = keep_needed(task.unaided.after_revealing(added), asked.reversed())
-  priority.honor_order(task, hers + added)
+  added = trade_to_spare_asked(task, helpful)
+  allowed = join_needed_asked(task, added)
+  priority.honor_order(task, allowed)
 }
