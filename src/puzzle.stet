@@ -83,15 +83,7 @@ pub proof fn needs_every_starter(
   require every square in others { square != left_out and puzzle.starters.has(square) }
   claim not solves(steps, puzzle.clues, start, puzzle.drawing.picture)
 
-  picture = puzzle.drawing.picture
-  if not solves(steps, puzzle.clues, start, picture) { return }
-  prove every end: Board {
-    if is_halt(end, picture, puzzle.clues) and shows(end, picture, puzzle.starters, left_out) {
-      solver.shows_all(end, picture)
-    }
-  } by {
-    solver.cannot_pass(puzzle.clues, start, steps, end)
-  }
+  cannot_solve_without(puzzle, left_out, puzzle.starters, others, start, steps)
 }
 
 // If a starter that the artist didn't ask for is left out, no reasoning on single lines solves the
@@ -111,11 +103,28 @@ pub proof fn asked_come_first(
 
   claim not solves(steps, puzzle.clues, start, puzzle.drawing.picture)
 
-  picture = puzzle.drawing.picture
+  cannot_solve_without(puzzle, left_out, puzzle.asked + puzzle.starters, others, start, steps)
+}
+
+// If a square is needed among some squares, no reasoning solves the puzzle from others of them.
+proof fn cannot_solve_without(
+  puzzle: Puzzle,
+  left_out: Square,
+  squares: [Square],
+  others: [Square],
+  start: Board,
+  steps: [Step],
+) {
+  spec picture = puzzle.drawing.picture
+
+  require is_needed(left_out, squares, picture, puzzle.clues), is_start(start, picture, others)
+  require every square in others { square != left_out and squares.has(square) }
+
+  claim not solves(steps, puzzle.clues, start, picture)
+
   if not solves(steps, puzzle.clues, start, picture) { return }
   prove every end: Board {
-    if is_halt(end, picture, puzzle.clues)
-        and shows(end, picture, puzzle.asked + puzzle.starters, left_out) {
+    if is_halt(end, picture, puzzle.clues) and shows(end, picture, squares, left_out) {
       solver.shows_all(end, picture)
     }
   } by {
