@@ -8,7 +8,9 @@ import ./grid { Square }
 import ./reader { Reader }
 import ./search { Budget, OutOfPatience, Task, by_helpfulness }
 import ./solver { Board }
-import ./starter_rules { are_enough, cannot_join, is_allowed, is_in_order, is_needed }
+import ./starter_rules {
+  are_enough, cannot_join, is_allowed, is_in_order, is_needed, needed_among_fewer,
+}
 
 // Unlike the quick search, this one pays for every square that it reveals.
 fn reveal_to(reader: Reader, squares: [Square], edit budget: Budget) -> Reader {
@@ -21,7 +23,9 @@ fn is_needless(task: Task, square: Square, squares: [Square], edit budget: Budge
   claim if succeeds { result == not has_place(task, square, squares) }
 
   reader = if task.asked.has(square) { task.unaided } else { task.with_asked }
-  reveal_to(reader, squares.filter(other => other != square), edit budget).has_settled(square)
+  with_others = reveal_to(reader, squares.filter(other => other != square), edit budget)
+  proof place_is_among_others(task, square, squares, with_others.shown)
+  with_others.has_settled(square)
 }
 
 // A dead end is an unfinished board on which the search has got stuck. To get past one, some square

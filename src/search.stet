@@ -5,7 +5,7 @@ import ./clues { Clues, is_answer }
 import ./drawing { Picture }
 import ./grid { Square }
 import ./reader { Reader }
-import ./starter_rules { is_needed }
+import ./starter_rules { is_needed, needed_among_fewer }
 
 // A puzzle that has yet to get its starters.
 pub type Task {
@@ -84,9 +84,21 @@ pub fn Task.harmless_among(
 
     others = @reader_without(hers, revealed, edit budget)
     budget.spend(harmless.size)
+    spec before = harmless
     harmless = parallel
       .map(harmless, square => (square, others.after_revealing([square]).has_settled(hers)))
       .filter_map(((square, settles_hers)) => if settles_hers { none } else { square })
+    prove every square in before {
+      harmless.has(square)
+        or hers == square
+        or not is_needed(hers, others.shown + [square], @picture, @clues)
+    }
+
+    prove every square in before {
+      harmless.has(square) or @is_harmful(square, revealed, spared)
+    } by {
+      needed_among_fewer([hers], revealed + [square], others.shown + [square], @picture, @clues)
+    }
   }
 
   harmless

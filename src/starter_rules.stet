@@ -57,6 +57,29 @@ pub proof fn needed_to_finish(square: Square, squares: [Square], picture: Pictur
   }
 }
 
+// A square that's needed stays so when fewer of the others are revealed.
+pub proof fn needed_among_fewer(
+  needed: [Square],
+  squares: [Square],
+  fewer: [Square],
+  picture: Picture,
+  clues: Clues,
+) {
+  require every square in needed {
+    every other in fewer { other == square or squares.has(other) }
+  }
+
+  claim every square in needed {
+    if is_needed(square, squares, picture, clues) { is_needed(square, fewer, picture, clues) }
+  }
+
+  prove every square in needed {
+    every end: Board {
+      if shows(end, picture, squares, square) { shows(end, picture, fewer, square) }
+    }
+  }
+}
+
 // The starters finish the puzzle, and each is needed. One that the artist didn't ask for would be
 // needed even if all of hers were printed.
 pub spec fn is_allowed(

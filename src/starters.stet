@@ -13,7 +13,7 @@ import ./reader { Reader }
 import ./search { Task }
 import ./solver { Board, admits }
 import ./sparing
-import ./starter_rules { are_enough, is_allowed, is_in_order, is_needed }
+import ./starter_rules { are_enough, is_allowed, is_in_order, is_needed, needed_among_fewer }
 
 // How many squares are tried each time that the solver is stuck. More may give fewer starters.
 const squares_to_try = 32
@@ -81,6 +81,15 @@ fn keep_needed(reader: Reader, squares: [Square]) -> List<Square> {
   (first, second) = (squares[..squares.size / 2], squares[squares.size / 2..])
   from_first = keep_needed(reader.after_revealing(second), first)
   from_second = keep_needed(reader.after_revealing(from_first), second)
+
+  spec kept = reader.shown + (from_first + from_second)
+  proof needed_among_fewer(
+    from_first,
+    reader.shown + second + from_first,
+    kept,
+    reader.picture,
+    reader.clues,
+  )
   from_first + from_second
 }
 
@@ -113,6 +122,11 @@ fn join_needed_asked(task: Task, added: [Square]) -> List<Square> {
   claim is_allowed(result, task.asked, task.picture, task.clues)
 
   hers = keep_needed(task.unaided.after_revealing(added), task.asked.reversed())
+
+  spec kept = hers + added
+  proof needed_among_fewer(hers, added + hers, kept, task.picture, task.clues)
+  proof needed_among_fewer(added, task.asked + added, kept, task.picture, task.clues)
+  proof needed_among_fewer(added, task.asked + added, task.asked + kept, task.picture, task.clues)
   hers + copy added
 }
 

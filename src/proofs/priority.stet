@@ -31,6 +31,18 @@ spec fn lists_printed(task: Task, printed: [Square], best: [Square], count: Int)
   }
 }
 
+// `others` are the squares that count for this one's place, apart from itself.
+proof fn place_is_among_others(task: Task, square: Square, squares: [Square], others: [Square]) {
+  spec counted = if task.asked.has(square) { squares } else { task.asked + squares }
+
+  require every each: Square { others.has(each) == (counted.has(each) and each != square) }
+
+  claim has_place(task, square, squares) == is_needed(square, others, task.picture, task.clues)
+
+  needed_among_fewer([square], counted, others, task.picture, task.clues)
+  needed_among_fewer([square], others, counted, task.picture, task.clues)
+}
+
 // A starter of an allowed puzzle has a place among any of its others.
 proof fn allowed_has_place(task: Task, squares: [Square], square: Square, fewer: [Square]) {
   require is_allowed(squares, task.asked, task.picture, task.clues), squares.has(square)
