@@ -27,10 +27,6 @@ pub fn Reader.unaided(picture: Picture, clues: Clues) -> Reader {
   spec start = board
   _steps = solver.solve(clues, edit board)
   proof reaches_first_halt(picture, clues, start, _steps, board)
-  prove every end: Board {
-    if is_halt(end, picture, clues) { is_within(end, start) }
-  }
-
   Reader { picture: Frozen.of(picture), clues: Frozen.of(clues), board, shown: proof_only([]) }
 }
 

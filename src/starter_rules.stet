@@ -72,12 +72,6 @@ pub proof fn needed_among_fewer(
   claim every square in needed {
     if is_needed(square, squares, picture, clues) { is_needed(square, fewer, picture, clues) }
   }
-
-  prove every square in needed {
-    every end: Board {
-      if shows(end, picture, squares, square) { shows(end, picture, fewer, square) }
-    }
-  }
 }
 
 // The starters finish the puzzle, and each is needed. One that the artist didn't ask for would be

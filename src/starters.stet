@@ -52,7 +52,6 @@ fn propose(stuck: Reader) -> List<Square> {
 
   var reader = copy stuck, revealed = List<Square>()
   while not reader.is_finished() {
-    invariant reader.picture == stuck.picture and reader.clues == stuck.clues
     invariant reader.shown == stuck.shown + revealed
 
     square = most_helpful(reader)

@@ -39,6 +39,7 @@ proof fn place_is_among_others(task: Task, square: Square, squares: [Square], ot
 
   claim has_place(task, square, squares) == is_needed(square, others, task.picture, task.clues)
 
+  // Each list has all of the other, apart from the square.
   needed_among_fewer([square], counted, others, task.picture, task.clues)
   needed_among_fewer([square], others, counted, task.picture, task.clues)
 }
@@ -101,11 +102,6 @@ proof fn only_useless_are_dropped(
       if not revealed.has(square) { not is_useless(task, square, revealed, spared) }
     } by {
       allowed_has_place(task, squares, square, revealed)
-      prove every hers in spared {
-        is_needed(hers, revealed + [square], task.picture, task.clues)
-      } by {
-        allowed_has_place(task, squares, hers, revealed + [square])
-      }
     }
   }
 }
