@@ -164,7 +164,7 @@ The book:
 - Pages are laid out only if every file was read, and from all of the drawings. (`main`)
 - The color that's chosen for a solution's blanks is the background's. For a clear one it's white, or
   if an ink is close to white, a gray that isn't white and is none of the inks. (`blank_color`, in
-  src/diagram.stet)
+  src/background.stet)
 
 Cleaning up:
 - It loses only blank margins, and without `--trim` not even those. Enlarged and put back in place, the

@@ -1,6 +1,7 @@
 // Draws a grid on a page, with its clues and the squares that are known.
+import ./background { blank_color }
 import ./clues { Clues, Run }
-import ./colors { Color, Rgb, black, blank, gray, is_near, white }
+import ./colors { Color, Rgb, black, blank, gray, white }
 import ./drawing { Drawing }
 import ./grid { Line, Square }
 import ./hints { Hint }
@@ -151,34 +152,6 @@ pub fn Diagram.draw_puzzle(self, edit page: Page, drawing: Drawing, clues: Clues
   @draw_known(edit page, drawing, start)
   @draw_lines(edit page, squares_for(clues.rows), squares_for(clues.columns))
   @draw_line_numbers(edit page)
-}
-
-// Colors that are this far apart are easy to tell apart in print.
-const distinct_distance = 48
-
-// Returns the lightest gray that stands out from every ink, or else the one that does so best.
-fn gray_apart_from(inks: [Rgb]) -> Rgb {
-  grays = List.filled_by(159, darker => gray(u8(254 - darker))).filter(each => not inks.has(each))
-  grays.max_by(each => {
-    nearest = inks.map(ink => ink.distance(each)).min() else distinct_distance
-    (min(nearest, distinct_distance), each.red)
-  }) else panic("there are more grays than inks")
-}
-
-// The color of a solution's blank squares. A background that's none is clear.
-pub fn blank_color(drawing: Drawing, background: Rgb?) -> Rgb {
-  claim if background is some(color) { result == color }
-  claim if background is none { not drawing.inks.has(result) and result == gray(result.red) }
-  claim if background is none {
-    (result == white) == every ink in drawing.inks { not is_near(ink, white, 15) }
-  }
-
-  if background is some(color) { return color }
-  if drawing.inks.any(ink => ink.is_close_to(white)) {
-    gray_apart_from(drawing.inks)
-  } else {
-    white
-  }
 }
 
 // Draws the picture in the artist's own colors, with nothing written on it.
