@@ -13,6 +13,7 @@ const clue_shade = gray(236)
 const highlight = Rgb { red: 255, green: 240, blue: 160 }
 const pointer = Rgb { red: 200, green: 30, blue: 30 }
 const largest_square = 14 * mm
+const smallest_square = 3 * mm
 
 // Where a grid is on its page. Clues and line numbers are in squares outside it.
 pub data Diagram { corner: Point, side: Int, columns: Int, rows: Int }
@@ -30,6 +31,9 @@ pub fn Diagram.fit(drawing: Drawing, room: Area, left: Int = 0, above: Int = 0) 
 
   Diagram { corner, side, columns, rows }
 }
+
+// Whether the squares come out too small to fill in with a pencil.
+pub fn Diagram.is_cramped(self) -> Bool { @side < smallest_square }
 
 // A clue takes a square for each run, or one for the 0 of a blank line.
 fn squares_for(clues: [List<Run>]) -> Int { clues.map(clue => max(clue.size, 1)).max() else 1 }

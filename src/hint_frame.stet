@@ -62,7 +62,7 @@ pub fn Frame.of(drawing: Drawing) -> Frame {
   }
 
   frame = if max(drawing.picture.width, drawing.picture.height) <= largest_to_share {
-    frames.first_where(each => each.diagram(drawing, body.top).side >= 3 * mm)
+    frames.first_where(each => not each.diagram(drawing, body.top).is_cramped())
   } else {
     frames
       .filter(each => each.height == body.height)

@@ -12,8 +12,8 @@ fn puzzle_diagram(entry: Entry) -> Diagram {
   Diagram.fit_with_clues(entry.puzzle.drawing, entry.puzzle.clues, body)
 }
 
-// Whether a puzzle's squares come out too small to fill in with a pencil.
-pub fn is_cramped(entry: Entry) -> Bool { puzzle_diagram(entry).side < 3 * mm }
+// This goes by the puzzle's own page, and not by its hints.
+pub fn is_cramped(entry: Entry) -> Bool { puzzle_diagram(entry).is_cramped() }
 
 // The drawing's title is left for the solution, since it would give the picture away.
 fn puzzle_page(number: Int, entry: Entry, references: [Text], language: Language) -> Page {
