@@ -134,7 +134,7 @@ Puzzles:
 - Unless the search gives up, a starter of yours is left out only if no allowed puzzle prints it along
   with your earlier printed ones. (`Puzzle.of`, and `is_in_order` in src/starter_rules.stet)
 - A drawing gets just the `--starter` requests that name its file. (`squares_for`, in src/requests.stet,
-  and `read_drawing`, in src/main.stet) Which square a request means, and whether that's beyond the edge,
+  and `read_drawing`, in src/reading.stet) Which square a request means, and whether that's beyond the edge,
   is only tested.
 
 Hints:
