@@ -1,7 +1,4 @@
-import ./drawing { Drawing }
-import ./grid { Grid, Square }
-import ./samples { Doodle, sketch }
-import ./colors
+import ./samples { Doodle, on_sheet, sketch, with_margin }
 
 fn effort_of(rows: Str) -> Int { effort(Puzzle.of(sketch(rows))) }
 
@@ -21,28 +18,11 @@ test "the grades follow the effort" {
 }
 
 test "one dot on a large, blank sheet is easy" {
-  dot = (["#" + ".".repeat(49)] + List.filled(49, ".".repeat(50))).join("/")
-  expect effort_of(dot) == 4
-}
-
-fn with_margin(drawing: Drawing, margin: Int) -> Drawing {
-  picture = drawing.picture
-  pixels = Grid.filled_by<colors.Rgb?>(
-    picture.width + 2 * margin,
-    picture.height + 2 * margin,
-    square => {
-      inner = Square { row: square.row - margin, column: square.column - margin }
-      is_drawn = picture.has(inner) and picture.at(inner) != colors.blank
-      if is_drawn { drawing.inks[picture.at(inner) - 1] } else { none }
-    },
-  )
-
-  Drawing.of_pixels(drawing.title, pixels) catch _ { panic("the margin spoiled the drawing") }
+  expect effort_of(on_sheet("#", right: 49, below: 49)) == 4
 }
 
 // A narrow margin does matter, since it can leave a line so little room that its runs overlap.
 test "a wide margin can be made wider without changing the effort" (doodle: Doodle) {
-  drawing = doodle.drawing()
-  expect effort(Puzzle.of(with_margin(drawing, each(7, 20))))
-    == effort(Puzzle.of(with_margin(drawing, 6)))
+  rows = doodle.rows()
+  expect effort_of(with_margin(rows, each(7, 20))) == effort_of(with_margin(rows, 6))
 }

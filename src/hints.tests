@@ -1,7 +1,7 @@
 import ./color_set { any_color }
 import ./model
 import ./moves { Finding }
-import ./samples { Doodle, noise, rows_of, sketch }
+import ./samples { Doodle, hati, noise, noise_rows, on_sheet, sketch }
 import ./solver { count_settled }
 
 fn pairs_of(findings: [Finding]) -> List<(Int, Int)> {
@@ -71,12 +71,7 @@ fn filled_on(board: Board) -> Int {
 }
 
 test "blank margins don't use up the heart's hints" {
-  heart = [".#.#.", "#####", "#####", ".###.", "..#.."]
-  rows = List.filled_by(32, row => {
-    (heart.get(row - 13) else "").pad_start(18, '.').pad_end(32, '.')
-  })
-
-  hints = hints_for(Puzzle.of(sketch(rows.join("/"))))
+  hints = hints_for(Puzzle.of(sketch(on_sheet(hati, left: 13, right: 14, above: 13, below: 14))))
   expect hints.map(hint => (hint.move.lines(), filled_on(hint.known)))
     == [([:row(0)], 0), ([:row(14)], 9), ([:column(17)], 13)]
 }
@@ -84,13 +79,9 @@ test "blank margins don't use up the heart's hints" {
 // The rule for stages could be met by hints that are no help, so this looks only at what they give.
 test "on any canvas, the later hints come once the drawing itself is under way" {
   (margin, seed) = (each(0, 1, 4, 20), each(0..10))
-  drawn = rows_of(noise(8, 8, 1, 70, seed).picture)
-  rows = List.filled_by(8 + 2 * margin, row => {
-    symbols = (drawn.get(row - margin) else []).map(color => [".", "#"][color])
-    symbols.join("").pad_start(8 + margin, '.').pad_end(8 + 3 * margin, '.')
-  })
-
-  puzzle = Puzzle.of(sketch(rows.join("/")))
+  rows = noise_rows(8, 8, 1, 70, seed)
+  sheet = on_sheet(rows, left: margin, right: 2 * margin, above: margin, below: margin)
+  puzzle = Puzzle.of(sketch(sheet))
   hints = hints_for(puzzle)
   expect hints.size == 3
   expect puzzle.starters.size < filled_on(hints[1].known) < filled_on(hints[2].known)

@@ -4,6 +4,10 @@ import system { any_path }
 import server/scenarios {
   CommandResult, check_all_or_nothing, main_host, read_file, run_command, write_file,
 }
+import ./samples {
+  diagonal, enlarged, exported_cat, flower, hati, kopi, kucing, layang, on_sheet, pair, pinisi,
+  square_drawing, untitled, with_margin,
+}
 
 fn with_tool(scene: fn()) {
   files: List<(Str, [u8])> = [
@@ -155,8 +159,6 @@ test "whatever fails, the book is the old one or the new one" with scenarios {
   with_tool(() => check_all_or_nothing("slash.txt -o book.html"))
 }
 
-const flower: [u8] = embed "../examples/kembang-sepatu.png"
-
 test "a PNG is known by its contents, and named after its file" with scenarios {
   with_tool(() => {
     write_file("bunga.gambar", flower)
@@ -184,24 +186,10 @@ test "a puzzle that's too fine for A4 is still in the book, with a warning" with
   })
 }
 
-const hati = ".#.#.\n#####\n#####\n.###.\n..#..\n"
-
-// Writes a square drawing, with the character that's given for each row and column.
-fn square_drawing(side: Int, symbol: fn(Int, Int) -> Text) -> Text {
-  List
-    .filled_by(side, row => List.filled_by(side, column => symbol(row, column)).join("") + "\n")
-    .join("")
-}
-
 test "one dot on a large sheet comes before a small heart" with scenarios {
   with_tool(() => {
     write_file("hati.txt", hati)
-    write_file("dot.txt", square_drawing(50, (row, column) => if row + column == 0 {
-      "#"
-    } else {
-      "."
-    }))
-
+    write_file("dot.txt", on_sheet("#", right: 49, below: 49))
     stdout = """
       No.  Title   Size  Colors  Starters  Effort  Grade
         1  dot    50x50       1         0       4  easy
@@ -212,17 +200,9 @@ test "one dot on a large sheet comes before a small heart" with scenarios {
   })
 }
 
-const kopi: Str = embed "../examples/kopi.txt"
-const layang: Str = embed "../examples/layang-layang.txt"
-
-// Leaves out a text drawing's first line, which is its title.
-fn untitled(drawing: Str) -> Text { drawing.lines()[1..].join("\n") }
-
 test "an easy drawing is still easy in the middle of a larger sheet" with scenarios {
   with_tool(() => {
-    (side, above) = (".".repeat(11), "{".".repeat(32)}\n".repeat(11))
-    cup = untitled(kopi).words().map(row => "{side}{row}{side}\n").join("")
-    write_file("kopi.txt", "{above}{cup}{above}")
+    write_file("kopi.txt", with_margin(untitled(kopi), 11))
     write_file("layang.txt", untitled(layang))
     stdout = """
       No.  Title    Size  Colors  Starters  Effort  Grade
@@ -232,10 +212,6 @@ test "an easy drawing is still easy in the middle of a larger sheet" with scenar
       """
     expect run_command("kopi.txt layang.txt --out book.html") == CommandResult { stdout }
   })
-}
-
-fn diagonal(side: Int) -> Text {
-  square_drawing(side, (row, column) => if row == column { "#" } else { "." })
 }
 
 test "11 starters get a warning, and 10 don't" with scenarios {
@@ -273,8 +249,6 @@ test "thin stripes are still in the book, with a warning about their starters" w
     expect read_file("book.html") is some(html) and html.contains(">Puzzle 1<")
   })
 }
-
-const pair = "a = #c8102e\nb = #1d4e9e\n\na.\n.b\n"
 
 test "a file that's named twice is in the book twice, with a warning" with scenarios {
   with_tool(() => {
@@ -337,18 +311,10 @@ test "drawings whose first move needs notes get a first hint of their own kind" 
   })
 }
 
-// Puts a text drawing's rows on a larger sheet.
-fn on_sheet(rows: Str, beside: Int, above: Int, below: Int) -> Text {
-  side = ".".repeat(beside)
-  middle = rows.words().map(row => "{side}{row}{side}\n")
-  empty = "{".".repeat(middle[0].size - 1)}\n"
-  empty.repeat(above) + middle.join("") + empty.repeat(below)
-}
-
 test "--trim takes each drawing off its sheet, even one that's too wide" with scenarios {
   with_tool(() => {
-    write_file("kopi.txt", on_sheet(untitled(kopi), 11, 11, 11))
-    write_file("far.txt", on_sheet(hati, 60, 0, 1))
+    write_file("kopi.txt", with_margin(untitled(kopi), 11))
+    write_file("far.txt", on_sheet(hati, left: 60, right: 60, below: 1))
     stdout = """
       No.  Title   Size  Colors  Starters  Effort  Grade
         1  far      5x5       1         0      21  easy
@@ -363,13 +329,6 @@ test "--trim takes each drawing off its sheet, even one that's too wide" with sc
     expect run_command("kopi.txt far.txt --out book.html --trim")
       == CommandResult { stdout, stderr }
   })
-}
-
-const kucing: Str = embed "../examples/kucing.txt"
-
-fn enlarged(rows: Str, times: Int) -> Text {
-  wide = rows.words().map(row => row.char_list().map(pixel => "{pixel}".repeat(times)).join(""))
-  wide.map(row => "{row}\n".repeat(times)).join("")
 }
 
 test "--scale auto finds each drawing's own scale" with scenarios {
@@ -592,48 +551,6 @@ test "a merge distance is from 0 to 255" with scenarios {
   })
 }
 
-const exported_cat = """
-  c = #f5ecd7
-  d = #f4ebd9
-  w = #ffffff
-  k = #010101
-  ccccccccccccccccccccccccccccccccccc
-  ccccccccccccccccccccdcccccccccccccc
-  ccccccccccccccccccccccccccccccccccc
-  cccwwccccccccccwwcccccccccccccccccc
-  cccwwccccccccccwwcccccccccccccccccc
-  cccwwwwccccccwwwwcccccccccccccccccc
-  cccwwwwccccccwwwwcccccccccccccccccc
-  cccwwwwwwwwwwwwwwcccccccccccccccccc
-  cccwwwwwwwwwwwwwwcccccccccccccccccc
-  cccwwk#wwwwww##wwcccccccccccccccccc
-  cccww##wwwwww##wwcccccccccccccccccc
-  cccwwwwwwwwwwwwwwcccccccc####cccccc
-  cccwwwwwwwwwwwwwwcccccccc####cccccc
-  cccwwwwww##wwwwwwcccccc##cccc##cccc
-  cccwwwwww##wwwwwwcccccc##cccc##cccc
-  cccccwwwwwwwwwwcccccccccccccc##cccc
-  cccccwwwwwwwwwwcccccccccccccc##cccc
-  cccccccwwwwwwwwcccccccccccc##cccccc
-  cccccccwwwwwwwwcccccccccccc##cccccc
-  cccccwwwwwwwwwwwwcccccccccc##cccccc
-  cccccwwwwwwwwwwwwcccccccccc##cccccc
-  cccccwwwwwwwwwwwwwwcccccc##cccccccc
-  cccccwwwwwwwwwwwwwwcccccc##cccccccc
-  cccccwwwwwwwwwwwwwwwwcccc##cccccccc
-  cccccwwwwwwwwwwwwwwwwcccc##cccccccc
-  cccccwwwwccwwwwwwwwwwcccc##cccccccc
-  cccccwwwwccwwwwwwwwwwcccc##cccccccc
-  cccccwwwwccwwwwwwwwwwcccc##cccccccc
-  cccccwwwwccwwwwwwwwwwcccc##cccccccc
-  cccccwwwwccwwwwwwwwwwcc##cccccccccc
-  cccccwwwwccwwwwwwwwwwcc##cccccccccc
-  cccwwwwwwccwwwwwwwwwwwwcccccccccccc
-  cccwwwwwwccwwwwwwwwwwwwcccccccccccc
-  ccccccccccccccccccccccccccccccccccc
-  ccccccccccccccccccccccccccccccccccc
-  """
-
 test "the four options make a white and black cat on cream of an exported one" with scenarios {
   with_tool(() => {
     write_file("kucing.txt", exported_cat)
@@ -655,8 +572,6 @@ test "the four options make a white and black cat on cream of an exported one" w
     expect counts == [104, 91, 15] and html.count("#f5ecd7") == counts[0]
   })
 }
-
-const pinisi: Str = embed "../examples/pinisi.txt"
 
 test "the cat is harder with three blank starters of the artist's choice" with scenarios {
   with_tool(() => {
@@ -699,8 +614,7 @@ test "each drawing gets its own starters, and the book's order goes by them" wit
 // The kite at twice its size, on a sheet.
 fn exported_kite() -> Text {
   (heading, some(rows)) = layang.cut_text("\n\n") else panic("the kite has no heading")
-  large = enlarged(rows, 2).words().map(row => "..{row}").join("\n")
-  "{heading}\n\n{on_sheet(large, 1, 3, 1)}"
+  "{heading}\n\n{on_sheet(enlarged(rows, 2), left: 3, right: 1, above: 3, below: 1)}"
 }
 
 test "a starter's row and column count on the cleaned drawing" with scenarios {

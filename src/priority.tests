@@ -1,13 +1,9 @@
 import random
 import ./clues { Clues }
-import ./samples { as_drawn }
-import ./text_drawing
-
-const kucing: Str = embed "../examples/kucing.txt"
-const layang: Str = embed "../examples/layang-layang.txt"
+import ./samples { from_text, kucing, layang }
 
 test "the search doesn't give up on the cat or the kite" {
-  picture = as_drawn(text_drawing.parse(each(kucing, layang), "example")).picture
+  picture = from_text(each(kucing, layang)).picture
   clues = Clues.of(picture)
   unaided = Reader.unaided(picture, clues)
   var open = picture.squares().filter(square => not unaided.has_settled(square))

@@ -1,7 +1,6 @@
 import random
 import ./model
-import ./samples { Doodle, as_drawn, noise, rows_of, sketch }
-import ./text_drawing
+import ./samples { Doodle, from_text, kucing, layang, noise, rows_of, sketch }
 
 test "a puzzle that logic can finish gets no starter" {
   expect Puzzle.of(sketch(each(".#./###/.#.", "#", "a./.b", "#.#.#"))).starters.is_empty()
@@ -170,22 +169,18 @@ test "each asked square is printed just if an allowed puzzle has it and the earl
   }
 }
 
-const kucing: Str = embed "../examples/kucing.txt"
-
 // The most helpful squares would push out more than half of these.
 test "all but four of the cat's open squares are kept, if one is asked for alone" {
-  cat = as_drawn(text_drawing.parse(kucing, "kucing"))
+  cat = from_text(kucing)
   open = left_open_by_logic(cat)
   expect open.size == 40
   expect open.filter(square => not Puzzle.of(cat, [square]).starters.has(square))
     == [11, 12, 13, 14].map(column => at(10, column))
 }
 
-const layang: Str = embed "../examples/layang-layang.txt"
-
 // Takes squares as they're given on the command line, and returns those of them that are printed.
 fn printed_of(text: Str, places: [(Int, Int)]) -> List<(Int, Int)> {
-  drawing = as_drawn(text_drawing.parse(text, "example"))
+  drawing = from_text(text)
   puzzle = Puzzle.of(drawing, places.map(((row, column)) => at(row - 1, column - 1)))
   places.filter(((row, column)) => puzzle.starters.has(at(row - 1, column - 1)))
 }

@@ -6,8 +6,7 @@ import ./diagram { Diagram }
 import ./drawing { Drawing }
 import ./grid { Grid, Square }
 import ./page { Area, Page }
-import ./samples { as_drawn, sketch, sketch_image, unchanged }
-import ./text_drawing
+import ./samples { diagonal, from_text, on_sheet, sketch, sketch_image, unchanged }
 
 fn warnings_for(sketches: [Str]) -> List<Text> {
   about(book.entries_for(unchanged(sketches.map(rows => sketch(rows)))))
@@ -68,8 +67,8 @@ test "the changes come first, and the warnings about scale and colors last" {
 }
 
 test "a puzzle can be cramped, be a copy and need many starters" {
-  diagonal = List.filled_by(12, row => "#".pad_start(row + 1, '.').pad_end(59, '.')).join("/")
-  expect warnings_for([diagonal, diagonal])[2..] == [
+  wide = on_sheet(diagonal(12), right: 47)
+  expect warnings_for([wide, wide])[2..] == [
     "puzzle 2 has squares under 3 mm on A4, so print it on larger paper",
     "puzzle 2 is the same drawing as puzzle 1",
     "puzzle 2 needs 11 starter squares, so its drawing may need retouching",
@@ -78,9 +77,8 @@ test "a puzzle can be cramped, be a copy and need many starters" {
 
 test "only printed starters count toward many, and those left out are named after that" {
   side = each(11, 12)
-  rows = List.filled_by(side, row => "#".pad_start(row + 1, '.').pad_end(side, '.'))
   source = Source {
-    ..unchanged([sketch(rows.join("/"))])[0],
+    ..unchanged([sketch(diagonal(side))])[0],
     asked: List.filled_by(side, at => Square { row: at, column: at }),
   }
 
@@ -91,7 +89,7 @@ test "only printed starters count toward many, and those left out are named afte
 }
 
 test "an ink that's hard to see is named after all of its puzzle's other warnings" {
-  pale = as_drawn(text_drawing.parse("p = #fafafa\npp\np.", "Pale"))
+  pale = from_text("p = #fafafa\npp\np.")
   expect about(book.entries_for(unchanged([sketch("aa/a."), pale, sketch("aa/a.")]))) == [
     "puzzle 2 is puzzle 1 in other colors",
     "puzzle 2 has the ink #fafafa, which is hard to see against its background",
