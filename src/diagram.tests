@@ -1,6 +1,5 @@
-import ./grid { Grid }
 import ./puzzle { Puzzle }
-import ./samples { sketch }
+import ./samples { row_of, sketch, solution_colors }
 import ./starters
 
 const room = Area { left: 0, top: 0, width: 100 * mm, height: 100 * mm }
@@ -56,19 +55,6 @@ test "a solution is the drawing, in its own colors" {
     :block(diagram.area_of(Square { row: 1, column: 1 }), drawing.inks[drawing.inks.size / 2]),
     :block(diagram.area_of(Square { row: 1, column: 2 }), Rgb { red: 242, green: 201, blue: 76 }),
   ]
-}
-
-// A drawing of one row, where none is blank.
-fn row_of(squares: [Rgb?]) -> Drawing {
-  pixels = Grid.filled_by(squares.size, 1, square => squares[square.column])
-  Drawing.of_pixels("Row", pixels) catch _ { panic("the row isn't a drawing") }
-}
-
-fn solution_colors(squares: [Rgb?], background: Rgb?) -> List<Rgb> {
-  drawing = row_of(squares)
-  var page = Page {}
-  Diagram.fit(drawing, room).draw_solution(edit page, drawing, background)
-  page.shapes.filter_map(shape => if shape is :block(_, color) { color } else { none })
 }
 
 test "a solution's blanks take the background's color" {

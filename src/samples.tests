@@ -2,8 +2,12 @@
 import random
 import ./book { Source }
 import ./cleanup { Cleaned, Report, Settings }
+import ./colors { Rgb }
+import ./diagram { Diagram }
 import ./drawing { Drawing, Picture }
+import ./grid { Grid }
 import ./image { Image }
+import ./page { Page, body }
 import ./text_drawing
 
 // The sides that a drawing can have.
@@ -71,6 +75,20 @@ pub fn sketch_image(rows: Str) -> Image {
 
 pub fn sketch(rows: Str) -> Drawing {
   as_drawn(sketch_image(rows)) catch _ { panic("the sketch isn't a drawing") }
+}
+
+// A drawing of one row, where none is blank.
+pub fn row_of(squares: [Rgb?]) -> Drawing {
+  pixels = Grid.filled_by(squares.size, 1, square => squares[square.column])
+  Drawing.of_pixels("Row", pixels) catch _ { panic("the row isn't a drawing") }
+}
+
+// Returns the colors that such a row's solution paints, from the left. White blanks aren't painted.
+pub fn solution_colors(squares: [Rgb?], background: Rgb?) -> List<Rgb> {
+  drawing = row_of(squares)
+  var sheet = Page {}
+  Diagram.fit(drawing, body).draw_solution(edit sheet, drawing, background)
+  sheet.shapes.filter_map(shape => if shape is :block(_, color) { color } else { none })
 }
 
 // Scatters squares at random. Sparse noise is where line reasoning gets stuck most often.

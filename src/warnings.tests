@@ -2,11 +2,9 @@ import random
 import ./book { Source }
 import ./cleanup { Cleaned, Report, Settings }
 import ./colors { Rgb, gray, white }
-import ./diagram { Diagram }
-import ./drawing { Drawing }
-import ./grid { Grid, Square }
-import ./page { Area, Page }
-import ./samples { diagonal, from_text, on_sheet, sketch, sketch_image, unchanged }
+import ./samples {
+  diagonal, from_text, on_sheet, row_of, sketch, sketch_image, solution_colors, unchanged,
+}
 
 fn warnings_for(sketches: [Str]) -> List<Text> {
   about(book.entries_for(unchanged(sketches.map(rows => sketch(rows)))))
@@ -100,15 +98,11 @@ test "an ink that's hard to see is named after all of its puzzle's other warning
 // Makes a row of these inks and then a blank. Returns the color that its solution gives that blank,
 // and its warnings.
 fn blank_and_warnings(inks: [Rgb], background: Rgb?) -> (Rgb, List<Text>) {
-  pixels = Grid.filled_by<Rgb?>(inks.size + 1, 1, square => inks.get(square.column))
-  row = Drawing.of_pixels("Row", pixels) catch _ { panic("the row isn't a drawing") }
-  var sheet = Page {}
-  room = Area { left: 0, top: 0, width: 9000, height: 9000 }
-  Diagram.fit(row, room).draw_solution(edit sheet, row, background)
-  painted = sheet.shapes.filter_map(shape => if shape is :block(_, color) { color } else { none })
+  squares = List.filled_by<Rgb?>(inks.size + 1, at => inks.get(at))
+  painted = solution_colors(squares, background)
   expect painted[..inks.size] == inks
 
-  source = Source { cleaned: Cleaned { drawing: row, report: Report { background } } }
+  source = Source { cleaned: Cleaned { drawing: row_of(squares), report: Report { background } } }
   (painted.get(inks.size) else white, about(book.entries_for([source])))
 }
 
