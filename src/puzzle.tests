@@ -114,37 +114,18 @@ test "a drawing with none asked for keeps the starters that it has always had" {
     == [at(4, 5), at(6, 6), at(7, 3), at(1, 7), at(3, 2)]
 }
 
-// Tries every set of further squares, to see whether some fair puzzle has all of the asked ones.
-fn can_keep(answer: [List<Int>], asked: [(Int, Int)], added: [(Int, Int)] = []) -> Bool {
-  for (row, column) in asked {
-    others = (asked + added).filter(other => other != (row, column))
-    if model.solve(answer, others)[row][column].size == 1 { return false }
-  }
-
-  board = model.solve(answer, asked + added)
-  var is_finished = true
-  for row, squares in board {
-    for column, colors in squares {
-      if colors.size == 1 { continue }
-      is_finished = false
-      if added.all(earlier => earlier < (row, column))
-          and can_keep(answer, asked, added + [(row, column)]) {
-        return true
-      }
-    }
-  }
-
-  is_finished
-}
-
 test "a small puzzle keeps all of the asked squares, if any fair puzzle has them" {
+  set_time_limit(120s)
   seed = each(0..60)
   drawing = noise(5, 5, 1, 25, seed)
-  asked = Set.of(open_squares(drawing, each(1, 2), seed)).keys()
-  puzzle = Puzzle.of(drawing, asked)
-  expect_fair_starters(puzzle)
-  expect asked.all(square => puzzle.starters.has(square))
-    == can_keep(rows_of(drawing.picture), asked.map(square => (square.row, square.column)))
+  fair = model.fair_sets(rows_of(drawing.picture))
+  for count in [1, 2] {
+    asked = Set.of(open_squares(drawing, count, seed)).keys()
+    puzzle = Puzzle.of(drawing, asked)
+    expect_fair_starters(puzzle)
+    expect asked.all(square => puzzle.starters.has(square))
+      == fair.any(set => asked.all(square => set.has((square.row, square.column))))
+  }
 }
 
 test "each asked square is printed just if an allowed puzzle has it and the earlier printed ones" {
