@@ -149,7 +149,7 @@ test "the book's words can be read, whatever a hint has to say" (length: Side, i
   expect_readable_words(drawing, each(Language.all))
 }
 
-test "that's so at the largest size too, with any count of colors taking turns" {
+test "the words for a row of 100 can be read, with any count of colors taking turns" {
   (inks, blanks) = (each(1..=26), each(0, 1))
   drawing = numbered(100, 1, square => inks - square.column % (inks + blanks))
   expect_readable_words(drawing, each(Language.all))
@@ -197,7 +197,7 @@ test "a hint has 3 mm squares up to 50 a side, and then its own page" (width: Si
   expect_room_for_hints(width, height)
 }
 
-test "that's so for each width and each height, on both sides of every limit" {
+test "a hint has its room at each width and each height, on both sides of every limit" {
   (length, other) = (each(1..=51), each(1, 23, 24, 29, 30, 50, 51))
   expect_room_for_hints(length, other)
   expect_room_for_hints(other, length)

@@ -91,7 +91,7 @@ test "the first move is of the simplest kind that there is" (doodle: Doodle) {
 }
 
 // Few drawings at random need more than one line.
-test "that's so for every drawing of 3 by 3 in two colors" {
+test "every drawing of 3 by 3 in two colors gets the simplest kind of first move" {
   for number in 1..3.pow(9) {
     digits = number.to_radix(3, 9).replace("0", ".").replace("1", "a").replace("2", "b")
     expect_right_first_move(Puzzle.of(sketch("{digits[..3]}/{digits[3..6]}/{digits[6..]}")))

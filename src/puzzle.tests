@@ -36,7 +36,7 @@ test "the model finishes every puzzle, and needs every starter to do so" (doodle
   expect_fair_starters(Puzzle.of(doodle.drawing()))
 }
 
-test "the same is true of sparse drawings, which need several" {
+test "the model finishes a sparse drawing, and needs each of its several starters" {
   expect_fair_starters(Puzzle.of(noise(7, 7, 1, 22, each(0..40))))
 }
 
@@ -101,7 +101,7 @@ fn open_squares(drawing: Drawing, count: Int, seed: Int) -> List<Square> {
   if open.is_empty() { [] } else { List.filled_by(count, _ => open[rng.below(open.size)]) }
 }
 
-test "that's so for sparse drawings too, where the asked squares are some help" {
+test "a sparse drawing's starters are enough and all needed, when open squares are asked for" {
   seed = each(0..20)
   drawing = noise(7, 7, 1, 22, seed)
   expect_fair_starters(Puzzle.of(drawing, open_squares(drawing, each(1, 2, 5), seed)))
