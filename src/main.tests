@@ -1,24 +1,9 @@
-// These tests run the real main on a simulated machine.
-import file_details
-import system { any_path }
-import server/scenarios {
-  CommandResult, check_all_or_nothing, main_host, read_file, run_command, write_file,
-}
+// The command's table, its book and its command line. command.tests says where its other tests are.
+import server/scenarios { CommandResult, read_file, run_command, write_file }
+import ./command { with_tool }
 import ./samples {
-  diagonal, enlarged, exported_cat, flower, hati, kopi, kucing, layang, on_sheet, pair, pinisi,
+  diagonal, enlarged, exported_cat, hati, kopi, kucing, layang, on_sheet, pair, pinisi,
   square_drawing, untitled, with_margin,
-}
-
-fn with_tool(scene: fn()) {
-  files: List<(Str, [u8])> = [
-    ("art/plus.txt", ".#.\n###\n.#.\n"),
-    ("slash.txt", "title: Slash\n.#\n#.\n"),
-    ("ragged.txt", "##\n#\n"),
-    ("empty.txt", "..\n"),
-    ("book.html", "the last book"),
-  ]
-
-  scenarios.run(main, autostart: false, files: files, scene)
 }
 
 test "each drawing is listed, from the easiest to the hardest" with scenarios {
@@ -31,21 +16,6 @@ test "each drawing is listed, from the easiest to the hardest" with scenarios {
       """
     expect run_command("art/plus.txt slash.txt -o book.html") == CommandResult { stdout }
     expect read_file("book.html") is some(html) and html.contains(">Puzzle 2<")
-  })
-}
-
-test "every unusable drawing is reported, and the last book is kept" with scenarios {
-  with_tool(() => {
-    stderr = """
-      nonogram-book: ragged.txt: line 2: this row has 1 square, but the first has 2
-      nonogram-book: lost.txt: no such file or folder
-      nonogram-book: empty.txt: nothing is drawn
-
-      """
-    expect run_command("ragged.txt slash.txt lost.txt empty.txt -o book.html")
-      == CommandResult { exit_code: 1, stderr }
-    expect run_command("art/plus.txt ragged.txt slash.txt -o book.html").exit_code == 1
-    expect read_file("book.html") == "the last book"
   })
 }
 
@@ -66,112 +36,6 @@ test "the book can be in Indonesian, with a title and an author" with scenarios 
     html = read_file("buku.html") else panic("no book")
     expect html.contains(`<html lang="id">`) and html.contains(">Teka-teki 1<")
     expect html.contains("<title>Nusantara</title>") and html.contains(">Sari<")
-  })
-}
-
-test "the book never replaces a drawing" with scenarios {
-  with_tool(() => {
-    expect run_command("--out slash.txt art/plus.txt").exit_code == 2
-    expect read_file("slash.txt") == "title: Slash\n.#\n#.\n"
-
-    write_file("odd.html", "#")
-    expect run_command("odd.html --out ./odd.html").exit_code == 2
-    expect run_command("slash.txt odd.html art/plus.txt --out odd.html").exit_code == 2
-    expect read_file("odd.html") == "#"
-  })
-}
-
-// Makes a symbolic link on the simulated machine.
-fn link(at: Path, to: Path) {
-  main_host().run_function(() => {
-    file_details.make_symlink(to, at) catch e { panic("couldn't make a link: {e}") }
-  })
-}
-
-const bad_link = "--out is a link to a file that doesn't end in .html"
-
-test "the book doesn't replace the cat through a link" with scenarios {
-  with_tool(() => {
-    write_file("hati.txt", hati)
-    write_file("kucing.txt", kucing)
-    link("buku.html", "kucing.txt")
-    result = run_command("hati.txt --out buku.html")
-    expect read_file("kucing.txt") == kucing
-    expect result.exit_code == 2 and result.stdout == "" and result.stderr.contains(bad_link)
-  })
-}
-
-test "through any links, a book replaces a file just if its own name ends in .html" with scenarios {
-  name = each("cat.txt", "cat", "cat.html.png", "cat.htm", "site.html/cat", "a.html", "art/B.HTML")
-  (links, exists) = (each(1..=3), each(true, false))
-  with_tool(() => {
-    write_file("site.html/other", "")
-    if exists { write_file(name, "mine") }
-
-    // The links in between have both kinds of name, and one goes through a link to a folder.
-    link("same", ".")
-    link("1.html", any_path(name))
-    link("art/2.txt", "../1.html")
-    link("2.html", "art/2.txt")
-    link("3.html", "same/2.html")
-
-    result = run_command("slash.txt --out {links}.html")
-    if exists and not ["a.html", "art/B.HTML"].has(name) {
-      expect read_file(name) == "mine"
-      expect result.exit_code == 2 and result.stdout == "" and result.stderr.contains(bad_link)
-    } else {
-      expect result.exit_code == 0 and read_file(name) is some(html) and html.contains(">Puzzle 1<")
-    }
-  })
-}
-
-test "other refusals come before that of a link" with scenarios {
-  with_tool(() => {
-    link("buku.html", "slash.txt")
-    link("buku.txt", "slash.txt")
-    link("folder.html", "art")
-    expect run_command("ragged.txt --out buku.html").exit_code == 1
-    expect run_command("slash.txt --out buku.html").stderr.contains("--out is one of the drawings")
-    expect run_command("art/plus.txt --out buku.txt").stderr.contains("--out has to end in .html")
-    expect run_command("slash.txt --out folder.html").exit_code == 3
-  })
-}
-
-test "the book's name has to end in .html, in either case" with scenarios {
-  with_tool(() => {
-    for name in ["book.html.txt", "bookhtml", "book.htm"] {
-      expect run_command("slash.txt --out {name}").exit_code == 2
-      expect read_file(name) is none
-    }
-
-    expect run_command("slash.txt --out BOOK.HTML").exit_code == 0
-  })
-}
-
-test "a book that can't be saved exits with 3" with scenarios {
-  with_tool(() => {
-    stderr = "nonogram-book: couldn't save the book: lost/book.html: no such file or folder\n"
-    expect run_command("slash.txt -o lost/book.html") == CommandResult { exit_code: 3, stderr }
-  })
-}
-
-test "whatever fails, the book is the old one or the new one" with scenarios {
-  with_tool(() => check_all_or_nothing("slash.txt -o book.html"))
-}
-
-test "a PNG is known by its contents, and named after its file" with scenarios {
-  with_tool(() => {
-    write_file("bunga.gambar", flower)
-    expect run_command("bunga.gambar -o book.html").stdout.contains("bunga  15x15       4")
-
-    write_file("cut.png", flower[..50])
-    write_file("photo.jpg", [0xff, 0xd8, 0xff])
-    stderr = """
-      nonogram-book: cut.png: the PNG file is damaged
-      nonogram-book: photo.jpg: it's neither a PNG nor UTF-8 text
-
-      """
-    expect run_command("cut.png photo.jpg -o book.html") == CommandResult { exit_code: 1, stderr }
   })
 }
 
