@@ -1,6 +1,10 @@
+import server/scenarios { CommandResult, read_file, run_command, write_file }
+import ./command { with_tool }
 import ./drawing { Problem }
 import ./grid { Grid, Square }
-import ./samples { sketch, sketch_image }
+import ./samples {
+  enlarged, exported_cat, hati, kopi, kucing, on_sheet, sketch, sketch_image, untitled, with_margin,
+}
 
 fn cleaned(rows: Str, settings: Settings) -> Cleaned { clean(sketch_image(rows), settings) }
 
@@ -120,4 +124,185 @@ test "nothing becomes a clear background" {
 test "the limit of 26 colors is on those that are kept" {
   expect merged_levels(List.filled_by(52, at => u8(at)), 1).size == 52
   expect merged_levels(List.filled_by(53, at => u8(at)), 1) fails Problem.too_many_colors(27)
+}
+
+// The rest run the whole command.
+
+test "--background auto keeps a flag's white half, on a clear sheet" with scenarios {
+  with_tool(() => {
+    write_file(
+      "bendera.txt",
+      "r = #c8102e\nw = #ffffff\n#rrrr\n#rrrr\n#wwww\n#wwww\n#....\n#....\n",
+    )
+    stdout = """
+      No.  Title    Size  Colors  Starters  Effort  Grade
+        1  bendera   5x6       3         0      19  easy
+
+      """
+    stderr = "nonogram-book: puzzle 1: background clear\n"
+    expect run_command("bendera.txt --out book.html --background auto")
+      == CommandResult { stdout, stderr }
+    expect read_file("book.html") is some(html) and html.count(`fill="#cfcfcf"`) == 8
+  })
+}
+
+test "a background is six hex digits, with or without #" with scenarios {
+  with_tool(() => {
+    for value in ["f5ecd7", "#F5ECD7"] {
+      expect run_command("slash.txt -o book.html --background={value}").exit_code == 0
+      expect read_file("book.html") is some(html) and html.count(`fill="#f5ecd7"`) == 2
+    }
+
+    for value in ["fff", "##f5ecd7", "f5ecd7ff", "f5ecdg", "+5ecd7", "#auto", "clear", ""] {
+      result = run_command("slash.txt -o book.html --background={value}")
+      expect result.exit_code == 2 and result.stderr.contains("--background")
+    }
+  })
+}
+
+test "--merge goes by how many pixels each color has" with scenarios {
+  with_tool(() => {
+    grays = "a = #101010\nb = #181818\nc = #202020\n"
+    write_file("ends.txt", "{grays}n = #f7f7f7\naaab\naacc\n.ccn\n")
+    write_file("middle.txt", "{grays}n = #f6f7f7\nabbb\nbbcc\n.ccn\n")
+    reds = List.filled_by(30, at => {
+      symbol = "abcdefghijklmnopqrstuvwxyzABCD"[at..at + 1]
+      "{symbol} = #{(200 + at % 6).hex(2)}{(at / 6).hex(2)}00\n"
+    })
+
+    write_file("shades.txt", "{reds.join("")}abcdef.\nghijkl.\nmnopqr.\n.stuvwx\n.yzABCD\n")
+    stdout = """
+      No.  Title   Size  Colors  Starters  Effort  Grade
+        1  middle   4x3       2         0       9  easy
+        2  ends     4x3       2         0      11  easy
+        3  shades   7x5       1         1      17  easy
+
+      """
+    stderr = """
+      nonogram-book: puzzle 1: merged 2 colors
+      nonogram-book: puzzle 1 has the ink #f6f7f7, which is hard to see against its background
+      nonogram-book: puzzle 2: merged 2 colors
+      nonogram-book: puzzle 3: merged 29 colors
+
+      """
+    expect run_command("ends.txt middle.txt shades.txt --out book.html --merge 8")
+      == CommandResult { stdout, stderr }
+  })
+}
+
+test "a merge distance is from 0 to 255" with scenarios {
+  with_tool(() => {
+    write_file("blacks.txt", "k = #010101\n#k.\n")
+    expect run_command("blacks.txt -o book.html --merge 0").stderr == ""
+    expect run_command("blacks.txt -o book.html --merge 255 --background auto").stderr
+      == "nonogram-book: puzzle 1: merged 1 color\n"
+    for value in ["256", "-1", "auto", "1.5", ""] {
+      result = run_command("blacks.txt -o book.html --merge={value}")
+      expect result.exit_code == 2 and result.stderr.contains("--merge")
+    }
+  })
+}
+
+test "--trim takes each drawing off its sheet, even one that's too wide" with scenarios {
+  with_tool(() => {
+    write_file("kopi.txt", with_margin(untitled(kopi), 11))
+    write_file("far.txt", on_sheet(hati, left: 60, right: 60, below: 1))
+    stdout = """
+      No.  Title   Size  Colors  Starters  Effort  Grade
+        1  far      5x5       1         0      21  easy
+        2  kopi   10x10       1         0      42  easy
+
+      """
+    stderr = """
+      nonogram-book: puzzle 1: trimmed to 5x5
+      nonogram-book: puzzle 2: trimmed to 10x10
+
+      """
+    expect run_command("kopi.txt far.txt --out book.html --trim")
+      == CommandResult { stdout, stderr }
+  })
+}
+
+test "--scale auto finds each drawing's own scale" with scenarios {
+  with_tool(() => {
+    write_file("kucing.txt", enlarged(untitled(kucing), 8))
+    write_file("hati.txt", hati)
+    write_file("hati3.txt", enlarged(hati, 3))
+    stdout = """
+      No.  Title    Size  Colors  Starters  Effort  Grade
+        1  hati      5x5       1         0      21  easy
+        2  hati3     5x5       1         0      21  easy
+        3  kucing  15x15       1         3     280  medium
+
+      """
+    stderr = """
+      nonogram-book: puzzle 2: scale 3
+      nonogram-book: puzzle 2 is the same drawing as puzzle 1
+      nonogram-book: puzzle 3: scale 8
+
+      """
+    expect run_command("kucing.txt hati.txt hati3.txt --out book.html --scale auto")
+      == CommandResult { stdout, stderr }
+  })
+}
+
+test "a mixed block is named by its place in the file, before trimming" with scenarios {
+  with_tool(() => {
+    write_file(
+      "hati.txt",
+      """
+        ..............
+        ..............
+        .....##..##...
+        .....##..##...
+        ...##########.
+        ...#####.####.
+        ...##########.
+        ....#########.
+        .....######...
+        .....######...
+        .......##.....
+        .......##.....
+        """,
+    )
+    stderr = """
+      nonogram-book: hati.txt: the block at row 5, column 8 has more than one color
+      nonogram-book: art/plus.txt: it comes to 3 by 3 pixels, and both sides have to be multiples of 2
+
+      """
+    expect run_command("hati.txt art/plus.txt --out book.html --scale 2 --trim")
+      == CommandResult { exit_code: 1, stderr }
+    expect read_file("book.html") == "the last book"
+  })
+}
+
+test "a bad scale is a wrong command line" with scenarios {
+  with_tool(() => {
+    for value in ["0", "-2", "1.5", "2x", "AUTO", ""] {
+      result = run_command("slash.txt -o book.html --scale={value}")
+      expect result.exit_code == 2 and result.stderr.contains("--scale")
+    }
+  })
+}
+
+test "the four options make a white and black cat on cream of an exported one" with scenarios {
+  with_tool(() => {
+    write_file("kucing.txt", exported_cat)
+    stdout = """
+      No.  Title    Size  Colors  Starters  Effort  Grade
+        1  kucing  14x15       2         3     265  medium
+
+      """
+    stderr =
+      "nonogram-book: puzzle 1: background #f5ecd7, merged 2 colors, trimmed to 28x30, scale 2\n"
+    expect run_command("kucing.txt --out book.html --background auto --merge 2 --scale auto --trim")
+      == CommandResult { stdout, stderr }
+    expect read_file("kucing.txt") == exported_cat
+
+    // Only the last page, which has the solution, has any cream.
+    html = read_file("book.html") else panic("no book")
+    solution = html.split_text("<svg").last() else panic("no pages")
+    counts = ["f5ecd7", "ffffff", "000000"].map(color => solution.count("fill=\"#{color}\"/>"))
+    expect counts == [104, 91, 15] and html.count("#f5ecd7") == counts[0]
+  })
 }

@@ -32,7 +32,7 @@ fn warnings_at(index: Int, entries: [Entry], pixels: [Grid<Rgb?>]) -> List<Text>
 
   var warnings: List<Text?> = [small_squares(entry), repeated, many_starters(entry)]
   for square in entry.puzzle.asked { warnings.push(left_out(entry, square)) }
-  warnings.push(enlarged(entry))
+  warnings.push(looks_enlarged(entry))
   if repeated is none { warnings.push(recolored(entry, entries[..index])) }
   warnings.push(hidden_ink(entry))
   warnings.filter_map(warning => warning)
@@ -60,7 +60,7 @@ fn left_out(entry: Entry, asked: Square) -> Text? {
   "can be solved without your starter at {place}, so it's left out"
 }
 
-fn enlarged(entry: Entry) -> Text? {
+fn looks_enlarged(entry: Entry) -> Text? {
   scale = entry.report.suggested_scale
   if scale == 1 { return none }
   "looks enlarged {scale} times, so try --scale auto"

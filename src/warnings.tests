@@ -1,9 +1,12 @@
 import random
+import server/scenarios { CommandResult, read_file, run_command, write_file }
 import ./book { Source }
 import ./cleanup { Cleaned, Report, Settings }
 import ./colors { Rgb, gray, white }
+import ./command { with_tool }
 import ./samples {
-  diagonal, from_text, on_sheet, row_of, sketch, sketch_image, solution_colors, unchanged,
+  diagonal, enlarged, from_text, hati, kucing, on_sheet, pair, row_of, sketch, sketch_image,
+  solution_colors, square_drawing, unchanged, untitled,
 }
 
 fn warnings_for(sketches: [Str]) -> List<Text> {
@@ -133,4 +136,193 @@ test "every ink stands out from its solution's blanks, or the first that doesn't
 test "clear is still gray if every gray is close to an ink, and then there's a warning" {
   inks = List.filled_by(6, at => gray(u8(240 - 30 * at)))
   expect blank_and_warnings(inks, none) == (gray(225), [hard_to_see(gray(240))])
+}
+
+// The rest run the whole command.
+
+test "a puzzle that's too fine for A4 is still in the book, with a warning" with scenarios {
+  with_tool(() => {
+    write_file("fits.txt", "#".repeat(58))
+    write_file("long.txt", "#".repeat(59))
+    result = run_command("long.txt fits.txt -o book.html")
+    expect result.exit_code == 0
+    expect result.stderr
+      == "nonogram-book: puzzle 2 has squares under 3 mm on A4, so print it on larger paper\n"
+  })
+}
+
+test "a drawing of 35 a side needs no warning" with scenarios {
+  with_tool(() => {
+    slope = square_drawing(35, (row, column) => if column <= row { "#" } else { "r" })
+    write_file("slope.txt", "r = #ff0000\n{slope}")
+    stdout = """
+      No.  Title   Size  Colors  Starters  Effort  Grade
+        1  slope  35x35       2         0     138  medium
+
+      """
+    expect run_command("slope.txt --out book.html") == CommandResult { stdout }
+  })
+}
+
+test "a file that's named twice is in the book twice, with a warning" with scenarios {
+  with_tool(() => {
+    write_file("art/hati.txt", hati)
+    write_file("art/pair.txt", pair)
+    stdout = """
+      No.  Title  Size  Colors  Starters  Effort  Grade
+        1  pair    2x2       2         0       4  easy
+        2  hati    5x5       1         0      21  easy
+        3  hati    5x5       1         0      21  easy
+
+      """
+    stderr = "nonogram-book: puzzle 3 is the same drawing as puzzle 2\n"
+    expect run_command("art/hati.txt art/pair.txt art/hati.txt --out book.html")
+      == CommandResult { stdout, stderr }
+  })
+}
+
+test "a copy gets that warning too, whatever its title and its symbols" with scenarios {
+  with_tool(() => {
+    write_file("hati.txt", hati)
+    write_file("copy.txt", "title: Cinta\nk = #000000\n\n{hati.replace("#", "k")}")
+    stdout = """
+      No.  Title  Size  Colors  Starters  Effort  Grade
+        1  hati    5x5       1         0      21  easy
+        2  Cinta   5x5       1         0      21  easy
+
+      """
+    stderr = "nonogram-book: puzzle 2 is the same drawing as puzzle 1\n"
+    expect run_command("hati.txt copy.txt --out book.html") == CommandResult { stdout, stderr }
+  })
+}
+
+test "11 starters get a warning, and 10 don't" with scenarios {
+  with_tool(() => {
+    write_file("ten.txt", diagonal(11))
+    write_file("eleven.txt", diagonal(12))
+    stdout = """
+      No.  Title    Size  Colors  Starters  Effort  Grade
+        1  ten     11x11       1        10      22  easy
+        2  eleven  12x12       1        11      24  easy
+
+      """
+    stderr =
+      "nonogram-book: puzzle 2 needs 11 starter squares, so its drawing may need retouching\n"
+    expect run_command("ten.txt eleven.txt --out book.html") == CommandResult { stdout, stderr }
+  })
+}
+
+test "thin stripes are still in the book, with a warning about their starters" with scenarios {
+  with_tool(() => {
+    write_file("stripes.txt", square_drawing(24, (row, column) => if (row + column) % 4 == 0 {
+      "#"
+    } else {
+      "."
+    }))
+
+    stdout = """
+      No.  Title     Size  Colors  Starters  Effort  Grade
+        1  stripes  24x24       1       108     348  medium
+
+      """
+    stderr =
+      "nonogram-book: puzzle 1 needs 108 starter squares, so its drawing may need retouching\n"
+    expect run_command("stripes.txt --out book.html") == CommandResult { stdout, stderr }
+    expect read_file("book.html") is some(html) and html.contains(">Puzzle 1<")
+  })
+}
+
+test "a starter that the puzzle can do without is left out, with one warning" with scenarios {
+  with_tool(() => {
+    plain = run_command("art/plus.txt -o plain.html")
+    stderr = "nonogram-book: puzzle 1 can be solved without your starter at row 1, column 2,"
+      + " so it's left out\n"
+    starters = "--starter art/plus.txt:1,2 --starter art/plus.txt:01,2"
+    expect run_command("art/plus.txt -o book.html {starters}")
+      == CommandResult { stdout: plain.stdout, stderr }
+    expect read_file("book.html") == read_file("plain.html")
+  })
+}
+
+test "an enlarged drawing gets a warning without --scale" with scenarios {
+  with_tool(() => {
+    write_file("hati.txt", enlarged(hati, 4))
+    stdout = """
+      No.  Title   Size  Colors  Starters  Effort  Grade
+        1  hati   20x20       1         0     132  medium
+
+      """
+    stderr = "nonogram-book: puzzle 1 looks enlarged 4 times, so try --scale auto\n"
+    expect run_command("hati.txt --out book.html") == CommandResult { stdout, stderr }
+    expect run_command("hati.txt --out book.html --scale 1") == CommandResult { stdout }
+  })
+}
+
+test "a white heart on navy is the black heart in other colors" with scenarios {
+  with_tool(() => {
+    write_file("black.txt", hati)
+    write_file("white.txt", "w = #ffffff\nn = #1d4e9e\nnwnwn\nwwwww\nwwwww\nnwwwn\nnnwnn\n")
+    stdout = """
+      No.  Title  Size  Colors  Starters  Effort  Grade
+        1  black   5x5       1         0      21  easy
+        2  white   5x5       1         0      21  easy
+
+      """
+    stderr = """
+      nonogram-book: puzzle 2: background #1d4e9e
+      nonogram-book: puzzle 2 is puzzle 1 in other colors
+
+      """
+    expect run_command("black.txt white.txt --out book.html --background 1D4E9E")
+      == CommandResult { stdout, stderr }
+  })
+}
+
+test "a nearly white cat on clear has gray blanks in its solution, and no warning" with scenarios {
+  with_tool(() => {
+    write_file("putih.txt", "title: Kucing\nw = #fdfdf8\n{untitled(kucing).replace("#", "w")}")
+    stdout = """
+      No.  Title    Size  Colors  Starters  Effort  Grade
+        1  Kucing  15x15       1         3     280  medium
+
+      """
+    expect run_command("putih.txt --out book.html --background auto") == CommandResult { stdout }
+    html = read_file("book.html") else panic("no book")
+    expect html.count(`fill="#fdfdf8"`) == 103 and html.count(`fill="#cdcdcd"`) == 122
+  })
+}
+
+test "an ink that's 15 from the white background gets a warning, and 16 doesn't" with scenarios {
+  with_tool(() => {
+    write_file("es.txt", "w = #efffff\n{hati.replace("#", "w")}")
+    write_file("awan.txt", "w = #f0f0f0\n..ww..\n.wwww.\nwwwwww\n.w..w.\nw..w..\n.w..w.\n")
+    stdout = """
+      No.  Title  Size  Colors  Starters  Effort  Grade
+        1  es      5x5       1         0      21  easy
+        2  awan    6x6       1         1      50  easy
+
+      """
+    stderr =
+      "nonogram-book: puzzle 2 has the ink #f0f0f0, which is hard to see against its background\n"
+    expect run_command("es.txt awan.txt --out book.html") == CommandResult { stdout, stderr }
+  })
+}
+
+test "of the inks that are close to a cream background, the first is named, last" with scenarios {
+  with_tool(() => {
+    inks = "c = #f5ecd7\nk = #5b3420\nu = #E6ECD7\nv = #f5ecd8\n"
+    write_file("kopi.txt", "{inks}cucvcc\ncucvcc\nkkkkkk\nkvvkck\nkkkkkk\nckkccc\n")
+    stdout = """
+      No.  Title  Size  Colors  Starters  Effort  Grade
+        1  kopi    6x6       3         0      24  easy
+
+      """
+    stderr = """
+      nonogram-book: puzzle 1: background #f5ecd7
+      nonogram-book: puzzle 1 has the ink #e6ecd7, which is hard to see against its background
+
+      """
+    expect run_command("kopi.txt --out book.html --background f5ecd7")
+      == CommandResult { stdout, stderr }
+  })
 }
