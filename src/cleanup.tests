@@ -1,5 +1,5 @@
 import server/scenarios { CommandResult, read_file, run_command, write_file }
-import ./command { with_tool }
+import ./command { expect_refused, with_tool }
 import ./drawing { Problem }
 import ./grid { Grid, Square }
 import ./samples {
@@ -273,6 +273,15 @@ test "a mixed block is named by its place in the file, before trimming" with sce
     expect run_command("hati.txt art/plus.txt --out book.html --scale 2 --trim")
       == CommandResult { exit_code: 1, stderr }
     expect read_file("book.html") == "the last book"
+  })
+}
+
+test "a scale has to fit the sides that trimming leaves, and not the file's" with scenarios {
+  with_tool(() => {
+    write_file("batu.txt", "......\n.###..\n.###..\n......\n")
+    stderr = "nonogram-book: batu.txt: it comes to 3 by 2 pixels,"
+      + " and both sides have to be multiples of 2\n"
+    expect_refused("batu.txt --out book.html --trim --scale 2", 1, stderr)
   })
 }
 

@@ -1,6 +1,6 @@
 // Runs the real main on a simulated machine. The tests that do so are with the module that they're
 // about: main, reading, cleanup, requests, warnings or saving.
-import server/scenarios
+import server/scenarios { CommandResult, main_host, run_command }
 import ./main
 
 // The machine starts with two small drawings, two unusable ones and an earlier book.
@@ -14,4 +14,11 @@ pub fn with_tool(scene: fn()) {
   ]
 
   scenarios.run(main.main, autostart: false, files: files, scene)
+}
+
+// Expects a run to fail with these words, print no table, and neither write nor change any file.
+pub fn expect_refused(arguments: Str, exit_code: Int, stderr: Str) {
+  before = main_host().edit_disk(disk => (disk.files, disk.folders))
+  expect run_command(arguments) == CommandResult { exit_code, stderr }
+  expect main_host().edit_disk(disk => (disk.files, disk.folders)) == before
 }

@@ -1,7 +1,9 @@
 // The command's table, its book and its command line. command.tests says where its other tests are.
 import server/scenarios { CommandResult, read_file, run_command, write_file }
 import ./command { with_tool }
-import ./samples { hati, kopi, layang, on_sheet, pair, untitled, with_margin }
+import ./samples {
+  hati, kawung, komodo, kopi, layang, on_sheet, pair, titled_hati, untitled, with_margin,
+}
 
 test "each drawing is listed, from the easiest to the hardest" with scenarios {
   with_tool(() => {
@@ -68,6 +70,32 @@ test "the book can be in Indonesian, with a title and an author" with scenarios 
     html = read_file("buku.html") else panic("no book")
     expect html.contains(`<html lang="id">`) and html.contains(">Teka-teki 1<")
     expect html.contains("<title>Nusantara</title>") and html.contains(">Sari<")
+  })
+}
+
+test "an Indonesian book has its title and author on the cover, and the usual table"
+    with scenarios {
+  with_tool(() => {
+    write_file("kawung.txt", kawung)
+    write_file("komodo.txt", komodo)
+    write_file("hati.txt", titled_hati)
+    stdout = """
+      No.  Title          Size  Colors  Starters  Effort  Grade
+        1  Hati            5x5       1         0      21  easy
+        2  Komodo        30x20       1         2     754  hard
+        3  Batik kawung  25x25       2        20    1060  expert
+
+      """
+    stderr =
+      "nonogram-book: puzzle 3 needs 20 starter squares, so its drawing may need retouching\n"
+    options = `-o BUKU.HTML --language id --title "Nonogram Nusantara" --author Sari`
+    expect run_command("kawung.txt komodo.txt hati.txt {options}")
+      == CommandResult { stdout, stderr }
+
+    html = read_file("BUKU.HTML") else panic("no book")
+    cover = html.split_text("<svg").get(1) else panic("no pages")
+    expect html.contains(`<html lang="id">`) and html.contains(">Teka-teki 3<")
+    expect cover.contains(">Nonogram Nusantara<") and cover.contains(">Sari<")
   })
 }
 

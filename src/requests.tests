@@ -1,7 +1,7 @@
 // Runs the command with --starter. puzzle.tests checks the choice of starters against a model.
 import server/scenarios { CommandResult, read_file, run_command, write_file }
 import ./command { with_tool }
-import ./samples { enlarged, hati, kopi, kucing, layang, on_sheet, pinisi }
+import ./samples { enlarged, hati, kopi, kucing, layang, on_sheet, pinisi, titled_hati }
 
 // The kite at twice its size, on a sheet.
 fn exported_kite() -> Text {
@@ -30,7 +30,7 @@ test "each drawing gets its own starters, and the book's order goes by them" wit
   with_tool(() => {
     write_file("pinisi.txt", pinisi)
     write_file("layang.txt", layang)
-    write_file("hati.txt", "title: Hati\n\n{hati}")
+    write_file("hati.txt", titled_hati)
     write_file("kopi.txt", kopi)
     stdout = """
       No.  Title           Size  Colors  Starters  Effort  Grade
@@ -129,6 +129,21 @@ test "of starters that can't all be printed, the earlier ones are" with scenario
       "nonogram-book: puzzle 1 can be solved without your starter at {left_out}, so it's left out\n"
     starters = places.words().map(place => "--starter art.txt:{place}").join(" ")
     expect run_command("art.txt -o book.html {starters}") == CommandResult { stdout, stderr }
+  })
+}
+
+test "the cat gets more starters, to print the first of two that can't both be" with scenarios {
+  with_tool(() => {
+    write_file("kucing.txt", kucing)
+    stdout = """
+      No.  Title    Size  Colors  Starters  Effort  Grade
+        1  Kucing  15x15       1         8     358  medium
+
+      """
+    stderr = "nonogram-book: puzzle 1 can be solved without your starter at row 10, column 15,"
+      + " so it's left out\n"
+    starters = "--starter kucing.txt:9,15 --starter kucing.txt:10,15"
+    expect run_command("kucing.txt --out book.html {starters}") == CommandResult { stdout, stderr }
   })
 }
 

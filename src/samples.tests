@@ -13,9 +13,12 @@ import ./text_drawing
 // The sides that a drawing can have.
 pub type Side = Int where 1 <= it <= 100
 
-// The contents of some files. Unlike its example, this heart has no title.
+// The contents of some files.
 pub const hati = ".#.#.\n#####\n#####\n.###.\n..#..\n"
+pub const titled_hati: Str = embed "../examples/hati.txt"
 pub const pair = "a = #c8102e\nb = #1d4e9e\n\na.\n.b\n"
+pub const kawung: Str = embed "../examples/kawung.txt"
+pub const komodo: Str = embed "../examples/komodo.txt"
 pub const kopi: Str = embed "../examples/kopi.txt"
 pub const kucing: Str = embed "../examples/kucing.txt"
 pub const layang: Str = embed "../examples/layang-layang.txt"

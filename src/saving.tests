@@ -4,8 +4,8 @@ import system { any_path }
 import server/scenarios {
   CommandResult, check_all_or_nothing, main_host, read_file, run_command, write_file,
 }
-import ./command { with_tool }
-import ./samples { hati, kucing }
+import ./command { expect_refused, with_tool }
+import ./samples { hati, kopi, kucing, titled_hati }
 
 const bad_link = "--out is a link to a file that doesn't end in .html"
 
@@ -24,6 +24,15 @@ test "the book's name has to end in .html, in either case" with scenarios {
     }
 
     expect run_command("slash.txt --out BOOK.HTML").exit_code == 0
+  })
+}
+
+test "a drawing that slips in after --out isn't replaced" with scenarios {
+  with_tool(() => {
+    write_file("hati.txt", titled_hati)
+    write_file("kopi.txt", kopi)
+    stderr = "nonogram-book: --out has to end in .html (see --help)\n"
+    expect_refused("--out hati.txt kopi.txt", 2, stderr)
   })
 }
 
@@ -89,7 +98,9 @@ test "other refusals come before that of a link" with scenarios {
 test "a book that can't be saved exits with 3" with scenarios {
   with_tool(() => {
     stderr = "nonogram-book: couldn't save the book: lost/book.html: no such file or folder\n"
-    expect run_command("slash.txt -o lost/book.html") == CommandResult { exit_code: 3, stderr }
+    write_file("hati.txt", titled_hati)
+    expect_refused("slash.txt -o lost/book.html", 3, stderr)
+    expect_refused("hati.txt --out lost/book.html", 3, stderr)
   })
 }
 

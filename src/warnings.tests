@@ -144,10 +144,14 @@ test "a puzzle that's too fine for A4 is still in the book, with a warning" with
   with_tool(() => {
     write_file("fits.txt", "#".repeat(58))
     write_file("long.txt", "#".repeat(59))
-    result = run_command("long.txt fits.txt -o book.html")
-    expect result.exit_code == 0
-    expect result.stderr
-      == "nonogram-book: puzzle 2 has squares under 3 mm on A4, so print it on larger paper\n"
+    stdout = """
+      No.  Title  Size  Colors  Starters  Effort  Grade
+        1  fits   58x1       1         0      59  easy
+        2  long   59x1       1         0      60  easy
+
+      """
+    stderr = "nonogram-book: puzzle 2 has squares under 3 mm on A4, so print it on larger paper\n"
+    expect run_command("long.txt fits.txt --out book.html") == CommandResult { stdout, stderr }
   })
 }
 
