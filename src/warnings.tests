@@ -91,10 +91,12 @@ test "only printed starters count toward many, and those left out are named afte
 
 test "an ink that's hard to see is named after all of its puzzle's other warnings" {
   pale = from_text("p = #fafafa\npp\np.")
-  expect about(book.entries_for(unchanged([sketch("aa/a."), pale, sketch("aa/a.")]))) == [
+  expect about(book.entries_for(unchanged([sketch("aa/a."), pale, sketch("aa/a."), pale]))) == [
     "puzzle 2 is puzzle 1 in other colors",
     "puzzle 2 has the ink #fafafa, which is hard to see against its background",
     "puzzle 3 is the same drawing as puzzle 1",
+    "puzzle 4 is the same drawing as puzzle 2",
+    "puzzle 4 has the ink #fafafa, which is hard to see against its background",
   ]
 }
 

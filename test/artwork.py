@@ -27,8 +27,8 @@ NEED_NOTES = ["a./.b", "..a/.ab/ab.", "a.b/.b./..a", ".b.a..aa./aaa...bb./b....a
 ADAM7 = [(0, 0, 8, 8), (0, 4, 8, 8), (4, 0, 8, 4), (0, 2, 4, 4), (2, 0, 4, 2), (0, 1, 2, 2), (1, 0, 2, 1)]
 
 
-def scatter(rng, width, height, ink_count, share):
-    inks = rng.sample(PALETTE, ink_count)
+def scatter(rng, width, height, ink_count, share, palette=PALETTE):
+    inks = rng.sample(palette, ink_count)
     squares = [rng.choice(inks) if rng.random() < share else WHITE for _ in range(width * height)]
     for at, ink in zip(rng.sample(range(len(squares)), len(squares)), inks):
         squares[at] = ink
@@ -95,23 +95,21 @@ def as_png(rng, rows, style, is_interlaced):
     return png_file(chunks)
 
 
-def save_drawings():
-    """Saves each drawing as text or as some kind of PNG, and returns them by their files' names."""
+def sample_drawings():
+    """Returns the drawings of a whole book, and their files as text or as some kind of PNG. Both go by file name."""
     rng = random.Random(1)
     small = [(rng.randint(1, 14), rng.randint(1, 14), rng.randint(1, 3), rng.choice([0.15, 0.3, 0.6]))
              for _ in range(40)]
     styles = itertools.cycle(["text", "rgb", "alpha", "deep", "indexed"])
-    drawings = {}
+    drawings, files = {}, {}
     for number, (shape, style) in enumerate(zip(small + LARGE, styles)):
         rows = scatter(rng, *shape)
         name = f"art{number}.txt" if style == "text" else f"art{number}.png"
-        with open(name, "wb") as file:
-            file.write(as_text(rows) if style == "text" else as_png(rng, rows, style, number % 2))
+        files[name] = as_text(rows) if style == "text" else as_png(rng, rows, style, number % 2)
         drawings[name] = rows
     colors = dict(zip(string.ascii_lowercase, PALETTE))
     for number, sketch in enumerate(NEED_NOTES):
         name = f"notes{number}.txt"
         drawings[name] = [[colors.get(symbol, WHITE) for symbol in row] for row in sketch.split("/")]
-        with open(name, "wb") as file:
-            file.write(as_text(drawings[name]))
-    return drawings
+        files[name] = as_text(drawings[name])
+    return drawings, files

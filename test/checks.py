@@ -170,9 +170,9 @@ def split_after(shapes, is_last):
     return parts
 
 
-def check_book(book, summary, files, language):
+def check_book(book, summary, rows_by_file, language):
     """Checks every page, and the command's table, against the files' pixels. Returns the puzzles' grids."""
-    drawings = {name.split(".")[0]: by_square(rows) for name, rows in files.items()}
+    drawings = {name.split(".")[0]: by_square(rows) for name, rows in rows_by_file.items()}
     pages = book[2:]
     for page in book:
         check_page(page)

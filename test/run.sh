@@ -67,6 +67,10 @@ exec 4>&-
 expect_text err 'larger paper'
 expect_text unread.html 'Puzzle 1'
 
+# On a terminal, which shows both streams, every warning comes before the table.
+"$PROGRAM" wide.txt wide.txt --out book.html > both 2>&1
+[ "$(awk '{ printf "%s ", $1 }' both)" = 'nonogram-book: nonogram-book: nonogram-book: No. 1 2 ' ]
+
 # If the table is lost, the run says that the book was saved all the same.
 expect_exit 4 sh -c '"$PROGRAM" wide.txt --out full.html > /dev/full'
 expect_text err 'larger paper'
