@@ -2,7 +2,7 @@
 import ./colors { Color, Rgb, blank, max_inks }
 import ./grid { Grid, Square, max_extent, same_size }
 
-// The spec asks for small drawings. NOTES.md says how we read that.
+// The spec asks for small drawings. README.md gives this among its limits.
 const max_side = 100
 
 pub type Picture = Grid<Color>
