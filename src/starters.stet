@@ -129,8 +129,7 @@ fn join_needed_asked(task: Task, added: [Square]) -> List<Square> {
   hers + copy added
 }
 
-// Returns a puzzle's starters. The last pass looks for a way to print each of hers that was
-// dropped.
+// Returns a puzzle's starters. The last pass tries to print each of hers that the third dropped.
 pub fn choose(picture: Picture, clues: Clues, asked: [Square]) -> List<Square> {
   proved require is_answer(clues, picture)
   claim is_allowed(result, asked, picture, clues)
